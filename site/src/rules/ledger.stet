@@ -1,0 +1,100 @@
+// The shops and the issues, which are the rows and the columns of the grid.
+import json { Json }
+import time { YearMonth }
+import ./entry { Copies, Entry }
+import ./issue { Edition, Issue, ShopId }
+
+// `minimum` is what the shop has been promised of every issue. One that isn't open keeps its
+// history, and gets no more copies.
+pub data Shop {
+  name: Text,
+  village: Text = "",
+  volunteer: Text = "",
+  minimum: Copies = 0,
+  has_visitors: Bool = false,
+  is_open: Bool = true,
+}
+
+pub fn Shop.title(self) -> Text {
+  if @village.is_empty() { @name } else { "{@name}, {@village}" }
+}
+
+pub type Refusal = month_taken | no_such_issue | no_such_shop
+
+pub type Ledger {
+  pub readonly shops: Map<ShopId, Shop> = Map(),
+  pub readonly issues: Map<YearMonth, Issue> = Map(),
+  next_id: ShopId = 1,
+}
+  // An id is never used twice, so a new shop can't inherit another's sales.
+  claim every id, _ in @shops { id < @next_id }
+  claim every month, issue in @issues { issue.edition.month == month }
+  claim every _, issue in @issues {
+    every id, _ in issue.entries { @shops.has(id) }
+  }
+
+pub Ledger is Json
+
+pub fn Ledger.new() -> Ledger { Ledger {} }
+
+pub fn Ledger.entry(self, id: ShopId, month: YearMonth) -> Entry? {
+  (try @issues.get(month)).entries.get(id)
+}
+
+// The months that have an issue, oldest first.
+pub fn Ledger.months(self) -> List<YearMonth> { @issues.keys().sorted() }
+
+pub fn Ledger.latest_month(self) -> YearMonth? { @months().last() }
+
+pub fn Ledger.add_shop(edit self, take shop: Shop) -> ignorable ShopId {
+  claim not (old @shops).has(result)
+
+  @shops[@next_id] = shop
+  @next_id += 1
+  @next_id - 1
+}
+
+pub fn Ledger.change_shop(edit self, id: ShopId, take shop: Shop) {
+  if not @shops.has(id) { fail Refusal.no_such_shop }
+  @shops[id] = shop
+}
+
+// The shop's figures go with it.
+pub fn Ledger.remove_shop(edit self, id: ShopId) {
+  for _, edit issue in @issues { issue.entries.swap_remove(id) }
+  @shops.retain((other, _) => other != id)
+}
+
+// An issue is never replaced by another of the same month.
+pub fn Ledger.add_issue(edit self, take issue: Issue) {
+  claim if fails { identical(self, old self) } else { @issues.get(issue.month()) == issue }
+  claim every month, other in old @issues { @issues.get(month) == other }
+
+  if @issues.has(issue.month()) { fail Refusal.month_taken }
+  if issue.entries.any((id, _) => not @shops.has(id)) { fail Refusal.no_such_shop }
+  @issues[issue.month()] = issue
+}
+
+// The issue keeps its figures, even if it moves to another month.
+pub fn Ledger.change_edition(edit self, month: YearMonth, take edition: Edition) {
+  if edition.month != month and @issues.has(edition.month) { fail Refusal.month_taken }
+  issue = @issues.swap_remove(month) else fail Refusal.no_such_issue
+  @issues[edition.month] = Issue { ..issue, edition }
+}
+
+pub fn Ledger.remove_issue(edit self, month: YearMonth) { @issues.swap_remove(month) }
+
+// Fills one square of the grid, or empties it.
+pub fn Ledger.set_entry(edit self, id: ShopId, month: YearMonth, entry: Entry?) {
+  claim if fails { identical(self, old self) } else { @entry(id, month) == entry }
+  claim every other_id: ShopId {
+    every other_month: YearMonth {
+      (other_id == id and other_month == month)
+        or @entry(other_id, other_month) == old @entry(other_id, other_month)
+    }
+  }
+
+  if not @shops.has(id) { fail Refusal.no_such_shop }
+  edit issue = @issues.get(month) else fail Refusal.no_such_issue
+  if entry is some(figures) { issue.entries[id] = figures } else { issue.entries.swap_remove(id) }
+}
