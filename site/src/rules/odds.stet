@@ -23,7 +23,16 @@ pub fn Odds.new(take chances: List<Chance>) -> Odds {
 pub fn Odds.after(self, copies: Size) -> Chance { @chances.get(copies) else 0 }
 
 // How many of a pile can be expected to sell, in millionths of a copy.
-pub fn Odds.sales(self, copies: Size) -> Int { @chances[..min(copies, @chances.size)].sum() }
+pub fn Odds.sales(self, copies: Size) -> Int {
+  claim result == expected_sales(self, copies)
+
+  @chances[..min(copies, @chances.size)].sum()
+}
+
+// The same for proofs, where the sum can't overflow.
+pub spec fn expected_sales(odds: Odds, copies: Size) -> Int {
+  odds.chances[..min(copies, odds.chances.size)].sum()
+}
 
 test "a pile's expected sales are the sum of its copies' chances" {
   odds = Odds([900_000, 500_000, 100_000])
