@@ -33,11 +33,15 @@ pub fn Hunch.weight(self, ratio: F64) -> F64 {
 // What all shops share. `typical_sale` is the guess for a shop that has no readings.
 pub data Background { summer: List<Month>, special_lift: F64, typical_sale: F64 }
 
+pub fn Background.lift(self, is_special: Bool) -> F64 {
+  if is_special { @special_lift } else { 1.0 }
+}
+
 // A shop's demand for an ordinary issue, in each season.
 pub data Estimate { usual: Demand, summer: Demand }
 
 pub fn estimate(readings: [Reading], has_visitors: Bool, background: Background) -> Estimate {
-  means = ladder(average_sale(readings) else background.typical_sale)
+  means = ladder(average_sale(readings, background) else background.typical_sale)
   prior = means.map(mean => near_average_sale.weight(mean / means[rungs_each_way]))
   usual = times(prior, fits(means, readings, false, background))
   summer = fits(means, readings, true, background)
@@ -51,9 +55,11 @@ pub fn estimate(readings: [Reading], has_visitors: Bool, background: Background)
   }
 }
 
-pub fn average_sale(readings: [Reading]) -> F64? {
+// Special issues count without their lift.
+pub fn average_sale(readings: [Reading], background: Background) -> F64? {
   if readings.is_empty() { return none }
-  F64(readings.sum(reading => reading.sale.sold)) / F64(readings.size)
+  total = readings.sum(reading => F64(reading.sale.sold) / background.lift(reading.is_special))
+  total / F64(readings.size)
 }
 
 // The logarithm of the chance of this sale, if demand averages `mean`.
@@ -85,7 +91,7 @@ fn fits(means: [F64], readings: [Reading], is_summer: Bool, background: Backgrou
   for reading in readings {
     if background.summer.has(reading.month.month) != is_summer { continue }
     freshness = (-F64(reading.month.months_until(newest)) / half_life).exp2()
-    lift = if reading.is_special { background.special_lift } else { 1.0 }
+    lift = background.lift(reading.is_special)
     for i, mean in means { logs[i] += freshness * log_chance(reading.sale, mean * lift) }
   }
 
