@@ -54,7 +54,7 @@ fn measure_lift(
   List.filled_by(lifts.size, i => lifts[i] * weights[i]).sum() / weights.sum()
 }
 
-fn in_season(found: Estimate, month: YearMonth, background: Background) -> Demand {
+fn in_season(found: Estimate, month: YearMonth, background: Background) -> read Demand {
   if background.summer.has(month.month) { found.summer } else { found.usual }
 }
 

@@ -17,6 +17,8 @@ pub data Issue { edition: Edition, entries: Map<ShopId, Entry> = Map() }
 
 pub fn Issue.month(self) -> YearMonth { @edition.month }
 
+pub fn Issue.bundle(self, id: ShopId) -> Copies { @entries.get(id)?.delivered else 0 }
+
 pub fn Issue.delivered(self) -> Int { @entries.values().sum(entry => entry.delivered) }
 
 // The print run isn't stored, so that no correction in the grid can leave it out of step.

@@ -41,6 +41,19 @@ pub fn Ledger.entry(self, id: ShopId, month: YearMonth) -> Entry? {
   (try @issues.get(month)).entries.get(id)
 }
 
+pub fn Ledger.open_shops(self) -> List<ShopId> {
+  claim every id in result { @shops.get(id)?.is_open == true }
+  claim every id, shop in @shops {
+    if shop.is_open { result.has(id) }
+  }
+
+  claim every later in 0..result.size {
+    every earlier in 0..later { result[earlier] != result[later] }
+  }
+
+  @shops.keys().filter(id => @shops[id].is_open)
+}
+
 // The months that have an issue, oldest first.
 pub fn Ledger.months(self) -> List<YearMonth> { @issues.keys().sorted() }
 
