@@ -1,0 +1,80 @@
+// Whether a longer or a shorter print run would pay.
+import ./entry { Copies, max_copies }
+import ./odds { Odds, certain }
+
+pub type Pounds = Decimal(2)
+pub type Price = Pounds where 0 <= it <= 100, "must be from £0 to £100"
+pub type Batch = Int where 1 <= it <= 1_000, "must be a whole number from 1 to 1,000"
+
+// `takings` is what the paper gets for a copy that a shop sells, and `copy_cost` is what the
+// printer asks for each further copy. The run can only change by a whole number of batches.
+pub data Prices { takings: Price = 0.85, copy_cost: Price = 0.30, batch: Batch = 25 }
+
+// `committed` copies are printed whatever happens, and `spare` has the odds of those after them.
+pub data Outlook { committed: Copies, spare: Odds, prices: Prices }
+
+// The expected sales of the spare copies in a run, in millionths of a copy.
+pub fn Outlook.sales(self, run: Copies) -> Int {
+  require run >= @committed
+
+  @spare.sales(run - @committed)
+}
+
+// What those copies can be expected to bring in, less what they cost, in pence.
+pub fn Outlook.profit(self, run: Copies) -> Int {
+  require run >= @committed
+
+  @sales(run) * @prices.takings.units / certain - (run - @committed) * @prices.copy_cost.units
+}
+
+// The run that would pay best, of those that keep the promises and are whole batches from this one.
+pub fn Outlook.best_run(self, run: Copies) -> Copies {
+  require run >= @committed
+  claim result >= @committed and (result - run) % @prices.batch == 0
+  claim every other in @committed..=max_copies {
+    if (other - run) % @prices.batch == 0 { @profit(other) <= @profit(result) }
+  }
+
+  // A change is never advised unless it gains something.
+  claim result == run or @profit(result) > @profit(run)
+
+  var best = run, most = @profit(run)
+  for other in @committed..=max_copies {
+    invariant best >= @committed and (best - run) % @prices.batch == 0
+    invariant most == @profit(best) and (best == run or most > @profit(run))
+    invariant every tried in @committed..other {
+      if (tried - run) % @prices.batch == 0 { @profit(tried) <= most }
+    }
+
+    if (other - run) % @prices.batch != 0 { continue }
+    profit = @profit(other)
+    if profit > most { (best, most) = (other, profit) }
+  }
+
+  best
+}
+
+// What would change if another run were printed. `sales` is in millionths of a copy.
+pub data Change {
+  run: Copies,
+  copies: Int,
+  sales: Int,
+  takings: Pounds,
+  cost: Pounds,
+  gain: Pounds,
+}
+
+pub fn Outlook.change(self, from: Copies, to: Copies) -> Change {
+  require from >= @committed and to >= @committed
+
+  cost = Pounds.units((to - from) * @prices.copy_cost.units)
+  gain = Pounds.units(@profit(to) - @profit(from))
+  Change {
+    run: to,
+    copies: to - from,
+    sales: @sales(to) - @sales(from),
+    takings: gain + cost,
+    cost,
+    gain,
+  }
+}
