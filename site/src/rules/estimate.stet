@@ -20,7 +20,9 @@ const half_life = 12.0
 // its logarithm. The lower its `firmness`, the sooner clear counts overrule it.
 pub data Hunch { typical: F64, spread: F64, firmness: F64 = 12.0 }
 
-const near_average_sale = Hunch { typical: 1.0, spread: 0.35 }
+// This one is firm, since nothing else limits the estimate for a shop that always sells out.
+const near_average_sale = Hunch { typical: 1.0, spread: 0.3, firmness: 100.0 }
+
 const summer_with_visitors = Hunch { typical: 1.5, spread: 0.3 }
 const summer_without_visitors = Hunch { typical: 1.0, spread: 0.08, firmness: 3.0 }
 
@@ -77,10 +79,11 @@ pub fn weights_from_logs(logs: [F64]) -> List<F64> {
   logs.map(log => (log - best).exp())
 }
 
+// Even a shop that has never sold a copy may sell one.
 fn ladder(middle: F64) -> List<F64> {
   List.filled_by(
     2 * rungs_each_way + 1,
-    i => max(middle, 1.0) * rung_ratio.powi(i - rungs_each_way),
+    i => max(middle, 0.5) * rung_ratio.powi(i - rungs_each_way),
   )
 }
 
