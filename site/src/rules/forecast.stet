@@ -71,13 +71,14 @@ pub fn Forecast.odds(self, edition: Edition) -> Map<ShopId, Odds> {
   Map.of(@estimates.keys(), id => (id, @demand(id, edition).odds()))
 }
 
-// How many more copies a shop would probably have sold. It's 0 unless the shop sold out.
-pub fn Forecast.missed(self, id: ShopId, issue: Issue) -> F64 {
-  entry = issue.entries.get(id) else return 0.0
-  if not entry.is_sellout() { return 0.0 }
-  @demand(id, issue.edition).turned_away(entry.delivered)
+// How many more copies a shop would probably have sold. It's 0 unless the shop sold out, and it's
+// rounded here so that the grid's totals match its squares.
+pub fn Forecast.missed(self, id: ShopId, issue: Issue) -> Int {
+  entry = issue.entries.get(id) else return 0
+  if not entry.is_sellout() { return 0 }
+  @demand(id, issue.edition).turned_away(entry.delivered).round().to_int_clamped()
 }
 
-pub fn Forecast.missed_in_all(self, issue: Issue) -> F64 {
+pub fn Forecast.missed_in_all(self, issue: Issue) -> Int {
   issue.entries.keys().sum(id => @missed(id, issue))
 }

@@ -40,15 +40,15 @@ test "only the summer months get a shop's visitors" {
   expect forecast.demand(2, edition(6)).mean() < 21.0
 }
 
-fn missed_in_march(entry: Entry) -> F64 {
+fn missed_in_march(entry: Entry) -> Int {
   ledger = spring(entry)
   Forecast(ledger, []).missed(1, ledger.issues[edition(3).month])
 }
 
 test "only a sellout hides any demand" {
-  expect missed_in_march(Entry { delivered: 22, returned: 0 }) > 1.0
-  expect missed_in_march(Entry { delivered: 22, returned: 1 }) == 0.0
-  expect missed_in_march(Entry { delivered: 22 }) == 0.0
+  expect missed_in_march(Entry { delivered: 22, returned: 0 }) > 1
+  expect missed_in_march(Entry { delivered: 22, returned: 1 }) == 0
+  expect missed_in_march(Entry { delivered: 22 }) == 0
 }
 
 test "an uncollected bundle changes no estimate" (delivered: Copies, is_special: Bool) {

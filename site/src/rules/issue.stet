@@ -29,6 +29,9 @@ pub fn Issue.returned(self) -> Int { @entries.values().sum(entry => entry.return
 // Copies that are still out at a shop aren't counted as sold.
 pub fn Issue.sold(self) -> Int { @entries.values().sum(entry => entry.sale()?.sold else 0) }
 
+// The copies in bundles whose returns haven't been collected.
+pub fn Issue.still_out(self) -> Int { @delivered() - @returned() - @sold() }
+
 pub fn Issue.sellouts(self) -> Int { @entries.count((_, entry) => entry.is_sellout()) }
 
 pub fn Issue.uncollected(self) -> Int { @entries.count((_, entry) => entry.returned is none) }
@@ -40,5 +43,5 @@ test "an uncollected bundle is neither sold nor sold out" {
   issue.entries[2] = Entry { delivered: 10, returned: 0 }
   issue.entries[3] = Entry { delivered: 8 }
   expect (issue.printed(), issue.delivered(), issue.returned(), issue.sold()) == (83, 38, 3, 27)
-  expect (issue.sellouts(), issue.uncollected()) == (1, 1)
+  expect (issue.sellouts(), issue.uncollected(), issue.still_out()) == (1, 1, 8)
 }

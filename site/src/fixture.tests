@@ -1,0 +1,59 @@
+// A paper that's small enough to work out by hand, for the page tests.
+import json
+import test_tabs { BrowserTab, css, open_tab }
+import time { Month, Year, YearMonth }
+import ./rules/entry { Copies, Entry }
+import ./rules/issue { Edition, Issue }
+import ./rules/ledger { Ledger, Shop }
+import ./rules/outlook { Prices }
+import ./rules/paper { Paper }
+
+pub fn month(year: Year, name: Month) -> YearMonth { YearMonth { year, month: name } }
+
+// Y Becws always sells out, Y Neuadd is promised more than it sells, and Siop y Cei's January
+// returns haven't been collected.
+pub fn small_paper() -> Paper {
+  var ledger = Ledger()
+  ledger.add_shop(Shop { name: "Y Becws", village: "Trefelin", volunteer: "Mair" })
+  ledger.add_shop(Shop {
+    name: "Siop y Cei",
+    village: "Abergwylan",
+    volunteer: "Huw",
+    has_visitors: true,
+  })
+
+  ledger.add_shop(Shop { name: "Y Neuadd", village: "Bwlch Du", volunteer: "Mair", minimum: 8 })
+  ledger.add_issue(issue(edition(2026, 11), [(10, 0), (25, 5), (8, 6)]))
+  ledger.add_issue(issue(edition(2026, 12, "Nadolig"), [(12, 0), (30, 4), (8, 5)]))
+  ledger.add_issue(issue(edition(2027, 1), [(10, 0), (25, none), (8, 6)]))
+  prices = Prices { takings: 1.00, copy_cost: 0.30, batch: 5 }
+  Paper { name: "Y Gloch", ledger, draft: edition(2027, 2), run: 60, prices }
+}
+
+pub fn edition(year: Year, name: Month, note: Str = "") -> Edition {
+  Edition {
+    month: month(year, name),
+    is_special: not note.is_empty(),
+    note,
+    subscriptions: 20,
+    reserved: 5,
+  }
+}
+
+pub fn issue(edition: Edition, figures: [(Copies, Copies?)]) -> Issue {
+  var entries = Map<Int, Entry>()
+  for i, (delivered, returned) in figures { entries[i + 1] = Entry { delivered, returned } }
+  Issue { edition, entries }
+}
+
+pub fn open_paper(address: Str, paper: Paper = small_paper()) -> BrowserTab {
+  tab = open_tab(address)
+  tab.store(:unsent, "paper", json.encode(paper))
+  tab.reload()
+  tab
+}
+
+// The cells of one row of a table's body, counting from 1.
+pub fn row(tab: BrowserTab, number: Int) -> List<Text> {
+  tab.texts(css("tbody tr:nth-of-type({number}) td"))
+}

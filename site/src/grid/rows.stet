@@ -1,0 +1,108 @@
+// The ledger in the shape that Stet's spreadsheet cursor edits.
+import fields
+import time { Month, YearMonth }
+import ../rules/entry { Copies, Entry }
+import ../rules/issue { ShopId }
+import ../rules/ledger { Ledger }
+
+// The two cells of one square, either of which may be blank.
+pub data Square { month: YearMonth, left: Copies?, back: Copies? }
+  where back is none or left is not none, "there are no returns without a delivery",
+    (back else 0) <= (left else 0), "more can't come back than were left"
+
+// Leaving no copies is the same as leaving the square blank.
+pub fn Square.entry(self) -> Entry? {
+  claim (result is none) == ((@left else 0) == 0)
+  claim if result is some(entry) { entry.delivered == @left and entry.returned == @back }
+
+  delivered = try @left
+  if delivered == 0 { return none }
+  Entry { delivered, returned: @back }
+}
+
+// The cursor only edits named fields. So the grid shows up to twelve months in a row, and each has
+// the field of its name.
+pub data ShopRow {
+  id: ShopId,
+  name: Text,
+  village: Text,
+  volunteer: Text,
+  jan: Square,
+  feb: Square,
+  mar: Square,
+  apr: Square,
+  may: Square,
+  jun: Square,
+  jul: Square,
+  aug: Square,
+  sep: Square,
+  oct: Square,
+  nov: Square,
+  dec: Square,
+}
+
+pub ShopRow is fields.Fields
+
+const month_fields = [
+  "jan", "feb", "mar", "apr", "may", "jun", "jul", "aug", "sep", "oct", "nov", "dec",
+]
+
+pub fn field_of(month: YearMonth) -> Str { month_fields[month.month - 1] }
+
+pub fn ShopRow.squares(self) -> List<Square> {
+  [@jan, @feb, @mar, @apr, @may, @jun, @jul, @aug, @sep, @oct, @nov, @dec]
+}
+
+// Splits the issues into sheets of at most a year. Both the sheets and their months go from the
+// newest to the oldest.
+pub fn sheets_of(ledger: Ledger) -> List<List<YearMonth>> {
+  var sheets = List<List<YearMonth>>()
+  for month in reverse ledger.months() {
+    if edit sheets.last() is some(sheet) and month.months_until(sheet[0]) < 12 {
+      sheet.push(month)
+    } else {
+      sheets.push([month])
+    }
+  }
+
+  sheets
+}
+
+// A shop that has closed is only on the sheets where it has figures.
+pub fn rows_of(ledger: Ledger, sheet: [YearMonth]) -> List<ShopRow> {
+  ledger.shops.keys()
+    .filter(
+      id => ledger.shops[id].is_open or sheet.any(month => ledger.entry(id, month) is not none)
+    )
+    .map(id => row_of(ledger, id, sheet))
+}
+
+fn row_of(ledger: Ledger, id: ShopId, sheet: [YearMonth]) -> ShopRow {
+  shop = ledger.shops[id]
+  squares = List.filled_by(12, i => square_of(ledger, id, sheet, i + 1))
+  ShopRow {
+    id,
+    name: shop.name,
+    village: shop.village,
+    volunteer: shop.volunteer,
+    jan: squares[0],
+    feb: squares[1],
+    mar: squares[2],
+    apr: squares[3],
+    may: squares[4],
+    jun: squares[5],
+    jul: squares[6],
+    aug: squares[7],
+    sep: squares[8],
+    oct: squares[9],
+    nov: squares[10],
+    dec: squares[11],
+  }
+}
+
+// A month that isn't on the sheet has no column, so its square is never seen.
+fn square_of(ledger: Ledger, id: ShopId, sheet: [YearMonth], name: Month) -> Square {
+  month = sheet.first_where(it => it.month == name) else YearMonth { year: 0, month: name }
+  entry = ledger.entry(id, month)
+  Square { month, left: entry?.delivered, back: entry?.returned }
+}

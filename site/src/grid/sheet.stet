@@ -1,0 +1,164 @@
+// The grid itself: a row for each shop, and two columns for each issue.
+import icons { Icon }
+import time { YearMonth }
+import extra/data_table
+import extra/data_table/cells { Cell }
+import extra/data_table/grid
+import ../book
+import ../rules/entry { Entry }
+import ../rules/issue { Issue }
+import ../words
+import ./rows { ShopRow, field_of, rows_of }
+
+pub view Sheet(months: List<YearMonth>) {
+  live issues = months.filter_map(month => book.ledger.issues.get(month))
+  live table = data_table.table(
+    rows_of(book.ledger, months),
+    row => "{row.id}",
+    columns_for(months),
+    is_paged: false,
+  )
+  live cursor = grid.cursor(@table, can_edit: (_, _) => false)
+
+  <div class="sheet">
+    <table
+      id={@cursor.id}
+      role="grid"
+      tabindex="0"
+      aria-label="Copies left and back"
+      aria-multiselectable="true"
+      aria-activedescendant={@cursor.cell.map(cell => @cursor.id_of(cell))}
+      on.keydown={_ = @cursor.press(event)}
+      on.pointerup={@cursor.end_drag()}
+    >
+      <Headings issues={@issues}/>
+      <tbody>
+        for index, line in @cursor.lines key @cursor.key_of(line) {
+          row = @table.row_at(line.position() else continue) else continue
+          <Line cursor={@cursor} line={index} row={row.record} months={months}/>
+        }
+      </tbody>
+      <Totals issues={@issues}/>
+    </table>
+  </div>
+}
+
+fn columns_for(months: [YearMonth]) -> List<data_table.Column> {
+  var columns: List<data_table.Column> = [
+    data_table.column("name", "Shop", also_shows: ["village"]),
+  ]
+  for month in months {
+    for side in ["left", "back"] {
+      label = "{words.short_month(month)} {side}"
+      columns.push(data_table.column("{field_of(month)}.{side}", label, searchable: false))
+    }
+  }
+
+  columns + [data_table.column("volunteer", "Volunteer", filter: true, hidden: true)]
+}
+
+view Headings(issues: List<Issue>) {
+  <thead>
+    <tr>
+      <th class="shop" scope="col" rowspan="2">"Shop"</th>
+      for issue in issues key issue.month() {
+        <th class="issue" scope="colgroup" colspan="2">
+          {words.short_month(issue.month())}
+          if issue.edition.is_special {
+            <small class="special"><Icon name={icons.star}/>{words.occasion(issue.edition)}</small>
+          } else if book.summer.has(issue.month().month) {
+            <small class="summer"><Icon name={icons.sun}/>"Summer"</small>
+          }
+        </th>
+      }
+    </tr>
+    <tr>
+      for issue in issues key issue.month() {
+        <th class="left" scope="col">"Left"</th>
+        <th class="back" scope="col">"Back"</th>
+      }
+    </tr>
+  </thead>
+}
+
+view Line(cursor: grid.cursor<ShopRow>, line: Size, row: ShopRow, months: List<YearMonth>) {
+  <tr>
+    <GridCell cursor={cursor} at={Cell { line, column: 0 }} class="shop">
+      {row.name} " " <small>{row.village}</small>
+    </GridCell>
+    for i, month in months key month {
+      issue = book.ledger.issues.get(month) else continue
+      entry = issue.entries.get(row.id)
+      missed = book.forecast.missed(row.id, issue)
+      <GridCell
+        cursor={cursor}
+        at={Cell { line, column: 2 * i + 1 }}
+        class="left"
+        data-outcome={outcome(entry)}
+      >
+        if entry is some(figures) { "{figures.delivered}" }
+      </GridCell>
+      <GridCell
+        cursor={cursor}
+        at={Cell { line, column: 2 * i + 2 }}
+        class="back"
+        data-outcome={outcome(entry)}
+      >
+        if entry is some(figures) {
+          if figures.returned is some(returned) { "{returned}" } else { "?" }
+          if missed > 0 { <sup>"+{missed}"</sup> }
+        }
+      </GridCell>
+    }
+  </tr>
+}
+
+type Outcome = blank | uncollected | sold_out | some_back | many_back
+
+fn outcome(entry: Entry?) -> Outcome {
+  figures = entry else return :blank
+  returned = figures.returned else return :uncollected
+  if figures.is_sellout() { return :sold_out }
+  if returned * 2 >= figures.delivered { :many_back } else { :some_back }
+}
+
+view GridCell(cursor: grid.cursor<ShopRow>, at: Cell, children: view(), ...td) {
+  <td
+    id={cursor.id_of(at)}
+    class.current={cursor.cell == at}
+    aria-selected={cursor.block?.has(at) else false}
+    on.mousedown={cursor.point_at(at, event)}
+    on.pointerenter={cursor.drag_to(at, event)}
+    ...
+  >
+    children()
+  </td>
+}
+
+// These are for all the shops, whichever rows are showing.
+view Totals(issues: List<Issue>) {
+  <tfoot>
+    <tr>
+      <th class="shop" scope="row">"All shops"</th>
+      for issue in issues key issue.month() {
+        <td class="left">"{issue.delivered()}"</td>
+        <td class="back">"{issue.returned()}"</td>
+      }
+    </tr>
+    <tr>
+      <th class="shop" scope="row">"Not collected"</th>
+      for issue in issues key issue.month() {
+        <td class="left" colspan="2">"{issue.still_out()}"</td>
+      }
+    </tr>
+    <tr>
+      <th class="shop" scope="row">"Sold " <small>"and probably missed"</small></th>
+      for issue in issues key issue.month() {
+        missed = book.forecast.missed_in_all(issue)
+        <td class="left" colspan="2">
+          "{issue.sold()}" if missed > 0 { <sup>"+{missed}"</sup> }
+        </td>
+      }
+    </tr>
+  </tfoot>
+}
