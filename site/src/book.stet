@@ -2,17 +2,51 @@
 import locale
 import storage
 import time { YearMonth }
+import extra/undo
 import ./rules/example { example_paper }
 import ./rules/forecast { Forecast }
+import ./rules/ledger { Refusal }
+import ./rules/paper { Paper }
 
 pub var this_month = local_month()
 
-live store = storage.slot("paper", example_paper(@this_month), area: :unsent)
+var history = undo.History<Paper>.new(max_steps: 100)
+
+// Undo would erase another tab's work, so the history ends when one saves.
+live store = storage.slot(
+  "paper",
+  example_paper(@this_month),
+  area: :unsent,
+  on.outside_change: @history.clear(),
+)
 
 pub live paper = @store.value
 pub live ledger = @paper.ledger
 pub live summer = @paper.summer
 pub live forecast = Forecast(@ledger, @summer)
+pub live can_undo = @history.can_undo()
+pub live can_redo = @history.can_redo()
+
+// Makes a change as one step of Undo, and saves it.
+pub fn change(make_change: pure fn(edit Paper) fails Refusal) {
+  before = @store.change(saved => {
+    unchanged = copy saved
+    make_change(edit saved)
+    unchanged
+  })
+
+  if before != @store.value { @history.record(before) }
+}
+
+pub fn undo_change() {
+  var restored = copy @paper
+  if @history.undo(edit restored) { @store.set(restored) }
+}
+
+pub fn redo_change() {
+  var restored = copy @paper
+  if @history.redo(edit restored) { @store.set(restored) }
+}
 
 fn local_month() -> YearMonth {
   today = locale.local_date(Clock.now()) else time.date(Clock.now())

@@ -1,12 +1,52 @@
 // What goes round every screen.
 import icons { Icon }
+import widgets/shortcuts { Command }
+import widgets/tooltips
 import ./book
 
+type Shortcut = undo | redo
+
+const commands = [
+  Command { id: Shortcut.undo, label: "Undo", keys: "mod+z" },
+  Command { id: Shortcut.redo, label: "Redo", keys: "mod+shift+z" },
+  Command { id: Shortcut.redo, label: "Redo", keys: "mod+y" },
+]
+
 pub view Frame(children: view()) {
-  <div class="shell">
+  var listener = shortcuts.Listener()
+
+  <div
+    class="shell"
+    on.keydown={match @listener.press(event, commands) {
+      some(:undo) => book.undo_change()
+      some(:redo) => book.redo_change()
+      none => {}
+    }}
+  >
     <header>
       <a class="brand" href="/"><Icon name={icons.newspaper}/>{book.paper.name}</a>
+      <div class="row">
+        <button
+          class="ghost icon"
+          aria-label="Undo"
+          data-tip="Undo"
+          disabled={not book.can_undo}
+          on.click={book.undo_change()}
+        >
+          <Icon name={icons.undo_2}/>
+        </button>
+        <button
+          class="ghost icon"
+          aria-label="Redo"
+          data-tip="Redo"
+          disabled={not book.can_redo}
+          on.click={book.redo_change()}
+        >
+          <Icon name={icons.redo_2}/>
+        </button>
+      </div>
     </header>
     <main class="flow">children()</main>
+    <tooltips.Tooltips/>
   </div>
 }

@@ -7,8 +7,9 @@ import ../rules/ledger { Ledger }
 
 // The two cells of one square, either of which may be blank.
 pub data Square { month: YearMonth, left: Copies?, back: Copies? }
-  where back is none or left is not none, "there are no returns without a delivery",
-    (back else 0) <= (left else 0), "more can't come back than were left"
+  where back is none or left is not none,
+    "Returns need a delivery. Type the copies that were left first.",
+    (back else 0) <= (left else 0), "Returns can't be more than the copies that were left."
 
 // Leaving no copies is the same as leaving the square blank.
 pub fn Square.entry(self) -> Entry? {
@@ -49,8 +50,16 @@ const month_fields = [
 
 pub fn field_of(month: YearMonth) -> Str { month_fields[month.month - 1] }
 
-pub fn ShopRow.squares(self) -> List<Square> {
+fn ShopRow.squares(self) -> List<Square> {
   [@jan, @feb, @mar, @apr, @may, @jun, @jul, @aug, @sep, @oct, @nov, @dec]
+}
+
+// Writes the squares that an edit has changed, and leaves the rest of the row as the ledger has it.
+pub fn save_row(edit ledger: Ledger, before: ShopRow, after: ShopRow) {
+  unchanged = before.squares()
+  for square in after.squares() {
+    if not unchanged.has(square) { ledger.set_entry(after.id, square.month, square.entry()) }
+  }
 }
 
 // Splits the issues into sheets of at most a year. Both the sheets and their months go from the

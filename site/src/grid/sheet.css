@@ -81,8 +81,41 @@ td[data-outcome=uncollected] { background: var(--hatching); color: var(--muted-f
 table:focus-within td[aria-selected=true] { box-shadow: inset 0 0 0 2rem color-mix(in srgb, var(--ring) 14%, transparent) }
 table:focus-within td.current { box-shadow: inset 0 0 0 2px var(--ring) }
 
+td.current:not(.shop) { position: relative }
+
+td :global(input) {
+  position: absolute;
+  inset: 0;
+  width: 100%;
+  min-width: 0;
+  height: 100%;
+  min-height: 0;
+  padding: 0;
+  border-radius: 0;
+  background: var(--card);
+  text-align: center;
+}
+
+/* It floats, so that a refusal is seen wherever the page has been scrolled to. */
+.news {
+  position: fixed;
+  inset: auto 1rem 1rem;
+  z-index: 10;
+  width: fit-content;
+  margin: 0 auto;
+  padding: 0.6rem 1rem;
+  border-radius: var(--radius);
+  background: var(--foreground);
+  color: var(--background);
+  pointer-events: none;
+}
+
+.news:empty { padding: 0 }
+.sheet:not(:focus-within) + .news { opacity: 0 }
+
 @media (width < 40rem) {
   .sheet { --shop-width: 8.5rem }
+  .news { inset: 4rem 1rem auto }
   th, td { height: 2.5rem }
   .shop small { display: block; line-height: 1.1 }
 }

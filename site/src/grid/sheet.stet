@@ -8,7 +8,7 @@ import ../book
 import ../rules/entry { Entry }
 import ../rules/issue { Issue }
 import ../words
-import ./rows { ShopRow, field_of, rows_of }
+import ./rows { ShopRow, field_of, rows_of, save_row }
 
 pub view Sheet(months: List<YearMonth>) {
   live issues = months.filter_map(month => book.ledger.issues.get(month))
@@ -18,7 +18,7 @@ pub view Sheet(months: List<YearMonth>) {
     columns_for(months),
     is_paged: false,
   )
-  live cursor = grid.cursor(@table, can_edit: (_, _) => false)
+  live cursor = grid.cursor(@table, can_edit: (_, field) => field != "name", on.edit: save(value))
 
   <div class="sheet">
     <table
@@ -29,6 +29,7 @@ pub view Sheet(months: List<YearMonth>) {
       aria-multiselectable="true"
       aria-activedescendant={@cursor.cell.map(cell => @cursor.id_of(cell))}
       on.keydown={_ = @cursor.press(event)}
+      on.paste={@cursor.paste(event)}
       on.pointerup={@cursor.end_drag()}
     >
       <Headings issues={@issues}/>
@@ -41,6 +42,11 @@ pub view Sheet(months: List<YearMonth>) {
       <Totals issues={@issues}/>
     </table>
   </div>
+  <p class="news" role="status">{@cursor.news}</p>
+}
+
+fn save(edits: List<grid.Edit<ShopRow>>) {
+  book.change(paper => for it in edits { save_row(edit paper.ledger, it.before, it.after) })
 }
 
 fn columns_for(months: [YearMonth]) -> List<data_table.Column> {
@@ -122,16 +128,26 @@ fn outcome(entry: Entry?) -> Outcome {
   if returned * 2 >= figures.delivered { :many_back } else { :some_back }
 }
 
+// A finger has no Enter key, so one tap begins an edit.
 view GridCell(cursor: grid.cursor<ShopRow>, at: Cell, children: view(), ...td) {
+  live is_current = cursor.cell == at
+
   <td
     id={cursor.id_of(at)}
-    class.current={cursor.cell == at}
+    class.current={@is_current}
     aria-selected={cursor.block?.has(at) else false}
     on.mousedown={cursor.point_at(at, event)}
     on.pointerenter={cursor.drag_to(at, event)}
+    on.click={if event.touch and cursor.editing is none { cursor.open() }}
+    on.dblclick={if cursor.editing is none { cursor.open() }}
+    on.keydown={cursor.press_in_editor(event)}
     ...
   >
-    children()
+    if @is_current and cursor.editing is some(editing) {
+      <grid.Editor cursor={cursor} editing={editing}/>
+    } else {
+      children()
+    }
   </td>
 }
 

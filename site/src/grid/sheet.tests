@@ -1,0 +1,104 @@
+import test_tabs { BrowserTab, css, open_tab, role }
+import ../fixture { open_paper, row }
+
+with test_tabs
+
+const sheet = "Copies left and back"
+
+// Rows count from 1, and so do the columns after the shop's name.
+fn cell(line: Int, column: Int) -> Text {
+  css("tbody tr:nth-of-type({line}) td:nth-of-type({column + 1})")
+}
+
+fn enter(tab: BrowserTab, line: Int, column: Int, text: Str) {
+  tab.click(cell(line, column))
+  for key in text.chars { tab.press("{key}") }
+  tab.press("enter")
+}
+
+fn january(tab: BrowserTab, line: Int) -> List<Text> { row(tab, line)[1..3] }
+
+test "returns are typed down a column, and kept" {
+  tab = open_paper("/")
+  enter(tab, 2, 2, "12")
+  tab.press("7")
+  tab.press("enter")
+  tab.reload()
+  expect january(tab, 2) == ["25", "12"] and january(tab, 3) == ["8", "7"]
+  expect tab.texts(css("tfoot tr:nth-child(1) td"))[..2] == ["43", "19"]
+}
+
+test "a typed 0 is a sellout, and a cleared cell is uncollected" {
+  tab = open_paper("/")
+  enter(tab, 2, 2, "0")
+  expect tab.attribute(cell(2, 2), "data-outcome") == "sold_out"
+  tab.click(cell(2, 2))
+  tab.press("delete")
+  expect january(tab, 2) == ["25", "?"]
+  expect tab.attribute(cell(2, 2), "data-outcome") == "uncollected"
+}
+
+test "returns above the delivery are refused, whichever of the two is typed" {
+  tab = open_paper("/")
+  (column, text) = each((2, "9"), (1, "5"))
+  enter(tab, 3, column, text)
+  expect tab.is_visible("Returns can't be more than the copies that were left.")
+  tab.press("escape")
+  expect january(tab, 3) == ["8", "6"] and tab.is_disabled("Undo")
+}
+
+test "what isn't a count is refused" {
+  tab = open_paper("/")
+  enter(tab, 2, 2, each("x", "-1", "2.5", "10000"))
+  expect tab.count(css("input[aria-invalid=true]")) == 1
+  tab.click(cell(1, 3))
+  tab.reload()
+  expect january(tab, 2) == ["25", "?"]
+}
+
+test "a shop that was left nothing hasn't sold out" {
+  tab = open_paper("/")
+  enter(tab, 1, 1, "0")
+  expect january(tab, 1) == ["", ""]
+  enter(tab, 1, 2, "0")
+  expect tab.is_visible("Returns need a delivery. Type the copies that were left first.")
+}
+
+test "a block is pasted from a spreadsheet as one step, and its blanks stay uncollected" {
+  tab = open_paper("/")
+  tab.click(cell(1, 1))
+  tab.paste(css("[role=grid]"), "14\t\n30\t2\n")
+  expect january(tab, 1) == ["14", "?"] and january(tab, 2) == ["30", "2"]
+  tab.press("ctrl+z")
+  expect january(tab, 1) == ["10", "0+5"] and january(tab, 2) == ["25", "?"]
+  tab.click("Redo")
+  expect january(tab, 1) == ["14", "?"] and tab.is_disabled("Redo")
+}
+
+test "a paste with one bad row changes nothing" {
+  tab = open_paper("/")
+  tab.click(cell(1, 1))
+  tab.paste(css("[role=grid]"), "14\t1\n3\t4\n")
+  expect tab.has_text(css(".news"), "Nothing was changed. In Siop y Cei")
+  expect january(tab, 1) == ["10", "0+5"]
+}
+
+test "an entry is kept when another cell is clicked" {
+  tab = open_paper("/")
+  tab.double_click(cell(2, 2))
+  tab.type("Jan 2027 back", "3")
+  tab.click(cell(1, 3))
+  expect january(tab, 2) == ["25", "3"]
+}
+
+test "two tabs keep each other's figures, and Undo doesn't erase them" {
+  first = open_paper("/")
+  second = open_tab("/")
+  enter(first, 3, 2, "1")
+  first.click(cell(2, 2))
+  first.press("3")
+  enter(second, 2, 4, "9")
+  expect first.is_disabled("Undo")
+  first.press("enter")
+  expect row(second, 2)[1..5] == ["25", "3", "30", "9"] and january(second, 3) == ["8", "1"]
+}
