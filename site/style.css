@@ -9,7 +9,8 @@
   --radius: 6px;
   --page: light-dark(#faf7f0, #161513);
   --rule: light-dark(#d3ccbd, #47433c);
-  --sold: light-dark(#2f7d5f, #58b890);
+  --sold: light-dark(#3f9873, #4aa580);
+  --promised: light-dark(#14432f, #b5ead3);
   --hidden: light-dark(#d8543f, #ec7a66);
   --hidden-ink: light-dark(#a82c1a, #ffab9b);
   --hidden-tint: light-dark(#fde0d6, #4b251e);
@@ -23,7 +24,17 @@
   .shell > header { border-bottom: 3px double var(--rule); background: var(--page) }
 }
 
-main.flow { max-width: 84rem }
+main.flow { max-width: 84rem; --gap: 1.25rem }
+
+@media screen and (width >= 64rem) {
+  .shell > header { padding-inline: max(2.5rem, (100% - 79rem) / 2) }
+}
+
 .brand { font-family: var(--font-heading); font-size: 1.35rem; font-weight: 700 }
 h1 { font-size: 1.9rem }
-h2 { font-size: 1.3rem }
+h2 { font-family: var(--font-heading); font-size: 1.35rem; font-weight: 700 }
+
+.card { border-color: var(--rule) }
+.fields { display: grid; grid-template-columns: repeat(auto-fill, minmax(9rem, 1fr)); gap: 0.75rem 1rem; align-items: end }
+.fields :is(input:not([type=checkbox]), select) { width: 100%; min-width: 0 }
+.fields .tick { padding-bottom: 0.35rem }

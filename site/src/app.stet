@@ -1,7 +1,8 @@
 // A grid of a community paper's deliveries and returns, which divides its next print run.
 import calls { CallError }
 import ./frame { Frame }
-import ./grid/screen
+import ./grid/grid_screen
+import ./plan/plan_screen
 
 view NotFound(error: CallError) at else in Frame {
   <title>"Not found"</title>

@@ -1,5 +1,6 @@
 // What goes round every screen.
 import icons { Icon }
+import router
 import widgets/shortcuts { Command }
 import widgets/tooltips
 import ./book
@@ -25,6 +26,10 @@ pub view Frame(children: view()) {
   >
     <header>
       <a class="brand" href="/"><Icon name={icons.newspaper}/>{book.paper.name}</a>
+      <nav>
+        <NavLink to="/" section="" icon={icons.grid_3x3}>"Grid"</NavLink>
+        <NavLink to="/plan" section="plan" icon={icons.split}>"Next issue"</NavLink>
+      </nav>
       <div class="row">
         <button
           class="ghost icon"
@@ -49,4 +54,12 @@ pub view Frame(children: view()) {
     <main class="flow">children()</main>
     <tooltips.Tooltips/>
   </div>
+}
+
+view NavLink(to: Href, section: Str, icon: icons.Drawing, children: view()) {
+  live is_current = (router.segments().first() else "") == section
+
+  <a href={to} aria-current={if @is_current { "page" }}>
+    <Icon name={icon}/>children()
+  </a>
 }

@@ -1,6 +1,7 @@
 // How months, money and chances are written.
 import time { Month, YearMonth }
 import ./rules/issue { Edition }
+import ./rules/odds { Chance, certain }
 
 const english_months = [
   "January", "February", "March", "April", "May", "June",
@@ -18,4 +19,19 @@ pub fn copies(count: Int) -> Text { count.with_noun("copy", "copies") }
 // Says why an issue is special.
 pub fn occasion(edition: Edition) -> Str {
   if edition.note.is_blank() { "Special" } else { edition.note }
+}
+
+// A forecast is never sure, so it doesn't say 0% or 100%.
+pub fn percent(chance: Chance) -> Text {
+  whole = (chance * 100 + certain / 2) / certain
+  if whole < 1 { "under 1%" } else if whole > 99 { "over 99%" } else { "{whole}%" }
+}
+
+// Rounds expected sales, which are in millionths, to whole copies.
+pub fn whole_copies(sales: Int) -> Int { (sales.abs() + certain / 2) / certain }
+
+pub fn rounded(amount: F64) -> Int { amount.round().to_int_clamped() }
+
+pub fn signed(count: Int) -> Text {
+  if count > 0 { "+{count}" } else if count < 0 { "−{-count}" } else { "0" }
 }

@@ -134,6 +134,7 @@ view GridCell(cursor: grid.cursor<ShopRow>, at: Cell, children: view(), ...td) {
 
   <td
     id={cursor.id_of(at)}
+    role="gridcell"
     class.current={@is_current}
     aria-selected={cursor.block?.has(at) else false}
     on.mousedown={cursor.point_at(at, event)}

@@ -76,7 +76,7 @@ pub fn example_paper(latest: YearMonth) -> Paper {
   }
 
   draft = edition_in(month_after(latest))
-  Paper { name: "Cloch y Glannau", ledger, draft, run: 900, summer, is_example: true }
+  Paper { name: "Cloch y Glannau", ledger, draft, run: 800, summer, is_example: true }
 }
 
 fn edition_in(month: YearMonth) -> Edition {

@@ -8,7 +8,7 @@ pub type Batch = Int where 1 <= it <= 1_000, "must be a whole number from 1 to 1
 
 // `takings` is what the paper gets for a copy that a shop sells, and `copy_cost` is what the
 // printer asks for each further copy. The run can only change by a whole number of batches.
-pub data Prices { takings: Price = 0.85, copy_cost: Price = 0.30, batch: Batch = 25 }
+pub data Prices { takings: Price = 0.85, copy_cost: Price = 0.20, batch: Batch = 25 }
 
 // `committed` copies are printed whatever happens, and `spare` has the odds of those after them.
 pub data Outlook { committed: Copies, spare: Odds, prices: Prices }

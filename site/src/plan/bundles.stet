@@ -1,0 +1,96 @@
+// Each shop's bundle, and the chances that decided it.
+import fields
+import extra/data_table
+import ../book
+import ../odds_strip { OddsStrip }
+import ../rules/issue { Issue, ShopId }
+import ../rules/odds { Chance }
+import ../rules/readings { readings_of }
+import ../words
+import ./plan
+
+// `last_copy` is the chance that the whole bundle sells.
+pub data BundleRow {
+  id: ShopId,
+  name: Text,
+  village: Text,
+  is_guess: Bool,
+  demand: Int,
+  minimum: Int,
+  copies: Int,
+  change: Int,
+  last_copy: Chance?,
+}
+
+pub BundleRow is fields.Fields
+
+const columns = [
+  data_table.column("name", "Shop", width: 250),
+  data_table.column("demand", "Likely demand", width: 120),
+  data_table.column("minimum", "Promised", width: 96),
+  data_table.column("copies", "Bundle", width: 80, cell_class: "card-top"),
+  data_table.column("change", "Change", width: 84),
+  data_table.column(
+    "odds",
+    "Each copy's chance of selling",
+    cell_class: "wide-only",
+    has_data: false,
+  ),
+  data_table.column("last_copy", "Last copy", width: 100),
+]
+
+pub view Bundles(issue: Issue) {
+  live previous = book.ledger.latest_month().map(month => book.ledger.issues[month])
+  live rows = book.ledger.open_shops().map(id => {
+    shop = book.ledger.shops[id]
+    copies = issue.bundle(id)
+    BundleRow {
+      id,
+      name: shop.name,
+      village: shop.village,
+      is_guess: readings_of(book.ledger, id).is_empty(),
+      demand: words.rounded(book.forecast.demand(id, issue.edition).mean()),
+      minimum: shop.minimum,
+      copies,
+      change: copies - (@previous?.bundle(id) else 0),
+      last_copy: if copies > 0 { plan.odds[id].after(copies - 1) } else { none },
+    }
+  })
+
+  live table = data_table.table(@rows, row => "{row.id}", columns, is_paged: false)
+  live expected = @rows.sum(row => plan.odds[row.id].sales(row.copies))
+
+  // All the strips have one scale, with room for some copies that weren't given.
+  live slots = (@rows.map(row => row.copies).max() else 0) + 12
+
+  <section class="card stack">
+    <hgroup>
+      <h2>"The bundles"</h2>
+      <p class="expected">
+        "Of {words.copies(issue.delivered())} in the shops, about {words.whole_copies(@expected).with_commas()} should sell."
+        if @previous is some(last) { " Each change is from {words.long_month(last.month())}." }
+      </p>
+    </hgroup>
+    <data_table.Table table={@table} label="Bundles">
+      view cell(row, field) { <BundleCell row={row} field={field} slots={@slots}/> }
+    </data_table.Table>
+  </section>
+}
+
+view BundleCell(row: BundleRow, field: Str, slots: Int) {
+  match field {
+    "name" => <span>{row.name} " " <span class="muted">{row.village}</span></span>
+    "demand" => <span>
+      if row.is_guess { <span class="badge">"Guess"</span> " " } "{row.demand}"
+    </span>
+    "minimum" => if row.minimum > 0 { "{row.minimum}" } else { <span class="muted">"–"</span> }
+    "copies" => <strong class="bundle">"{row.copies}"</strong>
+    "change" => <span class.up={row.change > 0} class.muted={row.change <= 0}>
+      {words.signed(row.change)}
+    </span>
+    "odds" => if plan.odds.get(row.id) is some(odds) {
+      <OddsStrip odds={odds} minimum={row.minimum} copies={row.copies} slots={slots}/>
+    }
+    else => if row.last_copy is some(chance) { {words.percent(chance)} }
+  }
+}

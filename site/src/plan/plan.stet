@@ -1,0 +1,19 @@
+// The plan for the next issue, which follows the paper as it changes.
+import ../book
+import ../rules/division { Problem, divide }
+import ../rules/entry { Copies }
+import ../rules/issue { Edition, Issue }
+
+pub type Outcome = divided(Issue) | refused(Problem)
+
+pub live edition = book.paper.next_edition()
+pub live run = book.paper.run
+pub live odds = book.forecast.odds(@edition)
+
+pub live outcome = Outcome.divided(divide(book.ledger, @edition, @run, @odds)) catch problem {
+  Outcome.refused(problem)
+}
+
+pub fn set_edition(changed: Edition) { book.change(paper => paper.draft = copy changed) }
+
+pub fn set_run(copies: Copies) { book.change(paper => paper.run = copies) }

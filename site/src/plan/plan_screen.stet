@@ -1,0 +1,49 @@
+import ../book
+import ../frame { Frame }
+import ../rules/division { Problem }
+import ../rules/entry { Copies, max_copies }
+import ../words
+import ./bundles { Bundles }
+import ./plan
+import ./run_bar { RunBar }
+import ./run_form { RunForm }
+
+pub view PlanScreen() at "/plan" in Frame {
+  <title>"Next issue · {book.paper.name}"</title>
+  <header>
+    <hgroup>
+      <h1>"Dividing {words.long_month(plan.edition.month)}"</h1>
+      <p>"Promises are kept first. Then each next copy goes to the shop likeliest to sell it."</p>
+    </hgroup>
+  </header>
+  <div class="columns" style.--column-width="26rem">
+    <section class="card stack">
+      <h2>"The print run"</h2>
+      <RunForm/>
+      match plan.outcome {
+        :divided(issue) => <RunBar issue={issue}/>
+        :refused(problem) => <Refusal problem={problem}/>
+      }
+    </section>
+  </div>
+  if plan.outcome is :divided(issue) { <Bundles issue={issue}/> }
+}
+
+view Refusal(problem: Problem) {
+  <div class="alert danger" role="alert">
+    match problem {
+      :no_shops => <p>"There are no shops to deliver to."</p>
+      :too_short(needed) => {
+        <p>
+          "Subscriptions, reserved copies and promises need {words.copies(needed)}, "
+          "which is {(needed - plan.run).with_commas()} more than this run. "
+          if Copies.of(needed) is some(run) {
+            <button class="link" on.click={plan.set_run(run)}>"Print {run.with_commas()}"</button>
+          } else {
+            "The longest run is {max_copies.with_commas()}."
+          }
+        </p>
+      }
+    }
+  </div>
+}

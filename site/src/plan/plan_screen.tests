@@ -1,0 +1,83 @@
+// The chances and sales that these tests expect were worked out by a separate program.
+import test_tabs { BrowserTab, css, role }
+import ../fixture { open_paper, row, small_paper }
+import ../rules/ledger { Shop }
+
+with test_tabs
+
+fn set(tab: BrowserTab, field: Str, text: Str) {
+  tab.type(field, text)
+  tab.press("enter")
+}
+
+fn bundles(tab: BrowserTab) -> List<Text> { tab.texts(css(".bundle")) }
+
+fn sum(tab: BrowserTab) -> List<Text> { tab.texts(css(".run dd")) }
+
+test "the run is divided, and adds up" {
+  tab = open_paper("/plan")
+  expect tab.is_visible("Dividing February 2027")
+  expect sum(tab) == ["20", "5", "8", "27", "60"]
+  expect row(tab, 1) == ["Y Becws Trefelin", "13", "–", "10", "0", "", "79%"]
+  expect row(tab, 2) == ["Siop y Cei Abergwylan", "20", "–", "17", "−8", "", "76%"]
+  expect row(tab, 3) == ["Y Neuadd Bwlch Du", "2", "8", "8", "0", "", "under 1%"]
+  expect tab.texts(css(".expected"))
+    == ["Of 35 copies in the shops, about 28 should sell. Each change is from January 2027."]
+}
+
+fn bars_in(tab: BrowserTab, line: Int, kind: Str) -> Int {
+  path = tab.attribute(css("tbody tr:nth-of-type({line}) path.{kind}"), "d") else ""
+  path.bytes.count(byte => byte == 'M')
+}
+
+test "a strip has a bar for each copy in the bundle" {
+  tab = open_paper("/plan")
+  expect [1, 2, 3].map(line => bars_in(tab, line, "shared")) == [10, 17, 0]
+  expect [1, 2, 3].map(line => bars_in(tab, line, "promised")) == [0, 0, 8]
+}
+
+test "the bundles follow the run, the subscriptions and the reserved copies" {
+  tab = open_paper("/plan")
+  set(tab, "Print run", "80")
+  expect bundles(tab) == ["20", "27", "8"]
+  set(tab, "Subscriptions", "27")
+  set(tab, "Reserved", "8")
+  tab.reload()
+  expect bundles(tab) == ["15", "22", "8"] and sum(tab) == ["27", "8", "8", "37", "80"]
+}
+
+test "a run that would break a promise isn't divided" {
+  tab = open_paper("/plan")
+  set(tab, "Print run", "30")
+  expect tab.has_text(role(:alert), "need 33 copies, which is 3 more than this run.")
+  expect bundles(tab).is_empty()
+  tab.click("Print 33")
+  expect bundles(tab) == ["0", "0", "8"]
+}
+
+test "a run that isn't a count leaves the plan alone" {
+  tab = open_paper("/plan")
+  tab.type("Print run", each("", "lots", "-5", "10000"))
+  tab.focus("Reserved")
+  expect tab.value("Print run") == "60" and bundles(tab) == ["10", "17", "8"]
+}
+
+test "a special issue raises every shop's demand" {
+  tab = open_paper("/plan")
+  tab.click("Special issue")
+  expect [1, 2, 3].map(line => row(tab, line)[1]) == ["17", "26", "3"]
+}
+
+test "a summer issue moves copies to the shop with visitors" {
+  tab = open_paper("/plan")
+  tab.type("Month", "August 2027")
+  expect tab.is_visible("Dividing August 2027")
+  expect bundles(tab) == ["8", "19", "8"] and row(tab, 2)[1] == "32"
+}
+
+test "a new shop's demand is marked as a guess" {
+  var paper = small_paper()
+  paper.ledger.add_shop(Shop { name: "Siop Newydd" })
+  tab = open_paper("/plan", paper)
+  expect tab.count(css(".badge")) == 1 and row(tab, 4)[1] == "Guess 10"
+}
