@@ -12,9 +12,15 @@ pub view OddsStrip(odds: Odds, minimum: Int, copies: Int, slots: Int) {
   >
     <path class="promised" d={bars(odds, 0, minimum)}/>
     <path class="shared" d={bars(odds, minimum, copies)}/>
-    <path class="withheld" d={bars(odds, copies, min(slots, odds.chances.size))}/>
+    <path
+      class="withheld"
+      d={bars(odds, copies, min(slots, odds.chances.count(chance => chance >= faint)))}
+    />
   </svg>
 }
+
+// A copy that isn't in the bundle is only drawn if it has this much of a chance.
+const faint = certain / 50
 
 // Even a hopeless copy gets a stub, so that a promise can be seen.
 const least_height = 6

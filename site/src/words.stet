@@ -2,6 +2,7 @@
 import time { Month, YearMonth }
 import ./rules/issue { Edition }
 import ./rules/odds { Chance, certain }
+import ./rules/outlook { Pounds }
 
 const english_months = [
   "January", "February", "March", "April", "May", "June",
@@ -34,4 +35,17 @@ pub fn rounded(amount: F64) -> Int { amount.round().to_int_clamped() }
 
 pub fn signed(count: Int) -> Text {
   if count > 0 { "+{count}" } else if count < 0 { "−{-count}" } else { "0" }
+}
+
+// The sentence around it says whether it's a gain or a loss.
+pub fn money(amount: Pounds) -> Text { "£{amount.abs()}" }
+
+pub fn signed_money(amount: Pounds) -> Text {
+  if amount > 0 {
+    "+{money(amount)}"
+  } else if amount < 0 {
+    "−{money(amount)}"
+  } else {
+    money(amount)
+  }
 }

@@ -25,18 +25,18 @@ pub data BundleRow {
 pub BundleRow is fields.Fields
 
 const columns = [
-  data_table.column("name", "Shop", width: 250),
-  data_table.column("demand", "Likely demand", width: 120),
-  data_table.column("minimum", "Promised", width: 96),
-  data_table.column("copies", "Bundle", width: 80, cell_class: "card-top"),
-  data_table.column("change", "Change", width: 84),
+  data_table.column("name", "Shop", width: 240),
+  data_table.column("demand", "Likely demand", width: 140),
+  data_table.column("minimum", "Promised", width: 110),
+  data_table.column("copies", "Bundle", width: 96, cell_class: "card-top"),
+  data_table.column("change", "Change", width: 100),
   data_table.column(
     "odds",
     "Each copy's chance of selling",
     cell_class: "wide-only",
     has_data: false,
   ),
-  data_table.column("last_copy", "Last copy", width: 100),
+  data_table.column("last_copy", "Last copy", width: 110),
 ]
 
 pub view Bundles(issue: Issue) {

@@ -1,8 +1,10 @@
 // The plan for the next issue, which follows the paper as it changes.
 import ../book
-import ../rules/division { Problem, divide }
+import ../rules/division { Problem, committed, divide, outlets_of }
 import ../rules/entry { Copies }
 import ../rules/issue { Edition, Issue }
+import ../rules/outlook { Outlook }
+import ../rules/sharing { spare_odds }
 
 pub type Outcome = divided(Issue) | refused(Problem)
 
@@ -12,6 +14,17 @@ pub live odds = book.forecast.odds(@edition)
 
 pub live outcome = Outcome.divided(divide(book.ledger, @edition, @run, @odds)) catch problem {
   Outcome.refused(problem)
+}
+
+// There's no outlook while the run can't be divided.
+pub live outlook = if @outcome is :divided(_) {
+  some(Outlook {
+    committed: committed(book.ledger, @edition),
+    spare: spare_odds(outlets_of(book.ledger, @odds)),
+    prices: book.paper.prices,
+  })
+} else {
+  none
 }
 
 pub fn set_edition(changed: Edition) { book.change(paper => paper.draft = copy changed) }

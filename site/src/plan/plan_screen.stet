@@ -3,6 +3,7 @@ import ../frame { Frame }
 import ../rules/division { Problem }
 import ../rules/entry { Copies, max_copies }
 import ../words
+import ./advice { Advice }
 import ./bundles { Bundles }
 import ./plan
 import ./run_bar { RunBar }
@@ -25,6 +26,7 @@ pub view PlanScreen() at "/plan" in Frame {
         :refused(problem) => <Refusal problem={problem}/>
       }
     </section>
+    if plan.outlook is some(outlook) { <Advice outlook={outlook} run={plan.run}/> }
   </div>
   if plan.outcome is :divided(issue) { <Bundles issue={issue}/> }
 }
