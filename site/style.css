@@ -38,3 +38,9 @@ h2 { font-family: var(--font-heading); font-size: 1.35rem; font-weight: 700 }
 .fields { display: grid; grid-template-columns: repeat(auto-fill, minmax(9rem, 1fr)); gap: 0.75rem 1rem; align-items: end }
 .fields :is(input:not([type=checkbox]), select) { width: 100%; min-width: 0 }
 .fields .tick { padding-bottom: 0.35rem }
+
+@media print {
+  .shell > header, .screen-only { display: none }
+  .shell, main.flow { display: block; min-height: 0; max-width: none; margin: 0; padding: 0 }
+  main.flow > * { margin: 0 }
+}

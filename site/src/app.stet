@@ -2,6 +2,7 @@
 import calls { CallError }
 import ./frame { Frame }
 import ./grid/grid_screen
+import ./labels/labels_screen
 import ./plan/plan_screen
 
 view NotFound(error: CallError) at else in Frame {

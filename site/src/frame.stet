@@ -2,6 +2,7 @@
 import icons { Icon }
 import router
 import widgets/shortcuts { Command }
+import widgets/toasts
 import widgets/tooltips
 import ./book
 
@@ -29,6 +30,7 @@ pub view Frame(children: view()) {
       <nav>
         <NavLink to="/" section="" icon={icons.grid_3x3}>"Grid"</NavLink>
         <NavLink to="/plan" section="plan" icon={icons.split}>"Next issue"</NavLink>
+        <NavLink to="/labels" section="labels" icon={icons.tags}>"Labels"</NavLink>
       </nav>
       <div class="row">
         <button
@@ -52,6 +54,7 @@ pub view Frame(children: view()) {
       </div>
     </header>
     <main class="flow">children()</main>
+    <toasts.ToastList/>
     <tooltips.Tooltips/>
   </div>
 }

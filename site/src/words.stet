@@ -9,11 +9,18 @@ const english_months = [
   "July", "August", "September", "October", "November", "December",
 ]
 
+const welsh_months = [
+  "Ionawr", "Chwefror", "Mawrth", "Ebrill", "Mai", "Mehefin",
+  "Gorffennaf", "Awst", "Medi", "Hydref", "Tachwedd", "Rhagfyr",
+]
+
 pub fn month_name(month: Month) -> Str { english_months[month - 1] }
 
 pub fn long_month(month: YearMonth) -> Text { "{month_name(month.month)} {month.year}" }
 
 pub fn short_month(month: YearMonth) -> Text { "{month_name(month.month)[..3]} {month.year}" }
+
+pub fn welsh_month(month: YearMonth) -> Text { "{welsh_months[month.month - 1]} {month.year}" }
 
 pub fn copies(count: Int) -> Text { count.with_noun("copy", "copies") }
 

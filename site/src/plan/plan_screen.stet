@@ -1,3 +1,6 @@
+import icons { Icon }
+import router
+import widgets/toasts
 import ../book
 import ../frame { Frame }
 import ../rules/division { Problem }
@@ -16,6 +19,11 @@ pub view PlanScreen() at "/plan" in Frame {
       <h1>"Dividing {words.long_month(plan.edition.month)}"</h1>
       <p>"Promises are kept first. Then each next copy goes to the shop likeliest to sell it."</p>
     </hgroup>
+    if plan.outcome is :divided(_) {
+      <button class="primary" on.click={record()}>
+        <Icon name={icons.tags}/>"Record and make labels"
+      </button>
+    }
   </header>
   <div class="columns" style.--column-width="26rem">
     <section class="card stack">
@@ -29,6 +37,17 @@ pub view PlanScreen() at "/plan" in Frame {
     if plan.outlook is some(outlook) { <Advice outlook={outlook} run={plan.run}/> }
   </div>
   if plan.outcome is :divided(issue) { <Bundles issue={issue}/> }
+}
+
+// It reads the plan afresh, since a field that was being typed in has only just been saved.
+fn record() {
+  :divided(issue) = copy plan.outcome else return
+  book.change(paper => paper.ledger.add_issue(copy issue))
+  toasts.show(
+    "{words.long_month(issue.month())} is in the grid, ready for its returns.",
+    kind: :success,
+  )
+  router.push("/labels")
 }
 
 view Refusal(problem: Problem) {

@@ -1,0 +1,69 @@
+// A label for each bundle, in Welsh first. They fit A4 sheets of 14, each 99.1 by 38.1 mm.
+import ../book
+import ../rules/issue { Edition }
+import ../words
+import ./rounds { Round }
+
+const labels_per_sheet = 14
+
+// `place` says where a bundle comes in its round.
+data Label { title: Text, detail: Text, place: Text = "", copies: Int, is_for_sale: Bool = false }
+
+// The subscriptions and the reserved copies get labels too, so the labels add up to the run.
+fn labels_for(edition: Edition, rounds: [Round]) -> List<Label> {
+  var labels = List<Label>()
+  for round in rounds {
+    bundles = round.bundles()
+    for i, stop in bundles {
+      place = "{round.volunteer} {i + 1}/{bundles.size}".trim()
+      labels.push(Label {
+        title: stop.shop.name,
+        detail: stop.shop.village,
+        place,
+        copies: stop.copies,
+        is_for_sale: true,
+      })
+    }
+  }
+
+  labels.push(Label {
+    title: "Tanysgrifiadau",
+    detail: "Subscriptions",
+    copies: edition.subscriptions,
+  })
+
+  labels.push(Label { title: "Wrth gefn", detail: "Reserved", copies: edition.reserved })
+  labels.filter(label => label.copies > 0)
+}
+
+pub view Labels(edition: Edition, rounds: List<Round>) {
+  live labels = labels_for(edition, rounds)
+
+  <div class="pages">
+    for number, sheet in @labels.chunks(labels_per_sheet) key number {
+      <ul class="page light" aria-label="Sheet {number + 1}">
+        for i, label in sheet key i { <Sticker label={label} edition={edition}/> }
+      </ul>
+    }
+  </div>
+}
+
+view Sticker(label: Label, edition: Edition) {
+  <li>
+    <div class="address">
+      <p class="masthead">"{book.paper.name} · {words.welsh_month(edition.month)}"</p>
+      <p class="title">{label.title}</p>
+      <p class="detail">{label.detail}</p>
+      if label.is_for_sale {
+        <p class="unsold"><span lang="cy">"Heb eu gwerthu"</span> " / Unsold"</p>
+      }
+    </div>
+    <div class="count">
+      <p class="place">{label.place}</p>
+      <p class="copies">"{label.copies}"</p>
+      <p class="unit">
+        <span lang="cy">"copi"</span> if label.copies == 1 { " / copy" } else { " / copies" }
+      </p>
+    </div>
+  </li>
+}

@@ -1,0 +1,56 @@
+// Labels are only made from the grid, so what's packed is always what was recorded.
+import icons { Icon }
+import time { YearMonth }
+import ../book
+import ../frame { Frame }
+import ../plan/plan
+import ../rules/issue { Issue }
+import ../words
+import ./labels { Labels }
+import ./rounds { rounds_of }
+
+pub view LabelsScreen(edit month: YearMonth? = none) at "/labels" in Frame {
+  live issue = issue_to_show(@month)
+
+  <title>"Labels · {book.paper.name}"</title>
+  <header class="screen-only">
+    <hgroup>
+      <h1>
+        "Labels" if @issue is some(shown) { " for {words.long_month(shown.month())}" }
+      </h1>
+      <p>
+        if @issue is some(shown) { <span class="packing">{packing_note(shown)}</span> " " }
+        "For {words.long_month(plan.edition.month)}, "
+        <a href="/plan">"divide the run"</a>
+        " and record it first."
+      </p>
+    </hgroup>
+    if @issue is some(shown) {
+      <div class="row">
+        <select aria-label="Issue" value={shown.month()} on.change={@month = value}>
+          for choice in reverse book.ledger.months() key choice {
+            <option value="{choice}">{words.long_month(choice)}</option>
+          }
+        </select>
+        <button class="primary" on.click={Window.print()}>
+          <Icon name={icons.printer}/>"Print"
+        </button>
+      </div>
+    }
+  </header>
+  if @issue is some(shown) {
+    <Labels edition={shown.edition} rounds={rounds_of(book.ledger, shown)}/>
+  } else {
+    <p class="empty">"No issue has been recorded yet."</p>
+  }
+}
+
+// It's the latest, unless the address names another that's in the grid.
+fn issue_to_show(month: YearMonth?) -> Issue? {
+  if month is some(named) and book.ledger.issues.get(named) is some(issue) { return issue }
+  book.ledger.issues.get(try book.ledger.latest_month())
+}
+
+fn packing_note(issue: Issue) -> Text {
+  "{words.copies(issue.printed())} in all, with {issue.entries.size.with_noun("bundle", "bundles")} for shops."
+}

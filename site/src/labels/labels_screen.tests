@@ -1,0 +1,72 @@
+import test_tabs { css }
+import ../fixture { month, open_paper, row, small_paper }
+import ../rules/paper { Paper }
+
+with test_tabs
+
+test "recording the plan makes its labels, which add up to the run" {
+  tab = open_paper("/plan")
+  tab.click("Record and make labels")
+  expect tab.is_visible("Labels for February 2027")
+  expect tab.texts(css(".page .title"))
+    == ["Y Becws", "Y Neuadd", "Siop y Cei", "Tanysgrifiadau", "Wrth gefn"]
+  expect tab.texts(css(".page .copies")) == ["10", "8", "17", "20", "5"]
+  expect tab.texts(css(".page .place"))[..3] == ["Mair 1/2", "Mair 2/2", "Huw 1/1"]
+  expect tab.texts(css(".masthead"))[0] == "Y Gloch · Chwefror 2027"
+  expect tab.texts(css(".packing")) == ["60 copies in all, with 3 bundles for shops."]
+}
+
+test "recorded bundles are uncollected, and the plan moves on to the next month unchanged" {
+  tab = open_paper("/plan")
+  tab.double_click("Record and make labels")
+  tab.click("Grid")
+  expect tab.texts(css("th.issue"))[..2] == ["Feb 2027", "Jan 2027"]
+  expect [1, 2, 3].map(line => row(tab, line)[1..3].join(" ")) == ["10 ?", "17 ?", "8 ?"]
+  tab.click("Next issue")
+  expect tab.is_visible("Dividing March 2027") and tab.texts(css(".bundle")) == ["10", "17", "8"]
+  tab.click("Undo")
+  expect tab.is_visible("Dividing February 2027")
+}
+
+test "a run that's still being typed is the one that's recorded" {
+  tab = open_paper("/plan")
+  tab.type("Print run", "70")
+  tab.click("Record and make labels")
+  expect tab.texts(css(".page .copies")) == ["15", "8", "22", "20", "5"]
+}
+
+test "a run that's too short can't be recorded" {
+  tab = open_paper("/plan")
+  tab.type("Print run", "10")
+  tab.press("enter")
+  expect not tab.is_visible("Record and make labels")
+}
+
+test "a shop that gets no copies gets no label" {
+  tab = open_paper("/plan", Paper { ..small_paper(), run: 33 })
+  tab.click("Record and make labels")
+  expect tab.texts(css(".page .title")) == ["Y Neuadd", "Tanysgrifiadau", "Wrth gefn"]
+}
+
+test "an earlier issue's labels can be printed again" {
+  tab = open_paper("/labels")
+  tab.type("Issue", "December 2026")
+  expect tab.texts(css(".page .copies")) == ["12", "8", "30", "20", "5"]
+}
+
+test "a paper with no issues has no labels" {
+  tab = open_paper("/labels", Paper.blank("Y Gloch", month(2027, 4)))
+  expect tab.is_visible("No issue has been recorded yet.")
+}
+
+test "a printout has just the labels, at their size" {
+  tab = open_paper("/labels")
+  tab.set_printing(true)
+  expect not tab.is_visible("Print") and not tab.is_visible("Undo")
+  label = tab.bounding_boxes(css(".page li"))[0]
+  pixels_per_mm = 96.0 / 25.4
+  expect (label.width / pixels_per_mm).is_near(99.1, 0.1)
+    and (label.height / pixels_per_mm).is_near(38.1, 0.1)
+  expect (label.y / pixels_per_mm).is_near(15.1, 0.1)
+    and (label.x / pixels_per_mm).is_near(4.65, 0.1)
+}
