@@ -40,7 +40,7 @@ h2 { font-family: var(--font-heading); font-size: 1.35rem; font-weight: 700 }
 .fields .tick { padding-bottom: 0.35rem }
 
 @media print {
-  .shell > header, .screen-only { display: none }
+  .shell > header, .screen-only, .toasts { display: none }
   .shell, main.flow { display: block; min-height: 0; max-width: none; margin: 0; padding: 0 }
-  main.flow > * { margin: 0 }
+  main.flow > * { margin: 0; padding: 0 }
 }

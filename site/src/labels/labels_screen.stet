@@ -1,22 +1,32 @@
 // Labels are only made from the grid, so what's packed is always what was recorded.
 import icons { Icon }
 import time { YearMonth }
+import widgets/tabs
 import ../book
 import ../frame { Frame }
 import ../plan/plan
 import ../rules/issue { Issue }
 import ../words
 import ./labels { Labels }
+import ./round_sheets { RoundSheets }
 import ./rounds { rounds_of }
 
-pub view LabelsScreen(edit month: YearMonth? = none) at "/labels" in Frame {
+pub table Printout | title: Str {
+  labels           | "Labels"
+  rounds           | "Round sheets"
+}
+
+pub view LabelsScreen(
+  edit month: YearMonth? = none,
+  edit show: Printout = :labels,
+) at "/labels" in Frame {
   live issue = issue_to_show(@month)
 
   <title>"Labels · {book.paper.name}"</title>
   <header class="screen-only">
     <hgroup>
       <h1>
-        "Labels" if @issue is some(shown) { " for {words.long_month(shown.month())}" }
+        {@show.title} if @issue is some(shown) { " for {words.long_month(shown.month())}" }
       </h1>
       <p>
         if @issue is some(shown) { <span class="packing">{packing_note(shown)}</span> " " }
@@ -39,7 +49,23 @@ pub view LabelsScreen(edit month: YearMonth? = none) at "/labels" in Frame {
     }
   </header>
   if @issue is some(shown) {
-    <Labels edition={shown.edition} rounds={rounds_of(book.ledger, shown)}/>
+    rounds = rounds_of(book.ledger, shown)
+    <tabs.Tabs
+      id="printouts"
+      class="screen-only"
+      aria-label="What to print"
+      items={Printout.all}
+      selected={@show}
+      on.select={@show = value}
+    >
+      view label(printout) { {printout.title} }
+    </tabs.Tabs>
+    <tabs.Panel id="printouts">
+      match @show {
+        :labels => <Labels edition={shown.edition} rounds={rounds}/>
+        :rounds => <RoundSheets edition={shown.edition} rounds={rounds}/>
+      }
+    </tabs.Panel>
   } else {
     <p class="empty">"No issue has been recorded yet."</p>
   }
