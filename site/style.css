@@ -37,6 +37,7 @@ h2 { font-family: var(--font-heading); font-size: 1.35rem; font-weight: 700 }
 .card { border-color: var(--rule) }
 .fields { display: grid; grid-template-columns: repeat(auto-fill, minmax(9rem, 1fr)); gap: 0.75rem 1rem; align-items: end }
 .fields :is(input:not([type=checkbox]), select) { width: 100%; min-width: 0 }
+.fields.pairs { grid-template-columns: 1fr 1fr }
 .fields .tick { padding-bottom: 0.35rem }
 
 @media print {

@@ -31,6 +31,7 @@ pub view Frame(children: view()) {
         <NavLink to="/" section="" icon={icons.grid_3x3}>"Grid"</NavLink>
         <NavLink to="/plan" section="plan" icon={icons.split}>"Next issue"</NavLink>
         <NavLink to="/labels" section="labels" icon={icons.tags}>"Labels"</NavLink>
+        <NavLink to="/shops" section="shops" icon={icons.store}>"Shops"</NavLink>
       </nav>
       <div class="row">
         <button

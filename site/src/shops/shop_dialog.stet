@@ -1,0 +1,93 @@
+// Adds shops, or changes one.
+import unicode
+import widgets/dialog
+import ../book
+import ../rules/entry { Copies }
+import ../rules/issue { ShopId }
+import ../rules/ledger { Ledger, Shop }
+
+// With no `id`, it stays open after each shop, since a new paper has thirty to type.
+pub view ShopDialog(id: ShopId?, on.close) {
+  var draft = saved_shop(id) else Shop { name: "" }
+  var minimum: Copies? = if @draft.minimum > 0 { @draft.minimum } else { none }
+  var problem: Text? = none
+  var last_added: Text? = none
+
+  live title = if id is none { "Add shops" } else { "Change this shop" }
+
+  fn submit() {
+    shop = tidied(book.ledger, id, Shop { ..@draft, minimum: @minimum else 0 })
+    @problem = problem_with(book.ledger, id, shop)
+    if @problem is not none { return }
+    if id is some(known) {
+      book.change(paper => paper.ledger.change_shop(known, copy shop))
+      return on.close()
+    }
+
+    book.change(paper => _ = paper.ledger.add_shop(copy shop))
+    (@draft, @minimum, @last_added) =
+      (Shop { name: "", volunteer: shop.volunteer }, none, shop.title())
+    Window.focus("shop-name")
+  }
+
+  <dialog.Dialog aria-label={@title} on.close={on.close()}>
+    <form on.submit={submit()}>
+      <h2>{@title}</h2>
+      <div class="fields pairs">
+        <label>
+          "Name" <input id="shop-name" autofocus autocomplete="off" value={edit @draft.name}/>
+        </label>
+        <label>"Village" <input value={edit @draft.village}/></label>
+        <label>"Volunteer" <input value={edit @draft.volunteer}/></label>
+        <label>
+          "Promised minimum" <input inputmode="numeric" placeholder="None" value={edit @minimum}/>
+        </label>
+      </div>
+      <label>
+        <input type="checkbox" checked={edit @draft.has_visitors}/>"Gets summer visitors"
+      </label>
+      if id is not none {
+        <label><input type="checkbox" checked={edit @draft.is_open}/>"Still takes the paper"</label>
+      }
+      if @problem is some(message) {
+        <p class="alert danger" role="alert">{message}</p>
+      } else if @last_added is some(name) {
+        <p class="alert success" role="status">"Added {name}."</p>
+      }
+      <footer>
+        <button class="primary">
+          if id is none { "Add" } else { "Save" }
+        </button>
+        <button type="button" on.click={on.close()}>"Close"</button>
+      </footer>
+    </form>
+  </dialog.Dialog>
+}
+
+fn saved_shop(id: ShopId?) -> Shop? { book.ledger.shops.get(try id) }
+
+fn is_same_name(a: Str, b: Str) -> Bool { unicode.name_key(a) == unicode.name_key(b) }
+
+// A volunteer takes the spelling that's in use, so that "mair" doesn't start a second round.
+fn tidied(ledger: Ledger, id: ShopId?, shop: Shop) -> Shop {
+  typed = unicode.trim(shop.volunteer)
+  volunteers =
+    ledger.shops.keys().filter(other => other != id).map(other => ledger.shops[other].volunteer)
+  Shop {
+    ..shop,
+    name: unicode.trim(shop.name),
+    village: unicode.trim(shop.village),
+    volunteer: volunteers.first_where(known => is_same_name(known, typed)) else typed,
+  }
+}
+
+fn problem_with(ledger: Ledger, id: ShopId?, shop: Shop) -> Text? {
+  if shop.name.is_empty() { return "Give the shop a name." }
+  if ledger.shops.any(
+    (other_id, other) => other_id != id and is_same_name(other.title(), shop.title())
+  ) {
+    return "There's already a shop called {shop.title()}."
+  }
+
+  none
+}
