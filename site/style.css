@@ -9,7 +9,7 @@
   --radius: 6px;
   --page: light-dark(#faf7f0, #161513);
   --rule: light-dark(#d3ccbd, #47433c);
-  --sold: light-dark(#3f9873, #4aa580);
+  --sold: light-dark(#30845f, #4aa580);
   --promised: light-dark(#14432f, #b5ead3);
   --hidden: light-dark(#d8543f, #ec7a66);
   --hidden-ink: light-dark(#a82c1a, #ffab9b);

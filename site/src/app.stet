@@ -4,6 +4,7 @@ import ./frame { Frame }
 import ./grid/grid_screen
 import ./labels/labels_screen
 import ./plan/plan_screen
+import ./shops/shop_screen
 import ./shops/shops_screen
 
 view NotFound(error: CallError) at else in Frame {

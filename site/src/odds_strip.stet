@@ -1,4 +1,5 @@
 // A bar for each copy in a shop's pile, as tall as its chance of selling.
+import ./legend { Legend, Swatch }
 import ./rules/odds { Odds, certain }
 
 // The first `minimum` copies were promised, and those after `copies` aren't in the bundle. `slots`
@@ -17,6 +18,14 @@ pub view OddsStrip(odds: Odds, minimum: Int, copies: Int, slots: Int) {
       d={bars(odds, copies, min(slots, odds.chances.count(chance => chance >= faint)))}
     />
   </svg>
+}
+
+pub view OddsLegend() {
+  <Legend>
+    <Swatch paint="var(--promised)">"Promised"</Swatch>
+    <Swatch paint="var(--sold)">"Shared by demand"</Swatch>
+    <Swatch paint="var(--rule)">"Not in the bundle"</Swatch>
+  </Legend>
 }
 
 // A copy that isn't in the bundle is only drawn if it has this much of a chance.

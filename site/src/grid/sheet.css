@@ -54,6 +54,8 @@ tfoot tr:first-child > * { border-top: 1px solid var(--rule) }
   text-overflow: ellipsis;
 }
 
+.shop a { color: inherit; text-decoration: none }
+.shop a:hover { text-decoration: underline }
 .shop small { display: inline; color: var(--muted-foreground); font-weight: 400 }
 .issue, .left { border-left: 1px solid var(--rule) }
 .issue { height: 2.75rem; padding-top: 0.4rem; border-bottom: 0; font-weight: 600; vertical-align: top }

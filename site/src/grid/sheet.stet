@@ -1,5 +1,6 @@
 // The grid itself: a row for each shop, and two columns for each issue.
 import icons { Icon }
+import router
 import time { YearMonth }
 import extra/data_table
 import extra/data_table/cells { Cell }
@@ -18,7 +19,12 @@ pub view Sheet(months: List<YearMonth>) {
     columns_for(months),
     is_paged: false,
   )
-  live cursor = grid.cursor(@table, can_edit: (_, field) => field != "name", on.edit: save(value))
+  live cursor = grid.cursor(
+    @table,
+    can_edit: (_, field) => field != "name",
+    on.edit: save(value),
+    on.open: router.push("/shops/{value.id}"),
+  )
 
   <div class="sheet">
     <table
@@ -90,7 +96,7 @@ view Headings(issues: List<Issue>) {
 view Line(cursor: grid.cursor<ShopRow>, line: Size, row: ShopRow, months: List<YearMonth>) {
   <tr>
     <GridCell cursor={cursor} at={Cell { line, column: 0 }} class="shop">
-      {row.name} " " <small>{row.village}</small>
+      <a href="/shops/{row.id}" tabindex="-1">{row.name}</a> " " <small>{row.village}</small>
     </GridCell>
     for i, month in months key month {
       issue = book.ledger.issues.get(month) else continue

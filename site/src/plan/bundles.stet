@@ -2,7 +2,7 @@
 import fields
 import extra/data_table
 import ../book
-import ../odds_strip { OddsStrip }
+import ../odds_strip { OddsLegend, OddsStrip }
 import ../rules/issue { Issue, ShopId }
 import ../rules/odds { Chance }
 import ../rules/readings { readings_of }
@@ -74,12 +74,15 @@ pub view Bundles(issue: Issue) {
     <data_table.Table table={@table} label="Bundles">
       view cell(row, field) { <BundleCell row={row} field={field} slots={@slots}/> }
     </data_table.Table>
+    <div class="wide-only"><OddsLegend/></div>
   </section>
 }
 
 view BundleCell(row: BundleRow, field: Str, slots: Int) {
   match field {
-    "name" => <span>{row.name} " " <span class="muted">{row.village}</span></span>
+    "name" => <a class="row-link" href="/shops/{row.id}">
+      {row.name} " " <span class="muted">{row.village}</span>
+    </a>
     "demand" => <span>
       if row.is_guess { <span class="badge">"Guess"</span> " " } "{row.demand}"
     </span>

@@ -99,7 +99,7 @@ pub view ShopsScreen() at "/shops" in Frame {
 
 view ShopName(row: ShopSummary) {
   <span>
-    {row.name}
+    <a class="row-link" href="/shops/{row.id}">{row.name}</a>
     if not row.is_open {
       " " <span class="badge">"Stopped"</span>
     } else if row.has_visitors {

@@ -1,0 +1,85 @@
+import test_tabs { BrowserTab, css }
+import ../fixture { open_paper, row, small_paper }
+import ../rules/ledger { Shop }
+
+with test_tabs
+
+fn described(tab: BrowserTab, column: Int) -> Text? {
+  tab.attribute(css(".history li:nth-child({column})"), "aria-label")
+}
+
+test "a shop that always sells out shows what it missed, and says that's rough" {
+  tab = open_paper("/")
+  tab.click("Y Becws")
+  expect tab.texts(css(".stats dd")) == ["13", "14", "3 of 3"]
+  expect tab.has_text(css(".alert"), "rough guess")
+  expect described(tab, 2) == "December 2026: all 12 sold, and about 6 more might have"
+  expect tab.is_visible("10 copies planned for February 2027")
+  expect tab.texts(css(".reason"))
+    == ["The chance that the last of them sells is 79%. The chance for one more would be 71%."]
+}
+
+test "the columns are to scale, and an uncollected bundle isn't drawn as sales" {
+  tab = open_paper("/shops/2")
+  expect tab.count(css(".alert")) == 0
+  expect described(tab, 1) == "November 2026: 20 sold, and 5 came back"
+  expect described(tab, 3) == "January 2027: 25 left, and not collected"
+  per_copy = tab.bounding_boxes(css(".pile"))[0].height / 30.0
+  drawn = ["sold", "back", "out"].map(
+    kind => tab.bounding_boxes(css(".pile .{kind}"))
+      .map(box => words.rounded(box.height / per_copy))
+  )
+  expect drawn == [[20, 26], [5, 4], [25]] and tab.count(css(".pile .missed")) == 0
+}
+
+test "a changed promise changes the plan" {
+  tab = open_paper("/shops/3")
+  tab.click("Change")
+  tab.type("Promised minimum", "3")
+  tab.click("Save")
+  expect tab.texts(css(".about")) == ["On Mair's round. Promised at least 3 copies."]
+  tab.click("Next issue")
+  expect tab.texts(css(".bundle")) == ["12", "20", "3"]
+}
+
+test "a change that's abandoned is forgotten" {
+  tab = open_paper("/shops/3")
+  tab.click("Change")
+  tab.type("Name", "Y Capel")
+  tab.press("escape")
+  tab.click("Change")
+  expect tab.value("Name") == "Y Neuadd"
+}
+
+test "a shop that stops keeps its figures, and its copies go to the others" {
+  tab = open_paper("/shops/3")
+  tab.click("Change")
+  tab.click("Still takes the paper")
+  tab.click("Save")
+  tab.click("Next issue")
+  expect tab.texts(css(".bundle")) == ["14", "21"]
+  tab.click("Grid")
+  expect row(tab, 3)[..3] == ["Y Neuadd Bwlch Du", "8", "6"]
+}
+
+test "removing a shop asks first, and can be undone" {
+  tab = open_paper("/shops/1")
+  tab.click("Remove")
+  tab.click("Cancel")
+  expect tab.is_disabled("Undo")
+  tab.click("Remove")
+  tab.click("Remove shop")
+  expect row(tab, 1)[0] == "Siop y Cei Visitors"
+  tab.back()
+  expect tab.has_text(css(".empty"), "This shop isn't in the grid.")
+  tab.click("Undo")
+  expect tab.texts(css(".stats dd")) == ["13", "14", "3 of 3"]
+}
+
+test "a new shop has no history, and says that it's taken to be average" {
+  var paper = small_paper()
+  id = paper.ledger.add_shop(Shop { name: "Siop Newydd" })
+  tab = open_paper("/shops/{id}", paper)
+  expect tab.is_visible("No copies have been left here yet.")
+  expect tab.has_text(css(".alert"), "average shop")
+}
