@@ -1,5 +1,6 @@
-import test_tabs { css, open_tab }
-import ../fixture { open_paper, row }
+import test_tabs { becomes_true, css, open_tab, role }
+import ../fixture { month, open_paper, row }
+import ../rules/paper { Paper }
 
 with test_tabs
 
@@ -24,4 +25,88 @@ test "the totals don't count an uncollected bundle as sold" {
   expect tab.texts(css("tfoot tr:nth-child(1) td")) == ["43", "6", "50", "9", "43", "11"]
   expect tab.texts(css("tfoot tr:nth-child(2) td")) == ["25", "0", "0"]
   expect tab.texts(css("tfoot tr:nth-child(3) td")) == ["12+5", "41+6", "32+5"]
+  expect tab.texts(css(".summary"))
+    == ["In 3 issues, 26 copies came back, and shops that sold out probably missed 16 sales."]
+}
+
+test "a search narrows the rows, and a figure goes to the shop that's showing" {
+  tab = open_paper("/")
+  tab.type("Find a shop", "abergwylan")
+  expect becomes_true(2s, () => tab.count(css("tbody tr")) == 1)
+  tab.click(css("td", text: "?"))
+  tab.press("7")
+  tab.press("enter")
+  tab.reload()
+  expect row(tab, 2)[..3] == ["Siop y Cei Abergwylan", "25", "7"] and row(tab, 1)[2] == "0+5"
+}
+
+test "a volunteer's round can be shown alone" {
+  tab = open_paper("/")
+  tab.click("Filter by Volunteer")
+  tab.click(css("label", showing: "Mair"))
+  expect tab.texts(css("tbody .shop a")) == ["Y Becws", "Y Neuadd"]
+}
+
+test "an issue from a year before goes on an older sheet, and is typed apart from its namesake" {
+  tab = open_paper("/")
+  tab.click("Add an issue")
+  tab.type("Month", "January")
+  tab.type("Year", "2026")
+  tab.click("Add")
+  expect tab.texts(css("th.issue")) == ["Jan 2026"] and tab.is_disabled("Older")
+  tab.click(css("tbody tr:nth-of-type(1) .left"))
+  tab.press("7")
+  tab.press("enter")
+  expect row(tab, 1) == ["Y Becws Trefelin", "7", "?"]
+  tab.click("Newer")
+  expect row(tab, 1)[1..3] == ["10", "0+5"]
+}
+
+test "an issue needs a likely year, and a month of its own" {
+  tab = open_paper("/")
+  tab.click("Jan 2027")
+  tab.type("Year", each("", "27", "2207"))
+  tab.click("Save")
+  expect tab.has_text(role(:alert), "Type a year from 1970")
+  tab.type("Year", "2026")
+  tab.type("Month", "December")
+  tab.click("Save")
+  expect tab.texts(role(:alert)) == ["December 2026 is already in the grid."]
+  tab.click("Close")
+  expect tab.is_disabled("Undo")
+}
+
+test "an issue shows its print run, and can be marked as special" {
+  tab = open_paper("/")
+  tab.click("Nov 2026")
+  tab.type("Reserved", "7")
+  expect tab.texts(css(".printed")) == ["With 43 copies left at shops, the print run was 70."]
+  tab.click("Special issue")
+  tab.type("Occasion", "Sioe")
+  tab.click("Save")
+  expect tab.texts(css("th.issue"))[2] == "Nov 2026 Sioe" and row(tab, 3)[5..] == ["8", "6"]
+}
+
+test "removing an issue asks first, and can be undone" {
+  tab = open_paper("/")
+  tab.click("Dec 2026")
+  tab.click("Remove")
+  tab.click("Remove issue")
+  expect tab.texts(css("th.issue")) == ["Jan 2027", "Nov 2026"]
+  tab.click("Undo")
+  expect tab.count(css("th.issue")) == 3 and tab.count(role(:dialog)) == 0
+}
+
+test "an empty grid says what to do" {
+  tab = open_paper("/", Paper.blank("Y Gloch", month(2027, 4)))
+  tab.click("Add your shops")
+  tab.click("Add shops")
+  tab.type("Name", "Y Post")
+  tab.press("enter")
+  tab.click("Close")
+  tab.click("Grid")
+  expect tab.has_text(css(".empty"), "Add an issue")
+  tab.click("Add an issue")
+  tab.click("Add")
+  expect row(tab, 1) == ["Y Post", "", ""]
 }

@@ -1,7 +1,7 @@
 .sheet {
   width: fit-content;
   max-width: 100%;
-  max-height: max(24rem, 100dvh - 12rem);
+  max-height: max(24rem, 100dvh - 8rem);
   overflow: auto;
   scroll-padding: 4.5rem 0 4.5rem var(--shop-width);
   border: 1px solid var(--rule);
@@ -60,6 +60,9 @@ tfoot tr:first-child > * { border-top: 1px solid var(--rule) }
 .issue, .left { border-left: 1px solid var(--rule) }
 .issue { height: 2.75rem; padding-top: 0.4rem; border-bottom: 0; font-weight: 600; vertical-align: top }
 
+.issue button { display: inline; width: auto; font: inherit }
+.issue button:hover { text-decoration: underline }
+
 .issue small {
   display: block;
   max-width: 4.75rem;
@@ -73,6 +76,7 @@ tfoot tr:first-child > * { border-top: 1px solid var(--rule) }
 .special { color: var(--primary-text) }
 .summer { color: var(--warning) }
 
+.none { height: 4rem; color: var(--muted-foreground) }
 tbody td { cursor: cell }
 tbody .back { font-weight: 600 }
 sup { margin-left: 0.1rem; color: var(--hidden-ink); font-size: 0.6875rem; line-height: 0 }

@@ -6,12 +6,13 @@ import extra/data_table
 import extra/data_table/cells { Cell }
 import extra/data_table/grid
 import ../book
+import ../legend { Legend, Swatch }
 import ../rules/entry { Entry }
 import ../rules/issue { Issue }
 import ../words
 import ./rows { ShopRow, field_of, rows_of, save_row }
 
-pub view Sheet(months: List<YearMonth>) {
+pub view Sheet(months: List<YearMonth>, on.open_issue: YearMonth) {
   live issues = months.filter_map(month => book.ledger.issues.get(month))
   live table = data_table.table(
     rows_of(book.ledger, months),
@@ -26,6 +27,17 @@ pub view Sheet(months: List<YearMonth>) {
     on.open: router.push("/shops/{value.id}"),
   )
 
+  <div class="row tools">
+    <data_table.Search table={@table} label="Find a shop"/>
+    <data_table.Filter table={@table} field="volunteer"/>
+    <div class="end">
+      <Legend>
+        <Swatch paint="var(--hidden-tint)">"Sold out, + sales probably missed"</Swatch>
+        <Swatch paint="var(--unsold-tint)">"Half or more came back"</Swatch>
+        <Swatch paint="var(--hatching)">"Not collected"</Swatch>
+      </Legend>
+    </div>
+  </div>
   <div class="sheet">
     <table
       id={@cursor.id}
@@ -34,15 +46,18 @@ pub view Sheet(months: List<YearMonth>) {
       aria-label="Copies left and back"
       aria-multiselectable="true"
       aria-activedescendant={@cursor.cell.map(cell => @cursor.id_of(cell))}
-      on.keydown={_ = @cursor.press(event)}
+      on.keydown={if event.target_is_self { _ = @cursor.press(event) }}
       on.paste={@cursor.paste(event)}
       on.pointerup={@cursor.end_drag()}
     >
-      <Headings issues={@issues}/>
+      <Headings issues={@issues} on.open={on.open_issue(value)}/>
       <tbody>
         for index, line in @cursor.lines key @cursor.key_of(line) {
           row = @table.row_at(line.position() else continue) else continue
           <Line cursor={@cursor} line={index} row={row.record} months={months}/>
+        }
+        if @cursor.lines.is_empty() {
+          <tr><td class="none" colspan={1 + 2 * months.size}>"No shop matches."</td></tr>
         }
       </tbody>
       <Totals issues={@issues}/>
@@ -69,13 +84,15 @@ fn columns_for(months: [YearMonth]) -> List<data_table.Column> {
   columns + [data_table.column("volunteer", "Volunteer", filter: true, hidden: true)]
 }
 
-view Headings(issues: List<Issue>) {
+view Headings(issues: List<Issue>, on.open: YearMonth) {
   <thead>
     <tr>
       <th class="shop" scope="col" rowspan="2">"Shop"</th>
       for issue in issues key issue.month() {
         <th class="issue" scope="colgroup" colspan="2">
-          {words.short_month(issue.month())}
+          <button class="plain" data-tip="Change this issue" on.click={on.open(issue.month())}>
+            {words.short_month(issue.month())}
+          </button>
           if issue.edition.is_special {
             <small class="special"><Icon name={icons.star}/>{words.occasion(issue.edition)}</small>
           } else if book.summer.has(issue.month().month) {

@@ -1,0 +1,2 @@
+.summary strong { color: var(--foreground) }
+.summary .missed { color: var(--hidden-ink) }

@@ -1,0 +1,1 @@
+.aside { margin-inline-end: auto }

@@ -1,0 +1,124 @@
+// Adds an issue to the grid by hand, or changes one.
+import time { Month, YearMonth }
+import widgets/dialog
+import ../book
+import ../rules/entry { Copies }
+import ../rules/issue { Edition, Issue }
+import ../words
+
+// A slip in the year would make every other count look ancient.
+const earliest_year = 1970
+
+// `existing` is none for a new issue. `on.save` is given the issue's month.
+pub view IssueDialog(existing: Issue?, on.save: YearMonth, on.close) {
+  var draft = existing?.edition else suggested_edition()
+  var month: Month = @draft.month.month
+  var year: Int? = Int(@draft.month.year)
+  var subscriptions: Copies? = @draft.subscriptions
+  var reserved: Copies? = @draft.reserved
+  var problem: Text? = none
+
+  live title = if existing is some(issue) {
+    words.long_month(issue.month())
+  } else {
+    "Add an issue"
+  }
+
+  live latest_year = book.this_month.year + 1
+  live printed = (existing?.delivered() else 0) + (@subscriptions else 0) + (@reserved else 0)
+
+  fn submit() {
+    typed_year = @year else 0
+    if not (earliest_year <= typed_year <= @latest_year) {
+      @problem = "Type a year from {earliest_year} to {@latest_year}."
+      return
+    }
+
+    edition = Edition {
+      ..@draft,
+      month: YearMonth { year: typed_year, month: @month },
+      note: @draft.note.trim(),
+      subscriptions: @subscriptions else 0,
+      reserved: @reserved else 0,
+    }
+
+    save(existing?.month(), edition) catch :month_taken {
+      @problem = "{words.long_month(edition.month)} is already in the grid."
+      return
+    }
+
+    on.save(edition.month)
+  }
+
+  action ask_to_remove(unwanted: YearMonth) {
+    skip if running
+
+    question = "Remove {words.long_month(unwanted)} and all its figures?"
+    if await dialog.confirm(question, accept: "Remove issue", is_destructive: true) {
+      book.change(paper => paper.ledger.remove_issue(unwanted))
+      on.close()
+    }
+  }
+
+  <dialog.Dialog aria-label={@title} on.close={on.close()}>
+    <form on.submit={submit()}>
+      <h2>{@title}</h2>
+      <div class="fields pairs">
+        <label>
+          "Month"
+          <select value={edit @month}>
+            for choice in 1..=12 {
+              <option value="{choice}">{words.month_name(choice)}</option>
+            }
+          </select>
+        </label>
+        <label>"Year" <input inputmode="numeric" value={edit @year}/></label>
+        <label>"Subscriptions" <input inputmode="numeric" value={edit @subscriptions}/></label>
+        <label>"Reserved" <input inputmode="numeric" value={edit @reserved}/></label>
+        <label class="tick">
+          <input type="checkbox" checked={edit @draft.is_special}/>"Special issue"
+        </label>
+        if @draft.is_special {
+          <label>"Occasion" <input placeholder="Eisteddfod" value={edit @draft.note}/></label>
+        }
+      </div>
+      if existing is some(issue) {
+        <p class="muted printed">
+          "With {words.copies(issue.delivered())} left at shops, the print run was {@printed.with_commas()}."
+        </p>
+      }
+      if @problem is some(message) { <p class="alert danger" role="alert">{message}</p> }
+      <footer>
+        if existing is some(issue) {
+          <button type="button" class="ghost aside" on.click={ask_to_remove(issue.month())}>
+            "Remove"
+          </button>
+        }
+        <button class="primary">
+          if existing is none { "Add" } else { "Save" }
+        </button>
+        <button type="button" on.click={on.close()}>"Close"</button>
+      </footer>
+    </form>
+  </dialog.Dialog>
+}
+
+fn save(was: YearMonth?, edition: Edition) {
+  book.change(paper => {
+    if was is some(month) {
+      paper.ledger.change_edition(month, copy edition)
+    } else {
+      paper.ledger.add_issue(Issue { edition })
+    }
+  })
+}
+
+// If the grid is up to date, the treasurer is probably working back through the old records.
+fn suggested_edition() -> Edition {
+  months = book.ledger.months()
+  next = book.paper.next_edition()
+  ordinary = Edition { ..next, is_special: false, note: "" }
+  earliest = months.first() else return Edition { ..ordinary, month: book.this_month }
+  if next.month <= book.this_month { return next }
+  Edition { ..ordinary, month: earliest.plus_months(-1) else earliest }
+}
