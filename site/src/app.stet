@@ -4,6 +4,7 @@ import ./frame { Frame }
 import ./grid/grid_screen
 import ./labels/labels_screen
 import ./plan/plan_screen
+import ./settings/settings_screen
 import ./shops/shop_screen
 import ./shops/shops_screen
 

@@ -1,3 +1,4 @@
+.prices { color: var(--muted-foreground); font-size: 0.8125rem }
 .verdict { min-height: 2lh }
 .gains { display: flex; margin-top: auto; overflow-x: auto }
 

@@ -10,7 +10,12 @@ pub view Advice(outlook: Outlook, run: Copies) {
   live best = outlook.change(run, outlook.best_run(run))
 
   <section class="card stack">
-    <h2>"Would a longer run pay?"</h2>
+    <div class="row">
+      <h2>"Would a longer run pay?"</h2>
+      <a class="prices end" href="/settings">
+        "{words.money(outlook.prices.takings)} a sale, {words.money(outlook.prices.copy_cost)} to print"
+      </a>
+    </div>
     <p class="verdict" role="status">
       if @best.copies > 0 {
         <strong>"Yes, by about {words.money(@best.gain)}. "</strong>

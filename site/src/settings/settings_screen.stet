@@ -1,0 +1,124 @@
+import time { Month }
+import ../book
+import ../frame { Frame }
+import ../rules/outlook { Prices }
+import ../words
+
+pub view SettingsScreen() at "/settings" in Frame {
+  <title>"Settings · {book.paper.name}"</title>
+  <header><h1>"Settings"</h1></header>
+  <div class="columns" style.--column-width="26rem">
+    <section class="card stack">
+      <h2>"The paper"</h2>
+      <label>
+        "Name" <input name="title" value={book.paper.name} on.change={rename(value.trim())}/>
+      </label>
+      <PriceFields prices={book.paper.prices}/>
+      <SummerMonths/>
+    </section>
+    <Method/>
+  </div>
+}
+
+// Whoever renames the example has made it their own.
+fn rename(name: Str) {
+  if name.is_empty() or name == book.paper.name { return }
+  book.change(paper => (paper.name, paper.is_example) = (name, false))
+}
+
+fn set_prices(prices: Prices) { book.change(paper => paper.prices = prices) }
+
+fn set_summer(month: Month, is_summer: Bool) {
+  book.change(paper => {
+    paper.summer.retain(other => other != month)
+    if is_summer { paper.summer.push(month) }
+  })
+}
+
+view PriceFields(prices: Prices) {
+  <label>
+    "Takings from a copy sold, in pounds"
+    <input
+      inputmode="decimal"
+      name="takings"
+      value={prices.takings}
+      on.change={set_prices(Prices { ..prices, takings: value })}
+    />
+    <small>"The cover price, less the shop's share."</small>
+  </label>
+  <label>
+    "Cost of one more copy, in pounds"
+    <input
+      inputmode="decimal"
+      name="cost"
+      value={prices.copy_cost}
+      on.change={set_prices(Prices { ..prices, copy_cost: value })}
+    />
+    <small>"The printer's run-on price, without the cost of setting up."</small>
+  </label>
+  <label>
+    "Printer's batch"
+    <input
+      inputmode="numeric"
+      name="batch"
+      value={prices.batch}
+      on.change={set_prices(Prices { ..prices, batch: value })}
+    />
+    <small>"A run grows or shrinks by this many copies at a time."</small>
+  </label>
+}
+
+view SummerMonths() {
+  <fieldset>
+    <legend>"Issues that summer visitors buy"</legend>
+    <div class="months">
+      for month in 1..=12 {
+        <label>
+          <input
+            type="checkbox"
+            checked={book.summer.any(summer => summer == month)}
+            on.change={set_summer(month, checked)}
+          />
+          {words.month_name(month)}
+        </label>
+      }
+    </div>
+  </fieldset>
+}
+
+view Method() {
+  live lift = words.rounded((book.forecast.special_lift() - 1.0) * 100.0)
+
+  <section class="card stack">
+    <h2>"How demand is estimated"</h2>
+    <dl class="method">
+      <dt>"Returns give an exact count"</dt>
+      <dd>
+        "If 20 were left and 3 came back, 17 people wanted one. A count matters half as much as one that's a year newer."
+      </dd>
+      <dt>"A sellout gives only the least"</dt>
+      <dd>
+        "If all 20 went, then at least 20 people wanted one. The more often that happens, the higher the estimate goes."
+      </dd>
+      <dt>"A blank gives nothing"</dt>
+      <dd>
+        "Until a bundle's returns are typed in, it isn't a sale or a sellout, and no estimate uses it."
+      </dd>
+      <dt>"Each shop has its own summer"</dt>
+      <dd>
+        "A shop that's ticked for visitors is expected to sell about half as many again, until its own counts say otherwise."
+      </dd>
+      <dt>"Special issues are measured across all the shops"</dt>
+      <dd class="lift">
+        "One is now expected to sell {@lift.abs()}% "
+        if @lift < 0 { "fewer" } else { "more" }
+        " than usual. "
+        "Before any has been counted, that's a guess."
+      </dd>
+      <dt>"Every copy has a chance"</dt>
+      <dd>
+        "Sales vary from month to month, so a shop's tenth copy is likelier to sell than its twentieth. A copy pays if its chance, times the takings, is more than it costs."
+      </dd>
+    </dl>
+  </section>
+}

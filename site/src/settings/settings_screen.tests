@@ -1,0 +1,48 @@
+import test_tabs { BrowserTab, css }
+import ../fixture { open_paper }
+
+with test_tabs
+
+fn named(field: Str) -> Text { css("[name={field}]") }
+
+fn set(tab: BrowserTab, field: Str, text: Str) {
+  tab.type(field, text)
+  tab.press("enter")
+}
+
+test "the prices and the batch decide whether a longer run pays" {
+  tab = open_paper("/settings")
+  set(tab, named("takings"), "2")
+  set(tab, named("cost"), "1.1")
+  set(tab, named("batch"), "10")
+  tab.click("Next issue")
+  expect tab.texts(css(".prices")) == ["£2.00 a sale, £1.10 to print"]
+  expect tab.texts(css(".verdict"))
+    == ["No. Another 10 copies would cost £11.00. About 5 should sell, bringing in £10.84."]
+}
+
+test "a setting that can't be used is put back" {
+  tab = open_paper("/settings")
+  (field, text, kept) = each(
+    (named("cost"), "-1", "0.30"),
+    (named("batch"), "0", "5"),
+    (named("title"), " ", "Y Gloch"),
+  )
+  tab.type(field, text)
+  tab.focus("January")
+  expect tab.value(field) == kept and tab.is_disabled("Undo")
+}
+
+test "the summer months can be changed" {
+  tab = open_paper("/settings")
+  tab.click("February")
+  tab.click("August")
+  tab.click("Next issue")
+  expect tab.texts(css(".bundle")) == ["8", "19", "8"]
+  tab.type("Month", "August 2027")
+  expect tab.texts(css(".bundle")) == ["10", "17", "8"]
+}
+
+test "the measured lift of special issues is shown" {
+  expect open_paper("/settings").has_text(css(".lift"), "to sell 26% more than usual")
+}
