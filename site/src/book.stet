@@ -8,13 +8,15 @@ import ./rules/forecast { Forecast }
 import ./rules/ledger { Refusal }
 import ./rules/paper { Paper }
 
+const storage_key = "paper"
+
 pub var this_month = local_month()
 
 var history = undo.History<Paper>.new(max_steps: 100)
 
 // Undo would erase another tab's work, so the history ends when one saves.
 live store = storage.slot(
-  "paper",
+  storage_key,
   example_paper(@this_month),
   area: :unsent,
   on.outside_change: @history.clear(),
@@ -24,6 +26,7 @@ pub live paper = @store.value
 pub live ledger = @paper.ledger
 pub live summer = @paper.summer
 pub live forecast = Forecast(@ledger, @summer)
+pub live is_unreadable = @store.is_unreadable
 pub live can_undo = @history.can_undo()
 pub live can_redo = @history.can_redo()
 
@@ -47,6 +50,9 @@ pub fn redo_change() {
   var restored = copy @paper
   if @history.redo(edit restored) { @store.set(restored) }
 }
+
+// The saved text as it is, even if it can't be read as a paper.
+pub fn saved_text() -> Text { Storage.get(:unsent, storage_key) else "" }
 
 fn local_month() -> YearMonth {
   today = locale.local_date(Clock.now()) else time.date(Clock.now())

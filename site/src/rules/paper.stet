@@ -19,6 +19,9 @@ pub data Paper {
 
 pub Paper is Json
 
+// What a new paper is called until it's given a name.
+pub const unnamed = "Papur bro"
+
 pub fn Paper.blank(name: Str, month: YearMonth) -> Paper {
   Paper { name, ledger: Ledger(), draft: Edition { month }, run: 500 }
 }

@@ -3,6 +3,7 @@ import ../book
 import ../frame { Frame }
 import ../rules/outlook { Prices }
 import ../words
+import ./records { Records }
 
 pub view SettingsScreen() at "/settings" in Frame {
   <title>"Settings · {book.paper.name}"</title>
@@ -18,6 +19,7 @@ pub view SettingsScreen() at "/settings" in Frame {
     </section>
     <Method/>
   </div>
+  <Records/>
 }
 
 // Whoever renames the example has made it their own.

@@ -1,0 +1,70 @@
+import test_tabs { BrowserTab, css, open_tab, role }
+import ../fixture { open_paper, row, small_paper }
+
+with test_tabs
+
+fn choose_backup(tab: BrowserTab, contents: [u8]) {
+  tab.add_file("backup.json", "application/json", contents)
+  tab.type(css("input[type=file]"), "backup.json")
+}
+
+test "a backup is restored in another browser" {
+  tab = open_paper("/settings")
+  tab.click("Download a backup")
+  other = open_tab("/settings", browser: "laptop")
+  choose_backup(other, tab.downloads()[0].body)
+  expect other.is_visible("This replaces Cloch y Glannau, with its 30 shops and 18 issues.")
+  other.click("Restore")
+  expect row(other, 2) == ["Siop y Cei Abergwylan", "25", "?", "30", "4", "25", "5"]
+  expect other.count(css(".notice")) == 0
+}
+
+test "a file that isn't a sound backup changes nothing" {
+  tab = open_paper("/settings")
+  too_many_back = json.encode(small_paper()).replace(`"returned":6`, `"returned":9`)
+  choose_backup(tab, each(too_many_back, "\{}", "Shop,Left,Back"))
+  expect tab.is_visible("That file isn't a backup, or it's damaged. Nothing was changed.")
+  expect tab.is_disabled("Undo")
+}
+
+test "the spreadsheet leaves an uncollected bundle blank" {
+  tab = open_paper("/settings")
+  tab.click("Download for a spreadsheet")
+  lines = tab.downloads()[0].text().lines()
+  expect lines.size == 10 and lines[2] == "2026-11,Siop y Cei,Abergwylan,25,5,20,0"
+  expect lines[7..9]
+    == ["2027-01,Y Becws,Trefelin,10,0,10,5", "2027-01,Siop y Cei,Abergwylan,25,,,"]
+}
+
+test "the example gives way to a new paper, which asks for its name" {
+  tab = open_tab("/")
+  tab.click("Start your own")
+  tab.click("Start")
+  expect tab.has_text(css(".empty"), "Add your shops")
+  tab.click("its settings")
+  tab.type("Name", "Y Gloch")
+  tab.press("enter")
+  expect tab.count(css(".notice")) == 0
+}
+
+test "replacing the paper asks first, and can be undone" {
+  tab = open_paper("/settings")
+  (button, accept) = each(("Start a new paper", "Start"), ("Load the example", "Load"))
+  tab.click(button)
+  tab.click("Cancel")
+  expect tab.is_disabled("Undo")
+  tab.click(button)
+  tab.click(accept)
+  expect tab.count(css(".notice")) == 1
+  tab.click("Undo")
+  expect row(tab, 1)[0] == "Y Becws Trefelin"
+}
+
+test "records that can't be read are reported, and can be downloaded" {
+  tab = open_tab("/")
+  tab.store(:unsent, "paper", `{"name":"Y Glo`)
+  tab.reload()
+  expect tab.has_text(role(:alert), "couldn't be read")
+  tab.click("Download them")
+  expect tab.downloads()[0].text() == `{"name":"Y Glo`
+}
