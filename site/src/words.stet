@@ -45,7 +45,12 @@ pub fn signed(count: Int) -> Text {
 }
 
 // The sentence around it says whether it's a gain or a loss.
-pub fn money(amount: Pounds) -> Text { "£{amount.abs()}" }
+pub fn money(amount: Pounds) -> Text {
+  pence = amount.units.abs()
+  "£{(pence / 100).with_commas()}.{(pence % 100).zero_pad(2)}"
+}
+
+expect money(-1810.05) == "£1,810.05"
 
 pub fn signed_money(amount: Pounds) -> Text {
   if amount > 0 {

@@ -3,7 +3,7 @@ import fields
 import time { Month, YearMonth }
 import ../rules/entry { Copies, Entry }
 import ../rules/issue { ShopId }
-import ../rules/ledger { Ledger }
+import ../rules/ledger { Ledger, Refusal }
 
 // The two cells of one square, either of which may be blank.
 pub data Square { month: YearMonth, left: Copies?, back: Copies? }
@@ -55,10 +55,13 @@ fn ShopRow.squares(self) -> List<Square> {
 }
 
 // Writes the squares that an edit has changed, and leaves the rest of the row as the ledger has it.
+// It refuses to write over a square that another tab has changed since `before` was seen.
 pub fn save_row(edit ledger: Ledger, before: ShopRow, after: ShopRow) {
-  unchanged = before.squares()
-  for square in after.squares() {
-    if not unchanged.has(square) { ledger.set_entry(after.id, square.month, square.entry()) }
+  seen = before.squares()
+  for i, square in after.squares() {
+    if square == seen[i] { continue }
+    if ledger.entry(after.id, square.month) != seen[i].entry() { fail Refusal.changed_meanwhile }
+    ledger.set_entry(after.id, square.month, square.entry())
   }
 }
 

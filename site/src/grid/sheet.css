@@ -3,7 +3,7 @@
   max-width: 100%;
   max-height: max(24rem, 100dvh - 8rem);
   overflow: auto;
-  scroll-padding: 4.5rem 0 4.5rem var(--shop-width);
+  scroll-padding: 5rem 0 5.5rem var(--shop-width);
   border: 1px solid var(--rule);
   border-radius: var(--radius);
   background: var(--card);
@@ -19,6 +19,9 @@ table {
   font-size: 0.8125rem;
   font-variant-numeric: tabular-nums;
   user-select: none;
+
+  /* A press focuses the table. Without this, that would scroll the page under the pointer. */
+  scroll-margin: 100vh;
 }
 
 th, td {
@@ -56,7 +59,7 @@ tfoot tr:first-child > * { border-top: 1px solid var(--rule) }
 
 .shop a { color: inherit; text-decoration: none }
 .shop a:hover { text-decoration: underline }
-.shop small { display: inline; color: var(--muted-foreground); font-weight: 400 }
+.shop small { display: inline; color: var(--muted-foreground); font-size: inherit; font-weight: 400 }
 .issue, .left { border-left: 1px solid var(--rule) }
 .issue { height: 2.75rem; padding-top: 0.4rem; border-bottom: 0; font-weight: 600; vertical-align: top }
 
@@ -117,7 +120,7 @@ td :global(input) {
 }
 
 .news:empty { padding: 0 }
-.sheet:not(:focus-within) + .news { opacity: 0 }
+.sheet:not(:focus-within, :has(input)) + .news { opacity: 0 }
 
 @media (width < 40rem) {
   .sheet { --shop-width: 8.5rem }

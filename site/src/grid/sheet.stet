@@ -5,6 +5,7 @@ import time { YearMonth }
 import extra/data_table
 import extra/data_table/cells { Cell }
 import extra/data_table/grid
+import widgets/toasts
 import ../book
 import ../legend { Legend, Swatch }
 import ../rules/entry { Entry }
@@ -27,7 +28,14 @@ pub view Sheet(months: List<YearMonth>, on.open_issue: YearMonth) {
     on.open: router.push("/shops/{value.id}"),
   )
 
-  <div class="row tools">
+  // A refused entry stays open to be corrected, but it mustn't end up over another issue's cell.
+  task drop_entry {
+    restart on months
+
+    if @cursor.editing is not none { @cursor.cancel() }
+  }
+
+  <div class="row">
     <data_table.Search table={@table} label="Find a shop"/>
     <data_table.Filter table={@table} field="volunteer"/>
     <div class="end">
@@ -48,7 +56,7 @@ pub view Sheet(months: List<YearMonth>, on.open_issue: YearMonth) {
       aria-activedescendant={@cursor.cell.map(cell => @cursor.id_of(cell))}
       on.keydown={if event.target_is_self { _ = @cursor.press(event) }}
       on.paste={@cursor.paste(event)}
-      on.pointerup={@cursor.end_drag()}
+      on.mouseup={@cursor.end_drag()}
     >
       <Headings issues={@issues} on.open={on.open_issue(value)}/>
       <tbody>
@@ -67,7 +75,14 @@ pub view Sheet(months: List<YearMonth>, on.open_issue: YearMonth) {
 }
 
 fn save(edits: List<grid.Edit<ShopRow>>) {
-  book.change(paper => for it in edits { save_row(edit paper.ledger, it.before, it.after) })
+  book.change(
+    paper => for it in edits { save_row(edit paper.ledger, it.before, it.after) }
+  ) catch _ {
+    toasts.show(
+      "Another tab has just changed that square, so your figure wasn't saved.",
+      kind: :error,
+    )
+  }
 }
 
 fn columns_for(months: [YearMonth]) -> List<data_table.Column> {
@@ -151,7 +166,8 @@ fn outcome(entry: Entry?) -> Outcome {
   if returned * 2 >= figures.delivered { :many_back } else { :some_back }
 }
 
-// A finger has no Enter key, so one tap begins an edit.
+// A finger has no Enter key, so one tap begins an edit. The field is our own, to ask a phone for
+// its number pad.
 view GridCell(cursor: grid.cursor<ShopRow>, at: Cell, children: view(), ...td) {
   live is_current = cursor.cell == at
 
@@ -161,14 +177,23 @@ view GridCell(cursor: grid.cursor<ShopRow>, at: Cell, children: view(), ...td) {
     class.current={@is_current}
     aria-selected={cursor.block?.has(at) else false}
     on.mousedown={cursor.point_at(at, event)}
-    on.pointerenter={cursor.drag_to(at, event)}
+    on.pointerenter={if not event.touch { cursor.drag_to(at, event) }}
     on.click={if event.touch and cursor.editing is none { cursor.open() }}
     on.dblclick={if cursor.editing is none { cursor.open() }}
     on.keydown={cursor.press_in_editor(event)}
     ...
   >
     if @is_current and cursor.editing is some(editing) {
-      <grid.Editor cursor={cursor} editing={editing}/>
+      <input
+        id={cursor.editor_id}
+        inputmode="numeric"
+        autocomplete="off"
+        aria-label={editing.column.label}
+        aria-invalid={editing.problem is not none}
+        value={editing.text}
+        on.input={cursor.set_text(value)}
+        on.blur={_ = cursor.keep()}
+      />
     } else {
       children()
     }

@@ -1,9 +1,7 @@
 import test_tabs { BrowserTab, css, open_tab, role }
-import ../fixture { open_paper, row }
+import ../fixture { edition, issue, open_paper, row, small_paper }
 
 with test_tabs
-
-const sheet = "Copies left and back"
 
 // Rows count from 1, and so do the columns after the shop's name.
 fn cell(line: Int, column: Int) -> Text {
@@ -101,4 +99,77 @@ test "two tabs keep each other's figures, and Undo doesn't erase them" {
   expect first.is_disabled("Undo")
   first.press("enter")
   expect row(second, 2)[1..5] == ["25", "3", "30", "9"] and january(second, 3) == ["8", "1"]
+}
+
+test "a refused entry that's left behind goes nowhere, even on another year's sheet" {
+  var paper = small_paper()
+  paper.ledger.add_issue(issue(edition(2026, 1), [(9, 1), (9, 2), (9, 3)]))
+  tab = open_paper("/", paper)
+  enter(tab, 3, 2, "99")
+  tab.click("Older")
+  expect tab.count(css(".sheet input")) == 0 and january(tab, 3) == ["9", "3"]
+  enter(tab, 3, 2, "4")
+  expect january(tab, 3) == ["9", "4"]
+  tab.click("Newer")
+  expect january(tab, 3) == ["8", "6"]
+}
+
+test "an entry is kept when another screen is opened" {
+  tab = open_paper("/")
+  tab.click(cell(2, 2))
+  tab.press("5")
+  tab.click("Shops")
+  tab.click("Grid")
+  expect january(tab, 2) == ["25", "5"]
+}
+
+test "returns that are typed while another tab changes the delivery don't change it back" {
+  first = open_paper("/")
+  second = open_tab("/")
+  first.click(cell(2, 2))
+  first.press("3")
+  enter(second, 2, 1, "40")
+  first.press("enter")
+  expect january(second, 2) == ["40", "?"]
+  expect first.is_visible("Another tab has just changed that square, so your figure wasn't saved.")
+}
+
+test "Enter on an issue's heading opens it, and on a shop's name opens that" {
+  tab = open_paper("/")
+  tab.press_in("Dec 2026", "enter")
+  expect tab.is_visible(role(:dialog, "December 2026"))
+  tab.press("escape")
+  tab.click(cell(2, 1))
+  tab.press("left")
+  tab.press("enter")
+  expect tab.address() == "/shops/2"
+}
+
+test "the cursor stays clear of the totals as it goes down a long column" {
+  tab = open_tab("/")
+  tab.click(cell(1, 2))
+  for _ in 0..25 { tab.press("down") }
+  current = tab.bounding_box(css("td.current"))
+  expect not current.overlaps(tab.bounding_box(css("tfoot")))
+    and current.y + current.height <= 800.0
+}
+
+test "a click far down and across the grid doesn't scroll it" {
+  tab = open_tab("/")
+  tab.resize(800, 600)
+  enter(tab, 20, 22, "1")
+  expect row(tab, 20)[22] == "1"
+}
+
+test "a drag that's let go outside the grid selects no more" {
+  tab = open_paper("/")
+  tab.point_at(cell(1, 1), 5.0, 5.0)
+  tab.pointer_down()
+  tab.point_at(cell(1, 2), 5.0, 5.0)
+  tab.point_at(css("h1"), 5.0, 5.0)
+  tab.pointer_up()
+  tab.hover(cell(3, 4))
+  expect tab.count(css("td[aria-selected=true]")) == 2
+  tab.press("delete")
+  expect january(tab, 1) == ["", ""] and january(tab, 2) == ["25", "?"]
 }

@@ -35,7 +35,7 @@ pub view Advice(outlook: Outlook, run: Copies) {
         </button>
       }
     </p>
-    <Gains changes={nearby(outlook, run)} best={@best.run}/>
+    <Gains changes={nearby(outlook, run)} best={@best.run} batch={outlook.prices.batch}/>
   </section>
 }
 
@@ -62,7 +62,7 @@ fn nearby(outlook: Outlook, run: Copies) -> List<Change> {
 }
 
 // A column for each run, which rises from the line for a gain and hangs from it for a loss.
-view Gains(changes: List<Change>, best: Copies) {
+view Gains(changes: List<Change>, best: Copies, batch: Int) {
   live top = changes.map(change => change.gain.units).max() else 0
   live span = max(1, @top - (changes.map(change => change.gain.units).min() else 0))
 
@@ -75,6 +75,7 @@ view Gains(changes: List<Change>, best: Copies) {
     for change in changes key change.run {
       <button
         class="plain"
+        class.wide-only={change.copies.abs() > 2 * batch}
         class.loss={change.gain < 0}
         class.best={change.run == best}
         aria-pressed={change.copies == 0}

@@ -27,7 +27,7 @@ pub BundleRow is fields.Fields
 const columns = [
   data_table.column("name", "Shop", width: 240),
   data_table.column("demand", "Likely demand", width: 140),
-  data_table.column("minimum", "Promised", width: 110),
+  data_table.column("minimum", "Promised", width: 110, cell_class: "wide-only"),
   data_table.column("copies", "Bundle", width: 96, cell_class: "card-top"),
   data_table.column("change", "Change", width: 100),
   data_table.column(
@@ -36,7 +36,7 @@ const columns = [
     cell_class: "wide-only",
     has_data: false,
   ),
-  data_table.column("last_copy", "Last copy", width: 110),
+  data_table.column("last_copy", "Last copy", width: 110, cell_class: "wide-only"),
 ]
 
 pub view Bundles(issue: Issue) {

@@ -19,7 +19,7 @@ pub fn Shop.title(self) -> Text {
   if @village.is_empty() { @name } else { "{@name}, {@village}" }
 }
 
-pub type Refusal = month_taken | no_such_issue | no_such_shop
+pub type Refusal = month_taken | no_such_issue | no_such_shop | changed_meanwhile
 
 pub type Ledger {
   pub readonly shops: Map<ShopId, Shop> = Map(),

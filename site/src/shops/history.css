@@ -1,5 +1,8 @@
-.history { display: flex; gap: 0.4rem; margin: 0; padding: 0; overflow-x: auto; list-style: none }
-.history li { flex: 1 0 2.3rem; max-width: 4.5rem; margin: 0; text-align: center }
+/* Where the columns don't all fit, the reversed row starts out scrolled to the newest. */
+.scroller { display: flex; flex-direction: row-reverse; overflow-x: auto }
+
+.history { display: flex; flex: 1 0 auto; gap: 0.4rem; margin: 0; padding: 0; list-style: none }
+.history li { flex: 1 0 auto; width: 2.4rem; max-width: 4.5rem; margin: 0; text-align: center }
 .pile { display: flex; flex-direction: column; justify-content: end; height: 14rem; border-bottom: 1px solid var(--input) }
 .pile div { display: grid; flex: none; place-content: center; container-type: size; font-size: 0.75rem; font-weight: 600 }
 .pile div:first-child { border-radius: 4px 4px 0 0 }

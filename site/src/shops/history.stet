@@ -43,23 +43,25 @@ pub view History(id: ShopId) {
     <p class="empty">"No copies have been left here yet."</p>
     return
   }
-  <ol class="history" tabindex="0" aria-label="Sales of each issue">
-    for column in @columns {
-      <li aria-label={column.describe()} data-tip={column.describe()}>
-        <div class="pile" aria-hidden="true">
-          <Block kind="missed" copies={column.missed} tallest={@tallest}/>
-          <Block kind="out" copies={column.out} tallest={@tallest}/>
-          <Block kind="back" copies={column.back} tallest={@tallest}/>
-          <Block kind="sold" copies={column.sold} tallest={@tallest}/>
-        </div>
-        <span class="month" aria-hidden="true">
-          {words.month_name(column.month.month)[..3]}
-          if column.is_special { "★" } else if book.summer.has(column.month.month) { "☼" }
-          <small>"{column.month.year}"</small>
-        </span>
-      </li>
-    }
-  </ol>
+  <div class="scroller" tabindex="0" role="region" aria-label="Sales of each issue">
+    <ol class="history">
+      for column in @columns {
+        <li aria-label={column.describe()} data-tip={column.describe()}>
+          <div class="pile" aria-hidden="true">
+            <Block kind="missed" copies={column.missed} tallest={@tallest}/>
+            <Block kind="out" copies={column.out} tallest={@tallest}/>
+            <Block kind="back" copies={column.back} tallest={@tallest}/>
+            <Block kind="sold" copies={column.sold} tallest={@tallest}/>
+          </div>
+          <span class="month" aria-hidden="true">
+            {words.month_name(column.month.month)[..3]}
+            if column.is_special { "★" } else if book.summer.has(column.month.month) { "☼" }
+            <small>"{column.month.year}"</small>
+          </span>
+        </li>
+      }
+    </ol>
+  </div>
   <Legend>
     <Swatch paint="var(--sold)">"Sold"</Swatch>
     <Swatch paint="var(--unsold)">"Came back"</Swatch>

@@ -1,0 +1,42 @@
+import test_tabs { css, open_blank_tab, open_tab }
+import ./fixture { open_paper, row }
+
+with test_tabs
+
+test "typing a month's returns changes the next issue's bundles" {
+  tab = open_paper("/")
+  tab.click(css("td", text: "?"))
+  tab.press("0")
+  tab.press("enter")
+  tab.click("Next issue")
+  expect tab.texts(css(".bundle")) == ["9", "18", "8"]
+}
+
+test "on a phone, every screen fits" {
+  tab = open_tab(
+    each("/", "/plan", "/labels", "/labels?show=rounds", "/shops", "/shops/1", "/settings")
+  )
+  tab.resize(390, 800)
+  expect not tab.overflows_horizontally(css("html"))
+}
+
+test "on a phone, one tap begins an entry, and a tap on the next cell keeps it" {
+  tab = open_blank_tab()
+  tab.add_touch_screen()
+  tab.visit("/")
+  tab.tap(css("tbody tr:nth-of-type(1) td:nth-of-type(3)"))
+  tab.type(css(".sheet input"), "11")
+  tab.tap(css("tbody tr:nth-of-type(2) td:nth-of-type(3)"))
+  expect row(tab, 1)[2] == "11" and tab.is_focused(css("tbody tr:nth-of-type(2) input"))
+}
+
+test "an unknown address leads back to the grid" {
+  tab = open_tab("/nowhere")
+  tab.click("Go to the grid")
+  expect tab.is_visible("Copies left and back")
+}
+
+test "random use never breaks the page" {
+  set_time_limit(120s)
+  open_paper(each("/", "/plan", "/labels", "/shops/1", "/settings")).run_random_steps(40)
+}
