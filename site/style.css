@@ -35,6 +35,16 @@ h1 { font-size: 1.9rem }
 h2 { font-family: var(--font-heading); font-size: 1.35rem; font-weight: 700 }
 
 .card { border-color: var(--rule) }
+
+main > .empty {
+  max-width: none;
+  padding-block: 4rem;
+  border: 1px dashed var(--rule);
+  border-radius: var(--radius);
+  background: var(--card);
+  font-size: 1.05rem;
+}
+
 .fields { display: grid; grid-template-columns: repeat(auto-fill, minmax(9rem, 1fr)); gap: 0.75rem 1rem; align-items: end }
 .fields :is(input:not([type=checkbox]), select) { width: 100%; min-width: 0 }
 .fields.pairs { grid-template-columns: 1fr 1fr }

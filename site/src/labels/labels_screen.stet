@@ -74,7 +74,7 @@ pub view LabelsScreen(
 // It's the latest, unless the address names another that's in the grid.
 fn issue_to_show(month: YearMonth?) -> Issue? {
   if month is some(named) and book.ledger.issues.get(named) is some(issue) { return issue }
-  book.ledger.issues.get(try book.ledger.latest_month())
+  book.ledger.latest_issue()
 }
 
 fn packing_note(issue: Issue) -> Text {

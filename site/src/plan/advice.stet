@@ -31,7 +31,7 @@ pub view Advice(outlook: Outlook, run: Copies) {
       if @best.copies != 0 {
         " "
         <button class="link" on.click={plan.set_run(@best.run)}>
-          "Print {@best.run.with_commas()}"
+          "Make it {@best.run.with_commas()}"
         </button>
       }
     </p>

@@ -14,8 +14,8 @@ fn verdict(tab: BrowserTab) -> Text { tab.texts(css(".verdict")).join("") }
 test "a run that's too short is told so, and can be lengthened" {
   tab = open_with_run(60)
   expect verdict(tab)
-    == "Yes, by about £2.42. Another 10 copies would cost £3.00. About 5 should sell, bringing in £5.42. Print 70"
-  tab.click("Print 70")
+    == "Yes, by about £2.42. Another 10 copies would cost £3.00. About 5 should sell, bringing in £5.42. Make it 70"
+  tab.click("Make it 70")
   expect tab.value("Print run") == "70"
   expect verdict(tab)
     == "No. Another 5 copies would cost £1.50. About 1 should sell, bringing in £1.34."
@@ -23,7 +23,7 @@ test "a run that's too short is told so, and can be lengthened" {
 
 test "a run that's too long is told what a shorter one would save" {
   expect verdict(open_with_run(200))
-    == "No. Another 5 copies would cost £1.50. Hardly any would sell, bringing in £0.00. A shorter run would save about £36.34. Print 70"
+    == "No. Another 5 copies would cost £1.50. Hardly any would sell, bringing in £0.00. A shorter run would save about £36.34. Make it 70"
 }
 
 test "the longest run has no longer one" {

@@ -40,7 +40,7 @@ const columns = [
 ]
 
 pub view Bundles(issue: Issue) {
-  live previous = book.ledger.latest_month().map(month => book.ledger.issues[month])
+  live previous = book.ledger.latest_issue()
   live rows = book.ledger.open_shops().map(id => {
     shop = book.ledger.shops[id]
     copies = issue.bundle(id)

@@ -18,6 +18,7 @@ pub view PlanScreen() at "/plan" in Frame {
     <hgroup>
       <h1>"Dividing {words.long_month(plan.edition.month)}"</h1>
       <p>"Promises are kept first. Then each next copy goes to the shop likeliest to sell it."</p>
+      <Caveat/>
     </hgroup>
     if plan.outcome is :divided(_) {
       <button class="primary" on.click={record()}>
@@ -50,16 +51,32 @@ fn record() {
   router.push("/labels")
 }
 
+// Says what the estimates haven't been able to use.
+view Caveat() {
+  live has_counts = book.ledger.issues.any((_, issue) => issue.uncollected() < issue.entries.size)
+
+  if not @has_counts {
+    <p class="caveat warning">
+      "No returns have been typed in yet, so every figure for demand here is only a guess."
+    </p>
+  } else if book.ledger.latest_issue() is some(latest) and latest.uncollected() > 0 {
+    <p class="caveat">
+      "This doesn't count {latest.uncollected().with_noun("bundle", "bundles")} of "
+      "{words.long_month(latest.month())} whose returns haven't been collected."
+    </p>
+  }
+}
+
 view Refusal(problem: Problem) {
   <div class="alert danger" role="alert">
     match problem {
-      :no_shops => <p>"There are no shops to deliver to."</p>
+      :no_shops => <p>"There are no shops to deliver to. " <a href="/shops">"Add some"</a></p>
       :too_short(needed) => {
         <p>
           "Subscriptions, reserved copies and promises need {words.copies(needed)}, "
           "which is {(needed - plan.run).with_commas()} more than this run. "
           if Copies.of(needed) is some(run) {
-            <button class="link" on.click={plan.set_run(run)}>"Print {run.with_commas()}"</button>
+            <button class="link" on.click={plan.set_run(run)}>"Make it {run.with_commas()}"</button>
           } else {
             "The longest run is {max_copies.with_commas()}."
           }

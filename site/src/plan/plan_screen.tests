@@ -1,7 +1,8 @@
 // The chances and sales that these tests expect were worked out by a separate program.
 import test_tabs { BrowserTab, css, role }
-import ../fixture { open_paper, row, small_paper }
+import ../fixture { month, open_paper, row, small_paper }
 import ../rules/ledger { Shop }
+import ../rules/paper { Paper }
 
 with test_tabs
 
@@ -51,7 +52,7 @@ test "a run that would break a promise isn't divided" {
   set(tab, "Print run", "30")
   expect tab.has_text(role(:alert), "need 33 copies, which is 3 more than this run.")
   expect bundles(tab).is_empty()
-  tab.click("Print 33")
+  tab.click("Make it 33")
   expect bundles(tab) == ["0", "0", "8"]
 }
 
@@ -80,4 +81,21 @@ test "a new shop's demand is marked as a guess" {
   paper.ledger.add_shop(Shop { name: "Siop Newydd" })
   tab = open_paper("/plan", paper)
   expect tab.count(css(".badge")) == 1 and row(tab, 4)[1] == "Guess 10"
+}
+
+test "the plan says which returns it's still waiting for" {
+  expect open_paper("/plan").texts(css(".caveat"))
+    == ["This doesn't count 1 bundle of January 2027 whose returns haven't been collected."]
+}
+
+test "with no counts, the shops share alike, and the plan says that it's guessing" {
+  var paper = Paper { ..Paper.blank("Y Gloch", month(2027, 4)), run: 30 }
+  for name in ["Y Post", "Y Becws", "Y Garej"] { paper.ledger.add_shop(Shop { name }) }
+  tab = open_paper("/plan", paper)
+  expect bundles(tab) == ["10", "10", "10"] and tab.has_text(css(".caveat"), "only a guess")
+}
+
+test "with no shops, there's nothing to divide" {
+  tab = open_paper("/plan", Paper.blank("Y Gloch", month(2027, 4)))
+  expect tab.texts(role(:alert)) == ["There are no shops to deliver to. Add some"]
 }

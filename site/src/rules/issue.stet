@@ -32,16 +32,14 @@ pub fn Issue.sold(self) -> Int { @entries.values().sum(entry => entry.sale()?.so
 // The copies in bundles whose returns haven't been collected.
 pub fn Issue.still_out(self) -> Int { @delivered() - @returned() - @sold() }
 
-pub fn Issue.sellouts(self) -> Int { @entries.count((_, entry) => entry.is_sellout()) }
-
 pub fn Issue.uncollected(self) -> Int { @entries.count((_, entry) => entry.returned is none) }
 
-test "an uncollected bundle is neither sold nor sold out" {
+test "an uncollected bundle is neither sold nor returned" {
   month = YearMonth { year: 2026, month: 3 }
   var issue = Issue { edition: Edition { month, subscriptions: 40, reserved: 5 } }
   issue.entries[1] = Entry { delivered: 20, returned: 3 }
   issue.entries[2] = Entry { delivered: 10, returned: 0 }
   issue.entries[3] = Entry { delivered: 8 }
   expect (issue.printed(), issue.delivered(), issue.returned(), issue.sold()) == (83, 38, 3, 27)
-  expect (issue.sellouts(), issue.uncollected(), issue.still_out()) == (1, 1, 8)
+  expect (issue.uncollected(), issue.still_out()) == (1, 8)
 }

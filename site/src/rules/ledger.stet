@@ -59,6 +59,8 @@ pub fn Ledger.months(self) -> List<YearMonth> { @issues.keys().sorted() }
 
 pub fn Ledger.latest_month(self) -> YearMonth? { @months().last() }
 
+pub fn Ledger.latest_issue(self) -> Issue? { @issues.get(try @latest_month()) }
+
 pub fn Ledger.add_shop(edit self, take shop: Shop) -> ignorable ShopId {
   claim not (old @shops).has(result)
 

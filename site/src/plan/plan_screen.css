@@ -1,0 +1,1 @@
+.caveat.warning { color: var(--warning); font-weight: 600 }
