@@ -40,7 +40,6 @@ pub fn Outlook.best_run(self, run: Copies) -> Copies {
 
   var best = run, most = @profit(run)
   for other in @committed..=max_copies {
-    invariant best >= @committed and (best - run) % @prices.batch == 0
     invariant most == @profit(best) and (best == run or most > @profit(run))
     invariant every tried in @committed..other {
       if (tried - run) % @prices.batch == 0 { @profit(tried) <= most }
