@@ -1,5 +1,5 @@
 import test_tabs { becomes_true, css, open_tab, role }
-import ../fixture { month, open_paper, row }
+import ../fixture { edition, issue, month, open_paper, row, small_paper }
 import ../rules/paper { Paper }
 
 with test_tabs
@@ -109,4 +109,18 @@ test "an empty grid says what to do" {
   tab.click("Add an issue")
   tab.click("Add")
   expect row(tab, 1) == ["Y Post", "", ""]
+}
+
+test "the summer issues are marked" {
+  expect open_paper("/", Paper { ..small_paper(), summer: [11] }).texts(css("th.issue"))
+    == ["Jan 2027", "Dec 2026 Nadolig", "Nov 2026 Summer"]
+}
+
+test "once the grid is up to date, a new issue is suggested before its first" {
+  var paper = small_paper()
+  paper.ledger.add_issue(issue(edition(2027, 3), []))
+  tab = open_paper("/", paper)
+  tab.click("Add an issue")
+  tab.click("Add")
+  expect tab.texts(css("th.issue")).last() == "Oct 2026"
 }

@@ -1,4 +1,4 @@
-import test_tabs { css }
+import test_tabs { css, open_tab }
 import ../fixture { month, open_paper, row, small_paper }
 import ../rules/paper { Paper }
 
@@ -69,4 +69,21 @@ test "a printout has just the labels, at their size" {
     and (label.height / pixels_per_mm).is_near(38.1, 0.1)
   expect (label.y / pixels_per_mm).is_near(15.1, 0.1)
     and (label.x / pixels_per_mm).is_near(4.65, 0.1)
+}
+
+test "labels come fourteen to a sheet, and each has its village" {
+  tab = open_tab("/labels")
+  expect [1, 2, 3].map(sheet => tab.count(css(".page:nth-child({sheet}) li"))) == [14, 14, 4]
+  expect tab.texts(css(".page .detail"))[1..3] == ["Abergwylan", "Porth Eithin"]
+}
+
+test "a special issue is recorded with its occasion, and the one after it is ordinary" {
+  tab = open_paper("/plan")
+  tab.click("Special issue")
+  tab.type("Occasion", "Dwynwen")
+  tab.click("Record and make labels")
+  tab.click("Grid")
+  expect tab.texts(css("th.issue"))[0] == "Feb 2027 Dwynwen"
+  tab.click("Next issue")
+  expect not tab.is_checked("Special issue")
 }

@@ -99,3 +99,15 @@ test "with no shops, there's nothing to divide" {
   tab = open_paper("/plan", Paper.blank("Y Gloch", month(2027, 4)))
   expect tab.texts(role(:alert)) == ["There are no shops to deliver to. Add some"]
 }
+
+test "the run's bar is to scale" {
+  widths = open_paper("/plan").bounding_boxes(css(".run .bar div")).map(box => box.width)
+  expect widths.map(width => words.rounded(60.0 * width / widths.sum())) == [20, 5, 8, 27]
+}
+
+test "a strip goes on after the bundle with the copies that weren't given" {
+  tab = open_paper("/plan")
+  expect tab.attribute(css("tbody tr:nth-of-type(1) path.withheld"), "d")
+      ?.starts_with("M10 100v-71h")
+    == true
+}

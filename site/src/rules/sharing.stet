@@ -53,6 +53,7 @@ pub fn share(outlets: [Outlet], spare: Copies) -> List<Size> {
   var bundles: List<Size> = outlets.map(outlet => Size(outlet.minimum))
   for given in 0..spare {
     invariant bundles.sum() == promised(outlets) + given
+
     // Each copy goes to the best place that's left, so no later copy can have a better chance.
     invariant keeps_promises(outlets, bundles) and has_no_better_move(outlets, bundles)
 

@@ -1,5 +1,5 @@
 import test_tabs { BrowserTab, css }
-import ../fixture { open_paper, row, small_paper }
+import ../fixture { edition, issue, open_paper, row, small_paper }
 import ../rules/ledger { Shop }
 
 with test_tabs
@@ -82,4 +82,15 @@ test "a new shop has no history, and says that it's taken to be average" {
   tab = open_paper("/shops/{id}", paper)
   expect tab.is_visible("No copies have been left here yet.")
   expect tab.has_text(css(".alert"), "average shop")
+}
+
+test "a long history shows its newest two years" {
+  var paper = small_paper()
+  for i in 0..24 {
+    paper.ledger.add_issue(issue(edition(2024 + i / 12, 1 + i % 12), [(9, 1)]))
+  }
+
+  tab = open_paper("/shops/1", paper)
+  expect described(tab, 1) == "April 2024: 8 sold, and 1 came back"
+  expect tab.count(css(".history li")) == 24
 }
