@@ -47,8 +47,8 @@ main > .empty {
 
 .fields { display: grid; grid-template-columns: repeat(auto-fill, minmax(9rem, 1fr)); gap: 0.75rem 1rem; align-items: end }
 .fields :is(input:not([type=checkbox]), select) { width: 100%; min-width: 0 }
-.fields.pairs { grid-template-columns: 1fr 1fr }
-.fields .tick { padding-bottom: 0.35rem }
+.fields.pairs { grid-template-columns: 1fr 1fr; align-items: start }
+.fields .tick { align-self: end; padding-bottom: 0.35rem }
 
 @media print {
   .shell > header, .screen-only, .toasts { display: none }

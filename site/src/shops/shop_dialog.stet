@@ -1,5 +1,7 @@
 // Adds shops, or changes one.
+import text_search
 import unicode
+import widgets/combobox
 import widgets/dialog
 import ../book
 import ../rules/entry { Copies }
@@ -38,7 +40,17 @@ pub view ShopDialog(id: ShopId?, on.close) {
           "Name" <input id="shop-name" autofocus autocomplete="off" value={edit @draft.name}/>
         </label>
         <label>"Village" <input value={edit @draft.village}/></label>
-        <label>"Volunteer" <input value={edit @draft.volunteer}/></label>
+        <label>
+          "Volunteer"
+          <combobox.Combobox
+            text={@draft.volunteer}
+            options={volunteers_like(book.ledger, @draft.volunteer)}
+            on.input={@draft.volunteer = value}
+            on.pick={@draft.volunteer = value}
+          >
+            view row(name) { {name} }
+          </combobox.Combobox>
+        </label>
         <label>
           "Promised minimum" <input inputmode="numeric" placeholder="None" value={edit @minimum}/>
         </label>
@@ -67,6 +79,16 @@ pub view ShopDialog(id: ShopId?, on.close) {
 fn saved_shop(id: ShopId?) -> Shop? { book.ledger.shops.get(try id) }
 
 fn is_same_name(a: Str, b: Str) -> Bool { unicode.name_key(a) == unicode.name_key(b) }
+
+fn volunteers_like(ledger: Ledger, typed: Str) -> List<Text> {
+  var names = List<Text>()
+  for _, shop in ledger.shops {
+    is_new = not shop.volunteer.is_empty() and not names.has(shop.volunteer)
+    if is_new and text_search.contains(shop.volunteer, typed) { names.push(shop.volunteer) }
+  }
+
+  names
+}
 
 // A volunteer takes the spelling that's in use, so that "mair" doesn't start a second round.
 fn tidied(ledger: Ledger, id: ShopId?, shop: Shop) -> Shop {

@@ -43,3 +43,14 @@ test "a shop with no name, or one that's there already, isn't added" {
   tab.press("escape")
   expect tab.is_disabled("Undo")
 }
+
+test "the volunteers that there are already are suggested, once each" {
+  tab = open_paper("/shops")
+  tab.click("Add shops")
+  tab.type("Volunteer", "ma")
+  expect tab.texts(role(:option)) == ["Mair"]
+  tab.click(role(:option, "Mair"))
+  add(tab, "Y Post", "Rhydygro")
+  tab.click("Close")
+  expect row(tab, 4)[..3] == ["Y Post", "Rhydygro", "Mair"]
+}
