@@ -23,12 +23,12 @@ Serve site/dist at the top of a site, with index.html for any address that isn't
 
 ## The rules that it keeps
 
-These are proved of the code in site/src/rules, for every call that returns.
+These are proved of the functions that work them out, for every call that returns. That the screens show those answers is only tested.
 
 - **The run adds up.** Shop bundles, subscriptions and reserved copies come to exactly the print run.
 - **Promises come first.** Each shop that takes the paper gets at least its minimum, and one that has stopped gets nothing. A run is refused only if it can't cover the promises, subscriptions and reserved copies, or there are no shops.
-- **Each other copy goes where it's likeliest to sell.** Going by the estimated chances, no copy beyond a promise would do better in another shop, and no other bundles that keep the promises could be expected to sell more.
-- **An uncollected return is never taken for a sellout.** A blank in the grid's Back column becomes an uncollected bundle, the counts that are picked out for a shop's estimate are just its collected ones, and a newly divided issue is all uncollected.
+- **Each other copy goes where it's likeliest to sell.** Going by the estimated chances, no copy beyond a promise would do better in another shop, and no other way to share as many copies, with the promises kept, could be expected to sell more.
+- **An uncollected return is never taken for a sellout.** A square with nothing in its Back cell is an uncollected bundle, the counts that are picked out for a shop's estimate are just its collected ones, and a newly divided issue is all uncollected.
 - **The advised run has the best expected profit** of those that keep the promises and are whole batches from the present one. Working out that profit is only tested.
 
 **Returns can't exceed deliveries.** That's part of an entry's type, so no entry can break it. Tests show that such a figure is refused when it's typed, pasted or in a backup.
