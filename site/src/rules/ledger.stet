@@ -41,6 +41,8 @@ pub fn Ledger.entry(self, id: ShopId, month: YearMonth) -> Entry? {
   (try @issues.get(month)).entries.get(id)
 }
 
+spec fn Ledger.edition(self, month: YearMonth) -> Edition? { @issues.get(month)?.edition }
+
 pub fn Ledger.open_shops(self) -> List<ShopId> {
   claim every id in result { @shops.get(id)?.is_open == true }
   claim every id, shop in @shops {
@@ -55,14 +57,34 @@ pub fn Ledger.open_shops(self) -> List<ShopId> {
 }
 
 // The months that have an issue, oldest first.
-pub fn Ledger.months(self) -> List<YearMonth> { @issues.keys().sorted() }
+pub fn Ledger.months(self) -> List<YearMonth> {
+  claim every month in result { @issues.has(month) }
+  claim every month, _ in @issues { result.has(month) }
+  claim every later in 0..result.size {
+    every earlier in 0..later { result[earlier] < result[later] }
+  }
 
-pub fn Ledger.latest_month(self) -> YearMonth? { @months().last() }
+  @issues.keys().sorted()
+}
+
+pub fn Ledger.latest_month(self) -> YearMonth? {
+  claim (result is none) == @issues.is_empty()
+  claim if result is some(latest) {
+    @issues.has(latest) and every month, _ in @issues { month <= latest }
+  }
+
+  @months().last()
+}
 
 pub fn Ledger.latest_issue(self) -> Issue? { @issues.get(try @latest_month()) }
 
 pub fn Ledger.add_shop(edit self, take shop: Shop) -> ignorable ShopId {
-  claim not (old @shops).has(result)
+  claim not (old @shops).has(result) and @shops.get(result) == old shop
+  claim every other: ShopId {
+    other == result or @shops.get(other) == (old @shops).get(other)
+  }
+
+  claim identical(@issues, old @issues)
 
   @shops[@next_id] = shop
   @next_id += 1
@@ -70,20 +92,38 @@ pub fn Ledger.add_shop(edit self, take shop: Shop) -> ignorable ShopId {
 }
 
 pub fn Ledger.change_shop(edit self, id: ShopId, take shop: Shop) {
+  claim succeeds == (old @shops).has(id)
+  claim if fails { identical(self, old self) } else { @shops.get(id) == old shop }
+  claim every other: ShopId { other == id or @shops.get(other) == (old @shops).get(other) }
+  claim identical(@issues, old @issues)
+
   if not @shops.has(id) { fail Refusal.no_such_shop }
   @shops[id] = shop
 }
 
-// The shop's figures go with it.
+// The shop's figures go with it, and nobody else's do.
 pub fn Ledger.remove_shop(edit self, id: ShopId) {
+  claim not @shops.has(id)
+  claim every other: ShopId { other == id or @shops.get(other) == (old @shops).get(other) }
+  claim every month: YearMonth { @edition(month) == old @edition(month) }
+  claim every other: ShopId {
+    every month: YearMonth {
+      other == id or @entry(other, month) == old @entry(other, month)
+    }
+  }
+
   for _, edit issue in @issues { issue.entries.swap_remove(id) }
   @shops.retain((other, _) => other != id)
 }
 
 // An issue is never replaced by another of the same month.
 pub fn Ledger.add_issue(edit self, take issue: Issue) {
+  spec has_known_shops = every id, _ in (old issue).entries { (old @shops).has(id) }
+  claim succeeds == (has_known_shops and not (old @issues).has(issue.month()))
   claim if fails { identical(self, old self) } else { @issues.get(issue.month()) == issue }
   claim every month, other in old @issues { @issues.get(month) == other }
+  claim every month, _ in @issues { month == issue.month() or (old @issues).has(month) }
+  claim identical(@shops, old @shops)
 
   if @issues.has(issue.month()) { fail Refusal.month_taken }
   if issue.entries.any((id, _) => not @shops.has(id)) { fail Refusal.no_such_shop }
@@ -92,15 +132,39 @@ pub fn Ledger.add_issue(edit self, take issue: Issue) {
 
 // The issue keeps its figures, even if it moves to another month.
 pub fn Ledger.change_edition(edit self, month: YearMonth, take edition: Edition) {
+  spec to = (old edition).month
+  claim succeeds == ((old @issues).has(month) and (to == month or not (old @issues).has(to)))
+  claim if fails { identical(self, old self) }
+  claim if succeeds {
+    @issues.get(to) == Issue { edition: old edition, entries: (old @issues)[month].entries }
+      and (to == month or not @issues.has(month))
+  }
+
+  claim every other: YearMonth {
+    other == month or other == to or @issues.get(other) == (old @issues).get(other)
+  }
+
+  claim identical(@shops, old @shops)
+
   if edition.month != month and @issues.has(edition.month) { fail Refusal.month_taken }
   issue = @issues.swap_remove(month) else fail Refusal.no_such_issue
   @issues[edition.month] = Issue { ..issue, edition }
 }
 
-pub fn Ledger.remove_issue(edit self, month: YearMonth) { @issues.swap_remove(month) }
+pub fn Ledger.remove_issue(edit self, month: YearMonth) {
+  claim not @issues.has(month)
+  claim every other: YearMonth {
+    other == month or @issues.get(other) == (old @issues).get(other)
+  }
+
+  claim identical(@shops, old @shops)
+
+  @issues.swap_remove(month)
+}
 
 // Fills one square of the grid, or empties it.
 pub fn Ledger.set_entry(edit self, id: ShopId, month: YearMonth, entry: Entry?) {
+  claim succeeds == ((old @shops).has(id) and (old @issues).has(month))
   claim if fails { identical(self, old self) } else { @entry(id, month) == entry }
   claim every other_id: ShopId {
     every other_month: YearMonth {
@@ -108,6 +172,9 @@ pub fn Ledger.set_entry(edit self, id: ShopId, month: YearMonth, entry: Entry?) 
         or @entry(other_id, other_month) == old @entry(other_id, other_month)
     }
   }
+
+  claim every other: YearMonth { @edition(other) == old @edition(other) }
+  claim identical(@shops, old @shops)
 
   if not @shops.has(id) { fail Refusal.no_such_shop }
   edit issue = @issues.get(month) else fail Refusal.no_such_issue
