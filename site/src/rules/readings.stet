@@ -14,7 +14,17 @@ pub fn readings_of(ledger: Ledger, id: ShopId) -> List<Reading> {
       and reading.sale.is_sellout == (entry.returned == 0)
   }
 
-  // And no such bundle is left out.
+  // It's marked as special just if its issue was.
+  claim every reading in result {
+    ledger.issues.get(reading.month)?.edition.is_special == reading.is_special
+  }
+
+  // No month is counted twice.
+  claim every later in 0..result.size {
+    every earlier in 0..later { result[earlier].month != result[later].month }
+  }
+
+  // And no collected bundle is left out.
   claim every month, issue in ledger.issues {
     if issue.entries.get(id)?.returned is not none {
       any reading in result { reading.month == month }
