@@ -17,6 +17,17 @@ pub type Forecast { estimates: Map<ShopId, Estimate>, background: Background }
 // One shop has too few special issues to measure their lift. So that's measured across all the
 // shops, against their ordinary issues, and then each shop is estimated from all its readings.
 pub fn Forecast.new(ledger: Ledger, summer: [Month]) -> Forecast {
+  claim result.background.summer == summer
+
+  // Every shop is estimated from its own readings.
+  claim every id, shop in ledger.shops {
+    result.estimates.get(id) is some(found)
+      and identical(
+        found,
+        estimate.estimate(readings_of(ledger, id), shop.has_visitors, result.background),
+      )
+  }
+
   readings = Map.of(ledger.shops.keys(), id => (id, readings_of(ledger, id)))
   var background = Background { summer, special_lift: 1.0, typical_sale: first_guess }
   background.special_lift = measure_lift(ledger, readings, background)
@@ -64,16 +75,26 @@ pub fn Forecast.estimate(self, id: ShopId) -> read Estimate { @estimates[id] }
 
 // A shop's demand for an issue, past or to come, allowing for its season and whether it's special.
 pub fn Forecast.demand(self, id: ShopId, edition: Edition) -> Demand {
+  // A special issue in summer gets both lifts.
+  spec is_summer = @background.summer.has(edition.month.month)
+  spec ordinary = if is_summer { @estimates[id].summer } else { @estimates[id].usual }
+  spec lift = if edition.is_special { @background.special_lift } else { 1.0 }
+  claim identical(result, ordinary.times(lift))
+
   in_season(@estimates[id], edition.month, @background).times(@background.lift(edition.is_special))
 }
 
 pub fn Forecast.odds(self, edition: Edition) -> Map<ShopId, Odds> {
+  claim every id, _ in @estimates { result.get(id) == @demand(id, edition).odds() }
+
   Map.of(@estimates.keys(), id => (id, @demand(id, edition).odds()))
 }
 
 // How many more copies a shop would probably have sold. It's 0 unless the shop sold out, and it's
 // rounded here so that the grid's totals match its squares.
 pub fn Forecast.missed(self, id: ShopId, issue: Issue) -> Int {
+  claim result == 0 or issue.entries.get(id)?.returned == 0
+
   entry = issue.entries.get(id) else return 0
   if not entry.is_sellout() { return 0 }
   @demand(id, issue.edition).turned_away(entry.delivered).round().to_int_clamped()

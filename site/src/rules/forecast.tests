@@ -58,3 +58,72 @@ test "an uncollected bundle changes no estimate" (delivered: Copies, is_special:
   ledger.set_entry(1, edition(7).month, Entry { delivered: max(delivered, 1) })
   expect Forecast(ledger, [7, 8]) == before
 }
+
+// Ten shops each sell 200 a month in 2026, and twice that in summer. The issue of `special` sells
+// half as many again. Counts this large outweigh the hunches.
+fn seaside_year(special: Month) -> Ledger {
+  var ledger = Ledger()
+  for _ in 0..10 { ledger.add_shop(Shop { name: "Siop", has_visitors: true }) }
+  for month in 1..=12 {
+    sold = (if month is 7 | 8 { 400 } else { 200 }) * (if month == special { 3 } else { 2 }) / 2
+    ledger.add_issue(Issue {
+      edition: edition(month, is_special: month == special),
+      entries: Map.of(
+        ledger.shops.keys(),
+        id => (id, Entry { delivered: 700, returned: 700 - sold }),
+      ),
+    })
+  }
+
+  ledger
+}
+
+test "an August Eisteddfod issue gets both lifts, whenever the last special issue was" {
+  forecast = Forecast(seaside_year(Month(each(3, 8))), [7, 8])
+  (month, is_special, expected) =
+    each((5, false, 200.0), (5, true, 300.0), (8, false, 400.0), (8, true, 600.0))
+  planned = edition(month, is_special)
+  expect forecast.demand(1, planned).mean().is_near(expected, 0.02 * expected)
+
+  // A pile that can't run out sells all of the demand.
+  sales = forecast.odds(planned)[1].sales(1_000)
+  expect (F64(sales) / F64(odds.certain)).is_near(expected, 0.02 * expected)
+}
+
+test "the demand behind a sellout is that of its own season and kind" {
+  forecast = Forecast(seaside_year(3), [7, 8])
+  (month, is_special, wanted) =
+    each((5, false, 200), (5, true, 300), (8, false, 400), (8, true, 600))
+  entries = Map.of([1], id => (id, Entry { delivered: 100, returned: 0 }))
+  missed = forecast.missed(1, Issue { edition: edition(month, is_special), entries })
+  expect (100 + missed - wanted).abs() <= wanted / 50
+}
+
+test "a shop that stops changes no estimate, since its counts are still true" {
+  var ledger = spring(Entry { delivered: 40, returned: 8 })
+  before = Forecast(ledger, [7, 8])
+  ledger.change_shop(1, Shop { name: "Siop", is_open: false })
+  expect Forecast(ledger, [7, 8]) == before
+}
+
+test "a square that's waiting for its returns counts for no more than a blank one" (
+  squares: List<(Entry, Bool)>,
+) {
+  var waiting = spring(Entry { delivered: 25, returned: 0 })
+  var blank = copy waiting
+  for i, (entry, is_collected) in squares[..min(squares.size, 50)] {
+    (id, month) = (1 + i / 5, edition(1 + i % 5).month)
+    waiting.set_entry(
+      id,
+      month,
+      if is_collected { entry } else { Entry { ..entry, returned: none } },
+    )
+    blank.set_entry(
+      id,
+      month,
+      if is_collected and entry.returned is not none { entry } else { none },
+    )
+  }
+
+  expect Forecast(waiting, [7, 8]) == Forecast(blank, [7, 8])
+}
