@@ -2,7 +2,7 @@
 import ../book
 import ../rules/issue { Edition }
 import ../words
-import ./rounds { Round }
+import ../rules/rounds { Round }
 
 const labels_per_sheet = 14
 

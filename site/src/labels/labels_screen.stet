@@ -9,7 +9,7 @@ import ../rules/issue { Issue }
 import ../words
 import ./labels { Labels }
 import ./round_sheets { RoundSheets }
-import ./rounds { rounds_of }
+import ../rules/rounds { rounds_of }
 
 pub table Printout | title: Str {
   labels           | "Labels"

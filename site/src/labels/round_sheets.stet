@@ -2,7 +2,7 @@
 import ../book
 import ../rules/issue { Edition }
 import ../words
-import ./rounds { Round, Stop }
+import ../rules/rounds { Round, Stop }
 
 pub view RoundSheets(edition: Edition, rounds: List<Round>) {
   <div class="rounds">

@@ -1,5 +1,6 @@
 import test_tabs { css }
 import ../fixture { edition, issue, month, open_paper, small_paper }
+import ../rules/ledger { Shop }
 
 with test_tabs
 
@@ -25,4 +26,14 @@ test "a shop with no bundle is still visited for its returns, for three months" 
     == ["Y Becws, Trefelin", "9", "", "Siop y Cei, Abergwylan", "0", "Ionawr 2027"]
   tab.type("Issue", "May 2027")
   expect tab.texts(css("article tbody td")) == ["Y Becws, Trefelin", "7", ""]
+}
+
+test "a shop that has stopped is still visited for its last returns" {
+  var paper = small_paper()
+  paper.ledger.change_shop(2, Shop { ..paper.ledger.shops[2], is_open: false })
+  tab = open_paper("/plan", paper)
+  tab.click("Record and make labels")
+  tab.click("Round sheets")
+  expect tab.texts(css("article h2")) == ["Mair", "Huw"]
+  expect tab.texts(css("article tbody td"))[6..] == ["Siop y Cei, Abergwylan", "0", "Ionawr 2027"]
 }

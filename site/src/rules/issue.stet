@@ -21,6 +21,29 @@ pub fn Issue.bundle(self, id: ShopId) -> Copies { @entries.get(id)?.delivered el
 
 pub fn Issue.delivered(self) -> Int { @entries.values().sum(entry => entry.delivered) }
 
+// Going shop by shop finds every copy that was delivered, if no shop is left out or visited twice.
+pub proof fn bundles_add_up(issue: Issue, ids: [ShopId]) {
+  require ids.all_distinct(id => id) and every id, _ in issue.entries { ids.has(id) }
+  claim ids.sum(id => issue.bundle(id)) == issue.entries.values().sum(entry => entry.delivered)
+
+  others_add_nothing(issue, ids, issue.entries.keys())
+}
+
+proof fn others_add_nothing(issue: Issue, ids: [ShopId], few: [ShopId]) {
+  require ids.all_distinct(id => id) and few.all_distinct(id => id)
+  require every id in few { ids.has(id) }
+  require every id in ids { few.has(id) or issue.bundle(id) == 0 }
+  claim ids.sum(id => issue.bundle(id)) == few.sum(id => issue.bundle(id))
+  decreases ids.size
+
+  last = ids.last() else return
+  others_add_nothing(
+    issue,
+    ids[..ids.size - 1],
+    if few.find(last) is some(at) { few.without(at) } else { few },
+  )
+}
+
 // The print run isn't stored, so that no correction in the grid can leave it out of step.
 pub fn Issue.printed(self) -> Int { @delivered() + @edition.subscriptions + @edition.reserved }
 
