@@ -2,39 +2,10 @@
 import ../book
 import ../rules/issue { Edition }
 import ../words
+import ../rules/packing { Label, labels_for }
 import ../rules/rounds { Round }
 
 const labels_per_sheet = 14
-
-// `place` says where a bundle comes in its round.
-data Label { title: Text, detail: Text, place: Text = "", copies: Int, is_for_sale: Bool = false }
-
-// The subscriptions and the reserved copies get labels too, so the labels add up to the run.
-fn labels_for(edition: Edition, rounds: [Round]) -> List<Label> {
-  var labels = List<Label>()
-  for round in rounds {
-    bundles = round.bundles()
-    for i, stop in bundles {
-      place = "{round.volunteer} {i + 1}/{bundles.size}".trim()
-      labels.push(Label {
-        title: stop.shop.name,
-        detail: stop.shop.village,
-        place,
-        copies: stop.copies,
-        is_for_sale: true,
-      })
-    }
-  }
-
-  labels.push(Label {
-    title: "Tanysgrifiadau",
-    detail: "Subscriptions",
-    copies: edition.subscriptions,
-  })
-
-  labels.push(Label { title: "Wrth gefn", detail: "Reserved", copies: edition.reserved })
-  labels.filter(label => label.copies > 0)
-}
 
 pub view Labels(edition: Edition, rounds: List<Round>) {
   live labels = labels_for(edition, rounds)

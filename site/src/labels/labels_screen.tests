@@ -1,5 +1,6 @@
 import test_tabs { css, open_tab }
-import ../fixture { month, open_paper, row, small_paper }
+import ../fixture { edition, issue, month, open_paper, row, small_paper }
+import ../rules/entry { Entry }
 import ../rules/paper { Paper }
 
 with test_tabs
@@ -48,6 +49,27 @@ test "a shop that gets no copies gets no label" {
   expect tab.texts(css(".page .title")) == ["Y Neuadd", "Tanysgrifiadau", "Wrth gefn"]
 }
 
+test "a bundle of one copy has its label" {
+  var paper = small_paper()
+  var february = edition(2027, 2)
+  (february.subscriptions, february.reserved) = (1, 0)
+  paper.ledger.add_issue(issue(february, [(1, none), (2, none), (1, none)]))
+  tab = open_paper("/labels", paper)
+  expect tab.texts(css(".page .title")) == ["Y Becws", "Y Neuadd", "Siop y Cei", "Tanysgrifiadau"]
+  expect tab.texts(css(".page .copies")) == ["1", "1", "2", "1"]
+  expect tab.texts(css(".page .unit"))[1..3] == ["copi / copy", "copi / copies"]
+  expect tab.count(css(".page .unsold")) == 3
+  expect tab.texts(css(".packing")) == ["5 copies in all, with 3 bundles for shops."]
+}
+
+test "a shop that's only visited for its returns takes no place among the labels" {
+  var paper = small_paper()
+  paper.ledger.set_entry(1, month(2026, 12), Entry { delivered: 12 })
+  paper.ledger.set_entry(1, month(2027, 1), none)
+  tab = open_paper("/labels", paper)
+  expect tab.texts(css(".page .place"))[..2] == ["Mair 1/1", "Huw 1/1"]
+}
+
 test "an earlier issue's labels can be printed again" {
   tab = open_paper("/labels")
   tab.type("Issue", "December 2026")
@@ -75,6 +97,12 @@ test "labels come fourteen to a sheet, and each has its village" {
   tab = open_tab("/labels")
   expect [1, 2, 3].map(sheet => tab.count(css(".page:nth-child({sheet}) li"))) == [14, 14, 4]
   expect tab.texts(css(".page .detail"))[1..3] == ["Abergwylan", "Porth Eithin"]
+}
+
+test "the labels on all the sheets add up to the example's run" {
+  tab = open_tab("/plan")
+  tab.click("Record and make labels")
+  expect tab.texts(css(".page .copies")).filter_map(count => count.to_int()).sum() == 800
 }
 
 test "a special issue is recorded with its occasion, and the one after it is ordinary" {
