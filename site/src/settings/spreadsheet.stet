@@ -1,33 +1,89 @@
 // The grid as a CSV file, with a line for each bundle.
 import csv
+import time { YearMonth }
+import ../rules/entry { Entry }
 import ../rules/forecast { Forecast }
-import ../rules/ledger { Ledger }
+import ../rules/issue { ShopId }
+import ../rules/ledger { Ledger, Shop }
 
 // Excel needs this at the start, or it garbles letters such as ŵ.
 const byte_order_mark = "\u{feff}"
 
-// An uncollected bundle's last three cells are blank, so that it can't be read as a sellout.
+data Line { month: YearMonth, id: ShopId, shop: Shop, entry: Entry }
+
 pub fn to_csv(ledger: Ledger, forecast: Forecast) -> Text {
   var out = csv.Writer.for_people(',')
   out.write_row(["Issue", "Shop", "Village", "Left", "Back", "Sold", "Probably missed"])
-  for month in ledger.months() {
-    issue = ledger.issues[month]
-    for id, shop in ledger.shops {
-      entry = issue.entries.get(id) else continue
-      var cells: List<Text> = ["{month}", shop.name, shop.village, "{entry.delivered}"]
-      if entry.sale() is some(sale) {
-        cells.extend([
-          "{entry.delivered - sale.sold}",
-          "{sale.sold}",
-          "{forecast.missed(id, issue)}",
-        ])
-      } else {
-        cells.extend(["", "", ""])
-      }
-
-      out.write_row(cells)
-    }
+  for line in lines_of(ledger) {
+    out.write_row(line.cells(forecast.missed(line.id, ledger.issues[line.month])))
   }
 
   byte_order_mark + out.take_text()
+}
+
+spec fn has_line(lines: [Line], month: YearMonth, id: ShopId) -> Bool {
+  any line in lines { line.month == month and line.id == id }
+}
+
+// Each bundle in the grid has just one line, even if its shop has stopped.
+fn lines_of(ledger: Ledger) -> List<Line> {
+  claim every line in result {
+    ledger.shops.get(line.id) == line.shop and ledger.entry(line.id, line.month) == line.entry
+  }
+
+  claim every month, issue in ledger.issues {
+    every id, _ in issue.entries { has_line(result, month, id) }
+  }
+
+  claim result.all_distinct(line => (line.month, line.id))
+
+  var lines = List<Line>()
+  months = ledger.months()
+  for at, month in months {
+    invariant every line in lines { at > 0 and line.month <= months[at - 1] }
+    invariant lines.all_distinct(line => (line.month, line.id))
+    invariant every done in months[..at] {
+      every id, _ in ledger.issues[done].entries { has_line(lines, done, id) }
+    }
+
+    lines.append(lines_in(ledger, month))
+  }
+
+  lines
+}
+
+fn lines_in(ledger: Ledger, month: YearMonth) -> List<Line> {
+  claim every line in result {
+    line.month == month
+      and ledger.shops.get(line.id) == line.shop
+      and ledger.entry(line.id, month) == line.entry
+  }
+
+  claim every id, _ in ledger.shops {
+    ledger.entry(id, month) is none or has_line(result, month, id)
+  }
+
+  claim result.all_distinct(line => line.id)
+
+  var lines = List<Line>()
+  for id, shop in ledger.shops {
+    entry = ledger.entry(id, month) else continue
+    lines.push(Line { month, id, shop, entry })
+  }
+
+  lines
+}
+
+fn Line.cells(self, missed: Int) -> List<Text> {
+  // An uncollected bundle's last three cells are blank, so that it can't be read as a sellout.
+  claim result[3..]
+    == if @entry.returned is some(back) {
+      ["{@entry.delivered}", "{back}", "{@entry.delivered - back}", "{missed}"]
+    } else {
+      ["{@entry.delivered}", "", "", ""]
+    }
+
+  cells: List<Text> = ["{@month}", @shop.name, @shop.village, "{@entry.delivered}"]
+  sale = @entry.sale() else return cells + ["", "", ""]
+  cells + ["{@entry.delivered - sale.sold}", "{sale.sold}", "{missed}"]
 }
