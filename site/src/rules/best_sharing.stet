@@ -5,7 +5,7 @@ import ./odds { Odds, expected_sales }
 import ./sharing { Outlet, has_no_better_move, keeps_promises, likeliest, share }
 
 // The expected sales of the first `count` shops.
-spec fn sales(outlets: [Outlet], bundles: [Size], count: Size) -> Int {
+pub spec fn sales(outlets: [Outlet], bundles: [Size], count: Size) -> Int {
   require count <= outlets.size and bundles.size == outlets.size
   decreases count
 

@@ -34,6 +34,11 @@ pub spec fn expected_sales(odds: Odds, copies: Size) -> Int {
   odds.chances[..min(copies, odds.chances.size)].sum()
 }
 
+// The chances of the copies after this many.
+pub spec fn chances_from(odds: Odds, copies: Size) -> [Chance] {
+  odds.chances[min(copies, odds.chances.size)..]
+}
+
 test "a pile's expected sales are the sum of its copies' chances" {
   odds = Odds([900_000, 500_000, 100_000])
   expect (odds.after(0), odds.after(2), odds.after(3)) == (900_000, 100_000, 0)

@@ -1,7 +1,7 @@
 // Shares copies among shops: first what each was promised, and then each next copy to the shop
 // that's likeliest to sell it.
 import ./entry { Copies }
-import ./odds { Chance, Odds }
+import ./odds { Chance, Odds, chances_from }
 
 // All that the sharing knows about a shop.
 pub data Outlet { minimum: Copies, odds: Odds }
@@ -66,6 +66,11 @@ pub fn share(outlets: [Outlet], spare: Copies) -> List<Size> {
 
 // The chance of each spare copy, wherever it goes, in the order that `share` gives them out.
 pub fn spare_odds(outlets: [Outlet]) -> Odds {
+  claim is_permutation(
+    result.chances,
+    outlets.flat_map(outlet => chances_from(outlet.odds, outlet.minimum)),
+  )
+
   var chances = List<Chance>()
   for outlet in outlets {
     chances.extend(outlet.odds.chances[min(outlet.minimum, outlet.odds.chances.size)..])
