@@ -1,10 +1,9 @@
 // The plan for the next issue, which follows the paper as it changes.
 import ../book
-import ../rules/division { Problem, committed, divide, outlets_of }
+import ../rules/division { Problem, divide }
 import ../rules/entry { Copies }
 import ../rules/issue { Edition, Issue }
-import ../rules/outlook { Outlook }
-import ../rules/sharing { spare_odds }
+import ../rules/outlook { outlook_for }
 
 pub type Outcome = divided(Issue) | refused(Problem)
 
@@ -18,11 +17,7 @@ pub live outcome = Outcome.divided(divide(book.ledger, @edition, @run, @odds)) c
 
 // There's no outlook while the run can't be divided.
 pub live outlook = if @outcome is :divided(_) {
-  some(Outlook {
-    committed: committed(book.ledger, @edition),
-    spare: spare_odds(outlets_of(book.ledger, @odds)),
-    prices: book.paper.prices,
-  })
+  some(outlook_for(book.ledger, @edition, @odds, book.paper.prices))
 } else {
   none
 }

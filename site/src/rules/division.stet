@@ -16,6 +16,11 @@ pub fn committed(ledger: Ledger, edition: Edition) -> Int {
 
 // The open shops, in the ledger's order. `odds` has every shop's.
 pub fn outlets_of(ledger: Ledger, odds: Map<ShopId, Odds>) -> List<Outlet> {
+  claim result.size == ledger.open_shops().size
+  claim every i, id in ledger.open_shops() {
+    result[i].minimum == ledger.shops[id].minimum and odds.get(id) == result[i].odds
+  }
+
   ledger.open_shops().map(id => Outlet { minimum: ledger.shops[id].minimum, odds: odds[id] })
 }
 
@@ -49,6 +54,13 @@ pub fn divide(ledger: Ledger, edition: Edition, run: Copies, odds: Map<ShopId, O
   // A bundle that has only just gone out can't pass for a sellout.
   claim if succeeds {
     every _, entry in result.entries { entry.returned is none }
+  }
+
+  // The bundles are those that `share` gives, so what's proved of those is true of the issue.
+  claim if succeeds {
+    every i, id in ledger.open_shops() {
+      result.bundle(id) == share(outlets_of(ledger, odds), run - committed(ledger, edition))[i]
+    }
   }
 
   ids = ledger.open_shops()

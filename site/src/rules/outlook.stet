@@ -1,6 +1,10 @@
 // Whether a longer or a shorter print run would pay.
+import ./division { committed, outlets_of }
 import ./entry { Copies, max_copies }
+import ./issue { Edition, ShopId }
+import ./ledger { Ledger }
 import ./odds { Odds, certain }
+import ./sharing { spare_odds }
 
 pub type Pounds = Decimal(2)
 pub type Price = Pounds where 0 <= it <= 100, "must be from £0 to £100"
@@ -13,6 +17,20 @@ pub data Prices { takings: Price = 0.85, copy_cost: Price = 0.20, batch: Batch =
 // `committed` copies are printed whatever happens, and `spare` has the odds of those after them.
 pub data Outlook { committed: Copies, spare: Odds, prices: Prices }
 
+// sound_advice.stet proves that this agrees with the issues that `divide` makes.
+pub fn outlook_for(
+  ledger: Ledger,
+  edition: Edition,
+  odds: Map<ShopId, Odds>,
+  prices: Prices,
+) -> Outlook {
+  Outlook {
+    committed: committed(ledger, edition),
+    spare: spare_odds(outlets_of(ledger, odds)),
+    prices,
+  }
+}
+
 // The expected sales of the spare copies in a run, in millionths of a copy.
 pub fn Outlook.sales(self, run: Copies) -> Int {
   require run >= @committed
@@ -23,6 +41,11 @@ pub fn Outlook.sales(self, run: Copies) -> Int {
 // What those copies can be expected to bring in, less what they cost, in pence.
 pub fn Outlook.profit(self, run: Copies) -> Int {
   require run >= @committed
+
+  // It's the exact profit, rounded down.
+  spec exact =
+    @sales(run) * @prices.takings.units - (run - @committed) * @prices.copy_cost.units * certain
+  claim result * certain <= exact < (result + 1) * certain
 
   @sales(run) * @prices.takings.units / certain - (run - @committed) * @prices.copy_cost.units
 }
@@ -65,6 +88,15 @@ pub data Change {
 
 pub fn Outlook.change(self, from: Copies, to: Copies) -> Change {
   require from >= @committed and to >= @committed
+  claim result.run == to
+    and result.copies == to - from
+    and result.sales == @sales(to) - @sales(from)
+  claim result.cost.units == result.copies * @prices.copy_cost.units
+  claim result.gain.units == @profit(to) - @profit(from)
+  claim result.gain.units == result.takings.units - result.cost.units
+
+  // The takings are those of the extra sales, to within a penny.
+  claim (result.takings.units * certain - result.sales * @prices.takings.units).abs() < certain
 
   cost = Pounds.units((to - from) * @prices.copy_cost.units)
   gain = Pounds.units(@profit(to) - @profit(from))

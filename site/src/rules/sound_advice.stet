@@ -1,0 +1,151 @@
+// Proves that the advice on the print run is about the issues that `divide` would really make. Its
+// sales and profits are defined here shop by shop, apart from the sums in Outlook. None of this is
+// run.
+import ./best_sharing { no_other_bundles_sell_more, sales }
+import ./division { committed, divide, outlets_of }
+import ./entry { Copies }
+import ./issue { Edition, Issue, ShopId, bundles_add_up }
+import ./ledger { Ledger }
+import ./odds { Odds, certain, expected_sales }
+import ./outlook { Prices, outlook_for }
+import ./pooling { pool_sells_as_bundles_do, promised_sales }
+import ./sharing { Outlet, share }
+
+// What these shops can be expected to sell of an issue, in millionths of a copy.
+spec fn sold_by(ids: [ShopId], odds: Map<ShopId, Odds>, issue: Issue) -> Int {
+  ids.sum(id => if odds.get(id) is some(own) { expected_sales(own, issue.bundle(id)) } else { 0 })
+}
+
+proof fn sold_is_sales(
+  ids: [ShopId],
+  odds: Map<ShopId, Odds>,
+  issue: Issue,
+  outlets: [Outlet],
+  bundles: [Size],
+  count: Size,
+) {
+  require outlets.size == ids.size and bundles.size == ids.size and count <= ids.size
+  require every i, id in ids {
+    odds.get(id) == outlets[i].odds and issue.bundle(id) == bundles[i]
+  }
+
+  claim sold_by(ids[..count], odds, issue) == sales(outlets, bundles, count)
+  decreases count
+
+  if count > 0 { sold_is_sales(ids, odds, issue, outlets, bundles, count - 1) }
+}
+
+// An outlook's sales are those of the divided issue, less those of the promised copies.
+pub proof fn outlook_has_divided_sales(
+  ledger: Ledger,
+  edition: Edition,
+  odds: Map<ShopId, Odds>,
+  prices: Prices,
+  run: Copies,
+) {
+  require outlook_for(ledger, edition, odds, prices) returns _
+  require divide(ledger, edition, run, odds) returns _
+  claim sold_by(ledger.open_shops(), odds, divide(ledger, edition, run, odds))
+    == promised_sales(outlets_of(ledger, odds))
+      + outlook_for(ledger, edition, odds, prices).sales(run)
+
+  ids = ledger.open_shops()
+  outlets = outlets_of(ledger, odds)
+  spare = run - committed(ledger, edition)
+  pool_sells_as_bundles_do(outlets, spare)
+  sold_is_sales(
+    ids,
+    odds,
+    divide(ledger, edition, run, odds),
+    outlets,
+    share(outlets, spare),
+    ids.size,
+  )
+}
+
+// The issue is some way to divide this run among the open shops that keeps their promises.
+spec fn is_a_division(ledger: Ledger, edition: Edition, run: Copies, issue: Issue) -> Bool {
+  issue.entries.values().sum(entry => entry.delivered) + edition.subscriptions + edition.reserved
+      == run
+    and (every id, _ in issue.entries { ledger.shops.get(id)?.is_open == true })
+    and every id, shop in ledger.shops { not shop.is_open or issue.bundle(id) >= shop.minimum }
+}
+
+pub proof fn no_other_division_sells_more(
+  ledger: Ledger,
+  edition: Edition,
+  odds: Map<ShopId, Odds>,
+  run: Copies,
+  other: Issue,
+) {
+  require divide(ledger, edition, run, odds) returns _
+  require is_a_division(ledger, edition, run, other)
+  claim sold_by(ledger.open_shops(), odds, other)
+    <= sold_by(ledger.open_shops(), odds, divide(ledger, edition, run, odds))
+
+  ids = ledger.open_shops()
+  outlets = outlets_of(ledger, odds)
+  spare = run - committed(ledger, edition)
+  others = ids.map(id => Size(other.bundle(id)))
+  bundles_add_up(other, ids)
+  prove others.sum() == ids.sum(id => other.bundle(id))
+  prove sharing.promised(outlets) == ids.sum(id => ledger.shops[id].minimum)
+  prove sharing.keeps_promises(outlets, others)
+  no_other_bundles_sell_more(outlets, spare, others)
+  sold_is_sales(ids, odds, other, outlets, others, ids.size)
+  sold_is_sales(
+    ids,
+    odds,
+    divide(ledger, edition, run, odds),
+    outlets,
+    share(outlets, spare),
+    ids.size,
+  )
+}
+
+// The shops' expected takings less the cost of the run, in millionths of a penny.
+spec fn profit_of(
+  ledger: Ledger,
+  odds: Map<ShopId, Odds>,
+  prices: Prices,
+  run: Copies,
+  issue: Issue,
+) -> Int {
+  sold_by(ledger.open_shops(), odds, issue) * prices.takings.units
+    - run * prices.copy_cost.units * certain
+}
+
+// No other run of whole batches, however it's divided, can be expected to make a penny more than
+// the advised run does.
+pub proof fn advised_run_pays_best(
+  ledger: Ledger,
+  edition: Edition,
+  odds: Map<ShopId, Odds>,
+  prices: Prices,
+  run: Copies,
+  advised: Copies,
+  other_run: Copies,
+  other: Issue,
+) {
+  require outlook_for(ledger, edition, odds, prices) returns _
+  require run >= committed(ledger, edition)
+    and advised == outlook_for(ledger, edition, odds, prices).best_run(run)
+  require divide(ledger, edition, advised, odds) returns _
+  require divide(ledger, edition, other_run, odds) returns _
+  require (other_run - run) % prices.batch == 0 and is_a_division(ledger, edition, other_run, other)
+  claim profit_of(ledger, odds, prices, other_run, other)
+    < profit_of(ledger, odds, prices, advised, divide(ledger, edition, advised, odds)) + certain
+
+  no_other_division_sells_more(ledger, edition, odds, other_run, other)
+  outlook_has_divided_sales(ledger, edition, odds, prices, other_run)
+  outlook_has_divided_sales(ledger, edition, odds, prices, advised)
+  outlook = outlook_for(ledger, edition, odds, prices)
+  prove outlook.profit(other_run) <= outlook.profit(advised)
+  spec ids = ledger.open_shops()
+  spec promised = promised_sales(outlets_of(ledger, odds))
+  prove sold_by(ids, odds, other) <= promised + outlook.sales(other_run)
+  prove sold_by(ids, odds, other) * prices.takings.units
+    <= promised * prices.takings.units + outlook.sales(other_run) * prices.takings.units
+  prove sold_by(ids, odds, divide(ledger, edition, advised, odds)) * prices.takings.units
+    == promised * prices.takings.units + outlook.sales(advised) * prices.takings.units
+}
