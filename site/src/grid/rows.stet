@@ -54,9 +54,47 @@ fn ShopRow.squares(self) -> List<Square> {
   [@jan, @feb, @mar, @apr, @may, @jun, @jul, @aug, @sep, @oct, @nov, @dec]
 }
 
+// One of the row's squares for this month was seen as `was`, and has been changed to `now`.
+spec fn is_edit(
+  before: ShopRow,
+  after: ShopRow,
+  month: YearMonth,
+  was: Entry?,
+  now: Entry?,
+) -> Bool {
+  any i, square in after.squares() {
+    square.month == month and before.squares()[i].entry() == was and square.entry() == now
+  }
+}
+
 // Writes the squares that an edit has changed, and leaves the rest of the row as the ledger has it.
 // It refuses to write over a square that another tab has changed since `before` was seen.
 pub fn save_row(edit ledger: Ledger, before: ShopRow, after: ShopRow) {
+  // A square only ever changes from what was seen to what was typed.
+  spec has_own_months = after.squares().all_distinct(square => square.month)
+  claim if has_own_months {
+    every id: ShopId {
+      every month: YearMonth {
+        ledger.entry(id, month) == (old ledger).entry(id, month)
+          or (id == after.id
+            and is_edit(
+              before,
+              after,
+              month,
+              (old ledger).entry(id, month),
+              ledger.entry(id, month),
+            ))
+      }
+    }
+  }
+
+  // And all that was typed is saved, unless it's refused.
+  claim if has_own_months and succeeds {
+    every i, square in after.squares() {
+      square == before.squares()[i] or ledger.entry(after.id, square.month) == square.entry()
+    }
+  }
+
   seen = before.squares()
   for i, square in after.squares() {
     if square == seen[i] { continue }
@@ -68,8 +106,22 @@ pub fn save_row(edit ledger: Ledger, before: ShopRow, after: ShopRow) {
 // Splits the issues into sheets of at most a year. Both the sheets and their months go from the
 // newest to the oldest.
 pub fn sheets_of(ledger: Ledger) -> List<List<YearMonth>> {
+  claim every month, _ in ledger.issues {
+    any sheet in result { sheet.has(month) }
+  }
+
+  // Two months of one name would share a field, and a figure could be saved to the wrong year.
+  claim every sheet in result { sheet.all_distinct(month => month.month) }
+
   var sheets = List<List<YearMonth>>()
-  for month in reverse ledger.months() {
+  months = ledger.months()
+  for at, month in reverse months {
+    invariant every sheet in sheets {
+      sheet.size > 0 and sheet.all_distinct(shown => shown.month) and every shown in sheet {
+        0 <= shown.months_until(sheet[0]) < 12 and (at == 0 or months[at - 1] < shown)
+      }
+    }
+
     if edit sheets.last() is some(sheet) and month.months_until(sheet[0]) < 12 {
       sheet.push(month)
     } else {
@@ -90,6 +142,11 @@ pub fn rows_of(ledger: Ledger, sheet: [YearMonth]) -> List<ShopRow> {
 }
 
 fn row_of(ledger: Ledger, id: ShopId, sheet: [YearMonth]) -> ShopRow {
+  claim result.id == id
+  claim every i, square in result.squares() {
+    square.month.month == i + 1 and square.entry() == ledger.entry(id, square.month)
+  }
+
   shop = ledger.shops[id]
   squares = List.filled_by(12, i => square_of(ledger, id, sheet, i + 1))
   ShopRow {
@@ -114,6 +171,9 @@ fn row_of(ledger: Ledger, id: ShopId, sheet: [YearMonth]) -> ShopRow {
 
 // A month that isn't on the sheet has no column, so its square is never seen.
 fn square_of(ledger: Ledger, id: ShopId, sheet: [YearMonth], name: Month) -> Square {
+  claim result.month.month == name and result.entry() == ledger.entry(id, result.month)
+  claim sheet.has(result.month) or every month in sheet { month.month != name }
+
   month = sheet.first_where(it => it.month == name) else YearMonth { year: 0, month: name }
   entry = ledger.entry(id, month)
   Square { month, left: entry?.delivered, back: entry?.returned }

@@ -24,3 +24,33 @@ test "a shop that has stopped is only on the sheets where it has figures" {
   ledger.add_issue(issue(edition(2028, 6), []))
   expect sheets_of(ledger).map(sheet => rows_of(ledger, sheet).size) == [2, 3]
 }
+
+type Age = Int where 0 <= it <= 40
+
+test "with any gaps between issues, each is on one sheet, and shows its own figures" (
+  ages: Set<Age>,
+) {
+  var ledger = Ledger()
+  ledger.add_shop(Shop { name: "Y Post" })
+  for age in ages {
+    ledger.add_issue(issue(edition(2024 + age / 12, 1 + age % 12), [(100 + age, age)]))
+  }
+
+  sheets = sheets_of(ledger)
+  expect sheets.flat_map(sheet => sheet) == ledger.months().reversed()
+  for sheet in sheets {
+    filled = rows_of(ledger, sheet)[0].squares().filter(square => square.left is not none)
+    expect filled.map(square => square.month).sorted() == sheet.sorted()
+    expect filled.all(square => square.entry() == ledger.entry(1, square.month))
+  }
+}
+
+test "a square isn't saved once another tab has removed its shop or its issue" {
+  var ledger = small_paper().ledger
+  before = rows_of(ledger, sheets_of(ledger)[0])[1]
+  after = ShopRow { ..before, jan: Square { ..before.jan, back: 3 } }
+  if each(true, false) { ledger.remove_shop(2) } else { ledger.remove_issue(before.jan.month) }
+  removed = copy ledger
+  expect save_row(edit ledger, before, after) fails :changed_meanwhile
+  expect ledger == removed
+}

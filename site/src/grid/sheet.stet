@@ -160,6 +160,9 @@ view Line(cursor: grid.cursor<ShopRow>, line: Size, row: ShopRow, months: List<Y
 type Outcome = blank | uncollected | sold_out | some_back | many_back
 
 fn outcome(entry: Entry?) -> Outcome {
+  claim (result == :sold_out) == (entry?.returned == 0)
+  claim (result == :uncollected) == (entry is some(figures) and figures.returned is none)
+
   figures = entry else return :blank
   returned = figures.returned else return :uncollected
   if figures.is_sellout() { return :sold_out }

@@ -53,7 +53,12 @@ pub fn Issue.returned(self) -> Int { @entries.values().sum(entry => entry.return
 pub fn Issue.sold(self) -> Int { @entries.values().sum(entry => entry.sale()?.sold else 0) }
 
 // The copies in bundles whose returns haven't been collected.
-pub fn Issue.still_out(self) -> Int { @delivered() - @returned() - @sold() }
+pub fn Issue.still_out(self) -> Int {
+  claim result
+    == @entries.values().sum(entry => if entry.returned is none { entry.delivered } else { 0 })
+
+  @delivered() - @returned() - @sold()
+}
 
 pub fn Issue.uncollected(self) -> Int { @entries.count((_, entry) => entry.returned is none) }
 

@@ -32,6 +32,13 @@ pub fn month_after(month: YearMonth) -> YearMonth { month.plus_months(1) else mo
 // Once the draft's month is in the grid, the next issue is an ordinary one in the month after the
 // grid's last, with the same subscriptions and reserved copies.
 pub fn Paper.next_edition(self) -> Edition {
+  claim result.subscriptions == @draft.subscriptions and result.reserved == @draft.reserved
+
+  // Until the calendar ends, the plan is for a month after all those in the grid.
+  claim @ledger.issues.has(YearMonth { year: 9999, month: 12 })
+    or every month, _ in @ledger.issues { month < result.month }
+  claim if every month, _ in @ledger.issues { month < @draft.month } { result == @draft }
+
   if @ledger.latest_month() is some(latest) and @draft.month <= latest {
     return Edition { ..@draft, month: month_after(latest), is_special: false, note: "" }
   }
