@@ -1,0 +1,72 @@
+// Whole papers, with figures and dates that no example has.
+import ./division { divide }
+import ./entry { Entry, max_copies }
+import ./forecast { Forecast }
+import ./issue { Issue }
+import ./ledger { Shop }
+import ./outlook { outlook_for }
+import ./packing { labels_for }
+import ./rounds { rounds_of }
+
+type Shops = List<Shop> where 1 <= it.size <= 3
+type Issues = List<(Edition, List<Entry?>)> where it.size <= 6
+
+fn ledger_of(shops: Shops, issues: Issues) -> Ledger {
+  var ledger = Ledger()
+  ids = shops.map(shop => ledger.add_shop(shop))
+  for (edition, figures) in issues {
+    if not ledger.issues.has(edition.month) { ledger.add_issue(Issue { edition }) }
+    for i, id in ids {
+      if figures.get(i) is some(entry) { ledger.set_entry(id, edition.month, entry) }
+    }
+  }
+
+  ledger
+}
+
+test "any paper reads back from its backup" (paper: Paper, shops: Shops, issues: Issues) {
+  saved = Paper { ..paper, ledger: ledger_of(shops, issues) }
+  restored = json.try_decode<Paper>(json.encode(saved))
+  expect restored == saved
+  expect restored?.ledger.shops.keys() == saved.ledger.shops.keys()
+}
+
+test "any figures give a finite demand for every kind of issue" (
+  shops: Shops,
+  issues: Issues,
+  summer: List<Month>,
+  next: Edition,
+) {
+  ledger = ledger_of(shops, issues)
+  forecast = Forecast(ledger, summer)
+  expect 0.5 <= forecast.special_lift() <= 3.6
+  for id, _ in ledger.shops {
+    expect 0.0 < forecast.demand(id, next).mean() < 1e6
+    for _, issue in ledger.issues { expect 0 <= forecast.missed(id, issue) < 1_000_000 }
+  }
+}
+
+// The proofs only cover calls that return, so this shows that they do, on a real forecast.
+test "any run that keeps the promises can be divided, advised on, recorded and labelled" (
+  shops: Shops,
+  issues: Issues,
+  prices: Prices,
+  spare: Copies,
+) {
+  var ledger = ledger_of(shops, issues)
+  ledger.add_shop(Shop { name: "Y Post", minimum: 2 })
+  edition = Edition { month: YearMonth { year: 2027, month: 8 }, subscriptions: 20, reserved: 5 }
+  ledger.remove_issue(edition.month)
+  odds = Forecast(ledger, [7, 8]).odds(edition)
+  needed = 25 + ledger.shops.values().filter(shop => shop.is_open).sum(shop => shop.minimum)
+  run = min(needed + spare, max_copies)
+  if run < needed {
+    expect divide(ledger, edition, run, odds) fails :too_short(_)
+    return
+  }
+
+  advised = outlook_for(ledger, edition, odds, prices).best_run(run)
+  recorded = divide(ledger, edition, advised, odds)
+  ledger.add_issue(recorded)
+  expect labels_for(edition, rounds_of(ledger, recorded)).sum(label => label.copies) == advised
+}
