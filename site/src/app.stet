@@ -1,12 +1,18 @@
 // A grid of a community paper's deliveries and returns, which divides its next print run.
 import calls { CallError }
+import widgets/dialog
 import ./frame { Frame }
 import ./grid/grid_screen
 import ./labels/labels_screen
 import ./plan/plan_screen
+import ./rules/ledger { Ledger }
 import ./settings/settings_screen
 import ./shops/shop_screen
 import ./shops/shops_screen
+
+// No screen removes a shop's or an issue's figures without asking.
+claim before Ledger.remove_shop(_, _) { dialog.confirm returned true }
+claim before Ledger.remove_issue(_, _) { dialog.confirm returned true }
 
 view NotFound(error: CallError) at else in Frame {
   <title>"Not found"</title>
