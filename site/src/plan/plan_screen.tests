@@ -1,6 +1,7 @@
 // The chances and sales that these tests expect were worked out by a separate program.
 import test_tabs { BrowserTab, css, role }
-import ../fixture { month, open_paper, row, small_paper }
+import ../fixture { edition, issue, month, open_paper, row, small_paper }
+import ../rules/entry { Entry }
 import ../rules/ledger { Shop }
 import ../rules/paper { Paper }
 
@@ -74,6 +75,39 @@ test "a summer issue moves copies to the shop with visitors" {
   tab.type("Month", "August 2027")
   expect tab.is_visible("Dividing August 2027")
   expect bundles(tab) == ["8", "19", "8"] and row(tab, 2)[1] == "32"
+}
+
+test "a special issue's lift reaches the chances that its bundles are shared by" {
+  tab = open_paper("/plan", Paper { ..small_paper(), run: 200 })
+  expect tab.has_text(css(".expected"), "about 36 should sell")
+  tab.click("Special issue")
+  expect tab.has_text(css(".expected"), "about 45 should sell")  // That's 26% more.
+}
+
+test "a plan that has moved on to summer is divided and advised on as a summer issue" {
+  chosen = Paper { ..small_paper(), summer: [2] }
+  advice = open_paper("/plan", chosen).texts(css(".gains .gain"))
+  tab = open_paper("/plan", Paper { ..chosen, draft: edition(2027, 1) })
+  expect tab.is_visible("Dividing February 2027") and bundles(tab) == ["8", "19", "8"]
+  expect advice.size == 9 and tab.texts(css(".gains .gain")) == advice
+}
+
+test "an old issue that's typed in afterwards isn't taken for the latest" {
+  var paper = small_paper()
+  paper.ledger.add_issue(issue(edition(2026, 10), [(1, none), (1, none), (1, none)]))
+  tab = open_paper("/plan", paper)
+  expect [1, 2, 3].map(line => row(tab, line)[4]) == ["0", "−8", "0"]
+  tab.click("Labels")
+  expect tab.is_visible("Labels for January 2027")
+}
+
+test "a shop's demand is a guess until a bundle is collected, and not if it only missed an issue" {
+  var paper = small_paper()
+  id = paper.ledger.add_shop(Shop { name: "Siop Newydd" })
+  paper.ledger.set_entry(id, month(2027, 1), Entry { delivered: 5 })
+  paper.ledger.set_entry(1, month(2027, 1), none)
+  tab = open_paper("/plan", paper)
+  expect tab.count(css(".badge")) == 1 and row(tab, 4)[1].starts_with("Guess")
 }
 
 test "a new shop's demand is marked as a guess" {

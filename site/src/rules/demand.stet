@@ -58,3 +58,9 @@ test "the copies' chances add up to the mean demand" {
   expect demand.mean().is_near(30.0, 1e-9)
   expect (F64(demand.odds().sales(max_copies)) / F64(certain)).is_near(30.0, 1e-3)
 }
+
+test "a shop that sells thousands has a chance for each of them" {
+  odds = Demand([Level { mean: 9_000.0, weight: 1.0 }]).odds()
+  expect (F64(odds.sales(max_copies)) / F64(certain)).is_near(9_000.0, 0.01)
+  expect odds.after(8_000) == certain and odds.after(9_900) == 0
+}

@@ -127,3 +127,31 @@ test "a square that's waiting for its returns counts for no more than a blank on
 
   expect Forecast(waiting, [7, 8]) == Forecast(blank, [7, 8])
 }
+
+test "a new shop is taken to be average, however little the others sell" {
+  sold = each(2, 60)
+  var ledger = spring(Entry { delivered: 25 })
+  for month in ledger.months() {
+    for id in 1..=10 {
+      ledger.set_entry(id, month, Entry { delivered: sold + 1, returned: 1 })
+    }
+  }
+
+  ledger.remove_issue(edition(3).month)
+  id = ledger.add_shop(Shop { name: "Siop Newydd" })
+  expect (Forecast(ledger, []).demand(id, edition(6)).mean() / F64(sold)).is_near(1.0, 0.1)
+}
+
+test "a shop that has only had special issues says nothing about their lift" {
+  var ledger = spring(Entry { delivered: 40, returned: 8 })
+  before = Forecast(ledger, []).special_lift()
+  id = ledger.add_shop(Shop { name: "Stondin yr Eisteddfod" })
+  ledger.set_entry(id, edition(3).month, Entry { delivered: 300, returned: 1 })
+  expect Forecast(ledger, []).special_lift() == before
+}
+
+test "an issue's missed sales are those of all its shops" {
+  ledger = spring(Entry { delivered: 22, returned: 0 })
+  (forecast, march) = (Forecast(ledger, []), ledger.issues[edition(3).month])
+  expect forecast.missed_in_all(march) == 10 * forecast.missed(1, march)
+}

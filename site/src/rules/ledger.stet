@@ -76,7 +76,13 @@ pub fn Ledger.latest_month(self) -> YearMonth? {
   @months().last()
 }
 
-pub fn Ledger.latest_issue(self) -> Issue? { @issues.get(try @latest_month()) }
+// It's the latest by its month, whichever was typed in last.
+pub fn Ledger.latest_issue(self) -> Issue? {
+  claim result?.month() == @latest_month()
+  claim if result is some(issue) { @issues.get(issue.month()) == issue }
+
+  @issues.get(try @latest_month())
+}
 
 pub fn Ledger.add_shop(edit self, take shop: Shop) -> ignorable ShopId {
   claim not (old @shops).has(result) and @shops.get(result) == old shop

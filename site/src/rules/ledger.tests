@@ -142,6 +142,7 @@ test "a ledger agrees with plain lists, and reads back as it was saved" (steps: 
     expect ledger.follow(step) == model.follow(step)
     expect ledger.shops.values() == model.shops.filter_map(shop => shop)
     expect ledger.months() == model.months.sorted().map(month => edition_in(month).month)
+    expect ledger.latest_issue()?.edition == model.months.max().map(month => edition_in(month))
     expect ledger.issues.values().sum(issue => issue.entries.size) == model.figures.size
     for figure in model.figures {
       expect ledger.entry(figure.id, edition_in(figure.month).month) == figure.entry
