@@ -12,6 +12,19 @@ test "typing a month's returns changes the next issue's bundles" {
   expect tab.texts(css(".bundle")) == ["9", "18", "8"]
 }
 
+test "several changes are undone and redone in order" {
+  tab = open_paper("/plan")
+  for run in ["61", "62", "63"] {
+    tab.type("Print run", run)
+    tab.press("enter")
+  }
+
+  for (button, run) in [("Undo", "62"), ("Undo", "61"), ("Undo", "60"), ("Redo", "61")] {
+    tab.click(button)
+    expect tab.value("Print run") == run
+  }
+}
+
 test "on a phone, every screen fits" {
   tab = open_tab(
     each("/", "/plan", "/labels", "/labels?show=rounds", "/shops", "/shops/1", "/settings")

@@ -87,6 +87,27 @@ test "an issue shows its print run, and can be marked as special" {
   expect tab.texts(css("th.issue"))[2] == "Nov 2026 Sioe" and row(tab, 3)[5..] == ["8", "6"]
 }
 
+test "an issue's corrected subscriptions and reserved copies reach its labels" {
+  tab = open_paper("/")
+  tab.click("Jan 2027")
+  tab.type("Subscriptions", "31")
+  tab.type("Reserved", "7")
+  tab.click("Save")
+  tab.click("Labels")
+  expect tab.texts(css(".page .copies")) == ["10", "8", "25", "31", "7"]
+  expect tab.texts(css(".packing")) == ["81 copies in all, with 3 bundles for shops."]
+}
+
+test "an older sheet has its own summary, and half a bundle back is marked" {
+  var paper = small_paper()
+  paper.ledger.add_issue(issue(edition(2025, 6), [(10, 5), (9, 4)]))
+  tab = open_paper("/", paper)
+  tab.click("Older")
+  expect tab.texts(css(".summary"))
+    == ["In 1 issue, 9 copies came back, and shops that sold out probably missed 0 sales."]
+  expect tab.texts(css(".back[data-outcome=many_back]")) == ["5"]
+}
+
 test "removing an issue asks first, and can be undone" {
   tab = open_paper("/")
   tab.click("Dec 2026")

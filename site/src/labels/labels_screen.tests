@@ -1,6 +1,7 @@
 import test_tabs { css, open_tab }
 import ../fixture { edition, issue, month, open_paper, row, small_paper }
 import ../rules/entry { Entry }
+import ../rules/ledger { Shop }
 import ../rules/paper { Paper }
 
 with test_tabs
@@ -74,6 +75,27 @@ test "an earlier issue's labels can be printed again" {
   tab = open_paper("/labels")
   tab.type("Issue", "December 2026")
   expect tab.texts(css(".page .copies")) == ["12", "8", "30", "20", "5"]
+}
+
+test "labels that are printed again have their own issue's month and subscriptions" {
+  var paper = small_paper()
+  var february = edition(2027, 2)
+  (february.subscriptions, february.reserved) = (99, 9)
+  paper.ledger.add_issue(issue(february, [(4, none)]))
+  tab = open_paper("/labels?month=2026-12", paper)
+  expect tab.texts(css(".page .copies")) == ["12", "8", "30", "20", "5"]
+  expect tab.texts(css(".masthead")) == List.filled(5, "Y Gloch · Rhagfyr 2026")
+}
+
+test "a shop with no volunteer, or one that has since stopped, keeps its label" {
+  var paper = small_paper()
+  paper.ledger.change_shop(1, Shop { name: "Y Becws" })
+  paper.ledger.change_shop(3, Shop { name: "Y Neuadd", volunteer: "Huw", is_open: false })
+  tab = open_paper("/labels", paper)
+  expect tab.texts(css(".page .copies")) == ["10", "25", "8", "20", "5"]
+  expect tab.texts(css(".page .place"))[..3] == ["1/1", "Huw 1/2", "Huw 2/2"]
+  tab.click("Round sheets")
+  expect tab.texts(css("article h2")) == ["No volunteer yet", "Huw"]
 }
 
 test "a paper with no issues has no labels" {

@@ -37,3 +37,13 @@ test "a shop that has stopped is still visited for its last returns" {
   expect tab.texts(css("article h2")) == ["Mair", "Huw"]
   expect tab.texts(css("article tbody td"))[6..] == ["Siop y Cei, Abergwylan", "0", "Ionawr 2027"]
 }
+
+test "each month that's still to collect has a box of its own" {
+  var paper = small_paper()
+  for name in [2, 3] {
+    paper.ledger.add_issue(issue(edition(2027, name), [(9, 0), (20, none)]))
+  }
+
+  tab = open_paper("/labels?show=rounds", paper)
+  expect tab.texts(css("article .box")) == ["Ionawr 2027", "Chwefror 2027"]
+}

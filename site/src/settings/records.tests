@@ -1,5 +1,6 @@
 import test_tabs { BrowserTab, css, open_tab, role }
-import ../fixture { open_paper, row, small_paper }
+import ../fixture { month, open_paper, row, small_paper }
+import ../rules/ledger { Shop }
 
 with test_tabs
 
@@ -17,6 +18,29 @@ test "a backup is restored in another browser" {
   other.click("Restore")
   expect row(other, 2) == ["Siop y Cei Abergwylan", "25", "?", "30", "4", "25", "5"]
   expect other.count(css(".notice")) == 0
+}
+
+fn backup_from(tab: BrowserTab) -> Paper? {
+  tab.click("Settings")
+  tab.click("Download a backup")
+  json.try_decode<Paper>((try tab.downloads().last()).text())
+}
+
+// It differs from the small paper in every field.
+fn other_paper() -> Paper {
+  var paper = Paper { ..Paper.blank("Y Llais", month(2027, 6)), summer: [6], is_example: true }
+  paper.ledger.add_shop(Shop { name: "Y Post", minimum: 4, is_open: false })
+  paper
+}
+
+test "a backup replaces every part of the paper, and Undo brings every part back" {
+  tab = open_paper("/settings")
+  choose_backup(tab, json.encode(other_paper()))
+  tab.click("Restore")
+  expect backup_from(tab) == other_paper()
+  tab.click("Undo")
+  tab.reload()
+  expect backup_from(tab) == small_paper()
 }
 
 test "a file that isn't a sound backup changes nothing" {

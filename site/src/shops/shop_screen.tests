@@ -42,6 +42,14 @@ test "a changed promise changes the plan" {
   expect tab.texts(css(".bundle")) == ["12", "20", "3"]
 }
 
+test "a shop keeps its promise when something else about it is changed" {
+  tab = open_paper("/shops/3")
+  tab.click("Change")
+  tab.type("Village", "Bwlch Gwyn")
+  tab.click("Save")
+  expect tab.texts(css(".about")) == ["On Mair's round. Promised at least 8 copies."]
+}
+
 test "a change that's abandoned is forgotten" {
   tab = open_paper("/shops/3")
   tab.click("Change")
@@ -56,6 +64,8 @@ test "a shop that stops keeps its figures, and its copies go to the others" {
   tab.click("Change")
   tab.click("Still takes the paper")
   tab.click("Save")
+  expect tab.texts(css(".about")) == ["No longer takes the paper."]
+  expect tab.count(css(".reason")) == 0
   tab.click("Next issue")
   expect tab.texts(css(".bundle")) == ["14", "21"]
   tab.click("Grid")
@@ -74,6 +84,16 @@ test "removing a shop asks first, and can be undone" {
   expect tab.has_text(css(".empty"), "This shop isn't in the grid.")
   tab.click("Undo")
   expect tab.texts(css(".stats dd")) == ["13", "14", "3 of 3"]
+}
+
+test "only the shop that's showing is removed, and the others keep their figures" {
+  tab = open_paper("/shops/2")
+  tab.click("Remove")
+  tab.click("Remove shop")
+  tab.click("Grid")
+  expect tab.texts(css("tbody .shop a")) == ["Y Becws", "Y Neuadd"]
+  expect tab.texts(css("tbody .left")) == ["10", "12", "10", "8", "8", "8"]
+  expect row(tab, 2) == ["Y Neuadd Bwlch Du", "8", "6", "8", "5", "8", "6"]
 }
 
 test "a new shop has no history, and says that it's taken to be average" {
