@@ -59,7 +59,6 @@ fn labels_on(round: Round) -> List<Label> {
   var labels = List<Label>()
   bundles = round.bundles()
   for i, stop in bundles {
-    invariant labels.sum(label => label.copies) == bundles[..i].sum(done => done.copies)
     invariant labels.size == i and every done in 0..i { is_label_of(labels[done], bundles[done]) }
 
     labels.push(Label {

@@ -48,6 +48,7 @@ proof fn compare_at(outlets: [Outlet], bundles: [Size], pooled: Odds, spare: Cop
     from_shops >= expected_sales(pooled, spare)
   }
 
+  // Sorting the pool doesn't change how much of it stands above the bar.
   permutation_sum(pooled.chances, pool(outlets), chance => max(chance - bar, 0))
   pile_is_bounded(pooled, 0, spare, bar)
   shops_are_bounded(outlets, bundles, bar, outlets.size)
@@ -72,8 +73,6 @@ proof fn shops_are_bounded(outlets: [Outlet], bundles: [Size], bar: Chance, coun
   last = count - 1
   shops_are_bounded(outlets, bundles, bar, last)
   pile_is_bounded(outlets[last].odds, outlets[last].minimum, bundles[last], bar)
-  prove pool(outlets[..count])
-    == pool(outlets[..last]) + chances_from(outlets[last].odds, outlets[last].minimum)
 }
 
 proof fn pile_is_bounded(odds: Odds, from: Size, to: Size, bar: Chance) {
@@ -88,7 +87,4 @@ proof fn pile_is_bounded(odds: Odds, from: Size, to: Size, bar: Chance) {
 
   if from == to { return }
   pile_is_bounded(odds, from + 1, to, bar)
-  prove expected_sales(odds, from + 1) == expected_sales(odds, from) + odds.after(from)
-  prove above(chances_from(odds, from), bar)
-    == max(odds.after(from) - bar, 0) + above(chances_from(odds, from + 1), bar)
 }

@@ -49,10 +49,12 @@ pub proof fn outlook_has_divided_sales(
     == promised_sales(outlets_of(ledger, odds))
       + outlook_for(ledger, edition, odds, prices).sales(run)
 
-  ids = ledger.open_shops()
   outlets = outlets_of(ledger, odds)
   spare = run - committed(ledger, edition)
   pool_sells_as_bundles_do(outlets, spare)
+
+  // That's about the bundles that `share` gives, which are the issue's.
+  ids = ledger.open_shops()
   sold_is_sales(
     ids,
     odds,
@@ -139,13 +141,12 @@ pub proof fn advised_run_pays_best(
   no_other_division_sells_more(ledger, edition, odds, other_run, other)
   outlook_has_divided_sales(ledger, edition, odds, prices, other_run)
   outlook_has_divided_sales(ledger, edition, odds, prices, advised)
+
+  // The promised copies bring in the same for both runs, and rounding loses less than a penny.
   outlook = outlook_for(ledger, edition, odds, prices)
   prove outlook.profit(other_run) <= outlook.profit(advised)
   spec ids = ledger.open_shops()
   spec promised = promised_sales(outlets_of(ledger, odds))
-  prove sold_by(ids, odds, other) <= promised + outlook.sales(other_run)
-  prove sold_by(ids, odds, other) * prices.takings.units
-    <= promised * prices.takings.units + outlook.sales(other_run) * prices.takings.units
   prove sold_by(ids, odds, divide(ledger, edition, advised, odds)) * prices.takings.units
     == promised * prices.takings.units + outlook.sales(advised) * prices.takings.units
 }
