@@ -12,7 +12,7 @@ A first visit shows an invented paper with thirty shops. Try that, and then choo
 2. **Next issue.** Give the print run, the subscriptions and the reserved copies. The page shows each bundle, and says whether a longer run would pay.
 3. **Record and make labels** puts those bundles in the grid. Print their labels, on A4 sheets of 14, and a sheet for each volunteer's round.
 
-**Shops** has each shop's promise and history. **Settings** has the prices, the summer months, backups and how the estimate works. Any change can be undone, until the page is reloaded or another tab saves.
+**Shops** has each shop's promise and history. **Settings** has the prices, the summer months, backups and how the estimate works. The last 100 changes can be undone, until the page is reloaded or another tab saves.
 
     stet run --watch    # serves it, and needs Node 22.15 or later
     stet test           # many of the page tests need Chromium
@@ -23,20 +23,42 @@ Serve site/dist at the top of a site, with index.html for any address that isn't
 
 ## The rules that it keeps
 
-These are proved of the functions that work them out, for every call that returns. That the screens show those answers is only tested.
+These are proved of the functions that work them out, for every call that returns. That the screens give those functions the right figures, and show their answers, is only tested.
+
+**Dividing the run**
 
 - **The run adds up.** Shop bundles, subscriptions and reserved copies come to exactly the print run.
-- **Promises come first.** Each shop that takes the paper gets at least its minimum, and one that has stopped gets nothing. A run is refused only if it can't cover the promises, subscriptions and reserved copies, or there are no shops.
-- **Each other copy goes where it's likeliest to sell.** Going by the estimated chances, no copy beyond a promise would do better in another shop, and no other way to share as many copies, with the promises kept, could be expected to sell more.
-- **An uncollected return is never taken for a sellout.** A square with nothing in its Back cell is an uncollected bundle, the counts that are picked out for a shop's estimate are just its collected ones, and a newly divided issue is all uncollected.
-- **The advised run has the best expected profit** of those that keep the promises and are whole batches from the present one. Working out that profit is only tested.
+- **Promises come first.** Each shop that takes the paper gets at least its minimum, and one that has stopped gets nothing. A run is refused only if it can't cover the promises, subscriptions and reserved copies, or no shop takes the paper.
+- **Each other copy goes where it's likeliest to sell.** Going by the estimated chances, no copy beyond a promise would do better in another shop, and no other way to divide the run, with the promises kept, could be expected to sell more.
+- **The advised run pays best.** Going by the same chances, no run that keeps the promises and is whole batches from the present one could be expected to make a penny more, however it was divided. The extra sales that are quoted for a run are those of the bundles that it would really have, and their takings are right to within a penny.
 
-**Returns can't exceed deliveries.** That's part of an entry's type, so no entry can break it. Tests show that such a figure is refused when it's typed, pasted or in a backup.
+**Reading the counts**
+
+- **An uncollected return is never taken for a sellout.** A square with nothing in its Back cell is an uncollected bundle, and so is all of a newly divided issue. Only a bundle with 0 back is marked as sold out in the grid, or given missed sales. How many it missed is only tested.
+- **A shop is estimated from its collected counts,** each of them once, and marked as special just if its issue was. The two figures that all shops share, which are the special lift and the average sale, are only tested.
+- **A special issue in summer gets both lifts.** The proof covers which season's estimate and which lift are used, and not how large they are.
+
+**Packing and delivering**
+
+- **The labels add up to the run.** Each bundle of a recorded issue has a label with its shop and its count, even a bundle of one copy.
+- **Nobody is missed on the rounds.** A shop that has a bundle, or uncollected returns from the three months before, is on its volunteer's round once, with that bundle and those months. That's so even if it has since stopped.
+
+**Keeping the records**
+
+- **A change touches nothing else.** Adding, changing or removing a shop or an issue, or filling a square, leaves every other shop, issue and figure as it was. One that's refused changes nothing.
+- **A typed figure goes to its own square,** and never over one that another tab has changed meanwhile. Every issue is on a sheet of the grid, and no sheet has two months of one name. Turning keys and pastes into a changed row is only tested.
+- **The spreadsheet has each bundle once,** even if its shop has stopped, and an uncollected one has blanks for its returns and sales. Writing those lines to the file is only tested.
+- **No screen removes a shop or an issue until a question has been answered yes.** This one is proved of the whole page, on Stet's experimental model of pages. What the question says, and that replacing the whole paper asks too, are only tested.
+
+## What's checked as it runs
+
+**Returns can't exceed deliveries.** That's part of an entry's type, and is checked whenever an entry is made or read, so no entry can break it. A backup is also checked for figures of a shop that it doesn't have. Tests show that too many returns are refused when they're typed, pasted or in a backup.
 
 ## What's only tested
 
-- **The estimates,** which are floating-point statistics. Tests compare the chances with their definition, find the example's true demand again, and check that an uncollected bundle changes no estimate. The small test paper's figures were worked out by a separate program, which isn't kept here. Nothing has been tried on a real paper's sales.
-- **All that the page draws and does,** including typing, pasting, Undo, two tabs at once, phones and backups. The labels' size is tested in the browser's print layout, and not on a printer. No Welsh speaker has checked their words.
+- **The estimates,** which are floating-point statistics. Tests compare the chances with their definition, find the example's true demand again, try ordinary and special issues in each season, and check that an uncollected bundle changes no estimate. The small test paper's figures were worked out by a separate program, which isn't kept here. Nothing has been tried on a real paper's sales.
+- **That those calls do return.** Generated papers, with wild figures and dates, are forecast, divided, advised on and labelled, and read back from their backups.
+- **All else that the page draws and does,** including typing, pasting, Undo, two tabs at once, phones and backups. The labels' size is tested in the browser's print layout, and not on a printer. No Welsh speaker has checked their words.
 
 ## Choices where the brief is silent
 
@@ -52,7 +74,7 @@ These are proved of the functions that work them out, for every call that return
 
 ## The code
 
-site/src/rules has the rules, with no vars or views. book.stet saves the paper, and grid/, plan/, labels/, shops/ and settings/ are the screens.
+site/src/rules has the rules, with no vars or views. best_sharing.stet, pooling.stet and sound_advice.stet there are only proofs. book.stet saves the paper, and grid/, plan/, labels/, shops/ and settings/ are the screens.
 
 It uses Stet's look, data tables, spreadsheet cursor, undo, dialogs, tabs, toasts, tooltips, shortcuts, combobox, file button and icons. These parts were left:
 
