@@ -49,6 +49,14 @@ test "busy summers don't raise the rest of the year" (has_visitors: Bool) {
   expect found.usual.mean().is_near(10.0, 0.8) and found.summer.mean().is_near(30.0, 3.5)
 }
 
+test "a caravan park's July is taken at its word, and so is its winter" {
+  var sales = List.filled(12, sold(1))
+  sales[6] = sold(60)
+  found = estimate(monthly(sales), true, Background { ..background, summer: [7] })
+  expect found.summer.mean().is_near(60.0, 5.0)
+  expect found.usual.mean().is_near(1.0, 0.4)
+}
+
 test "before its first summer, only a shop with visitors is expected to sell more" {
   spring = monthly(List.filled(6, sold(20)))
   expect estimate(spring, false, background).summer.mean().is_near(20.0, 0.5)
