@@ -57,6 +57,28 @@ test "a caravan park's July is taken at its word, and so is its winter" {
   expect found.usual.mean().is_near(1.0, 0.4)
 }
 
+type SummerLength = Int where 1 <= it <= 4
+
+// The ladder's rungs are 4% apart, and a count of n is only good to about its square root.
+fn is_about(found: F64, count: Copies, roots: F64) -> Bool {
+  found.is_near(F64(count), 0.04 * F64(count) + roots * F64(count + 1).sqrt())
+}
+
+test "each season's steady sales are found again, however far apart the two are" (
+  winter: Copies,
+  summer: Copies,
+  length: SummerLength,
+  has_visitors: Bool,
+) {
+  year = List.filled_by(12, i => sold(if 5 <= i < 5 + length { summer } else { winter }))
+  months = List.filled_by(length, i => Month(6 + i))
+  found = estimate(monthly(year + year), has_visitors, Background { ..background, summer: months })
+  expect is_about(found.usual.mean(), winter, 0.6)
+
+  // The fewer counts summer has, the more it borrows from the rest of the year.
+  expect is_about(found.summer.mean(), summer, 7.0 / F64(length))
+}
+
 test "before its first summer, only a shop with visitors is expected to sell more" {
   spring = monthly(List.filled(6, sold(20)))
   expect estimate(spring, false, background).summer.mean().is_near(20.0, 0.5)
