@@ -1,17 +1,19 @@
 // Estimates one shop's demand from its readings, by Bayes' rule.
 //
-// It tries a ladder of levels around the shop's average sale, and weighs each by how well it
-// explains the counts. A month with returns says that exactly so many people asked. A sellout says
-// that at least so many did, so it counts against the low levels and never against the high ones.
+// It tries a ladder of levels around a first guess, and weighs each by how well it explains the
+// counts. A month with returns says that exactly so many people asked. A sellout says that at least
+// so many did, so it counts against the low levels and never against the high ones.
 import time { Month }
 import ./demand { Demand, Level }
 import ./entry { Sale }
 import ./poisson
 import ./readings { Reading }
 
-// Each rung is 4% above the last, and the ladder reaches about seven times the average each way.
+// Each rung is 4% above the last.
 const rung_ratio = 1.04
-const rungs_each_way = 50
+
+// Even a shop that has never sold a copy may sell one.
+const least_sale = 0.5
 
 // A reading counts half as much as one that's this many months newer.
 const half_life = 12.0
@@ -21,7 +23,7 @@ const half_life = 12.0
 pub data Hunch { typical: F64, spread: F64, firmness: F64 = 12.0 }
 
 // This one is firm, since nothing else limits the estimate for a shop that always sells out.
-const near_average_sale = Hunch { typical: 1.0, spread: 0.3, firmness: 100.0 }
+const near_first_guess = Hunch { typical: 1.0, spread: 0.3, firmness: 100.0 }
 
 const summer_with_visitors = Hunch { typical: 1.5, spread: 0.3 }
 const summer_without_visitors = Hunch { typical: 1.0, spread: 0.08, firmness: 3.0 }
@@ -39,17 +41,25 @@ pub fn Background.lift(self, is_special: Bool) -> F64 {
   if is_special { @special_lift } else { 1.0 }
 }
 
+fn Background.is_summer(self, reading: Reading) -> Bool { @summer.has(reading.month.month) }
+
+// What would have sold if the issue had been an ordinary one.
+fn Background.ordinary_sale(self, reading: Reading) -> F64 {
+  F64(reading.sale.sold) / @lift(reading.is_special)
+}
+
 // A shop's demand for an ordinary issue, in each season.
 pub data Estimate { usual: Demand, summer: Demand }
 
 pub fn estimate(readings: [Reading], has_visitors: Bool, background: Background) -> Estimate {
-  means = ladder(average_sale(readings, background) else background.typical_sale)
-  prior = means.map(mean => near_average_sale.weight(mean / means[rungs_each_way]))
+  hunch = if has_visitors { summer_with_visitors } else { summer_without_visitors }
+  guess = max(first_guess(readings, hunch.typical, background), least_sale)
+  means = ladder(guess, readings, background)
+  prior = means.map(mean => near_first_guess.weight(mean / guess))
   usual = times(prior, fits(means, readings, false, background))
   summer = fits(means, readings, true, background)
 
   // Summer is believed to be near the rest of the year, so each season borrows from the other.
-  hunch = if has_visitors { summer_with_visitors } else { summer_without_visitors }
   gaps = List.filled_by(2 * means.size - 1, i => hunch.weight(rung_ratio.powi(i + 1 - means.size)))
   Estimate {
     usual: demand(means, times(usual, spread(summer, gaps))),
@@ -57,11 +67,17 @@ pub fn estimate(readings: [Reading], has_visitors: Bool, background: Background)
   }
 }
 
-// Special issues count without their lift.
 pub fn average_sale(readings: [Reading], background: Background) -> F64? {
   if readings.is_empty() { return none }
-  total = readings.sum(reading => F64(reading.sale.sold) / background.lift(reading.is_special))
-  total / F64(readings.size)
+  readings.sum(reading => background.ordinary_sale(reading)) / F64(readings.size)
+}
+
+// Roughly what the shop sells outside summer. Its summers are only used for want of anything else.
+fn first_guess(readings: [Reading], summer_lift: F64, background: Background) -> F64 {
+  usual = readings.filter(reading => not background.is_summer(reading))
+  if average_sale(usual, background) is some(average) { return average }
+  average_sale(readings, background).map(average => average / summer_lift)
+    else background.typical_sale
 }
 
 // The logarithm of the chance of this sale, if demand averages `mean`.
@@ -79,20 +95,29 @@ pub fn weights_from_logs(logs: [F64]) -> List<F64> {
   logs.map(log => (log - best).exp())
 }
 
-// Even a shop that has never sold a copy may sell one.
-fn ladder(middle: F64) -> List<F64> {
-  List.filled_by(
-    2 * rungs_each_way + 1,
-    i => max(middle, 0.5) * rung_ratio.powi(i - rungs_each_way),
-  )
+// It reaches seven times the guess each way, and three times beyond any count, so that a season
+// that's nothing like the guess still has its levels. A sellout gives no reason to look lower.
+fn ladder(guess: F64, readings: [Reading], background: Background) -> List<F64> {
+  var low = guess / 7.0, high = guess * 7.0
+  for reading in readings {
+    sale = max(background.ordinary_sale(reading), least_sale)
+    high = max(high, sale * 3.0)
+    if not reading.sale.is_sellout { low = min(low, sale / 3.0) }
+  }
+
+  lowest = rung_near(low)
+  List.filled_by(rung_near(high) - lowest + 1, i => rung_ratio.powi(lowest + i))
 }
+
+// All ladders have their rungs at the same levels, so that no estimate wobbles as its ladder moves.
+fn rung_near(level: F64) -> Int { (level.ln() / rung_ratio.ln()).round().to_int_clamped() }
 
 // How well each level explains one season's readings.
 fn fits(means: [F64], readings: [Reading], is_summer: Bool, background: Background) -> List<F64> {
   var logs = List.filled(means.size, 0.0)
   newest = readings.map(reading => reading.month).max() else return weights_from_logs(logs)
   for reading in readings {
-    if background.summer.has(reading.month.month) != is_summer { continue }
+    if background.is_summer(reading) != is_summer { continue }
     freshness = (-F64(reading.month.months_until(newest)) / half_life).exp2()
     lift = background.lift(reading.is_special)
     for i, mean in means { logs[i] += freshness * log_chance(reading.sale, mean * lift) }
