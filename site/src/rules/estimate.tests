@@ -39,6 +39,11 @@ test "a sellout of a tiny bundle isn't taken for a poor month" {
   expect usual(List.filled(5, sold(20)) + [sold(2)]) < 17.0
 }
 
+test "a shop that sells out of short bundles isn't thought to have lost its buyers" {
+  expect usual([sold(20)] + List.filled(each(1, 3, 12), sold_out(5))).is_near(20.0, 1.0)
+  expect usual([sold_out(5), sold_out(20)]) >= usual([sold_out(20)])
+}
+
 test "recent months count for more" {
   expect usual(List.filled(12, sold(10)) + List.filled(12, sold(22))).is_near(18.0, 0.5)
 }
