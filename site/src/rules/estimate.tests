@@ -106,9 +106,7 @@ test "any counts give a finite estimate" (sales: List<Sale>, has_visitors: Bool)
 // The estimate for the season of the last sale.
 fn latest_season(sales: [Sale]) -> F64 {
   readings = monthly(sales)
-  found = estimate(readings, false, background)
-  is_summer = background.summer.has(readings[readings.size - 1].month.month)
-  if is_summer { found.summer.mean() } else { found.usual.mean() }
+  demand_in(readings[readings.size - 1].month, readings, false)
 }
 
 test "a sellout gives a higher estimate than the same sale with returns" (
@@ -117,4 +115,27 @@ test "a sellout gives a higher estimate than the same sale with returns" (
 ) {
   expect latest_season(earlier + [sold_out(copies)])
     >= latest_season(earlier + [sold(copies)]) - 1e-3
+}
+
+fn demand_in(month: YearMonth, readings: [Reading], has_visitors: Bool) -> F64 {
+  found = estimate(readings, has_visitors, background)
+  if background.summer.has(month.month) { found.summer.mean() } else { found.usual.mean() }
+}
+
+type Gap = Int where 0 <= it <= 24
+
+// The month isn't the newest, so that the other counts are no older for it.
+test "no sellout lowers its season's estimate, whatever the shop's other counts are" (
+  first: Sale,
+  later: List<Sale>,
+  copies: Copies,
+  months_before: Gap,
+  is_special: Bool,
+  has_visitors: Bool,
+) {
+  others = monthly([first] + later)
+  month = others[others.size - 1].month.plus_months(-months_before) else panic("it's after 2022")
+  sellout = Reading { month, is_special, sale: sold_out(copies) }
+  expect demand_in(month, others + [sellout], has_visitors)
+    >= 0.999 * demand_in(month, others, has_visitors)
 }
