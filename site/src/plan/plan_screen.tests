@@ -20,7 +20,7 @@ test "the run is divided, and adds up" {
   tab = open_paper("/plan")
   expect tab.is_visible("Dividing February 2027")
   expect sum(tab) == ["20", "5", "8", "27", "60"]
-  expect row(tab, 1) == ["Y Becws Trefelin", "13", "–", "10", "0", "", "79%"]
+  expect row(tab, 1) == ["Y Becws Trefelin", "14", "–", "10", "0", "", "80%"]
   expect row(tab, 2) == ["Siop y Cei Abergwylan", "20", "–", "17", "−8", "", "76%"]
   expect row(tab, 3) == ["Y Neuadd Bwlch Du", "2", "8", "8", "0", "", "under 1%"]
   expect tab.texts(css(".expected"))
@@ -81,7 +81,7 @@ test "a special issue's lift reaches the chances that its bundles are shared by"
   tab = open_paper("/plan", Paper { ..small_paper(), run: 200 })
   expect tab.has_text(css(".expected"), "about 36 should sell")
   tab.click("Special issue")
-  expect tab.has_text(css(".expected"), "about 45 should sell")  // That's 26% more.
+  expect tab.has_text(css(".expected"), "about 46 should sell")  // That's 26% more.
 }
 
 test "a plan that has moved on to summer is divided and advised on as a summer issue" {
@@ -142,6 +142,6 @@ test "the run's bar is to scale" {
 test "a strip goes on after the bundle with the copies that weren't given" {
   tab = open_paper("/plan")
   expect tab.attribute(css("tbody tr:nth-of-type(1) path.withheld"), "d")
-      ?.starts_with("M10 100v-71h")
+      ?.starts_with("M10 100v-72h")
     == true
 }

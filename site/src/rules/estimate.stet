@@ -72,12 +72,30 @@ pub fn average_sale(readings: [Reading], background: Background) -> F64? {
   readings.sum(reading => background.ordinary_sale(reading)) / F64(readings.size)
 }
 
-// Roughly what the shop sells outside summer. Its summers are only used for want of anything else.
+// Roughly what the shop sells outside summer. Its summers are only used until some copies have come
+// back in another month.
 fn first_guess(readings: [Reading], summer_lift: F64, background: Background) -> F64 {
+  if readings.is_empty() { return background.typical_sale }
   usual = readings.filter(reading => not background.is_summer(reading))
-  if average_sale(usual, background) is some(average) { return average }
-  average_sale(readings, background).map(average => average / summer_lift)
-    else background.typical_sale
+  guess = rough_demand(usual, background)
+  if usual.any(reading => not reading.sale.is_sellout) { return guess }
+  summer = readings.filter(reading => background.is_summer(reading))
+  max(guess, rough_demand(summer, background) / summer_lift)
+}
+
+// The average sale, or 0 if there's none. A sellout is only the least that people wanted, so it's
+// left out unless it raises that.
+fn rough_demand(readings: [Reading], background: Background) -> F64 {
+  counted = readings.filter(reading => not reading.sale.is_sellout)
+  var average = average_sale(counted, background) else 0.0, count = counted.size
+  sellouts = readings.filter(reading => reading.sale.is_sellout)
+  for sale in reverse sellouts.map(reading => background.ordinary_sale(reading)).sorted() {
+    if sale <= average { break }
+    count += 1
+    average += (sale - average) / F64(count)
+  }
+
+  average
 }
 
 // The logarithm of the chance of this sale, if demand averages `mean`.

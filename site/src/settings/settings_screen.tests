@@ -18,7 +18,7 @@ test "the prices and the batch decide whether a longer run pays" {
   tab.click("Next issue")
   expect tab.texts(css(".prices")) == ["£2.00 a sale, £1.10 to print"]
   expect tab.texts(css(".verdict"))
-    == ["No. Another 10 copies would cost £11.00. About 5 should sell, bringing in £10.84."]
+    == ["No. Another 10 copies would cost £11.00. About 5 should sell, bringing in £10.93."]
 }
 
 test "a setting that can't be used is put back" {

@@ -11,12 +11,12 @@ fn described(tab: BrowserTab, column: Int) -> Text? {
 test "a shop that always sells out shows what it missed, and says that's rough" {
   tab = open_paper("/")
   tab.click("Y Becws")
-  expect tab.texts(css(".stats dd")) == ["13", "14", "3 of 3"]
+  expect tab.texts(css(".stats dd")) == ["14", "14", "3 of 3"]
   expect tab.has_text(css(".alert"), "rough guess")
   expect described(tab, 2) == "December 2026: all 12 sold, and about 6 more might have"
   expect tab.is_visible("10 copies planned for February 2027")
   expect tab.texts(css(".reason"))
-    == ["The chance that the last of them sells is 79%. The chance for one more would be 71%."]
+    == ["The chance that the last of them sells is 80%. The chance for one more would be 72%."]
 }
 
 test "the columns are to scale, and an uncollected bundle isn't drawn as sales" {
@@ -39,7 +39,7 @@ test "a changed promise changes the plan" {
   tab.click("Save")
   expect tab.texts(css(".about")) == ["On Mair's round. Promised at least 3 copies."]
   tab.click("Next issue")
-  expect tab.texts(css(".bundle")) == ["12", "20", "3"]
+  expect tab.texts(css(".bundle")) == ["13", "19", "3"]
 }
 
 test "a shop keeps its promise when something else about it is changed" {
@@ -83,7 +83,7 @@ test "removing a shop asks first, and can be undone" {
   tab.back()
   expect tab.has_text(css(".empty"), "This shop isn't in the grid.")
   tab.click("Undo")
-  expect tab.texts(css(".stats dd")) == ["13", "14", "3 of 3"]
+  expect tab.texts(css(".stats dd")) == ["14", "14", "3 of 3"]
 }
 
 test "only the shop that's showing is removed, and the others keep their figures" {
