@@ -98,6 +98,21 @@ test "an issue's corrected subscriptions and reserved copies reach its labels" {
   expect tab.texts(css(".packing")) == ["81 copies in all, with 3 bundles for shops."]
 }
 
+test "a form that was left open doesn't take back another tab's correction to the issue" {
+  first = open_paper("/")
+  first.click("Jan 2027")
+  first.type("Reserved", "7")
+  second = open_tab("/")
+  second.click("Jan 2027")
+  second.type("Subscriptions", "31")
+  second.click("Save")
+  first.click("Save")
+  second.click("Labels")
+  expect second.texts(css(".page .copies"))[3..] == ["31", "5"]
+  expect first.has_text(role(:alert), "Another tab has changed this issue.")
+  expect first.value("Reserved") == "7"
+}
+
 test "an older sheet has its own summary, and half a bundle back is marked" {
   var paper = small_paper()
   paper.ledger.add_issue(issue(edition(2025, 6), [(10, 5), (9, 4)]))

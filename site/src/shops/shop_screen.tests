@@ -1,4 +1,4 @@
-import test_tabs { BrowserTab, css }
+import test_tabs { BrowserTab, css, open_tab, role }
 import ../fixture { edition, issue, open_paper, row, small_paper }
 import ../rules/ledger { Shop }
 
@@ -48,6 +48,20 @@ test "a shop keeps its promise when something else about it is changed" {
   tab.type("Village", "Bwlch Gwyn")
   tab.click("Save")
   expect tab.texts(css(".about")) == ["On Mair's round. Promised at least 8 copies."]
+}
+
+test "a form that was left open doesn't take back a promise that another tab has made" {
+  first = open_paper("/shops/1")
+  first.click("Change")
+  first.type("Village", "Trefelin Isaf")
+  second = open_tab("/shops/1")
+  second.click("Change")
+  second.type("Promised minimum", "15")
+  second.click("Save")
+  first.click("Save")
+  expect second.texts(css(".about")) == ["On Mair's round. Promised at least 15 copies."]
+  expect first.has_text(role(:alert), "Another tab has changed this shop.")
+  expect first.value("Village") == "Trefelin Isaf"
 }
 
 test "a change that's abandoned is forgotten" {
