@@ -11,7 +11,8 @@ const earliest_year = 1970
 
 // `existing` is none for a new issue. `on.save` is given the issue's month.
 pub view IssueDialog(existing: Issue?, on.save: YearMonth, on.close) {
-  var draft = existing?.edition else suggested_edition()
+  var opened_with = existing?.edition
+  var draft = @opened_with else suggested_edition()
   var month: Month = @draft.month.month
   var year: Int? = Int(@draft.month.year)
   var subscriptions: Copies? = @draft.subscriptions
@@ -42,7 +43,7 @@ pub view IssueDialog(existing: Issue?, on.save: YearMonth, on.close) {
       reserved: @reserved else 0,
     }
 
-    save(existing?.month(), edition) catch :month_taken {
+    save(@opened_with, edition) catch :month_taken {
       @problem = "{words.long_month(edition.month)} is already in the grid."
       return
     }
@@ -103,10 +104,10 @@ pub view IssueDialog(existing: Issue?, on.save: YearMonth, on.close) {
   </dialog.Dialog>
 }
 
-fn save(was: YearMonth?, edition: Edition) {
+fn save(was: Edition?, edition: Edition) {
   book.change(paper => {
-    if was is some(month) {
-      paper.ledger.change_edition(month, copy edition)
+    if was is some(seen) {
+      paper.ledger.change_edition(seen, copy edition)
     } else {
       paper.ledger.add_issue(Issue { edition })
     }

@@ -89,8 +89,13 @@ test "labels that are printed again have their own issue's month and subscriptio
 
 test "a shop with no volunteer, or one that has since stopped, keeps its label" {
   var paper = small_paper()
-  paper.ledger.change_shop(1, Shop { name: "Y Becws" })
-  paper.ledger.change_shop(3, Shop { name: "Y Neuadd", volunteer: "Huw", is_open: false })
+  paper.ledger.change_shop(1, copy paper.ledger.shops[1], Shop { name: "Y Becws" })
+  paper.ledger.change_shop(3, copy paper.ledger.shops[3], Shop {
+    name: "Y Neuadd",
+    volunteer: "Huw",
+    is_open: false,
+  })
+
   tab = open_paper("/labels", paper)
   expect tab.texts(css(".page .copies")) == ["10", "25", "8", "20", "5"]
   expect tab.texts(css(".page .place"))[..3] == ["1/1", "Huw 1/2", "Huw 2/2"]

@@ -30,7 +30,11 @@ test "a shop with no bundle is still visited for its returns, for three months" 
 
 test "a shop that has stopped is still visited for its last returns" {
   var paper = small_paper()
-  paper.ledger.change_shop(2, Shop { ..paper.ledger.shops[2], is_open: false })
+  paper.ledger.change_shop(2, copy paper.ledger.shops[2], Shop {
+    ..paper.ledger.shops[2],
+    is_open: false,
+  })
+
   tab = open_paper("/plan", paper)
   tab.click("Record and make labels")
   tab.click("Round sheets")

@@ -33,7 +33,7 @@ test "a special issue that sold out is thought to have had more lift than its sa
 
 test "only the summer months get a shop's visitors" {
   var ledger = spring(Entry { delivered: 25 })
-  ledger.change_shop(1, Shop { name: "Siop y Traeth", has_visitors: true })
+  ledger.change_shop(1, copy ledger.shops[1], Shop { name: "Siop y Traeth", has_visitors: true })
   forecast = Forecast(ledger, [6, 7])
   expect forecast.demand(1, edition(6)).mean() > 28.0
   expect forecast.demand(1, edition(8)).mean() < 21.0
@@ -102,7 +102,7 @@ test "the demand behind a sellout is that of its own season and kind" {
 test "a shop that stops changes no estimate, since its counts are still true" {
   var ledger = spring(Entry { delivered: 40, returned: 8 })
   before = Forecast(ledger, [7, 8])
-  ledger.change_shop(1, Shop { name: "Siop", is_open: false })
+  ledger.change_shop(1, copy ledger.shops[1], Shop { name: "Siop", is_open: false })
   expect Forecast(ledger, [7, 8]) == before
 }
 

@@ -97,8 +97,9 @@ pub fn Ledger.add_shop(edit self, take shop: Shop) -> ignorable ShopId {
   @next_id - 1
 }
 
-pub fn Ledger.change_shop(edit self, id: ShopId, take shop: Shop) {
-  claim succeeds == (old @shops).has(id)
+// `seen` is the shop as it was when the change was begun. Nobody else's change is written over.
+pub fn Ledger.change_shop(edit self, id: ShopId, seen: Shop, take shop: Shop) {
+  claim succeeds == ((old @shops).get(id) == seen)
   claim if fails { identical(self, old self) } else { @shops.get(id) == old shop }
   claim every other: ShopId { other == id or @shops.get(other) == (old @shops).get(other) }
   claim identical(@issues, old @issues)
@@ -136,24 +137,25 @@ pub fn Ledger.add_issue(edit self, take issue: Issue) {
   @issues[issue.month()] = issue
 }
 
-// The issue keeps its figures, even if it moves to another month.
-pub fn Ledger.change_edition(edit self, month: YearMonth, take edition: Edition) {
+// The issue keeps its figures, even if it moves to another month. `seen` is as for `change_shop`.
+pub fn Ledger.change_edition(edit self, seen: Edition, take edition: Edition) {
+  spec from = seen.month
   spec to = (old edition).month
-  claim succeeds == ((old @issues).has(month) and (to == month or not (old @issues).has(to)))
+  claim succeeds == (old @edition(from) == seen and (to == from or not (old @issues).has(to)))
   claim if fails { identical(self, old self) }
   claim if succeeds {
-    @issues.get(to) == Issue { edition: old edition, entries: (old @issues)[month].entries }
-      and (to == month or not @issues.has(month))
+    @issues.get(to) == Issue { edition: old edition, entries: (old @issues)[from].entries }
+      and (to == from or not @issues.has(from))
   }
 
   claim every other: YearMonth {
-    other == month or other == to or @issues.get(other) == (old @issues).get(other)
+    other == from or other == to or @issues.get(other) == (old @issues).get(other)
   }
 
   claim identical(@shops, old @shops)
 
-  if edition.month != month and @issues.has(edition.month) { fail Refusal.month_taken }
-  issue = @issues.swap_remove(month) else fail Refusal.no_such_issue
+  if edition.month != seen.month and @issues.has(edition.month) { fail Refusal.month_taken }
+  issue = @issues.swap_remove(seen.month) else fail Refusal.no_such_issue
   @issues[edition.month] = Issue { ..issue, edition }
 }
 

@@ -13,13 +13,16 @@ test "a month has only one issue" {
   var ledger = one_shop_in_march()
   expect ledger.add_issue(Issue { edition: Edition { month: march } }) fails :month_taken
   ledger.add_issue(Issue { edition: Edition { month: april } })
-  expect ledger.change_edition(april, Edition { month: march }) fails :month_taken
+  expect ledger.change_edition(
+    Edition { month: april },
+    Edition { month: march },
+  ) fails :month_taken
   expect ledger.entry(1, march) == Entry { delivered: 12, returned: 2 }
 }
 
 test "an issue that moves to another month keeps its figures" {
   var ledger = one_shop_in_march()
-  ledger.change_edition(march, Edition { month: april })
+  ledger.change_edition(Edition { month: march }, Edition { month: april })
   expect ledger.months() == [april]
   expect ledger.entry(1, april) == Entry { delivered: 12, returned: 2 }
 }
@@ -73,10 +76,10 @@ fn Ledger.follow(edit self, step: Step) -> Bool {
   {
     match step {
       :add_shop(shop) => _ = @add_shop(shop)
-      :change_shop(id, shop) => @change_shop(id, shop)
+      :change_shop(id, shop) => @change_shop(id, copy (@shops.get(id) else shop), shop)
       :remove_shop(id) => @remove_shop(id)
       :add_issue(month) => @add_issue(Issue { edition: edition_in(month) })
-      :move_issue(from, to) => @change_edition(edition_in(from).month, edition_in(to))
+      :move_issue(from, to) => @change_edition(edition_in(from), edition_in(to))
       :remove_issue(month) => @remove_issue(edition_in(month).month)
       :set_entry(id, month, entry) => @set_entry(id, edition_in(month).month, entry)
     }

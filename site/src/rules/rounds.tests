@@ -11,7 +11,7 @@ fn outline(ledger: Ledger, issued: YearMonth) -> List<Text> {
 
 test "a shop that has since stopped still gets its recorded bundle" {
   var ledger = small_paper().ledger
-  ledger.change_shop(3, Shop { ..ledger.shops[3], is_open: false })
+  ledger.change_shop(3, copy ledger.shops[3], Shop { ..ledger.shops[3], is_open: false })
   expect outline(ledger, month(2027, 1))
     == ["Mair: Y Becws 10", "Mair: Y Neuadd 8", "Huw: Siop y Cei 25"]
 }

@@ -7,7 +7,7 @@ fn rows_of(ledger: Ledger) -> List<List<Text>> {
 
 test "a shop that has stopped keeps its history" {
   var ledger = small_paper().ledger
-  ledger.change_shop(3, Shop { ..ledger.shops[3], is_open: false })
+  ledger.change_shop(3, copy ledger.shops[3], Shop { ..ledger.shops[3], is_open: false })
   expect rows_of(ledger).filter(cells => cells[1] == "Y Neuadd") == [
     ["2026-11", "Y Neuadd", "Bwlch Du", "8", "6", "2", "0"],
     ["2026-12", "Y Neuadd", "Bwlch Du", "8", "5", "3", "0"],
@@ -36,6 +36,6 @@ test "any shop's name and figures read back from their own cells" (shop: Shop, e
 
 test "a name can't run as a formula" {
   var ledger = small_paper().ledger
-  ledger.change_shop(1, Shop { name: "=1+1" })
+  ledger.change_shop(1, copy ledger.shops[1], Shop { name: "=1+1" })
   expect rows_of(ledger)[1][1] == "'=1+1"
 }

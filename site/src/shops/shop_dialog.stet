@@ -10,7 +10,8 @@ import ../rules/ledger { Ledger, Shop }
 
 // With no `id`, it stays open after each shop, since a new paper has thirty to type.
 pub view ShopDialog(id: ShopId?, on.close) {
-  var draft = saved_shop(id) else Shop { name: "" }
+  var opened_with = saved_shop(id) else Shop { name: "" }
+  var draft = @opened_with
   var minimum: Copies? = if @draft.minimum > 0 { @draft.minimum } else { none }
   var problem: Text? = none
   var last_added: Text? = none
@@ -22,7 +23,8 @@ pub view ShopDialog(id: ShopId?, on.close) {
     @problem = problem_with(book.ledger, id, shop)
     if @problem is not none { return }
     if id is some(known) {
-      book.change(paper => paper.ledger.change_shop(known, copy shop))
+      seen = @opened_with
+      book.change(paper => paper.ledger.change_shop(known, seen, copy shop))
       return on.close()
     }
 
