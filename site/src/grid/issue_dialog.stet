@@ -43,8 +43,13 @@ pub view IssueDialog(existing: Issue?, on.save: YearMonth, on.close) {
       reserved: @reserved else 0,
     }
 
-    save(@opened_with, edition) catch :month_taken {
-      @problem = "{words.long_month(edition.month)} is already in the grid."
+    save(@opened_with, edition) catch refusal {
+      @problem = if refusal == :month_taken {
+        "{words.long_month(edition.month)} is already in the grid."
+      } else {
+        "Another tab has changed this issue. Close this, and open it again."
+      }
+
       return
     }
 

@@ -104,7 +104,7 @@ pub fn Ledger.change_shop(edit self, id: ShopId, seen: Shop, take shop: Shop) {
   claim every other: ShopId { other == id or @shops.get(other) == (old @shops).get(other) }
   claim identical(@issues, old @issues)
 
-  if not @shops.has(id) { fail Refusal.no_such_shop }
+  if @shops.get(id) != seen { fail Refusal.changed_meanwhile }
   @shops[id] = shop
 }
 
@@ -154,8 +154,9 @@ pub fn Ledger.change_edition(edit self, seen: Edition, take edition: Edition) {
 
   claim identical(@shops, old @shops)
 
+  if @issues.get(seen.month)?.edition != seen { fail Refusal.changed_meanwhile }
   if edition.month != seen.month and @issues.has(edition.month) { fail Refusal.month_taken }
-  issue = @issues.swap_remove(seen.month) else fail Refusal.no_such_issue
+  issue = @issues.swap_remove(seen.month) else panic("it has just been compared")
   @issues[edition.month] = Issue { ..issue, edition }
 }
 

@@ -24,7 +24,13 @@ pub view ShopDialog(id: ShopId?, on.close) {
     if @problem is not none { return }
     if id is some(known) {
       seen = @opened_with
-      book.change(paper => paper.ledger.change_shop(known, seen, copy shop))
+      book.change(
+        paper => paper.ledger.change_shop(known, seen, copy shop)
+      ) catch :changed_meanwhile {
+        @problem = "Another tab has changed this shop. Close this, and open it again."
+        return
+      }
+
       return on.close()
     }
 
