@@ -31,3 +31,82 @@ test "a tab that was frozen doesn't record bundles that break a newer promise" {
   tab.click("Record and make labels")
   expect tab.texts(css(".page .copies")) == ["20", "8", "7", "20", "5"]
 }
+
+// Each way that the screens change the paper.
+table Edit     | address: Str {
+  fill_square  | "/"
+  add_issue    | "/"
+  change_issue | "/"
+  remove_issue | "/"
+  set_run      | "/plan"
+  set_edition  | "/plan"
+  record       | "/plan"
+  add_shop     | "/shops"
+  change_shop  | "/shops/2"
+  remove_shop  | "/shops/2"
+  rename       | "/settings"
+  set_price    | "/settings"
+  set_summer   | "/settings"
+  start_afresh | "/settings"
+  undo         | "/plan"
+  redo         | "/plan"
+}
+
+// Opens the edit's screen, with a step to undo and one to redo if it needs them.
+fn open_for(change: Edit) -> BrowserTab {
+  tab = open_paper(change.address)
+  if change is :undo | :redo { tab.click("Make it 70") }
+  if change == :redo { tab.click("Undo") }
+  tab
+}
+
+fn make(tab: BrowserTab, change: Edit) {
+  match change {
+    :fill_square => {
+      tab.double_click(css("td", text: "?"))
+      set(tab, "Jan 2027 back", "3")
+    }
+    :add_issue => click_all(tab, ["Add an issue", "Add"])
+    :change_issue => click_all(tab, ["Jan 2027", "Special issue", "Save"])
+    :remove_issue => click_all(tab, ["Jan 2027", "Remove", "Remove issue"])
+    :set_run => set(tab, "Print run", "61")
+    :set_edition => tab.click("Special issue")
+    :record => tab.click("Record and make labels")
+    :add_shop => {
+      tab.click("Add shops")
+      set(tab, "Name", "Y Post")
+    }
+    :change_shop => click_all(tab, ["Change", "Gets summer visitors", "Save"])
+    :remove_shop => click_all(tab, ["Remove", "Remove shop"])
+    :rename => set(tab, "Name", "Y Llais")
+    :set_price => set(tab, css("[name=cost]"), "0.4")
+    :set_summer => tab.click("June")
+    :start_afresh => click_all(tab, ["Start a new paper", "Start"])
+    :undo => tab.click("Undo")
+    :redo => tab.click("Redo")
+  }
+}
+
+fn set(tab: BrowserTab, field: Str, text: Str) {
+  tab.type(field, text)
+  tab.press("enter")
+}
+
+fn click_all(tab: BrowserTab, targets: [Str]) {
+  for target in targets { tab.click(target) }
+}
+
+test "a tab only ever changes the paper that it's showing, and says so if that was out of date" (
+  change: Edit,
+) {
+  set_time_limit(120s)
+  tab = open_for(change)
+  theirs = miss_a_save(tab)
+  make(tab, change)
+  expect saved_in(tab) == theirs
+  expect tab.is_visible("Another tab has changed the paper, so that wasn't done. Try it again.")
+
+  // It stays where it was, and doesn't say that it has succeeded.
+  expect tab.address() == change.address
+  expect tab.count(css(".success, [data-kind=success]")) == 0
+}
