@@ -3,6 +3,7 @@ import locale
 import storage
 import time { YearMonth }
 import extra/undo
+import widgets/toasts
 import ./rules/example { example_paper }
 import ./rules/forecast { Forecast }
 import ./rules/ledger { Refusal }
@@ -30,25 +31,42 @@ pub live is_unreadable = @store.is_unreadable
 pub live can_undo = @history.can_undo()
 pub live can_redo = @history.can_redo()
 
-// Makes a change as one step of Undo, and saves it.
-pub fn change(make_change: pure fn(edit Paper) fails Refusal) {
-  before = @store.change(saved => {
-    unchanged = copy saved
-    make_change(edit saved)
-    unchanged
-  })
-
-  if before != @store.value { @history.record(before) }
+// Makes a change as one step of Undo, and saves it. If it returns false, nothing was changed, and
+// the treasurer has been told.
+pub fn change(make_change: pure fn(edit Paper) fails Refusal) -> ignorable Bool {
+  before = copy @paper
+  if not save(before, make_change) { return false }
+  if before != @paper { @history.record(before) }
+  true
 }
 
 pub fn undo_change() {
   var restored = copy @paper
-  if @history.undo(edit restored) { @store.set(restored) }
+  if @history.undo(edit restored) { save(copy @paper, saved => saved = copy restored) }
 }
 
 pub fn redo_change() {
   var restored = copy @paper
-  if @history.redo(edit restored) { @store.set(restored) }
+  if @history.redo(edit restored) { save(copy @paper, saved => saved = copy restored) }
+}
+
+type OutOfDate {}
+
+// A tab that was frozen hasn't heard other tabs' saves, so what it showed may not be what's saved.
+// It catches up here, and the change is refused.
+fn save(shown: Paper, make_change: pure fn(edit Paper) fails Refusal) -> ignorable Bool {
+  @store.change(saved => {
+    if saved != shown { fail OutOfDate {} }
+    make_change(edit saved)
+  }) catch OutOfDate(_) {
+    toasts.show(
+      "Another tab has changed the paper, so that wasn't done. Try it again.",
+      kind: :error,
+    )
+    return false
+  }
+
+  true
 }
 
 // The saved text as it is, even if it can't be read as a paper.

@@ -10,7 +10,8 @@ fn saved_in(tab: BrowserTab) -> Paper? { json.try_decode<Paper>(try tab.stored(:
 // Another tab promises Y Becws 20 copies while this one is frozen, and so doesn't hear of it.
 fn miss_a_save(tab: BrowserTab) -> Paper {
   var theirs = small_paper()
-  theirs.ledger.change_shop(1, copy theirs.ledger.shops[1], Shop { name: "Y Becws", minimum: 20 })
+  bakery = copy theirs.ledger.shops[1]
+  theirs.ledger.change_shop(1, bakery, Shop { ..bakery, minimum: 20 })
   tab.store(:unsent, "paper", json.encode(theirs), is_heard: false)
   theirs
 }
@@ -96,10 +97,9 @@ fn click_all(tab: BrowserTab, targets: [Str]) {
   for target in targets { tab.click(target) }
 }
 
-test "a tab only ever changes the paper that it's showing, and says so if that was out of date" (
-  change: Edit,
-) {
+test "a tab only ever changes the paper that it's showing, and says so if that was out of date" {
   set_time_limit(120s)
+  change = each(Edit.all)
   tab = open_for(change)
   theirs = miss_a_save(tab)
   make(tab, change)

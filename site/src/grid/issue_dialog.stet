@@ -43,7 +43,7 @@ pub view IssueDialog(existing: Issue?, on.save: YearMonth, on.close) {
       reserved: @reserved else 0,
     }
 
-    save(@opened_with, edition) catch refusal {
+    is_saved = save(@opened_with, edition) catch refusal {
       @problem = if refusal == :month_taken {
         "{words.long_month(edition.month)} is already in the grid."
       } else {
@@ -53,7 +53,7 @@ pub view IssueDialog(existing: Issue?, on.save: YearMonth, on.close) {
       return
     }
 
-    on.save(edition.month)
+    if is_saved { on.save(edition.month) }
   }
 
   action ask_to_remove(unwanted: YearMonth) {
@@ -61,8 +61,7 @@ pub view IssueDialog(existing: Issue?, on.save: YearMonth, on.close) {
 
     question = "Remove {words.long_month(unwanted)} and all its figures?"
     if await dialog.confirm(question, accept: "Remove issue", is_destructive: true) {
-      book.change(paper => paper.ledger.remove_issue(unwanted))
-      on.close()
+      if book.change(paper => paper.ledger.remove_issue(unwanted)) { on.close() }
     }
   }
 
@@ -109,7 +108,7 @@ pub view IssueDialog(existing: Issue?, on.save: YearMonth, on.close) {
   </dialog.Dialog>
 }
 
-fn save(was: Edition?, edition: Edition) {
+fn save(was: Edition?, edition: Edition) -> Bool {
   book.change(paper => {
     if was is some(seen) {
       paper.ledger.change_edition(seen, copy edition)

@@ -43,7 +43,7 @@ pub view PlanScreen() at "/plan" in Frame {
 // It reads the plan afresh, since a field that was being typed in has only just been saved.
 fn record() {
   :divided(issue) = copy plan.outcome else return
-  book.change(paper => paper.ledger.add_issue(copy issue))
+  if not book.change(paper => paper.ledger.add_issue(copy issue)) { return }
   toasts.show(
     "{words.long_month(issue.month())} is in the grid, ready for its returns.",
     kind: :success,

@@ -76,7 +76,6 @@ fn replace_paper(replacement: Paper, question: Str, accept: Str) {
   issues = book.ledger.issues.size.with_noun("issue", "issues")
   detail = "This replaces {book.paper.name}, with its {shops} and {issues}."
   if await dialog.confirm(question, detail: detail, accept: accept, is_destructive: true) {
-    book.change(paper => paper = copy replacement)
-    router.push("/")
+    if book.change(paper => paper = copy replacement) { router.push("/") }
   }
 }

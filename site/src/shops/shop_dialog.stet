@@ -24,17 +24,18 @@ pub view ShopDialog(id: ShopId?, on.close) {
     if @problem is not none { return }
     if id is some(known) {
       seen = @opened_with
-      book.change(
+      is_saved = book.change(
         paper => paper.ledger.change_shop(known, seen, copy shop)
       ) catch :changed_meanwhile {
         @problem = "Another tab has changed this shop. Close this, and open it again."
         return
       }
 
-      return on.close()
+      if is_saved { on.close() }
+      return
     }
 
-    book.change(paper => _ = paper.ledger.add_shop(copy shop))
+    if not book.change(paper => _ = paper.ledger.add_shop(copy shop)) { return }
     (@draft, @minimum, @last_added) =
       (Shop { name: "", volunteer: shop.volunteer }, none, shop.title())
     Window.focus("shop-name")

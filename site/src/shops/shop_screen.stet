@@ -60,8 +60,7 @@ action ask_to_remove(id: ShopId, title: Text) {
     accept: "Remove shop",
     is_destructive: true,
   ) {
-    router.push("/shops")
-    book.change(paper => paper.ledger.remove_shop(id))
+    if book.change(paper => paper.ledger.remove_shop(id)) { router.push("/shops") }
   }
 }
 
