@@ -1,6 +1,6 @@
 import json
 import test_tabs { BrowserTab, css }
-import ./fixture { open_paper, small_paper }
+import ./fixture { month, open_paper, small_paper }
 import ./rules/ledger { Shop }
 
 with test_tabs
@@ -109,4 +109,15 @@ test "a tab only ever changes the paper that it's showing, and says so if that w
   // It stays where it was, and doesn't say that it has succeeded.
   expect tab.address() == change.address
   expect tab.count(css(".success, [data-kind=success]")) == 0
+}
+
+test "a yes to removing one shop doesn't remove another that has since taken its id" {
+  tab = open_paper("/shops/1")
+  tab.click("Remove")
+  var restored = Paper.blank("Y Llais", month(2027, 6))
+  restored.ledger.add_shop(Shop { name: "Y Post" })
+  tab.store(:unsent, "paper", json.encode(restored))
+  expect tab.is_visible("Remove Y Becws, Trefelin?")
+  tab.click("Remove shop")
+  expect saved_in(tab) == restored
 }
