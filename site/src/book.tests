@@ -5,6 +5,8 @@ import ./rules/ledger { Shop }
 
 with test_tabs
 
+const out_of_date = "Another tab has changed the paper, so that wasn't done. Try it again."
+
 fn saved_in(tab: BrowserTab) -> Paper? { json.try_decode<Paper>(try tab.stored(:unsent, "paper")) }
 
 // Another tab promises Y Becws 20 copies while this one is frozen, and so doesn't hear of it.
@@ -104,7 +106,7 @@ test "a tab only ever changes the paper that it's showing, and says so if that w
   theirs = miss_a_save(tab)
   make(tab, change)
   expect saved_in(tab) == theirs
-  expect tab.is_visible("Another tab has changed the paper, so that wasn't done. Try it again.")
+  expect tab.is_visible(out_of_date)
 
   // It stays where it was, and doesn't say that it has succeeded.
   expect tab.address() == change.address
@@ -120,4 +122,19 @@ test "a yes to removing one shop doesn't remove another that has since taken its
   expect tab.is_visible("Remove Y Becws, Trefelin?")
   tab.click("Remove shop")
   expect saved_in(tab) == restored
+}
+
+test "a yes only counts for the paper that the question was about" {
+  (address, steps, accept) = each(
+    ("/", ["Jan 2027", "Remove"][..], "Remove issue"),
+    ("/shops/2", ["Remove"][..], "Remove shop"),
+    ("/settings", ["Start a new paper"][..], "Start"),
+    ("/settings", ["Load the example"][..], "Load"),
+  )
+  tab = open_paper(address)
+  click_all(tab, steps)
+  theirs = Paper { ..small_paper(), name: "Y Llais" }
+  tab.store(:unsent, "paper", json.encode(theirs))
+  tab.click(accept)
+  expect saved_in(tab) == theirs and tab.is_visible(out_of_date)
 }
