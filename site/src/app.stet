@@ -1,6 +1,7 @@
 // A grid of a community paper's deliveries and returns, which divides its next print run.
 import calls { CallError }
 import widgets/dialog
+import ./book
 import ./frame { Frame }
 import ./grid/grid_screen
 import ./labels/labels_screen
@@ -13,6 +14,9 @@ import ./shops/shops_screen
 // No screen removes a shop's or an issue's figures without asking.
 claim before Ledger.remove_shop(_, _) { dialog.confirm returned true }
 claim before Ledger.remove_issue(_, _) { dialog.confirm returned true }
+
+// Every question is asked through the one function that checks it's still about the same paper.
+claim never uses dialog.confirm except [book.confirm]
 
 view NotFound(error: CallError) at else in Frame {
   <title>"Not found"</title>

@@ -3,6 +3,7 @@ import locale
 import storage
 import time { YearMonth }
 import extra/undo
+import widgets/dialog
 import widgets/toasts
 import ./rules/example { example_paper }
 import ./rules/forecast { Forecast }
@@ -59,14 +60,27 @@ fn save(shown: Paper, make_change: pure fn(edit Paper) fails Refusal) -> ignorab
     if saved != shown { fail OutOfDate {} }
     make_change(edit saved)
   }) catch OutOfDate(_) {
-    toasts.show(
-      "Another tab has changed the paper, so that wasn't done. Try it again.",
-      kind: :error,
-    )
+    say_out_of_date()
     return false
   }
 
   true
+}
+
+// Asks before figures are destroyed. A yes only counts for the paper that it was asked about.
+pub fn confirm(question: Str, accept: Str, detail: Str = "") -> Bool {
+  shown = copy @paper
+  is_yes = await dialog.confirm(question, detail: detail, accept: accept, is_destructive: true)
+  if is_yes and @paper != shown {
+    say_out_of_date()
+    return false
+  }
+
+  is_yes
+}
+
+fn say_out_of_date() {
+  toasts.show("Another tab has changed the paper, so that wasn't done. Try it again.", kind: :error)
 }
 
 // The saved text as it is, even if it can't be read as a paper.

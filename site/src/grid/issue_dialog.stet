@@ -60,7 +60,7 @@ pub view IssueDialog(existing: Issue?, on.save: YearMonth, on.close) {
     skip if running
 
     question = "Remove {words.long_month(unwanted)} and all its figures?"
-    if await dialog.confirm(question, accept: "Remove issue", is_destructive: true) {
+    if await book.confirm(question, "Remove issue") {
       if book.change(paper => paper.ledger.remove_issue(unwanted)) { on.close() }
     }
   }

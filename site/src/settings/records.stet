@@ -4,7 +4,6 @@ import icons { Icon }
 import json
 import router
 import uploads
-import widgets/dialog
 import widgets/toasts
 import ../book
 import ../rules/example { example_paper }
@@ -75,7 +74,7 @@ fn replace_paper(replacement: Paper, question: Str, accept: Str) {
   shops = book.ledger.shops.size.with_noun("shop", "shops")
   issues = book.ledger.issues.size.with_noun("issue", "issues")
   detail = "This replaces {book.paper.name}, with its {shops} and {issues}."
-  if await dialog.confirm(question, detail: detail, accept: accept, is_destructive: true) {
+  if await book.confirm(question, accept, detail: detail) {
     if book.change(paper => paper = copy replacement) { router.push("/") }
   }
 }

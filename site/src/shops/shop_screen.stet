@@ -1,7 +1,6 @@
 // One shop: its sales, the demand that's read from them, and why it gets the bundle that it does.
 import icons { Icon }
 import router
-import widgets/dialog
 import ../book
 import ../frame { Frame }
 import ../odds_strip { OddsLegend, OddsStrip }
@@ -54,12 +53,7 @@ action ask_to_remove(id: ShopId, title: Text) {
   skip if running
 
   detail = "All its figures go too. To keep them, choose Change and untick “Still takes the paper”."
-  if await dialog.confirm(
-    "Remove {title}?",
-    detail: detail,
-    accept: "Remove shop",
-    is_destructive: true,
-  ) {
+  if await book.confirm("Remove {title}?", "Remove shop", detail: detail) {
     if book.change(paper => paper.ledger.remove_shop(id)) { router.push("/shops") }
   }
 }
