@@ -138,3 +138,14 @@ test "a yes only counts for the paper that the question was about" {
   tab.click(accept)
   expect saved_in(tab) == theirs and tab.is_visible(out_of_date)
 }
+
+test "figures that the browser won't store aren't lost without warning" {
+  tab = open_paper("/")
+  tab.set_storage_full(true)
+  make(tab, :fill_square)
+  tab.click("Dismiss")
+  make(tab, :add_issue)
+  expect tab.has_text(css("main"), "haven't been saved")
+  tab.reload()
+  expect tab.browser_messages() == ["Leave site?"]
+}
