@@ -149,3 +149,22 @@ test "figures that the browser won't store aren't lost without warning" {
   tab.reload()
   expect tab.browser_messages() == ["Leave site?"]
 }
+
+test "whatever hasn't been stored is flagged, and can be downloaded, until a save works" {
+  set_time_limit(120s)
+  change = each(Edit.all)
+  tab = open_for(change)
+  stored = saved_in(tab)
+  tab.set_storage_full(true)
+  make(tab, change)
+  if change == :add_shop { tab.click("Close") }
+  tab.click(css(".notice button", text: "Download a backup"))
+  backup = json.try_decode<Paper>(tab.downloads()[0].text())
+  expect backup is not none and backup != stored and saved_in(tab) == stored
+
+  tab.set_storage_full(false)
+  tab.click(if change == :undo { "Redo" } else { "Undo" })
+  expect not tab.has_text(css("main"), "haven't been saved")
+  tab.reload()
+  expect tab.browser_messages().is_empty()
+}
