@@ -29,6 +29,7 @@ pub live ledger = @paper.ledger
 pub live summer = @paper.summer
 pub live forecast = Forecast(@ledger, @summer)
 pub live is_unreadable = @store.is_unreadable
+pub live is_unsaved = @store.has_failed
 pub live can_undo = @history.can_undo()
 pub live can_redo = @history.can_redo()
 

@@ -28,7 +28,7 @@ pub view Records() {
       <p>"They're kept only in this browser, so download a backup after each issue."</p>
     </hgroup>
     <div class="row">
-      <button class="primary" on.click={download(json.encode(book.paper), "json")}>
+      <button class="primary" on.click={download_backup()}>
         <Icon name={icons.download}/>"Download a backup"
       </button>
       <uploads.FileButton accept=".json" multiple={false} on.files={@chosen = value.first()}>
@@ -42,6 +42,8 @@ pub view Records() {
     </div>
   </section>
 }
+
+pub fn download_backup() { download(json.encode(book.paper), "json") }
 
 fn download(contents: Str, extension: Str) {
   Files.download(File([contents], "{book.paper.name} {book.this_month}.{extension}"))
