@@ -1,4 +1,4 @@
-import test_tabs { BrowserTab, css }
+import test_tabs { css }
 import ./fixture { open_paper, row }
 
 with test_tabs
@@ -12,4 +12,42 @@ test "a figure that hasn't been entered yet isn't lost to the Back button" {
   expect tab.address() == "/"
   tab.press("enter")
   expect row(tab, 2)[1..3] == ["25", "5"]
+}
+
+test "the browser asks before a reload just while something that was typed isn't saved" {
+  set_time_limit(120s)
+  (address, opener, field, text) = each(
+    ("/", "?", "Jan 2027 back", "5"),
+    ("/", "Jan 2027", "Year", "2025"),
+    ("/", "Jan 2027", "Subscriptions", "5"),
+    ("/", "Add an issue", "Reserved", "7"),
+    ("/shops", "Add shops", "Name", "Y Post"),
+    ("/shops/1", "Change", "Volunteer", "Nia"),
+    ("/shops/1", "Change", "Promised minimum", "5"),
+    ("/plan", "", "Print run", "70"),
+    ("/plan", "", "Subscriptions", "5"),
+    ("/settings", "", "Name", "Y Llais"),
+    ("/settings", "", "[name=cost]", "0.4"),
+  )
+  tab = open_paper(address)
+  if opener == "?" {
+    tab.double_click(css("td", text: "?"))
+  } else if not opener.is_empty() {
+    tab.click(opener)
+  }
+
+  tab.type(if field.starts_with("[") { css(field) } else { field }, text)
+  is_entered = each(false, true)
+  if is_entered { tab.press("enter") }
+  tab.reload()
+  expect tab.browser_messages().size == if is_entered { 0 } else { 1 }
+}
+
+test "nothing is asked once a field has been left, or if a form wasn't touched" {
+  tab = open_paper("/plan")
+  tab.type("Print run", each("70", "60"))
+  tab.click("Shops")
+  tab.click("Add shops")
+  tab.reload()
+  expect tab.address() == "/shops" and tab.browser_messages().is_empty()
 }
