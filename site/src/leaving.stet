@@ -5,3 +5,22 @@ import router
 pub view AskBeforeLeaving(question: Str) {
   task ask { await router.ask_before_leaving(question) }
 }
+
+pub view KeepTyping() {
+  <AskBeforeLeaving question="Leave without saving what you've typed?"/>
+}
+
+// Goes round fields that are each saved at Enter, or as the focus leaves them.
+pub view SavedFields(children: view(), ...div) {
+  var is_typing = false
+
+  <div
+    on.input={@is_typing = true}
+    on.change={@is_typing = false}
+    on.focusout={@is_typing = false}
+    ...
+  >
+    children()
+  </div>
+  if @is_typing { <KeepTyping/> }
+}

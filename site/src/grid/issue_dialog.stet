@@ -2,6 +2,7 @@
 import time { Month, YearMonth }
 import widgets/dialog
 import ../book
+import ../leaving { KeepTyping }
 import ../rules/entry { Copies }
 import ../rules/issue { Edition, Issue }
 import ../words
@@ -18,6 +19,7 @@ pub view IssueDialog(existing: Issue?, on.save: YearMonth, on.close) {
   var subscriptions: Copies? = @draft.subscriptions
   var reserved: Copies? = @draft.reserved
   var problem: Text? = none
+  var is_touched = false
 
   live title = if existing is some(issue) {
     words.long_month(issue.month())
@@ -66,7 +68,7 @@ pub view IssueDialog(existing: Issue?, on.save: YearMonth, on.close) {
   }
 
   <dialog.Dialog aria-label={@title} on.close={on.close()}>
-    <form on.submit={submit()}>
+    <form on.input={@is_touched = true} on.submit={submit()}>
       <h2>{@title}</h2>
       <div class="fields pairs">
         <label>
@@ -106,6 +108,7 @@ pub view IssueDialog(existing: Issue?, on.save: YearMonth, on.close) {
       </footer>
     </form>
   </dialog.Dialog>
+  if @is_touched { <KeepTyping/> }
 }
 
 fn save(was: Edition?, edition: Edition) -> Bool {

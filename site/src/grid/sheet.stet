@@ -7,6 +7,7 @@ import extra/data_table/cells { Cell }
 import extra/data_table/grid
 import widgets/toasts
 import ../book
+import ../leaving { KeepTyping }
 import ../legend { Legend, Swatch }
 import ../rules/entry { Entry }
 import ../rules/issue { Issue }
@@ -72,6 +73,7 @@ pub view Sheet(months: List<YearMonth>, on.open_issue: YearMonth) {
     </table>
   </div>
   <p class="news" role="status">{@cursor.news}</p>
+  if @cursor.editing is not none { <KeepTyping/> }
 }
 
 fn save(edits: List<grid.Edit<ShopRow>>) {

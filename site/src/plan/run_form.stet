@@ -1,6 +1,7 @@
 // What the treasurer decides about the next issue.
 import time { YearMonth }
 import ../book
+import ../leaving { SavedFields }
 import ../rules/issue { Edition }
 import ../rules/paper { month_after }
 import ../words
@@ -9,7 +10,7 @@ import ./plan
 pub view RunForm() {
   live edition = plan.edition
 
-  <div class="fields">
+  <SavedFields class="fields">
     <label>
       "Print run"
       <input inputmode="numeric" value={plan.run} on.change={plan.set_run(value)}/>
@@ -60,7 +61,7 @@ pub view RunForm() {
         />
       </label>
     }
-  </div>
+  </SavedFields>
 }
 
 // Many papers skip a month, and a grid may be out of date. So the choices go from just after the

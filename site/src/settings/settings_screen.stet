@@ -1,6 +1,7 @@
 import time { Month }
 import ../book
 import ../frame { Frame }
+import ../leaving { SavedFields }
 import ../rules/outlook { Prices }
 import ../words
 import ./records { Records }
@@ -11,10 +12,12 @@ pub view SettingsScreen() at "/settings" in Frame {
   <div class="columns" style.--column-width="26rem">
     <section class="card stack">
       <h2>"The paper"</h2>
-      <label>
-        "Name" <input name="title" value={book.paper.name} on.change={rename(value.trim())}/>
-      </label>
-      <PriceFields prices={book.paper.prices}/>
+      <SavedFields class="stack">
+        <label>
+          "Name" <input name="title" value={book.paper.name} on.change={rename(value.trim())}/>
+        </label>
+        <PriceFields prices={book.paper.prices}/>
+      </SavedFields>
       <SummerMonths/>
     </section>
     <Method/>

@@ -4,6 +4,7 @@ import unicode
 import widgets/combobox
 import widgets/dialog
 import ../book
+import ../leaving { KeepTyping }
 import ../rules/entry { Copies }
 import ../rules/issue { ShopId }
 import ../rules/ledger { Ledger, Shop }
@@ -14,6 +15,7 @@ pub view ShopDialog(id: ShopId?, on.close) {
   var draft = @opened_with
   var minimum: Copies? = if @draft.minimum > 0 { @draft.minimum } else { none }
   var problem: Text? = none
+  var is_touched = false
   var last_added: Text? = none
 
   live title = if id is none { "Add shops" } else { "Change this shop" }
@@ -38,11 +40,12 @@ pub view ShopDialog(id: ShopId?, on.close) {
     if not book.change(paper => _ = paper.ledger.add_shop(copy shop)) { return }
     (@draft, @minimum, @last_added) =
       (Shop { name: "", volunteer: shop.volunteer }, none, shop.title())
+    @is_touched = false
     Window.focus("shop-name")
   }
 
   <dialog.Dialog aria-label={@title} on.close={on.close()}>
-    <form on.submit={submit()}>
+    <form on.input={@is_touched = true} on.submit={submit()}>
       <h2>{@title}</h2>
       <div class="fields pairs">
         <label>
@@ -83,6 +86,7 @@ pub view ShopDialog(id: ShopId?, on.close) {
       </footer>
     </form>
   </dialog.Dialog>
+  if @is_touched { <KeepTyping/> }
 }
 
 fn saved_shop(id: ShopId?) -> Shop? { book.ledger.shops.get(try id) }
