@@ -92,3 +92,17 @@ test "records that can't be read are reported, and can be downloaded" {
   tab.click("Download them")
   expect tab.downloads()[0].text() == `{"name":"Y Glo`
 }
+
+test "records that couldn't be read can still be downloaded after a change" {
+  tab = open_tab("/")
+  tab.store(:unsent, "paper", `{"name":"Y Glo`)
+  tab.reload()
+  tab.click(css("tbody tr:nth-of-type(1) td:nth-of-type(3)"))
+  tab.press("delete")
+  tab.click(css("tbody tr:nth-of-type(1) td:nth-of-type(2)"))
+  tab.press("delete")
+  tab.reload()
+  tab.click("Settings")
+  tab.click("Download the damaged records")
+  expect tab.downloads()[0].text() == `{"name":"Y Glo`
+}
