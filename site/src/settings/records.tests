@@ -106,3 +106,25 @@ test "records that couldn't be read can still be downloaded after a change" {
   tab.click("Download the damaged records")
   expect tab.downloads()[0].text() == `{"name":"Y Glo`
 }
+
+test "whatever was wrong with the records, and whatever replaced them, they can be had back" {
+  sound = json.encode(small_paper())
+  damaged = each("{sound.first_bytes(200)}", sound.replace(`"returned":6`, `"returned":9`))
+  tab = open_tab("/settings")
+  tab.store(:unsent, "paper", damaged)
+  tab.reload()
+  replacement = each("a change", "a new paper", "a backup")
+  if replacement == "a change" {
+    tab.click("June")
+  } else if replacement == "a new paper" {
+    tab.click("Start a new paper")
+    tab.click("Start")
+  } else {
+    choose_backup(tab, sound)
+    tab.click("Restore")
+  }
+
+  tab.click("Settings")
+  tab.click("Download the damaged records")
+  expect tab.downloads()[0].text() == damaged
+}
