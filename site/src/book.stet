@@ -84,8 +84,10 @@ fn say_out_of_date() {
   toasts.show("Another tab has changed the paper, so that wasn't done. Try it again.", kind: :error)
 }
 
-// The saved text as it is, even if it can't be read as a paper.
-pub fn saved_text() -> Text { Storage.get(:unsent, storage_key) else "" }
+// The last saved text that couldn't be read as a paper. The slot sets it aside at the next save.
+pub fn damaged_text() -> Text? {
+  Storage.get(:unsent, if @is_unreadable { storage_key } else { "{storage_key}.unread" })
+}
 
 fn local_month() -> YearMonth {
   today = locale.local_date(Clock.now()) else time.date(Clock.now())

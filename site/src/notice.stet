@@ -1,5 +1,4 @@
 // Says so when the page isn't showing the treasurer's own paper, or couldn't save it.
-import browser
 import ./book
 import ./leaving { AskBeforeLeaving }
 import ./rules/paper { unnamed }
@@ -17,10 +16,8 @@ pub view Notice() {
   if book.is_unreadable {
     <p class="notice alert danger screen-only" role="alert">
       "The records in this browser couldn't be read, so this is the example. "
-      <button class="link" on.click={Files.download(File([book.saved_text()], "damaged.json"))}>
-        "Download them"
-      </button>
-      " before you change anything, or " <a href="/settings">"restore a backup"</a> "."
+      <button class="link" on.click={records.download_damaged()}>"Download them"</button>
+      ", or " <a href="/settings">"restore a backup"</a> "."
     </p>
   } else if book.paper.is_example {
     <p class="notice alert screen-only">

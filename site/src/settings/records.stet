@@ -12,6 +12,7 @@ import ./spreadsheet { to_csv }
 
 pub view Records() {
   var chosen: File? = none
+  var has_damaged_records = book.damaged_text() is not none
 
   // The button's handler can't ask the question. Its field is replaced after each choice, and that
   // would withdraw it.
@@ -37,6 +38,11 @@ pub view Records() {
       <button on.click={download(to_csv(book.ledger, book.forecast), "csv")}>
         <Icon name={icons.sheet}/>"Download for a spreadsheet"
       </button>
+      if @has_damaged_records {
+        <button on.click={download_damaged()}>
+          <Icon name={icons.download}/>"Download the damaged records"
+        </button>
+      }
       <button class="ghost end" on.click={start_afresh()}>"Start a new paper"</button>
       <button class="ghost" on.click={load_example()}>"Load the example"</button>
     </div>
@@ -44,6 +50,10 @@ pub view Records() {
 }
 
 pub fn download_backup() { download(json.encode(book.paper), "json") }
+
+pub fn download_damaged() {
+  if book.damaged_text() is some(text) { Files.download(File([text], "damaged.json")) }
+}
 
 fn download(contents: Str, extension: Str) {
   Files.download(File([contents], "{book.paper.name} {book.this_month}.{extension}"))

@@ -11,6 +11,7 @@ fn choose_backup(tab: BrowserTab, contents: [u8]) {
 
 test "a backup is restored in another browser" {
   tab = open_paper("/settings")
+  expect not tab.is_visible("Download the damaged records")
   tab.click("Download a backup")
   other = open_tab("/settings", browser: "laptop")
   choose_backup(other, tab.downloads()[0].body)
