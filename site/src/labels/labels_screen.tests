@@ -142,3 +142,10 @@ test "a special issue is recorded with its occasion, and the one after it is ord
   tab.click("Next issue")
   expect not tab.is_checked("Special issue")
 }
+
+test "a volunteer's full name doesn't push the bundle's number off its label" {
+  var paper = small_paper()
+  bakery = copy paper.ledger.shops[1]
+  paper.ledger.change_shop(1, bakery, Shop { ..bakery, volunteer: "Gwenllian Haf Roberts" })
+  expect not open_paper("/labels", paper).overflows_horizontally(css(".page .place"))
+}
