@@ -149,3 +149,20 @@ test "a volunteer's full name doesn't push the bundle's number off its label" {
   paper.ledger.change_shop(1, bakery, Shop { ..bakery, volunteer: "Gwenllian Haf Roberts" })
   expect not open_paper("/labels", paper).overflows_horizontally(css(".page .place"))
 }
+
+test "however long the names are, a printed label shows its month, its number and its count" {
+  name = "Llanfair Pwllgwyngyll ".repeat(each(1, 3, 12))
+  var paper = Paper { ..small_paper(), name }
+  shop = Shop { name, village: name, volunteer: name }
+  paper.ledger.change_shop(1, copy paper.ledger.shops[1], shop)
+  paper.ledger.add_issue(issue(edition(2027, 7), [(9_888, none)]))
+  tab = open_paper("/labels", paper)
+  tab.set_printing(true)
+  for part in [".masthead", ".place", ".copies"] {
+    expect not tab.overflows_horizontally(css(".page {part}"))
+  }
+
+  label = tab.bounding_boxes(css(".page li"))[0]
+  count = tab.bounding_boxes(css(".page .copies"))[0]
+  expect count.y + count.height <= label.y + label.height
+}
