@@ -15,7 +15,13 @@
 li { display: flex; gap: 3mm; margin: 0; padding: 4mm 5mm; overflow: hidden }
 p { margin: 0; line-height: 1.15 }
 .address { display: flex; flex: 1; flex-direction: column; min-width: 0 }
-.masthead, .detail, .place { overflow: hidden; text-overflow: ellipsis; white-space: nowrap; flex: none }
+
+/* Only a name is cut short, and never the month or the number after it. */
+.masthead, .place { display: flex; white-space: pre }
+.name, .detail { overflow: hidden; text-overflow: ellipsis; white-space: nowrap }
+.masthead, .detail { flex: none }
+.place { justify-content: center }
+
 .masthead { margin-bottom: 1.5mm; font-family: var(--font-heading); font-size: 9pt; font-style: italic }
 .title { max-height: 2lh; overflow: hidden; font-family: var(--font-heading); font-size: 15pt; font-weight: 700 }
 .detail { font-size: 10.5pt }

@@ -22,7 +22,9 @@ pub view Labels(edition: Edition, rounds: List<Round>) {
 view Sticker(label: Label, edition: Edition) {
   <li>
     <div class="address">
-      <p class="masthead">"{book.paper.name} · {words.welsh_month(edition.month)}"</p>
+      <p class="masthead">
+        <span class="name">{book.paper.name}</span> " · {words.welsh_month(edition.month)}"
+      </p>
       <p class="title">{label.title}</p>
       <p class="detail">{label.detail}</p>
       if label.is_for_sale {
@@ -30,7 +32,7 @@ view Sticker(label: Label, edition: Edition) {
       }
     </div>
     <div class="count">
-      <p class="place">{label.place}</p>
+      <p class="place"><span class="name">{label.volunteer}</span> " {label.place}"</p>
       <p class="copies">"{label.copies}"</p>
       <p class="unit">
         <span lang="cy">"copi"</span> if label.copies == 1 { " / copy" } else { " / copies" }

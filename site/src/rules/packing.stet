@@ -4,10 +4,11 @@ import ./issue { Edition, Issue }
 import ./ledger { Ledger }
 import ./rounds { Round, Stop, carried, rounds_of }
 
-// `place` says where a bundle comes in its round.
+// `place` says where a bundle comes in its volunteer's round.
 pub data Label {
   title: Text,
   detail: Text,
+  volunteer: Text = "",
   place: Text = "",
   copies: Copies,
   is_for_sale: Bool = false,
@@ -64,7 +65,8 @@ fn labels_on(round: Round) -> List<Label> {
     labels.push(Label {
       title: stop.shop.name,
       detail: stop.shop.village,
-      place: "{round.volunteer} {i + 1}/{bundles.size}".trim(),
+      volunteer: round.volunteer,
+      place: "{i + 1}/{bundles.size}",
       copies: stop.copies,
       is_for_sale: true,
     })
