@@ -4,6 +4,16 @@ A page for the treasurer of a *papur bro*, a Welsh-language community monthly. I
 
 It's written in Stet, whose pages are experimental. It has only been tried in Chromium.
 
+## Questions for the owner
+
+The brief doesn't settle these. Each says what the page does now, and then the alternative.
+
+1. **Should a recorded issue keep its print run?** Its run is the sum of its parts, so correcting a bundle or removing a shop changes it, and a bundle can be typed below its promise. The page could keep the run as printed, and flag any difference or broken promise.
+2. **Should a first sellout lower a new shop's guess?** A shop's own counts replace the guess that it's average. So if the average is 15 and it sells out of 3, it's estimated at 3.4. It could stay average until copies come back, but a tiny shop would then be sent too many once.
+3. **Should every shop get at least one copy?** One with no promise can get none in a tight run. It then gives no new counts, so its estimate can't recover. The page could send it a trial copy.
+4. **Should a paste go by the shops' names?** It goes by position, as in a spreadsheet, and ignores a column of names. So rows in another order go to the wrong shops. The page could refuse names that don't match.
+5. **Should a run always be whole batches?** The advice moves by batches, but a run that's too short is offered the exact number that it needs. That could be rounded up.
+
 ## Using it
 
 A first visit shows an invented paper with thirty shops. Try that, and then choose **Start your own**.
@@ -13,6 +23,8 @@ A first visit shows an invented paper with thirty shops. Try that, and then choo
 3. **Record and make labels** puts those bundles in the grid. Print their labels, on A4 sheets of 14, and a sheet for each volunteer's round.
 
 **Shops** has each shop's promise and history. **Settings** has the prices, the summer months, backups and how the estimate works. The last 100 changes can be undone, until the page is reloaded or another tab saves.
+
+The browser asks before you leave with typing that isn't saved. If it won't store a change, a warning stays up, with a backup to download. Records that can't be read can be downloaded from Settings, even after they've been replaced.
 
     stet run --watch    # serves it, and needs Node 22.15 or later
     stet test           # many of the page tests need Chromium
@@ -46,35 +58,37 @@ These are proved of the functions that work them out, for every call that return
 **Keeping the records**
 
 - **A change touches nothing else.** Adding, changing or removing a shop or an issue, or filling a square, leaves every other shop, issue and figure as it was. One that's refused changes nothing.
+- **A shop or an issue is only changed from what was seen,** so a form that was left open can't take back another tab's change. That each form passes what it opened with is only tested.
 - **A typed figure goes to its own square,** and never over one that another tab has changed meanwhile. Every issue is on a sheet of the grid, and no sheet has two months of one name. Turning keys and pastes into a changed row is only tested.
 - **The spreadsheet has each bundle once,** even if its shop has stopped, and an uncollected one has blanks for its returns and sales. Writing those lines to the file is only tested.
-- **No screen removes a shop or an issue until a question has been answered yes.** This one is proved of the whole page, on Stet's experimental model of pages. What the question says, and that replacing the whole paper asks too, are only tested.
+- **No screen removes a shop or an issue until a question has been answered yes.** This one is proved of the whole page, on Stet's experimental model of pages. It leaves out Undo and Redo, which don't ask. What the question says, that the yes removes the one that it named, and that replacing the whole paper asks too, are only tested.
 
 ## What's checked as it runs
 
 **Returns can't exceed deliveries.** That's part of an entry's type, and is checked whenever an entry is made or read, so no entry can break it. A backup is also checked for figures of a shop that it doesn't have. Tests show that too many returns are refused when they're typed, pasted or in a backup.
 
+**A tab only changes the paper that it's showing.** Each save, Undo and Redo first compares that with what's stored, and each yes with the paper that the question was about. If another tab has changed it, nothing is done, and the page says so. A browser has no lock on its storage, so two saves within a few milliseconds could still cross.
+
 ## What's only tested
 
-- **The estimates,** which are floating-point statistics. Tests compare the chances with their definition, find the example's true demand again, try ordinary and special issues in each season, and check that an uncollected bundle changes no estimate. The small test paper's figures were worked out by a separate program, which isn't kept here. Nothing has been tried on a real paper's sales.
+- **The estimates,** which are floating-point statistics. Tests compare the chances with their definition, find the example's true demand again, try ordinary and special issues in each season, and check that an uncollected bundle changes no estimate. Generated counts check that both seasons' steady sales are found again, however far apart they are, and that a sellout doesn't lower its season's estimate once a shop has any counts. The small test paper's figures were worked out by a separate program, which isn't kept here. Nothing has been tried on a real paper's sales.
 - **That those calls do return.** Generated papers, with wild figures and dates, are forecast, divided, advised on and labelled, and read back from their backups.
-- **All else that the page draws and does,** including typing, pasting, Undo, two tabs at once, phones and backups. The labels' size is tested in the browser's print layout, and not on a printer. No Welsh speaker has checked their words.
+- **All else that the page draws and does,** including typing, pasting, Undo, two tabs at once, full storage, phones and backups. The labels' size is tested in the browser's print layout, and not on a printer. No Welsh speaker has checked their words.
 
 ## Choices where the brief is silent
 
-- A month's buyers are taken to be Poisson. A count matters half as much as one that's a year newer. Each shop has its own summer lift, and all special issues share one lift.
+- A month's buyers are taken to be Poisson. A count matters half as much as one that's a year newer, so even a sellout can lower an estimate a little, by making the earlier counts older. Each shop has its own summer lift, and all special issues share one lift.
 - A shop with no counts is taken to be average, and one that has always sold out gets a rough guess. The page says so for both.
 - If two shops are equally likely to sell a copy, the smaller bundle gets it.
-- A recorded issue's print run is the sum of its parts, so correcting a delivery changes it. Promises bind the plan, and not what's typed in the grid.
 - Leaving 0 copies is the same as leaving a square blank.
-- There's one issue to a month, and a run or a bundle is at most 9,999 copies.
+- There's one issue to a month, and a planned run or a bundle is at most 9,999 copies.
 - Shops stay in the order they were added, in the grid and on each round.
 - A round sheet asks for uncollected returns from the three months before its issue.
 - The page is in English. Labels and round sheets are headed in Welsh first.
 
 ## The code
 
-site/src/rules has the rules, with no vars or views. best_sharing.stet, pooling.stet and sound_advice.stet there are only proofs. book.stet saves the paper, and grid/, plan/, labels/, shops/ and settings/ are the screens.
+site/src/rules has the rules, with no vars or views. best_sharing.stet, pooling.stet and sound_advice.stet there are only proofs. book.stet saves the paper, leaving.stet asks before unsaved work is left, and grid/, plan/, labels/, shops/ and settings/ are the screens.
 
 It uses Stet's look, data tables, spreadsheet cursor, undo, dialogs, tabs, toasts, tooltips, shortcuts, combobox, file button and icons. These parts were left:
 
