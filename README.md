@@ -4,16 +4,6 @@ A page for the treasurer of a *papur bro*, a Welsh-language community monthly. I
 
 It's written in Stet, whose pages are experimental. It has only been tried in Chromium.
 
-## Questions for the owner
-
-The brief doesn't settle these. Each says what the page does now, and then the alternative.
-
-1. **Should a recorded issue keep its print run?** Its run is the sum of its parts, so correcting a bundle or removing a shop changes it, and a bundle can be typed below its promise. The page could keep the run as printed, and flag any difference or broken promise.
-2. **Should a first sellout lower a new shop's guess?** A shop's own counts replace the guess that it's average. So if the average is 15 and it sells out of 3, it's estimated at 3.4. It could stay average until copies come back, but a tiny shop would then be sent too many once.
-3. **Should every shop get at least one copy?** One with no promise can get none in a tight run. It then gives no new counts, so its estimate can't recover. The page could send it a trial copy.
-4. **Should a paste go by the shops' names?** It goes by position, as in a spreadsheet, and ignores a column of names. So rows in another order go to the wrong shops. The page could refuse names that don't match.
-5. **Should a run always be whole batches?** The advice moves by batches, but a run that's too short is offered the exact number that it needs. That could be rounded up.
-
 ## Using it
 
 A first visit shows an invented paper with thirty shops. Try that, and then choose **Start your own**.
@@ -32,6 +22,18 @@ The browser asks before you leave with typing that isn't saved. If it won't stor
     stet release        # writes site/dist
 
 Serve site/dist at the top of a site, with index.html for any address that isn't a file.
+
+## What must always hold
+
+- A kept print run changes only when the treasurer changes it, and any copy by which the parts differ from it is shown.
+- A pasted row that names a shop never goes to a shop of another name.
+- What's recorded is what the screen showed.
+
+## Corrections
+
+- **Recording an issue keeps its print run.** The issue's form can correct that, clear it, or give one to an issue that was typed by hand. While the bundles, subscriptions and reserved copies don't add up to it, the grid, the form and the Labels screen say by how many, and which way. Printouts don't. An issue with no kept run is the sum of its parts, and is never flagged.
+- **A bundle can be corrected to less than its promise.** If it's of the latest issue, and the shop still takes the paper, a notice then names the shop and its promise.
+- **A paste that covers the Shop column has to name each row's shop,** alone or as "name, village", whatever its capitals and outer spaces. Otherwise nothing changes. A paste with no names goes by position.
 
 ## The rules that it keeps
 
@@ -78,7 +80,9 @@ These are proved of the functions that work them out, for every call that return
 ## Choices where the brief is silent
 
 - A month's buyers are taken to be Poisson. A count matters half as much as one that's a year newer, so even a sellout can lower an estimate a little, by making the earlier counts older. Each shop has its own summer lift, and all special issues share one lift.
-- A shop with no counts is taken to be average, and one that has always sold out gets a rough guess. The page says so for both.
+- A shop with no counts is taken to be average, and one that has always sold out gets a rough guess. The page says so for both. Until some copies come back, that guess is no lower, in either season, than for a shop with no counts and the same tick for visitors. So a tiny shop is sent too many once.
+- A shop with no promise can get no copies, and then gives no new counts. To send it a trial copy, promise it 1.
+- A run that's too short is offered the exact number that it needs, and not whole batches.
 - If two shops are equally likely to sell a copy, the smaller bundle gets it.
 - Leaving 0 copies is the same as leaving a square blank.
 - There's one issue to a month, and a planned run or a bundle is at most 9,999 copies.
