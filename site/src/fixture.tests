@@ -57,3 +57,14 @@ pub fn open_paper(address: Str, paper: Paper = small_paper()) -> BrowserTab {
 pub fn row(tab: BrowserTab, number: Int) -> List<Text> {
   tab.texts(css("tbody tr:nth-of-type({number}) td"))
 }
+
+// A cell of the grid. Rows count from 1, and so do the columns after the shop's name.
+pub fn cell(line: Int, column: Int) -> Text {
+  css("tbody tr:nth-of-type({line}) td:nth-of-type({column + 1})")
+}
+
+pub fn enter(tab: BrowserTab, line: Int, column: Int, text: Str) {
+  tab.click(cell(line, column))
+  for key in text.chars { tab.press("{key}") }
+  tab.press("enter")
+}

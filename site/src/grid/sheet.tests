@@ -1,18 +1,7 @@
 import test_tabs { BrowserTab, css, open_tab, role }
-import ../fixture { edition, issue, open_paper, row, small_paper }
+import ../fixture { cell, edition, enter, issue, open_paper, row, small_paper }
 
 with test_tabs
-
-// Rows count from 1, and so do the columns after the shop's name.
-fn cell(line: Int, column: Int) -> Text {
-  css("tbody tr:nth-of-type({line}) td:nth-of-type({column + 1})")
-}
-
-fn enter(tab: BrowserTab, line: Int, column: Int, text: Str) {
-  tab.click(cell(line, column))
-  for key in text.chars { tab.press("{key}") }
-  tab.press("enter")
-}
 
 fn january(tab: BrowserTab, line: Int) -> List<Text> { row(tab, line)[1..3] }
 
