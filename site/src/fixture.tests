@@ -68,3 +68,8 @@ pub fn enter(tab: BrowserTab, line: Int, column: Int, text: Str) {
   for key in text.chars { tab.press("{key}") }
   tab.press("enter")
 }
+
+pub fn choose_backup(tab: BrowserTab, contents: [u8]) {
+  tab.add_file("backup.json", "application/json", contents)
+  tab.type(css("input[type=file]"), "backup.json")
+}

@@ -1,6 +1,6 @@
 // The small paper's February is divided as 60 = 20 subscriptions + 5 reserved + 10 + 17 + 8.
-import test_tabs { BrowserTab, css }
-import ./fixture { cell, enter, open_paper }
+import test_tabs { BrowserTab, css, open_tab }
+import ./fixture { cell, choose_backup, enter, open_paper }
 
 with test_tabs
 
@@ -89,4 +89,45 @@ test "no correction changes a recorded run, and each copy that it gains or loses
   added = correction.added
   expect flags(tab)
     == if added < 0 { short_by(-added) } else if added > 0 { over_by(added) } else { [] }
+}
+
+test "the flags follow each correction, until the parts add up again" {
+  tab = record_february()
+  expect flags(tab).is_empty()
+  tab.click("Grid")
+  enter(tab, 3, 1, "2")
+  expect flags(tab) == short_by(6)
+  tab.reload()
+  expect flags(tab) == short_by(6)
+  tab.click("Grid")
+  enter(tab, 2, 1, "25")
+  expect flags(tab) == over_by(2)
+  set_in_form(tab, "Reserved", "3")
+  expect flags(tab).is_empty()
+}
+
+test "a backup keeps the run, and an issue without one is just the sum of its parts" {
+  tab = record_february()
+  tab.visit("/labels?month=2027-01")
+  expect tab.texts(css(".packing")) == ["68 copies in all, with 3 bundles for shops."]
+  tab.click("Grid")
+  remove_bakery(tab)
+  tab.click("Settings")
+  tab.click("Download a backup")
+  other = open_tab("/settings", browser: "laptop")
+  choose_backup(other, tab.downloads()[0].body)
+  other.click("Restore")
+  expect flags(other) == short_by(10)
+  other.type("Issue", "January 2027")
+  expect other.texts(css(".packing")) == ["58 copies in all, with 2 bundles for shops."]
+  expect other.count(css(".mismatch")) == 0
+}
+
+test "a printout isn't flagged" {
+  tab = record_february()
+  enter(tab, 3, 1, "2")
+  tab.visit(each("/labels", "/labels?show=rounds"))
+  expect tab.is_visible(css(".mismatch"))
+  tab.set_printing(true)
+  expect not tab.is_visible(css(".mismatch"))
 }

@@ -3,6 +3,7 @@ import time { Month, YearMonth }
 import widgets/dialog
 import ../book
 import ../leaving { KeepTyping }
+import ../mismatch { Mismatch }
 import ../rules/entry { Copies }
 import ../rules/issue { Edition, Issue }
 import ../words
@@ -28,7 +29,7 @@ pub view IssueDialog(existing: Issue?, on.save: YearMonth, on.close) {
   }
 
   live latest_year = book.this_month.year + 1
-  live printed = (existing?.delivered() else 0) + (@subscriptions else 0) + (@reserved else 0)
+  live typed = Edition { ..@draft, subscriptions: @subscriptions else 0, reserved: @reserved else 0 }
 
   fn submit() {
     typed_year = @year else 0
@@ -38,11 +39,9 @@ pub view IssueDialog(existing: Issue?, on.save: YearMonth, on.close) {
     }
 
     edition = Edition {
-      ..@draft,
+      ..@typed,
       month: YearMonth { year: typed_year, month: @month },
       note: @draft.note.trim(),
-      subscriptions: @subscriptions else 0,
-      reserved: @reserved else 0,
     }
 
     is_saved = save(@opened_with, edition) catch refusal {
@@ -89,11 +88,7 @@ pub view IssueDialog(existing: Issue?, on.save: YearMonth, on.close) {
           <label>"Occasion" <input placeholder="Eisteddfod" value={edit @draft.note}/></label>
         }
       </div>
-      if existing is some(issue) {
-        <p class="muted printed">
-          "With {words.copies(issue.delivered())} left at shops, the print run was {@printed.with_commas()}."
-        </p>
-      }
+      if existing is some(issue) { <Sum issue={Issue { ..issue, edition: @typed }}/> }
       if @problem is some(message) { <p class="alert danger" role="alert">{message}</p> }
       <footer>
         if existing is some(issue) {
@@ -109,6 +104,15 @@ pub view IssueDialog(existing: Issue?, on.save: YearMonth, on.close) {
     </form>
   </dialog.Dialog>
   if @is_touched { <KeepTyping/> }
+}
+
+view Sum(issue: Issue) {
+  <p class="muted printed">
+    "With {words.copies(issue.delivered())} left at shops, "
+    if issue.edition.kept_run is none { "the print run was " } else { "the parts come to " }
+    "{issue.sum_of_parts().with_commas()}."
+  </p>
+  <Mismatch issue={issue}/>
 }
 
 fn save(was: Edition?, edition: Edition) -> Bool {

@@ -95,6 +95,9 @@ pub fn save_row(edit ledger: Ledger, before: ShopRow, after: ShopRow) {
     }
   }
 
+  // No figure in the grid changes a kept run, or anything else about an issue.
+  claim every month: YearMonth { ledger.edition(month) == (old ledger).edition(month) }
+
   seen = before.squares()
   for i, square in after.squares() {
     if square == seen[i] { continue }

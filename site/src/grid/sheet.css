@@ -10,6 +10,8 @@
   --shop-width: 14.5rem;
 }
 
+.sheet:has(:global(.mismatch)) { scroll-padding-top: 6rem }
+
 table {
   width: 100%;
   margin: 0;

@@ -9,6 +9,7 @@ import widgets/toasts
 import ../book
 import ../leaving { KeepTyping }
 import ../legend { Legend, Swatch }
+import ../mismatch { BriefMismatch }
 import ../rules/entry { Entry }
 import ../rules/issue { Issue }
 import ../words
@@ -115,6 +116,7 @@ view Headings(issues: List<Issue>, on.open: YearMonth) {
           } else if book.summer.has(issue.month().month) {
             <small class="summer"><Icon name={icons.sun}/>"Summer"</small>
           }
+          <BriefMismatch issue={issue}/>
         </th>
       }
     </tr>

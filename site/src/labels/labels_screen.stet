@@ -4,6 +4,7 @@ import time { YearMonth }
 import widgets/tabs
 import ../book
 import ../frame { Frame }
+import ../mismatch { Mismatch }
 import ../plan/plan
 import ../rules/issue { Issue }
 import ../words
@@ -50,6 +51,7 @@ pub view LabelsScreen(
   </header>
   if @issue is some(shown) {
     rounds = rounds_of(book.ledger, shown)
+    <Mismatch issue={shown}/>
     <tabs.Tabs
       id="printouts"
       class="screen-only"
@@ -78,5 +80,5 @@ fn issue_to_show(month: YearMonth?) -> Issue? {
 }
 
 fn packing_note(issue: Issue) -> Text {
-  "{words.copies(issue.printed())} in all, with {issue.entries.size.with_noun("bundle", "bundles")} for shops."
+  "{words.copies(issue.sum_of_parts())} in all, with {issue.entries.size.with_noun("bundle", "bundles")} for shops."
 }

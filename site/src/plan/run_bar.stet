@@ -29,7 +29,7 @@ pub view RunBar(issue: Issue) {
       for part in @parts {
         <div class={part.name}><dt>{part.label}</dt><dd>{part.copies.with_commas()}</dd></div>
       }
-      <div class="total"><dt>"Printed"</dt><dd>{issue.printed().with_commas()}</dd></div>
+      <div class="total"><dt>"Printed"</dt><dd>{issue.sum_of_parts().with_commas()}</dd></div>
     </dl>
   </div>
 }

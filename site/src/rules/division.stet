@@ -27,8 +27,9 @@ pub fn outlets_of(ledger: Ledger, odds: Map<ShopId, Odds>) -> List<Outlet> {
 pub fn divide(ledger: Ledger, edition: Edition, run: Copies, odds: Map<ShopId, Odds>) -> Issue {
   claim succeeds == (run >= committed(ledger, edition) and not ledger.open_shops().is_empty())
 
-  // Bundles, subscriptions and reserved copies add up exactly to the run.
-  claim if succeeds { result.edition == edition and result.printed() == run }
+  // Bundles, subscriptions and reserved copies add up exactly to the run, which the issue keeps.
+  claim if succeeds { result.edition == Edition { ..edition, kept_run: run } }
+  claim if succeeds { result.sum_of_parts() == run and result.unaccounted() == 0 }
 
   // Each open shop has at least its promise, and nothing goes anywhere else.
   claim if succeeds {
@@ -68,7 +69,7 @@ pub fn divide(ledger: Ledger, edition: Edition, run: Copies, odds: Map<ShopId, O
   if ids.is_empty() { fail Problem.no_shops }
   if run < needed { fail Problem.too_short(needed) }
   bundles = share(outlets_of(ledger, odds), run - needed)
-  Issue { edition, entries: entries_for(ids, bundles) }
+  Issue { edition: Edition { ..edition, kept_run: run }, entries: entries_for(ids, bundles) }
 }
 
 fn entries_for(ids: [ShopId], bundles: [Size]) -> Map<ShopId, Entry> {

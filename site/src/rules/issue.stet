@@ -5,12 +5,14 @@ import ./entry { Copies, Entry }
 pub type ShopId = Int
 
 // What's known of an issue apart from the shops' figures. `note` says why it's special.
+// `kept_run` is how many were printed. It's none for a plan, and may be for any other issue.
 pub data Edition {
   month: YearMonth,
   is_special: Bool = false,
   note: Text = "",
   subscriptions: Copies = 0,
   reserved: Copies = 0,
+  kept_run: Copies? = none,
 }
 
 pub data Issue { edition: Edition, entries: Map<ShopId, Entry> = Map() }
@@ -44,8 +46,20 @@ proof fn others_add_nothing(issue: Issue, ids: [ShopId], few: [ShopId]) {
   )
 }
 
-// The print run isn't stored, so that no correction in the grid can leave it out of step.
-pub fn Issue.printed(self) -> Int { @delivered() + @edition.subscriptions + @edition.reserved }
+pub fn Issue.sum_of_parts(self) -> Int { @delivered() + @edition.subscriptions + @edition.reserved }
+
+// The printed copies that no part has. It's below 0 if the parts have more than were printed.
+pub fn Issue.unaccounted(self) -> Int {
+  spec in_shops = @entries.values().sum(entry => entry.delivered)
+  claim if @edition.kept_run is some(run) {
+    in_shops + @edition.subscriptions + @edition.reserved + result == run
+  } else {
+    result == 0
+  }
+
+  run = @edition.kept_run else return 0
+  run - @sum_of_parts()
+}
 
 pub fn Issue.returned(self) -> Int { @entries.values().sum(entry => entry.returned else 0) }
 
@@ -68,6 +82,6 @@ test "an uncollected bundle is neither sold nor returned" {
   issue.entries[1] = Entry { delivered: 20, returned: 3 }
   issue.entries[2] = Entry { delivered: 10, returned: 0 }
   issue.entries[3] = Entry { delivered: 8 }
-  expect (issue.printed(), issue.delivered(), issue.returned(), issue.sold()) == (83, 38, 3, 27)
+  expect (issue.sum_of_parts(), issue.delivered(), issue.returned(), issue.sold()) == (83, 38, 3, 27)
   expect (issue.uncollected(), issue.still_out()) == (1, 8)
 }

@@ -41,7 +41,7 @@ pub fn Ledger.entry(self, id: ShopId, month: YearMonth) -> Entry? {
   (try @issues.get(month)).entries.get(id)
 }
 
-spec fn Ledger.edition(self, month: YearMonth) -> Edition? { @issues.get(month)?.edition }
+pub spec fn Ledger.edition(self, month: YearMonth) -> Edition? { @issues.get(month)?.edition }
 
 pub fn Ledger.open_shops(self) -> List<ShopId> {
   claim every id in result { @shops.get(id)?.is_open == true }

@@ -28,7 +28,7 @@ spec fn has_all_labels(labels: [Label], round: Round) -> Bool {
   }
 }
 
-// The subscriptions and the reserved copies get labels too, so the labels add up to the run.
+// The subscriptions and the reserved copies get labels too, so the labels add up to all the parts.
 pub fn labels_for(edition: Edition, rounds: [Round]) -> List<Label> {
   claim result.sum(label => label.copies)
     == carried(rounds) + edition.subscriptions + edition.reserved
@@ -75,8 +75,8 @@ fn labels_on(round: Round) -> List<Label> {
   labels
 }
 
-pub proof fn labels_add_up_to_the_run(ledger: Ledger, issue: Issue) {
+pub proof fn labels_add_up_to_the_parts(ledger: Ledger, issue: Issue) {
   require ledger.issues.get(issue.month()) == issue
   claim labels_for(issue.edition, rounds_of(ledger, issue)).sum(label => label.copies)
-    == issue.printed()
+    == issue.sum_of_parts()
 }

@@ -1,13 +1,8 @@
 import test_tabs { BrowserTab, css, open_tab, role }
-import ../fixture { month, open_paper, row, small_paper }
+import ../fixture { choose_backup, month, open_paper, row, small_paper }
 import ../rules/ledger { Shop }
 
 with test_tabs
-
-fn choose_backup(tab: BrowserTab, contents: [u8]) {
-  tab.add_file("backup.json", "application/json", contents)
-  tab.type(css("input[type=file]"), "backup.json")
-}
 
 test "a backup is restored in another browser" {
   tab = open_paper("/settings")
