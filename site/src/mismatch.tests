@@ -131,3 +131,51 @@ test "a printout isn't flagged" {
   tab.set_printing(true)
   expect not tab.is_visible(css(".mismatch"))
 }
+
+test "the form shows the run, and a correction to it can be undone" {
+  tab = record_february()
+  remove_bakery(tab)
+  tab.click("Grid")
+  tab.click("Feb 2027")
+  expect tab.value("Print run") == "60"
+  expect tab.texts(css(".printed")) == ["With 25 copies left at shops, the parts come to 50."]
+  tab.type("Print run", each("50", ""))
+  expect tab.count(css("dialog .mismatch")) == 0
+  tab.click("Save")
+  expect flags(tab).is_empty()
+  tab.click("Undo")
+  expect flags(tab) == short_by(10)
+}
+
+test "an issue that's typed by hand can be given a run, which moves with it" {
+  tab = open_paper("/")
+  tab.click("Add an issue")
+  expect tab.value("Print run") == ""
+  tab.type("Month", "March")
+  tab.type("Year", "2027")
+  tab.type("Print run", "60")
+  tab.click("Add")
+  tab.click("Mar 2027")
+  tab.type("Month", "February")
+  tab.click("Save")
+  expect flags(tab) == short_by(35)
+}
+
+test "a run that can't be read doesn't clear the one that's kept" {
+  tab = record_february()
+  set_in_form(tab, "Print run", each("7o", "10000"))
+  tab.click("Save")
+  tab.click("Close")
+  tab.click("Feb 2027")
+  expect tab.value("Print run") == "60"
+}
+
+test "a form that was left open doesn't take back another tab's correction to the run" {
+  first = record_february()
+  first.click("Feb 2027")
+  second = open_tab("/")
+  set_in_form(second, "Print run", "65")
+  first.click("Save")
+  expect first.has_text(css("dialog"), "Another tab has changed this issue.")
+  expect second.texts(css(".mismatch")) == ["5 short of 65"]
+}

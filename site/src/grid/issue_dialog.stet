@@ -19,6 +19,7 @@ pub view IssueDialog(existing: Issue?, on.save: YearMonth, on.close) {
   var year: Int? = Int(@draft.month.year)
   var subscriptions: Copies? = @draft.subscriptions
   var reserved: Copies? = @draft.reserved
+  var kept_run: Copies? = @opened_with?.kept_run
   var problem: Text? = none
   var is_touched = false
 
@@ -29,7 +30,12 @@ pub view IssueDialog(existing: Issue?, on.save: YearMonth, on.close) {
   }
 
   live latest_year = book.this_month.year + 1
-  live typed = Edition { ..@draft, subscriptions: @subscriptions else 0, reserved: @reserved else 0 }
+  live typed = Edition {
+    ..@draft,
+    subscriptions: @subscriptions else 0,
+    reserved: @reserved else 0,
+    kept_run: @kept_run,
+  }
 
   fn submit() {
     typed_year = @year else 0
@@ -81,6 +87,10 @@ pub view IssueDialog(existing: Issue?, on.save: YearMonth, on.close) {
         <label>"Year" <input inputmode="numeric" value={edit @year}/></label>
         <label>"Subscriptions" <input inputmode="numeric" value={edit @subscriptions}/></label>
         <label>"Reserved" <input inputmode="numeric" value={edit @reserved}/></label>
+        <label>
+          "Print run"
+          <input inputmode="numeric" placeholder="Sum of the parts" value={edit @kept_run}/>
+        </label>
         <label class="tick">
           <input type="checkbox" checked={edit @draft.is_special}/>"Special issue"
         </label>
@@ -88,7 +98,9 @@ pub view IssueDialog(existing: Issue?, on.save: YearMonth, on.close) {
           <label>"Occasion" <input placeholder="Eisteddfod" value={edit @draft.note}/></label>
         }
       </div>
-      if existing is some(issue) { <Sum issue={Issue { ..issue, edition: @typed }}/> }
+      if existing is some(issue) {
+        <Sum issue={Issue { edition: @typed, entries: copy issue.entries }}/>
+      }
       if @problem is some(message) { <p class="alert danger" role="alert">{message}</p> }
       <footer>
         if existing is some(issue) {

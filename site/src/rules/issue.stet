@@ -82,6 +82,7 @@ test "an uncollected bundle is neither sold nor returned" {
   issue.entries[1] = Entry { delivered: 20, returned: 3 }
   issue.entries[2] = Entry { delivered: 10, returned: 0 }
   issue.entries[3] = Entry { delivered: 8 }
-  expect (issue.sum_of_parts(), issue.delivered(), issue.returned(), issue.sold()) == (83, 38, 3, 27)
+  expect (issue.sum_of_parts(), issue.delivered(), issue.returned(), issue.sold())
+    == (83, 38, 3, 27)
   expect (issue.uncollected(), issue.still_out()) == (1, 8)
 }
