@@ -106,6 +106,14 @@ pub fn save_row(edit ledger: Ledger, before: ShopRow, after: ShopRow) {
   }
 }
 
+// Whether an edit changes a bundle of the latest issue to less than an open shop's promise.
+pub fn is_below_promise(ledger: Ledger, before: ShopRow, after: ShopRow) -> Bool {
+  shop = ledger.shops.get(after.id) else return false
+  latest = ledger.latest_month() else return false
+  (was, now) = (before.squares()[latest.month - 1], after.squares()[latest.month - 1])
+  shop.is_open and now.month == latest and now.left != was.left and (now.left else 0) < shop.minimum
+}
+
 // Splits the issues into sheets of at most a year. Both the sheets and their months go from the
 // newest to the oldest.
 pub fn sheets_of(ledger: Ledger) -> List<List<YearMonth>> {

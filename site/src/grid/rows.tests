@@ -54,3 +54,22 @@ test "a square isn't saved once another tab has removed its shop or its issue" {
   expect save_row(edit ledger, before, after) fails :changed_meanwhile
   expect ledger == removed
 }
+
+test "only a changed bundle of the latest issue, at an open shop, can go below a promise" {
+  var ledger = small_paper().ledger
+  ledger.add_issue(issue(edition(2026, 1), [(9, 1), (9, 1), (9, 1)]))
+  (minimum, is_open) = (Copies(each(0, 7, 8, 12)), each(true, false))
+  ledger.change_shop(3, copy ledger.shops[3], Shop { name: "Y Neuadd", minimum, is_open })
+  [now, year_before] = sheets_of(ledger).map(sheet => row_of(ledger, 3, sheet)) else {
+    panic("January 2026 has a sheet of its own")
+  }
+
+  expect is_below_promise(ledger, now, ShopRow { ..now, jan: Square { ..now.jan, left: 7 } })
+    == (is_open and minimum > 7)
+  expect not is_below_promise(ledger, now, ShopRow { ..now, jan: Square { ..now.jan, back: 1 } })
+  expect not is_below_promise(ledger, now, ShopRow { ..now, dec: Square { ..now.dec, left: 5 } })
+  expect not is_below_promise(ledger, year_before, ShopRow {
+    ..year_before,
+    jan: Square { ..year_before.jan, left: 5 },
+  })
+}

@@ -13,7 +13,7 @@ import ../mismatch { BriefMismatch }
 import ../rules/entry { Entry }
 import ../rules/issue { Issue }
 import ../words
-import ./rows { ShopRow, field_of, rows_of, save_row }
+import ./rows { ShopRow, field_of, is_below_promise, rows_of, save_row }
 
 pub view Sheet(months: List<YearMonth>, on.open_issue: YearMonth) {
   live issues = months.filter_map(month => book.ledger.issues.get(month))
@@ -78,14 +78,27 @@ pub view Sheet(months: List<YearMonth>, on.open_issue: YearMonth) {
 }
 
 fn save(edits: List<grid.Edit<ShopRow>>) {
-  book.change(
+  is_saved = book.change(
     paper => for it in edits { save_row(edit paper.ledger, it.before, it.after) }
   ) catch _ {
     toasts.show(
       "Another tab has just changed that square, so your figure wasn't saved.",
       kind: :error,
     )
+    return
   }
+
+  if is_saved { warn_of_promises(edits) }
+}
+
+fn warn_of_promises(edits: [grid.Edit<ShopRow>]) {
+  promises = edits.filter(it => is_below_promise(book.ledger, it.before, it.after)).map(it => {
+    shop = book.ledger.shops[it.after.id]
+    "{shop.title()} is promised {words.copies(shop.minimum)}."
+  })
+
+  if promises.is_empty() { return }
+  toasts.show("Saved, but below a promise. {promises.join(" ")}", kind: :warning, duration: 15s)
 }
 
 fn columns_for(months: [YearMonth]) -> List<data_table.Column> {

@@ -1,5 +1,6 @@
 import test_tabs { BrowserTab, css, open_tab, role }
 import ../fixture { cell, edition, enter, issue, open_paper, row, small_paper }
+import ../rules/ledger { Shop }
 
 with test_tabs
 
@@ -161,4 +162,32 @@ test "a drag that's let go outside the grid selects no more" {
   expect tab.count(css("td[aria-selected=true]")) == 2
   tab.press("delete")
   expect january(tab, 1) == ["", ""] and january(tab, 2) == ["25", "?"]
+}
+
+const below_promise = "Saved, but below a promise."
+
+test "a bundle that's typed or cleared below its promise is saved, and the promise is named" {
+  tab = open_paper("/plan")
+  tab.click("Record and make labels")
+  tab.click("Grid")
+  (key, left) = each(("2", "2"), ("0", ""), ("delete", ""))
+  tab.click(cell(3, 1))
+  tab.press(key)
+  tab.click(cell(1, 1))
+  expect row(tab, 3)[1] == left
+  expect tab.is_visible("{below_promise} Y Neuadd, Bwlch Du is promised 8 copies.")
+}
+
+test "a paste names each promise that it goes below" {
+  var paper = small_paper()
+  bakery = copy paper.ledger.shops[1]
+  paper.ledger.change_shop(1, bakery, Shop { ..bakery, minimum: 10 })
+  tab = open_paper("/", paper)
+  tab.click(cell(1, 1))
+  tab.paste(css("[role=grid]"), "9\n1\n7")
+  expect [1, 2, 3].map(line => row(tab, line)[1]) == ["9", "1", "7"]
+  expect tab.is_visible(
+    "{below_promise} Y Becws, Trefelin is promised 10 copies. "
+      + "Y Neuadd, Bwlch Du is promised 8 copies."
+  )
 }
