@@ -20,3 +20,27 @@ test "rows that are pasted in another order change nothing, and the page gives b
   expect january_returns(tab) == ["1", "3", "6"]
   expect not tab.has_text(css(".news"), "Nothing was changed")
 }
+
+const shops = ["Y Becws", "Siop y Cei", "Y Neuadd"]
+
+// Each pasted row gives its shop 20 more than its number. Mair's round is shops 0 and 2.
+test "a pasted row only goes to the shop that it names, wherever it starts and whichever rows show" {
+  set_time_limit(120s)
+  (is_filtered, line) = each((false, 1), (false, 2), (true, 1))
+  pasted = each([0, 1], [0, 2], [1, 2], [2, 0])
+  tab = open_paper("/")
+  if is_filtered {
+    tab.click("Filter by Volunteer")
+    tab.click(css("label", showing: "Mair"))
+    tab.press("escape")
+  }
+
+  paste_on_name(tab, line, pasted.map(shop => "{shops[shop]}\t{20 + shop}\r\n").join(""))
+  tab.reload()
+  var expected = ["10", "25", "8"].map(left => Text(left))
+  if pasted == if is_filtered { [0, 2] } else { [line - 1, line] } {
+    for shop in pasted { expected[shop] = "{20 + shop}" }
+  }
+
+  expect [1, 2, 3].map(shown => row(tab, shown)[1]) == expected
+}
