@@ -1,5 +1,5 @@
 import test_tabs { BrowserTab, css }
-import ../fixture { open_paper, row }
+import ../fixture { cell, enter, open_paper, row }
 
 with test_tabs
 
@@ -43,4 +43,37 @@ test "a pasted row only goes to the shop that it names, wherever it starts and w
   }
 
   expect [1, 2, 3].map(shown => row(tab, shown)[1]) == expected
+}
+
+test "a block that was selected from its figures back to the names is checked too" {
+  tab = open_paper("/")
+  tab.click(cell(3, 2))
+  for key in ["shift+up", "shift+left", "shift+left"] { tab.press(key) }
+  tab.paste(css("[role=grid]"), "Siop y Cei\t25\t3\n\t33\t9\n")
+  expect tab.texts(css(".news"))
+    == ["Nothing was changed. A line with no name was pasted on the row of Y Neuadd, Bwlch Du."]
+  tab.paste(css("[role=grid]"), "\t25\t3\n\t8\t1\n")
+  expect january_returns(tab)[1..] == ["3", "1"]
+}
+
+test "a refused paste is reported until something else is done" {
+  tab = open_paper("/")
+  for returned in ["1", "2"] {
+    paste_on_name(tab, 1, "Y Post\t10\t1")
+    expect tab.has_text(css(".news"), "“Y Post”")
+    enter(tab, 1, 2, returned)
+    expect not tab.has_text(css(".news"), "“Y Post”")
+  }
+}
+
+fn misnamed_in(names: [Str]) -> Size? {
+  posts = ["Rhydygro", "Tŷ Croes", ""].map(village => Shop { name: "Y Post", village })
+  first_misnamed(names.map(name => List.filled(1, Text(name))), posts)
+}
+
+test "a name may have its own village, and no other" {
+  expect misnamed_in(["Y POST", "\u{a0}y post, TŶ CROES ", "Y Post"]) is none
+  expect misnamed_in(["Y Post", "Y Post, Rhydygro", "Y Pos"]) == 1
+  expect misnamed_in(["Y Post", "", "Y Post, Rhydygro"]) == 2
+  expect misnamed_in(["10"]) == 0
 }

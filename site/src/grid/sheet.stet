@@ -4,6 +4,7 @@ import router
 import time { YearMonth }
 import extra/data_table
 import extra/data_table/cells { Cell }
+import extra/data_table/clipboard_text
 import extra/data_table/grid
 import widgets/toasts
 import ../book
@@ -13,9 +14,12 @@ import ../mismatch { BriefMismatch }
 import ../rules/entry { Entry }
 import ../rules/issue { Issue }
 import ../words
+import ./pasting { first_misnamed, name_in }
 import ./rows { ShopRow, field_of, is_below_promise, rows_of, save_row }
 
 pub view Sheet(months: List<YearMonth>, on.open_issue: YearMonth) {
+  var refused_paste: Text? = none
+
   live issues = months.filter_map(month => book.ledger.issues.get(month))
   live table = data_table.table(
     rows_of(book.ledger, months),
@@ -35,6 +39,23 @@ pub view Sheet(months: List<YearMonth>, on.open_issue: YearMonth) {
     restart on months
 
     if @cursor.editing is not none { @cursor.cancel() }
+  }
+
+  task forget_refused_paste {
+    restart on @cursor.news, @cursor.editing is none, @issues
+
+    @refused_paste = none
+  }
+
+  // The cursor would skip the names, since they can't be edited.
+  fn paste(event: TextEvent) {
+    @refused_paste = none
+    if @cursor.block is some(block) and block.left == 0 and not event.in_text_field {
+      below = @table.rows_at(@cursor.lines[block.top..].filter_map(line => line.position()))
+      @refused_paste = problem_with_names(event.text, below)
+    }
+
+    if @refused_paste is none { @cursor.paste(event) }
   }
 
   <div class="row">
@@ -57,7 +78,7 @@ pub view Sheet(months: List<YearMonth>, on.open_issue: YearMonth) {
       aria-multiselectable="true"
       aria-activedescendant={@cursor.cell.map(cell => @cursor.id_of(cell))}
       on.keydown={if event.target_is_self { _ = @cursor.press(event) }}
-      on.paste={@cursor.paste(event)}
+      on.paste={paste(event)}
       on.mouseup={@cursor.end_drag()}
     >
       <Headings issues={@issues} on.open={on.open_issue(value)}/>
@@ -73,8 +94,16 @@ pub view Sheet(months: List<YearMonth>, on.open_issue: YearMonth) {
       <Totals issues={@issues}/>
     </table>
   </div>
-  <p class="news" role="status">{@cursor.news}</p>
+  <p class="news" role="status">{@refused_paste else @cursor.news}</p>
   if @cursor.editing is not none { <KeepTyping/> }
+}
+
+fn problem_with_names(text: Str, rows: [ShopRow]) -> Text? {
+  (pasted, shops) = (clipboard_text.read(text), rows.map(row => book.ledger.shops[row.id]))
+  at = try first_misnamed(pasted, shops)
+  name = name_in(pasted[at])
+  what = if name.is_empty() { "A line with no name" } else { "“{name}”" }
+  "Nothing was changed. {what} was pasted on the row of {shops[at].title()}."
 }
 
 fn save(edits: List<grid.Edit<ShopRow>>) {

@@ -1,6 +1,7 @@
 // The shops and the issues, which are the rows and the columns of the grid.
 import json { Json }
 import time { YearMonth }
+import unicode
 import ./entry { Copies, Entry }
 import ./issue { Edition, Issue, ShopId }
 
@@ -18,6 +19,9 @@ pub data Shop {
 pub fn Shop.title(self) -> Text {
   if @village.is_empty() { @name } else { "{@name}, {@village}" }
 }
+
+// Capitals and outer spaces don't count.
+pub fn is_same_name(a: Str, b: Str) -> Bool { unicode.name_key(a) == unicode.name_key(b) }
 
 pub type Refusal = month_taken | no_such_issue | no_such_shop | changed_meanwhile
 

@@ -7,7 +7,7 @@ import ../book
 import ../leaving { KeepTyping }
 import ../rules/entry { Copies }
 import ../rules/issue { ShopId }
-import ../rules/ledger { Ledger, Shop }
+import ../rules/ledger { Ledger, Shop, is_same_name }
 
 // With no `id`, it stays open after each shop, since a new paper has thirty to type.
 pub view ShopDialog(id: ShopId?, on.close) {
@@ -90,8 +90,6 @@ pub view ShopDialog(id: ShopId?, on.close) {
 }
 
 fn saved_shop(id: ShopId?) -> Shop? { book.ledger.shops.get(try id) }
-
-fn is_same_name(a: Str, b: Str) -> Bool { unicode.name_key(a) == unicode.name_key(b) }
 
 fn volunteers_like(ledger: Ledger, typed: Str) -> List<Text> {
   var names = List<Text>()
