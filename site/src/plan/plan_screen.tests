@@ -145,3 +145,18 @@ test "a strip goes on after the bundle with the copies that weren't given" {
       ?.starts_with("M10 100v-72h")
     == true
 }
+
+test "a new shop that sells out of a few isn't thought smaller than average, until copies come back" {
+  var paper = Paper.blank("Y Gloch", month(2027, 2))
+  for name in ["Y Post", "Y Garej", "Y Caffi"] { paper.ledger.add_shop(Shop { name }) }
+  for name in 2..=12 {
+    paper.ledger.add_issue(issue(edition(2026, name), [(20, 5)]))
+  }
+
+  paper.ledger.add_issue(issue(edition(2027, 1), [(20, 5), (3, 0)]))
+  tab = open_paper("/plan", paper)
+  expect [1, 2, 3].map(line => row(tab, line)[1]) == ["15", "15", "Guess 15"]
+  paper.ledger.add_issue(issue(edition(2027, 2), [(20, 5), (15, 12)]))
+  later = open_paper("/plan", paper)
+  expect later.is_visible("Dividing March 2027") and row(later, 2)[1] == "3"
+}
