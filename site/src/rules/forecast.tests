@@ -155,3 +155,29 @@ test "an issue's missed sales are those of all its shops" {
   (forecast, march) = (Forecast(ledger, []), ledger.issues[edition(3).month])
   expect forecast.missed_in_all(march) == 10 * forecast.missed(1, march)
 }
+
+type Sellouts = List<(Month, Copies)> where it.size <= 4
+
+test "selling out never makes a shop seem smaller than one with no counts, in any kind of issue" (
+  in_march: Entry,
+  sellouts: Sellouts,
+  has_visitors: Bool,
+  is_special: Bool,
+) {
+  var ledger = spring(in_march)
+  sold_out = ledger.add_shop(Shop { name: "Y Garej", has_visitors })
+  uncounted = ledger.add_shop(Shop { name: "Y Caffi", has_visitors })
+  for month in 6..=12 { ledger.add_issue(Issue { edition: edition(month) }) }
+  for (month, copies) in sellouts {
+    ledger.set_entry(sold_out, edition(month).month, Entry {
+      delivered: max(copies, 1),
+      returned: 0,
+    })
+  }
+
+  forecast = Forecast(ledger, [7, 8])
+  for month in [6, 7] {
+    planned = edition(month, is_special)
+    expect forecast.demand(sold_out, planned).mean() >= forecast.demand(uncounted, planned).mean()
+  }
+}
