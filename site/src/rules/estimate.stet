@@ -51,7 +51,28 @@ fn Background.ordinary_sale(self, reading: Reading) -> F64 {
 // A shop's demand for an ordinary issue, in each season.
 pub data Estimate { usual: Demand, summer: Demand }
 
+// Sellouts can't show that a shop is small. So until some copies have come back, it's taken to be
+// at least what a shop with no counts would be.
 pub fn estimate(readings: [Reading], has_visitors: Bool, background: Background) -> Estimate {
+  spec least = from_counts([], has_visitors, background)
+  claim if every reading in readings { reading.sale.is_sellout } {
+    not (result.usual.mean() < least.usual.mean() or result.summer.mean() < least.summer.mean())
+  } else {
+    identical(result, from_counts(readings, has_visitors, background))
+  }
+
+  own = from_counts(readings, has_visitors, background)
+  if readings.any(reading => not reading.sale.is_sellout) { return own }
+  average = from_counts([], has_visitors, background)
+  Estimate { usual: greater(own.usual, average.usual), summer: greater(own.summer, average.summer) }
+}
+
+fn greater(a: Demand, b: Demand) -> Demand {
+  if a.mean() < b.mean() { b } else { a }
+}
+
+// What the readings say by themselves, however few they are.
+pub fn from_counts(readings: [Reading], has_visitors: Bool, background: Background) -> Estimate {
   hunch = if has_visitors { summer_with_visitors } else { summer_without_visitors }
   guess = max(first_guess(readings, hunch.typical, background), least_sale)
   means = ladder(guess, readings, background)

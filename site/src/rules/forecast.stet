@@ -54,7 +54,9 @@ fn measure_lift(
     ordinary = readings[id].filter(reading => not reading.is_special)
     special = readings[id].filter(reading => reading.is_special)
     if ordinary.is_empty() or special.is_empty() { continue }
-    found = estimate.estimate(ordinary, shop.has_visitors, background)
+
+    // A small shop that's guessed to be average would make its special issues seem to sell badly.
+    found = estimate.from_counts(ordinary, shop.has_visitors, background)
     for reading in special {
       mean = in_season(found, reading.month, background).mean()
       for i, lift in lifts { logs[i] += log_chance(reading.sale, mean * lift) }

@@ -181,3 +181,18 @@ test "selling out never makes a shop seem smaller than one with no counts, in an
     expect forecast.demand(sold_out, planned).mean() >= forecast.demand(uncounted, planned).mean()
   }
 }
+
+// The figures are from before such a shop was taken to be average.
+test "a small shop's sellouts don't change the estimates of shops that have had copies back" {
+  var ledger = spring(Entry { delivered: 40, returned: 8 })
+  for in_march in [Entry { delivered: 4, returned: 0 }, Entry { delivered: 9, returned: 4 }] {
+    id = ledger.add_shop(Shop { name: "Siop Fach" })
+    ledger.set_entry(id, edition(1).month, Entry { delivered: 3, returned: 0 })
+    ledger.set_entry(id, edition(3).month, in_march)
+  }
+
+  forecast = Forecast(ledger, [7, 8])
+  expect forecast.special_lift().is_near(1.552588, 1e-6)
+  expect forecast.demand(1, edition(6)).mean().is_near(20.174520, 1e-6)
+  expect forecast.demand(12, edition(6)).mean().is_near(3.469134, 1e-6)
+}

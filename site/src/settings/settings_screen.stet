@@ -103,7 +103,8 @@ view Method() {
       </dd>
       <dt>"A sellout gives only the least"</dt>
       <dd>
-        "If all 20 went, then at least 20 people wanted one. The more often that happens, the higher the estimate goes."
+        "If all 20 went, then at least 20 people wanted one. The more often that happens, the higher the estimate goes. "
+        "Until some copies come back, a shop is taken to be at least average."
       </dd>
       <dt>"A blank gives nothing"</dt>
       <dd>
