@@ -1,5 +1,7 @@
+import json
 import test_tabs { css }
-import ../fixture { open_paper }
+import ../fixture { open_paper, small_paper }
+import ../rules/paper { Paper }
 
 with test_tabs
 
@@ -12,4 +14,44 @@ test "a run that can't be read isn't recorded as the one that it was typed over"
   expect tab.address() == "/plan"
   tab.click("Grid")
   expect tab.count(css("th.issue")) == 3
+}
+
+test "while a figure can't be read, Record names its field and records nothing, however often" {
+  set_time_limit(120s)
+  (field, text) =
+    each(("Print run", "7o"), ("Print run", "10000"), ("Subscriptions", ""), ("Reserved", "-1"))
+  tab = open_paper("/plan")
+  tab.type(field, text)
+  if each(false, true) { tab.press("enter") }
+  for _ in 0..2 {
+    tab.click(record)
+    expect tab.address() == "/plan" and tab.is_disabled("Undo") and tab.value(field) == text
+    expect tab.has_text(css(".toasts"), "Nothing was recorded. Correct “{field}”")
+  }
+
+  for (corrected, figure) in [("Reserved", "5"), ("Subscriptions", "20"), ("Print run", "70")] {
+    tab.type(corrected, figure)
+  }
+
+  tab.click(record)
+  expect tab.texts(css(".packing")) == ["70 copies in all, with 3 bundles for shops."]
+  expect tab.texts(css(".page .copies")) == ["15", "8", "22", "20", "5"]
+}
+
+// Leaving the field makes the tab catch up, so the click itself no longer finds it out of date.
+test "a click on Record that loses what was being typed records nothing" {
+  set_time_limit(120s)
+  var paper = small_paper()
+  paper.draft.is_special = true
+  tab = open_paper("/plan", paper)
+  theirs = json.encode(Paper { ..paper, run: 80 })
+  tab.store(:unsent, "paper", theirs, is_heard: false)
+  field = each("Print run", "Subscriptions", "Reserved", "Occasion")
+  shown = if field == "Print run" { "80" } else { tab.value(field) }
+  tab.type(field, "40")
+  tab.click(record)
+  expect tab.address() == "/plan" and tab.stored(:unsent, "paper") == theirs
+  expect tab.value(field) == shown and tab.value("Print run") == "80"
+  tab.click(record)
+  expect tab.texts(css(".packing")) == ["80 copies in all, with 3 bundles for shops."]
 }
