@@ -33,7 +33,8 @@ Serve site/dist at the top of a site, with index.html for any address that isn't
 
 - **Recording an issue keeps its print run.** The issue's form can correct that, clear it, or give one to an issue that was typed by hand. While the bundles, subscriptions and reserved copies don't add up to it, the grid, the form and the Labels screen say by how many, and which way. Printouts don't. An issue with no kept run is the sum of its parts, and is never flagged.
 - **A bundle can be corrected to less than its promise.** If it's of the latest issue, and the shop still takes the paper, a notice then names the shop and its promise.
-- **A paste that covers the Shop column has to name each row's shop,** alone or as "name, village", whatever its capitals and outer spaces. Otherwise nothing changes. A paste with no names goes by position.
+- **A paste that covers the Shop column has to name each row's shop,** alone or as "name, village", whatever its capitals and outer spaces. Otherwise nothing changes. That includes a row of figures whose name is blank, unless they all are: a paste with no names goes by position.
+- **Record waits for figures that it can read.** The print run, subscriptions and reserved copies keep what was typed, and while one can't be read, Record names it and records nothing. It also records nothing if the same click finds that another tab has changed the plan.
 
 ## The rules that it keeps
 

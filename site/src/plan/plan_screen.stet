@@ -1,3 +1,4 @@
+import editing { Draft }
 import icons { Icon }
 import router
 import widgets/toasts
@@ -10,9 +11,11 @@ import ./advice { Advice }
 import ./bundles { Bundles }
 import ./plan
 import ./run_bar { RunBar }
-import ./run_form { RunForm }
+import ./run_form { Figures, RunForm, field_to_correct, saved_figures }
 
 pub view PlanScreen() at "/plan" in Frame {
+  var typed = Draft.of(saved_figures())
+
   <title>"Next issue · {book.paper.name}"</title>
   <header>
     <hgroup>
@@ -21,7 +24,7 @@ pub view PlanScreen() at "/plan" in Frame {
       <Caveat/>
     </hgroup>
     if plan.outcome is :divided(_) {
-      <button class="primary" on.click={record()}>
+      <button class="primary" on.pointerdown={plan.take_lost_change()} on.click={record(@typed)}>
         <Icon name={icons.tags}/>"Record and make labels"
       </button>
     }
@@ -29,7 +32,7 @@ pub view PlanScreen() at "/plan" in Frame {
   <div class="columns" style.--column-width="26rem">
     <section class="card stack">
       <h2>"The print run"</h2>
-      <RunForm/>
+      <RunForm typed={edit @typed}/>
       match plan.outcome {
         :divided(issue) => <RunBar issue={issue}/>
         :refused(problem) => <Refusal problem={problem}/>
@@ -41,7 +44,18 @@ pub view PlanScreen() at "/plan" in Frame {
 }
 
 // It reads the plan afresh, since a field that was being typed in has only just been saved.
-fn record() {
+fn record(typed: Draft<Figures>) {
+  if field_to_correct(typed) is some(label) {
+    toasts.show("Nothing was recorded. Correct “{label}” first.", kind: :error)
+    return
+  }
+
+  // If that save found the tab out of date, the plan has changed since the button went down.
+  if plan.take_lost_change() {
+    toasts.show("Nothing was recorded. Check the plan, and try again.", kind: :error)
+    return
+  }
+
   :divided(issue) = copy plan.outcome else return
   if not book.change(paper => paper.ledger.add_issue(copy issue)) { return }
   toasts.show(

@@ -59,9 +59,13 @@ test "a run that would break a promise isn't divided" {
 
 test "a run that isn't a count leaves the plan alone" {
   tab = open_paper("/plan")
-  tab.type("Print run", each("", "lots", "-5", "10000"))
+  text = each("", "lots", "-5", "10000")
+  tab.type("Print run", text)
   tab.focus("Reserved")
-  expect tab.value("Print run") == "60" and bundles(tab) == ["10", "17", "8"]
+  expect tab.value("Print run") == text and bundles(tab) == ["10", "17", "8"]
+  expect tab.texts(role(:alert)) == ["“Print run” needs a whole number from 0 to 9,999."]
+  tab.reload()
+  expect tab.value("Print run") == "60"
 }
 
 test "a special issue raises every shop's demand" {

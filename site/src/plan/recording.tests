@@ -1,5 +1,5 @@
 import json
-import test_tabs { css }
+import test_tabs { css, role }
 import ../fixture { open_paper, small_paper }
 import ../rules/paper { Paper }
 
@@ -52,6 +52,30 @@ test "a click on Record that loses what was being typed records nothing" {
   tab.click(record)
   expect tab.address() == "/plan" and tab.stored(:unsent, "paper") == theirs
   expect tab.value(field) == shown and tab.value("Print run") == "80"
+  tab.click(record)
+  expect tab.texts(css(".packing")) == ["80 copies in all, with 3 bundles for shops."]
+}
+
+test "once a tab has caught up and shown the new plan, Record takes it" {
+  tab = open_paper("/plan")
+  tab.store(:unsent, "paper", json.encode(Paper { ..small_paper(), run: 80 }), is_heard: false)
+  tab.type("Reserved", "9")
+  tab.press("enter")
+  expect tab.value("Reserved") == "5" and tab.value("Print run") == "80"
+  tab.click(record)
+  expect tab.texts(css(".packing")) == ["80 copies in all, with 3 bundles for shops."]
+}
+
+test "a field that can't be read gives way to Undo, and to another tab's figure" {
+  tab = open_paper("/plan")
+  tab.type("Print run", "1,000")
+  tab.press("enter")
+  tab.type("Print run", "7o")
+  tab.click("Undo")
+  expect tab.value("Print run") == "60" and tab.count(role(:alert)) == 0
+  tab.type("Print run", "7o")
+  tab.store(:unsent, "paper", json.encode(Paper { ..small_paper(), run: 80 }))
+  expect tab.value("Print run") == "80"
   tab.click(record)
   expect tab.texts(css(".packing")) == ["80 copies in all, with 3 bundles for shops."]
 }

@@ -1,36 +1,56 @@
 // What the treasurer decides about the next issue.
+import editing { Draft }
 import time { YearMonth }
 import ../book
 import ../leaving { SavedFields }
+import ../rules/entry { Copies, max_copies }
 import ../rules/issue { Edition }
 import ../rules/paper { month_after }
 import ../words
 import ./plan
 
-pub view RunForm() {
+// What's in the fields for copies. They keep text that can't be read, so that it can be corrected.
+pub data Figures { run: Copies, subscriptions: Copies, reserved: Copies }
+
+pub fn saved_figures() -> Figures {
+  Figures {
+    run: plan.run,
+    subscriptions: plan.edition.subscriptions,
+    reserved: plan.edition.reserved,
+  }
+}
+
+// The label of the first field that doesn't show the figure that the plan is using.
+pub fn field_to_correct(typed: Draft<Figures>) -> Text? {
+  saved = saved_figures()
+  if typed.run.value() != saved.run { return "Print run" }
+  if typed.subscriptions.value() != saved.subscriptions { return "Subscriptions" }
+  if typed.reserved.value() != saved.reserved { return "Reserved" }
+  none
+}
+
+pub view RunForm(edit typed: Draft<Figures>) {
   live edition = plan.edition
 
   <SavedFields class="fields">
-    <label>
-      "Print run"
-      <input inputmode="numeric" value={plan.run} on.change={plan.set_run(value)}/>
-    </label>
-    <label>
-      "Subscriptions"
-      <input
-        inputmode="numeric"
-        value={@edition.subscriptions}
-        on.change={plan.set_edition(Edition { ..@edition, subscriptions: value })}
-      />
-    </label>
-    <label>
-      "Reserved"
-      <input
-        inputmode="numeric"
-        value={@edition.reserved}
-        on.change={plan.set_edition(Edition { ..@edition, reserved: value })}
-      />
-    </label>
+    <CopiesField
+      label="Print run"
+      saved={plan.run}
+      typed={edit @typed.run}
+      on.enter={plan.set_run(value)}
+    />
+    <CopiesField
+      label="Subscriptions"
+      saved={@edition.subscriptions}
+      typed={edit @typed.subscriptions}
+      on.enter={plan.set_edition(Edition { ..@edition, subscriptions: value })}
+    />
+    <CopiesField
+      label="Reserved"
+      saved={@edition.reserved}
+      typed={edit @typed.reserved}
+      on.enter={plan.set_edition(Edition { ..@edition, reserved: value })}
+    />
     <label>
       "Month"
       <select
@@ -62,6 +82,40 @@ pub view RunForm() {
       </label>
     }
   </SavedFields>
+}
+
+view CopiesField(label: Str, saved: Copies, edit typed: Draft<Copies>, on.enter: Copies) {
+  var is_left = false
+
+  task follow {
+    restart on saved
+    @typed.set(saved)
+  }
+
+  fn enter() {
+    @is_left = true
+    copies = @typed.value() else return
+    on.enter(copies)
+    @typed.set(saved)  // It's the old figure if the change was refused.
+  }
+
+  live is_wrong = @is_left and @typed.value() is none
+
+  <label>
+    {label}
+    <input
+      inputmode="numeric"
+      aria-invalid={@is_wrong}
+      value={edit @typed}
+      on.input={@is_left = false}
+      on.change={enter()}
+    />
+  </label>
+  if @is_wrong {
+    <p class="alert danger" role="alert">
+      "“{label}” needs a whole number from 0 to {max_copies.with_commas()}."
+    </p>
+  }
 }
 
 // Many papers skip a month, and a grid may be out of date. So the choices go from just after the
