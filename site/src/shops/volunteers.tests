@@ -1,5 +1,7 @@
 import test_tabs { BrowserTab, css }
-import ../fixture { open_paper }
+import unicode
+import ../fixture { open_paper, small_paper }
+import ../rules/ledger { Shop }
 
 with test_tabs
 
@@ -27,4 +29,33 @@ test "a volunteer is respelled on all their shops as one step, and not by a shop
   tab.click("Siop y Cei")
   change_volunteer(tab, "mair")
   expect volunteers(tab) == ["Mair", "Mair", "Mair"]
+}
+
+test "a volunteer has one spelling, which is the last that was typed for a shop already theirs" {
+  set_time_limit(120s)
+  var paper = small_paper()
+  paper.ledger.add_shop(Shop { name: "Y Post", volunteer: "Siân" })
+  paper.ledger.add_shop(Shop { name: "Y Garej", volunteer: "Siân", is_open: false })
+  before: List<Text> = ["Mair", "Huw", "Mair", "Siân", "Siân"]
+  id = each(2, 4)
+  typed = each(" hUW ", "SIÂN", "Sian")
+  tab = open_paper("/shops/{id}", paper)
+  tab.click("Change")
+  tab.click("Gets summer visitors")
+  tab.type("Volunteer", typed)
+  tab.press("enter")
+
+  is_named = before.map(name => unicode.upper(name) == unicode.upper(typed.trim()))
+  spelling = if is_named[id - 1] {
+    typed.trim()
+  } else {
+    is_named.find(true).map(at => before[at]) else typed.trim()
+  }
+
+  for i, volunteer in volunteers(tab) {
+    expect volunteer == if i == id - 1 or is_named[i] { spelling } else { before[i][..] }
+  }
+
+  tab.click("Undo")
+  expect volunteers(tab) == before and tab.is_disabled("Undo")
 }
