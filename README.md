@@ -35,6 +35,7 @@ Serve site/dist at the top of a site, with index.html for any address that isn't
 - **A bundle can be corrected to less than its promise.** If it's of the latest issue, and the shop still takes the paper, a notice then names the shop and its promise.
 - **A paste that covers the Shop column has to name each row's shop,** alone or as "name, village", whatever its capitals and outer spaces. Otherwise nothing changes. That includes a row of figures whose name is blank, unless they all are: a paste with no names goes by position.
 - **Record waits for figures that it can read.** The print run, subscriptions and reserved copies keep what was typed, and while one can't be read, Record names it and records nothing. It also records nothing if the same click finds that another tab has changed the plan.
+- **A volunteer is respelled from any of their shops.** Changing just the capitals there changes them on all that volunteer's shops, as one step of Undo. A shop that joins the round takes the spelling in use.
 
 ## The rules that it keeps
 

@@ -46,6 +46,7 @@ table Edit     | address: Str {
   record       | "/plan"
   add_shop     | "/shops"
   change_shop  | "/shops/2"
+  respell      | "/shops/3"
   remove_shop  | "/shops/2"
   rename       | "/settings"
   set_price    | "/settings"
@@ -80,6 +81,10 @@ fn make(tab: BrowserTab, change: Edit) {
       set(tab, "Name", "Y Post")
     }
     :change_shop => click_all(tab, ["Change", "Gets summer visitors", "Save"])
+    :respell => {
+      tab.click("Change")
+      set(tab, "Volunteer", "MAIR")
+    }
     :remove_shop => click_all(tab, ["Remove", "Remove shop"])
     :rename => set(tab, "Name", "Y Llais")
     :set_price => set(tab, css("[name=cost]"), "0.4")

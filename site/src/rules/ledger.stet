@@ -112,6 +112,21 @@ pub fn Ledger.change_shop(edit self, id: ShopId, seen: Shop, take shop: Shop) {
   @shops[id] = shop
 }
 
+// Gives this spelling to all the shops of the volunteer that it names.
+pub fn Ledger.respell_volunteer(edit self, spelling: Str) {
+  claim every id: ShopId { @shops.has(id) == (old @shops).has(id) }
+  claim every id, shop in old @shops {
+    is_theirs = is_same_name(shop.volunteer, spelling)
+    @shops.get(id) == if is_theirs { Shop { ..shop, volunteer: spelling } } else { shop }
+  }
+
+  claim identical(@issues, old @issues)
+
+  for _, edit shop in @shops {
+    if is_same_name(shop.volunteer, spelling) { shop.volunteer = spelling }
+  }
+}
+
 // The shop's figures go with it, and nobody else's do.
 pub fn Ledger.remove_shop(edit self, id: ShopId) {
   claim not @shops.has(id)

@@ -21,14 +21,15 @@ pub view ShopDialog(id: ShopId?, on.close) {
   live title = if id is none { "Add shops" } else { "Change this shop" }
 
   fn submit() {
-    shop = tidied(book.ledger, id, Shop { ..@draft, minimum: @minimum else 0 })
+    shop = tidied(book.ledger, @opened_with, Shop { ..@draft, minimum: @minimum else 0 })
     @problem = problem_with(book.ledger, id, shop)
     if @problem is not none { return }
     if id is some(known) {
       seen = @opened_with
-      is_saved = book.change(
-        paper => paper.ledger.change_shop(known, seen, copy shop)
-      ) catch :changed_meanwhile {
+      is_saved = book.change(paper => {
+        paper.ledger.change_shop(known, seen, copy shop)
+        if is_respelling(seen, shop.volunteer) { paper.ledger.respell_volunteer(shop.volunteer) }
+      }) catch :changed_meanwhile {
         @problem = "Another tab has changed this shop. Close this, and open it again."
         return
       }
@@ -101,16 +102,19 @@ fn volunteers_like(ledger: Ledger, typed: Str) -> List<Text> {
   names
 }
 
-// A volunteer takes the spelling that's in use, so that "mair" doesn't start a second round.
-fn tidied(ledger: Ledger, id: ShopId?, shop: Shop) -> Shop {
+fn is_respelling(shop: Shop, volunteer: Str) -> Bool {
+  volunteer != shop.volunteer and is_same_name(volunteer, shop.volunteer)
+}
+
+// A shop that joins a round takes the spelling that's in use, so that "mair" doesn't start another.
+fn tidied(ledger: Ledger, was: Shop, shop: Shop) -> Shop {
   typed = unicode.trim(shop.volunteer)
-  volunteers =
-    ledger.shops.keys().filter(other => other != id).map(other => ledger.shops[other].volunteer)
+  in_use = ledger.shops.values().first_where(other => is_same_name(other.volunteer, typed))
   Shop {
     ..shop,
     name: unicode.trim(shop.name),
     village: unicode.trim(shop.village),
-    volunteer: volunteers.first_where(known => is_same_name(known, typed)) else typed,
+    volunteer: if is_respelling(was, typed) { typed } else { in_use?.volunteer else typed },
   }
 }
 
