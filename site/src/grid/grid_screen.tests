@@ -113,6 +113,15 @@ test "a form that was left open doesn't take back another tab's correction to th
   expect first.value("Reserved") == "7"
 }
 
+test "an issue's form stays closed when another tab removes the issue and undoes that" {
+  first = open_paper("/")
+  first.click("Dec 2026")
+  second = open_tab("/")
+  for target in ["Dec 2026", "Remove", "Remove issue", "Undo"] { second.click(target) }
+  expect first.texts(css("th.issue")) == ["Jan 2027", "Dec 2026 Nadolig", "Nov 2026"]
+  expect first.count(role(:dialog)) == 0
+}
+
 test "an older sheet has its own summary, and half a bundle back is marked" {
   var paper = small_paper()
   paper.ledger.add_issue(issue(edition(2025, 6), [(10, 5), (9, 4)]))
