@@ -1,5 +1,5 @@
 import json
-import test_tabs { BrowserTab, css }
+import test_tabs { BrowserTab, css, role }
 import ./fixture { month, open_paper, small_paper }
 import ./rules/ledger { Shop }
 
@@ -142,6 +142,20 @@ test "a yes only counts for the paper that the question was about" {
   tab.store(:unsent, "paper", json.encode(theirs))
   tab.click(accept)
   expect saved_in(tab) == theirs and tab.is_visible(out_of_date)
+}
+
+test "a form closes for good if what it's about goes from the paper, and otherwise stays" {
+  set_time_limit(120s)
+  (address, opener) = each(("/", "Dec 2026"), ("/shops/2", "Change"))
+  var theirs = small_paper()
+  (id, gone) = each((2, month(2026, 12)), (3, month(2027, 1)))
+  theirs.ledger.remove_shop(id)
+  theirs.ledger.remove_issue(gone)
+  tab = open_paper(address)
+  tab.click(opener)
+  if each(false, true) { tab.hide() }
+  for paper in [theirs, small_paper()] { tab.store(:unsent, "paper", json.encode(paper)) }
+  expect tab.count(role(:dialog)) == if id == 2 { 0 } else { 1 }
 }
 
 test "figures that the browser won't store aren't lost without warning" {
