@@ -16,6 +16,13 @@ pub view GridScreen() at "/" in Frame {
   live sheets = sheets_of(book.ledger)
   live sheet = min(@chosen_sheet, @sheets.size - 1)
 
+  // Another tab can remove the issue, and then bring it back.
+  task close_form {
+    run while @form is :issue(month) and not book.ledger.issues.has(month)
+
+    @form = :closed
+  }
+
   fn show(month: YearMonth) {
     @form = :closed
     @chosen_sheet = @sheets.find_where(months => months.has(month)) else 0
