@@ -47,6 +47,14 @@ test "a file that isn't a sound backup changes nothing" {
   expect tab.is_disabled("Undo")
 }
 
+test "a backup that has run out of numbers for shops is refused as damaged" {
+  tab = open_paper("/settings")
+  sound = json.encode(small_paper())
+  choose_backup(tab, sound.replace(`"next_id":4`, `"next_id":9223372036854775807`))
+  expect tab.is_visible("That file isn't a backup, or it's damaged. Nothing was changed.")
+  expect tab.is_disabled("Undo") and tab.stored(:unsent, "paper") == sound
+}
+
 test "the spreadsheet leaves an uncollected bundle blank" {
   tab = open_paper("/settings")
   tab.click("Download for a spreadsheet")
