@@ -95,6 +95,7 @@ pub fn Ledger.add_shop(edit self, take shop: Shop) -> ignorable ShopId {
   }
 
   claim identical(@issues, old @issues)
+  claim never panics
 
   @shops[@next_id] = shop
   @next_id += 1

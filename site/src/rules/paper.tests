@@ -1,4 +1,5 @@
 // Whole papers, with figures and dates that no example has.
+import ../fixture { small_paper }
 import ./division { divide }
 import ./entry { Entry, max_copies }
 import ./forecast { Forecast }
@@ -79,4 +80,31 @@ test "records from before runs were kept still open, and have none" {
   january = json.decode<Paper>(saved).ledger.issues[YearMonth { year: 2027, month: 1 }]
   expect january.edition.kept_run is none
   expect (january.sum_of_parts(), january.unaccounted()) == (35, 0)
+}
+
+// Each copy of the text has one of its numbers changed.
+fn with_each_number(text: Str, number: Int) -> List<Text> {
+  var copies = List<Text>()
+  for start in 1..text.size {
+    if not text[start].is_digit() or text[start - 1].is_digit() { continue }
+    var end = start
+    while text[end].is_digit() { end += 1 }
+    copies.push("{text[..start]}{number}{text[end..]}")
+  }
+
+  copies
+}
+
+test "a paper that can be read can be worked on, whichever of its numbers is wild" {
+  number = each(Int.max_value(), Int.max_value() - 1, Int.min_value(), -1, 0, 9_999)
+  for text in with_each_number(json.encode(small_paper()), number) {
+    var paper = json.try_decode<Paper>(text) else continue
+    for name in ["Y Post", "Y Garej"] { paper.ledger.add_shop(Shop { name }) }
+    edition = paper.next_edition()
+    odds = Forecast(paper.ledger, paper.summer).odds(edition)
+    recorded = divide(paper.ledger, edition, paper.run, odds) catch :too_short(_) { continue }
+    _ = outlook_for(paper.ledger, edition, odds, paper.prices).best_run(paper.run)
+    paper.ledger.add_issue(recorded)
+    expect labels_for(edition, rounds_of(paper.ledger, recorded)).sum(it => it.copies) == paper.run
+  }
 }
