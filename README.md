@@ -69,7 +69,9 @@ These are proved of the functions that work them out, for every call that return
 
 ## What's checked as it runs
 
-**Returns can't exceed deliveries.** That's part of an entry's type, and is checked whenever an entry is made or read, so no entry can break it. A backup is also checked for figures of a shop that it doesn't have. Tests show that too many returns are refused when they're typed, pasted or in a backup.
+**Returns can't exceed deliveries.** That's part of an entry's type, and is checked whenever an entry is made or read, so no entry can break it. Tests show that too many returns are refused when they're typed, pasted or in a backup.
+
+**A damaged backup is refused.** It's also checked for figures of a shop that it doesn't have, and for a next_id so large that no adding of shops could have reached it (past 2⁵³). Records like that last kind that are already in the browser still open, and refuse a new shop.
 
 **A tab only changes the paper that it's showing.** Each save, Undo and Redo first compares that with what's stored, and each yes with the paper that the question was about. If another tab has changed it, nothing is done, and the page says so. A browser has no lock on its storage, so two saves within a few milliseconds could still cross.
 

@@ -63,7 +63,7 @@ const models: List<Model> = [
 // The paper as it stands in `latest`, when two volunteers have yet to collect that month's returns.
 pub fn example_paper(latest: YearMonth) -> Paper {
   var ledger = Ledger(), rng = random.new(1973)
-  ids = models.map(it => ledger.add_shop(it.shop))
+  ids = models.map(it => ledger.add_shop(it.shop)) catch _ { panic("the ledger is new") }
   first = latest.plus_months(1 - issue_count) else latest
   for month in first.through(latest) {
     var issue = Issue { edition: edition_in(month) }

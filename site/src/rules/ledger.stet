@@ -23,7 +23,10 @@ pub fn Shop.title(self) -> Text {
 // Capitals and outer spaces don't count.
 pub fn is_same_name(a: Str, b: Str) -> Bool { unicode.name_key(a) == unicode.name_key(b) }
 
-pub type Refusal = month_taken | no_such_issue | no_such_shop | changed_meanwhile
+pub type Refusal = month_taken | no_such_issue | no_such_shop | changed_meanwhile | out_of_ids
+
+// Adding shops would never get this far, so only damage does.
+const last_id = 1 << 53
 
 pub type Ledger {
   pub readonly shops: Map<ShopId, Shop> = Map(),
@@ -88,15 +91,27 @@ pub fn Ledger.latest_issue(self) -> Issue? {
   @issues.get(try @latest_month())
 }
 
+// It's false of a damaged ledger. One that's already in the browser still has to open, so the type
+// allows it.
+pub fn Ledger.has_sound_ids(self) -> Bool { @next_id <= last_id + 1 }
+
 pub fn Ledger.add_shop(edit self, take shop: Shop) -> ignorable ShopId {
-  claim not (old @shops).has(result) and @shops.get(result) == old shop
-  claim every other: ShopId {
-    other == result or @shops.get(other) == (old @shops).get(other)
+  claim succeeds == (old @next_id <= last_id)
+  claim if fails { identical(self, old self) } else { @has_sound_ids() }
+  claim if succeeds {
+    not (old @shops).has(result) and @shops.get(result) == old shop
+  }
+
+  claim if succeeds {
+    every other: ShopId {
+      other == result or @shops.get(other) == (old @shops).get(other)
+    }
   }
 
   claim identical(@issues, old @issues)
   claim never panics
 
+  if @next_id > last_id { fail Refusal.out_of_ids }
   @shops[@next_id] = shop
   @next_id += 1
   @next_id - 1

@@ -99,7 +99,12 @@ test "a paper that can be read can be worked on, whichever of its numbers is wil
   number = each(Int.max_value(), Int.max_value() - 1, Int.min_value(), -1, 0, 9_999)
   for text in with_each_number(json.encode(small_paper()), number) {
     var paper = json.try_decode<Paper>(text) else continue
-    for name in ["Y Post", "Y Garej"] { paper.ledger.add_shop(Shop { name }) }
+    for name in ["Y Post", "Y Garej"] {
+      _ = paper.ledger.add_shop(Shop { name }) catch :out_of_ids {
+        expect not paper.ledger.has_sound_ids()
+      }
+    }
+
     edition = paper.next_edition()
     odds = Forecast(paper.ledger, paper.summer).odds(edition)
     recorded = divide(paper.ledger, edition, paper.run, odds) catch :too_short(_) { continue }

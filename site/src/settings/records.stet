@@ -59,9 +59,14 @@ fn download(contents: Str, extension: Str) {
   Files.download(File([contents], "{book.paper.name} {book.this_month}.{extension}"))
 }
 
+fn read_backup(text: Str) -> Paper? {
+  paper = try json.try_decode<Paper>(text)
+  if paper.ledger.has_sound_ids() { paper } else { none }
+}
+
 fn restore(file: File) {
   text = await Files.read_text(file) else ""
-  paper = json.try_decode<Paper>(text) else {
+  paper = read_backup(text) else {
     toasts.show("That file isn't a backup, or it's damaged. Nothing was changed.", kind: :error)
     return
   }

@@ -50,9 +50,22 @@ test "a file that isn't a sound backup changes nothing" {
 test "a backup that has run out of numbers for shops is refused as damaged" {
   tab = open_paper("/settings")
   sound = json.encode(small_paper())
-  choose_backup(tab, sound.replace(`"next_id":4`, `"next_id":9223372036854775807`))
+  next_id = each("9223372036854775807", "9223372036854775806")
+  choose_backup(tab, sound.replace(`"next_id":4`, `"next_id":` + next_id))
   expect tab.is_visible("That file isn't a backup, or it's damaged. Nothing was changed.")
   expect tab.is_disabled("Undo") and tab.stored(:unsent, "paper") == sound
+}
+
+test "if such a backup was restored before, its records open, and adding a shop is refused" {
+  tab = open_tab("/shops")
+  damaged = json.encode(small_paper()).replace(`"next_id":4`, `"next_id":9223372036854775807`)
+  tab.store(:unsent, "paper", damaged)
+  tab.click("Add shops")
+  tab.type("Name", "Y Post")
+  tab.click("Add")
+  expect tab.has_text(role(:alert), "no shop can be added")
+  tab.click("Close")
+  expect row(tab, 1)[0] == "Y Becws" and tab.stored(:unsent, "paper") == damaged
 }
 
 test "the spreadsheet leaves an uncollected bundle blank" {

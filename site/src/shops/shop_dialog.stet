@@ -38,7 +38,12 @@ pub view ShopDialog(id: ShopId?, on.close) {
       return
     }
 
-    if not book.change(paper => _ = paper.ledger.add_shop(copy shop)) { return }
+    is_added = book.change(paper => _ = paper.ledger.add_shop(copy shop)) catch :out_of_ids {
+      @problem = "These records are damaged, so no shop can be added. Restore an earlier backup."
+      return
+    }
+
+    if not is_added { return }
     (@draft, @minimum, @last_added) =
       (Shop { name: "", volunteer: shop.volunteer }, none, shop.title())
     @is_touched = false
