@@ -43,7 +43,7 @@ These are proved of the functions that work them out, for every call that return
 
 **Dividing the run**
 
-- **The run adds up.** Shop bundles, subscriptions and reserved copies come to exactly the print run.
+- **The run adds up.** Shop bundles, subscriptions and reserved copies come to exactly the print run, and the issue that's made keeps that run.
 - **Promises come first.** Each shop that takes the paper gets at least its minimum, and one that has stopped gets nothing. A run is refused only if it can't cover the promises, subscriptions and reserved copies, or no shop takes the paper.
 - **Each other copy goes where it's likeliest to sell.** Going by the estimated chances, no copy beyond a promise would do better in another shop, and no other way to divide the run, with the promises kept, could be expected to sell more.
 - **The advised run pays best.** Going by the same chances, no run that keeps the promises and is whole batches from the present one could be expected to make a penny more, however it was divided. The extra sales that are quoted for a run are those of the bundles that it would really have, and their takings are right to within a penny.
@@ -52,18 +52,22 @@ These are proved of the functions that work them out, for every call that return
 
 - **An uncollected return is never taken for a sellout.** A square with nothing in its Back cell is an uncollected bundle, and so is all of a newly divided issue. Only a bundle with 0 back is marked as sold out in the grid, or given missed sales. How many it missed is only tested.
 - **A shop is estimated from its collected counts,** each of them once, and marked as special just if its issue was. The two figures that all shops share, which are the special lift and the average sale, are only tested.
+- **A shop that has only sold out is estimated no lower than one with no counts** and the same tick for visitors, in each season. Any other shop gets what its own counts say. How large either estimate is, is only tested.
 - **A special issue in summer gets both lifts.** The proof covers which season's estimate and which lift are used, and not how large they are.
 
 **Packing and delivering**
 
-- **The labels add up to the run.** Each bundle of a recorded issue has a label with its shop and its count, even a bundle of one copy.
+- **The labels add up to the issue's bundles, subscriptions and reserved copies.** Each bundle of a recorded issue has a label with its shop and its count, even a bundle of one copy.
 - **Nobody is missed on the rounds.** A shop that has a bundle, or uncollected returns from the three months before, is on its volunteer's round once, with that bundle and those months. That's so even if it has since stopped.
 
 **Keeping the records**
 
-- **A change touches nothing else.** Adding, changing or removing a shop or an issue, or filling a square, leaves every other shop, issue and figure as it was. One that's refused changes nothing.
+- **A change touches nothing else.** Adding, changing or removing a shop or an issue, or filling a square, leaves every other shop, issue and figure as it was. One that's refused changes nothing. Respelling a volunteer changes the spelling on all their shops, and nothing else. When the form does that is only tested.
+- **A kept run isn't changed by a figure in the grid, or by anything done to a shop or another issue.** The difference that's worked out is exactly the kept run less the parts, and is 0 if no run is kept. That the issue's form keeps the run when something else in it is changed, and that each screen shows the difference, are only tested.
+- **A pasted name is only let through for the shop that it names,** and the row that's refused is the first that differs. Splitting the paste into cells, finding the rows that it lies over, and which spellings count as a shop's name are only tested.
 - **A shop or an issue is only changed from what was seen,** so a form that was left open can't take back another tab's change. That each form passes what it opened with is only tested.
 - **A typed figure goes to its own square,** and never over one that another tab has changed meanwhile. Every issue is on a sheet of the grid, and no sheet has two months of one name. Turning keys and pastes into a changed row is only tested.
+- **Adding a shop to the records can't overflow,** whatever was saved. It's refused only once their next_id is past 2⁵³.
 - **The spreadsheet has each bundle once,** even if its shop has stopped, and an uncollected one has blanks for its returns and sales. Writing those lines to the file is only tested.
 - **No screen removes a shop or an issue until a question has been answered yes.** This one is proved of the whole page, on Stet's experimental model of pages. It leaves out Undo and Redo, which don't ask. What the question says, that the yes removes the one that it named, and that replacing the whole paper asks too, are only tested.
 
@@ -78,8 +82,8 @@ These are proved of the functions that work them out, for every call that return
 ## What's only tested
 
 - **The estimates,** which are floating-point statistics. Tests compare the chances with their definition, find the example's true demand again, try ordinary and special issues in each season, and check that an uncollected bundle changes no estimate. Generated counts check that both seasons' steady sales are found again, however far apart they are, and that a sellout doesn't lower its season's estimate once a shop has any counts. The small test paper's figures were worked out by a separate program, which isn't kept here. Nothing has been tried on a real paper's sales.
-- **That those calls do return.** Generated papers, with wild figures and dates, are forecast, divided, advised on and labelled, and read back from their backups.
-- **All else that the page draws and does,** including typing, pasting, Undo, two tabs at once, full storage, phones and backups. The labels' size is tested in the browser's print layout, and not on a printer. No Welsh speaker has checked their words.
+- **That those calls do return.** Generated papers, with wild figures and dates, are forecast, divided, advised on and labelled, and read back from their backups. A saved paper is also worked on with each of its numbers made wild in turn.
+- **All else that the page draws and does,** including typing, pasting, the notice of a promise, what Record refuses, Undo, two tabs at once, full storage, phones and backups. The labels' size is tested in the browser's print layout, and not on a printer. No Welsh speaker has checked their words.
 
 ## Choices where the brief is silent
 
@@ -89,14 +93,15 @@ These are proved of the functions that work them out, for every call that return
 - A run that's too short is offered the exact number that it needs, and not whole batches.
 - If two shops are equally likely to sell a copy, the smaller bundle gets it.
 - Leaving 0 copies is the same as leaving a square blank.
-- There's one issue to a month, and a planned run or a bundle is at most 9,999 copies.
+- A form closes, with whatever was typed in it, if another tab removes its issue or shop.
+- There's one issue to a month, and a planned run, a kept run or a bundle is at most 9,999 copies.
 - Shops stay in the order they were added, in the grid and on each round.
 - A round sheet asks for uncollected returns from the three months before its issue.
 - The page is in English. Labels and round sheets are headed in Welsh first.
 
 ## The code
 
-site/src/rules has the rules, with no vars or views. best_sharing.stet, pooling.stet and sound_advice.stet there are only proofs. book.stet saves the paper, leaving.stet asks before unsaved work is left, and grid/, plan/, labels/, shops/ and settings/ are the screens.
+site/src/rules has the rules, with no vars or views. best_sharing.stet, pooling.stet and sound_advice.stet there are only proofs. book.stet saves the paper, leaving.stet asks before unsaved work is left, mismatch.stet says when parts don't add up to a kept run, and grid/, plan/, labels/, shops/ and settings/ are the screens.
 
 It uses Stet's look, data tables, spreadsheet cursor, undo, dialogs, tabs, toasts, tooltips, shortcuts, combobox, file button and icons. These parts were left:
 
