@@ -50,6 +50,9 @@ main > .empty {
 .fields.pairs { grid-template-columns: 1fr 1fr; align-items: start }
 .fields .tick { align-self: end; padding-bottom: 0.35rem }
 
+/* A paste can go below many promises at once. */
+.toasts [data-kind=warning] > span { max-height: 30vh; overflow-y: auto }
+
 @media print {
   .shell > header, .screen-only, .toasts { display: none }
   .shell, main.flow { display: block; min-height: 0; max-width: none; margin: 0; padding: 0 }

@@ -191,3 +191,14 @@ test "a paste names each promise that it goes below" {
       + "Y Neuadd, Bwlch Du is promised 8 copies."
   )
 }
+
+test "a notice of many promises fits on a phone" {
+  var paper = small_paper()
+  for i in 4..=30 { paper.ledger.add_shop(Shop { name: "Siop {i}", minimum: 5 }) }
+  tab = open_paper("/", paper)
+  tab.resize(390, 600)
+  tab.click(cell(1, 1))
+  tab.paste(css("[role=grid]"), "7\n".repeat(3) + "1\n".repeat(27))
+  expect tab.has_text(css(".toasts"), "Siop 30 is promised 5 copies.")
+  expect tab.bounding_boxes(css(".toasts [data-kind=warning]"))[0].height < 300.0
+}
