@@ -28,7 +28,9 @@ pub fn set_edition(changed: Edition) {
   @has_lost_change = not book.change(paper => paper.draft = copy changed)
 }
 
-pub fn set_run(copies: Copies) { @has_lost_change = not book.change(paper => paper.run = copies) }
+pub fn set_run(copies: Copies) {
+  @has_lost_change = not book.change(paper => paper.run = copies)
+}
 
 // Says, once, if the last change to the plan was dropped because another tab had changed the paper.
 pub fn take_lost_change() -> ignorable Bool { replace(edit @has_lost_change, false) }
