@@ -28,6 +28,19 @@ Serve site/dist at the top of a site, with index.html for any address that isn't
 - A kept print run changes only when the treasurer changes it, and any copy by which the parts differ from it is shown.
 - A pasted row that names a shop never goes to a shop of another name.
 - What's recorded is what the screen showed.
+- For every shop and range of months, brought forward plus charges, less payments and write-offs, is carried forward, to the penny, and the next range starts from it. The screen, statements, spreadsheet and round sheets agree.
+- No shop is charged for a copy that came back or is still out.
+- No payment is lost, counted twice or changed, unless the treasurer changes or removes it.
+
+## Accounts
+
+- **Recording an issue gives it the takings in Settings as its price.** Its form can give, correct or clear a price, from £0 to £100, and nothing else changes it. An issue with no price charges nothing.
+- **A shop is charged for Left less Back,** at the issue's price. An uncollected bundle isn't charged. If it's priced, its copies are still out.
+- **A payment or a write-off** has a shop, a date, an optional note, and whole pence from £0.01 to £9,999.99. Any other amount is refused. Overpaying leaves a credit, but a write-off that would put a shop in credit is refused. Both clear a shop's oldest charges first, whatever their dates.
+- **A range of months** has the charges of its issues, and the payments and write-offs that are dated in it. The copies still out, the oldest issue that isn't cleared and the count of issues with no price don't depend on it.
+- **A statement's lines go by date,** with a month's charge first. Ties keep the order they were added in.
+- **Only the latest issue's round sheets show money.** A shop that owes is on them, even with no bundle. A round's total debt has no credits taken off it.
+- **A shop that has been charged anything, or has a payment or a write-off, can't be removed.** Removing an issue takes its charges with it, and leaves payments and write-offs.
 
 ## Corrections
 
@@ -88,7 +101,7 @@ These are proved of the functions that work them out, for every call that return
 ## Choices where the brief is silent
 
 - A month's buyers are taken to be Poisson. A count matters half as much as one that's a year newer, so even a sellout can lower an estimate a little, by making the earlier counts older. Each shop has its own summer lift, and all special issues share one lift.
-- A shop with no counts is taken to be average, and one that has always sold out gets a rough guess. The page says so for both. Until some copies come back, that guess is no lower, in either season, than for a shop with no counts and the same tick for visitors. So a tiny shop is sent too many once.
+- A shop with no counts is taken to be average, and one that has always sold out gets a rough guess. The page says so for both, and the plan marks both as a “Guess”. Until some copies come back, that guess is no lower, in either season, than for a shop with no counts and the same tick for visitors. So a tiny shop is sent too many once.
 - A shop with no promise can get no copies, and then gives no new counts. To send it a trial copy, promise it 1.
 - A run that's too short is offered the exact number that it needs, and not whole batches.
 - If two shops are equally likely to sell a copy, the smaller bundle gets it.
