@@ -48,7 +48,7 @@ pub view Bundles(issue: Issue) {
       id,
       name: shop.name,
       village: shop.village,
-      is_guess: readings_of(book.ledger, id).is_empty(),
+      is_guess: readings_of(book.ledger, id).all(reading => reading.sale.is_sellout),
       demand: words.rounded(book.forecast.demand(id, issue.edition).mean()),
       minimum: shop.minimum,
       copies,

@@ -16,11 +16,17 @@ fn bundles(tab: BrowserTab) -> List<Text> { tab.texts(css(".bundle")) }
 
 fn sum(tab: BrowserTab) -> List<Text> { tab.texts(css(".run dd")) }
 
+// The rows that are marked as a guess, counting from 1.
+fn guesses(tab: BrowserTab) -> List<Int> {
+  lines = List.filled_by(bundles(tab).size, i => i + 1)
+  lines.filter(line => row(tab, line)[1].starts_with("Guess"))
+}
+
 test "the run is divided, and adds up" {
   tab = open_paper("/plan")
   expect tab.is_visible("Dividing February 2027")
   expect sum(tab) == ["20", "5", "8", "27", "60"]
-  expect row(tab, 1) == ["Y Becws Trefelin", "14", "–", "10", "0", "", "80%"]
+  expect row(tab, 1) == ["Y Becws Trefelin", "Guess 14", "–", "10", "0", "", "80%"]
   expect row(tab, 2) == ["Siop y Cei Abergwylan", "20", "–", "17", "−8", "", "76%"]
   expect row(tab, 3) == ["Y Neuadd Bwlch Du", "2", "8", "8", "0", "", "under 1%"]
   expect tab.texts(css(".expected"))
@@ -71,7 +77,7 @@ test "a run that isn't a count leaves the plan alone" {
 test "a special issue raises every shop's demand" {
   tab = open_paper("/plan")
   tab.click("Special issue")
-  expect [1, 2, 3].map(line => row(tab, line)[1]) == ["17", "26", "3"]
+  expect [1, 2, 3].map(line => row(tab, line)[1]) == ["Guess 17", "26", "3"]
 }
 
 test "a summer issue moves copies to the shop with visitors" {
@@ -109,16 +115,22 @@ test "a shop's demand is a guess until a bundle is collected, and not if it only
   var paper = small_paper()
   id = paper.ledger.add_shop(Shop { name: "Siop Newydd" })
   paper.ledger.set_entry(id, month(2027, 1), Entry { delivered: 5 })
-  paper.ledger.set_entry(1, month(2027, 1), none)
-  tab = open_paper("/plan", paper)
-  expect tab.count(css(".badge")) == 1 and row(tab, 4)[1].starts_with("Guess")
+  paper.ledger.set_entry(3, month(2027, 1), none)
+  expect guesses(open_paper("/plan", paper)) == [1, 4]
 }
 
 test "a new shop's demand is marked as a guess" {
   var paper = small_paper()
   paper.ledger.add_shop(Shop { name: "Siop Newydd" })
   tab = open_paper("/plan", paper)
-  expect tab.count(css(".badge")) == 1 and row(tab, 4)[1] == "Guess 10"
+  expect guesses(tab) == [1, 4] and row(tab, 4)[1] == "Guess 10"
+}
+
+test "a shop that has only sold out is a guess, until one copy comes back" {
+  var paper = small_paper()
+  expect guesses(open_paper("/plan", paper)) == [1]
+  paper.ledger.set_entry(1, month(2026, 11), Entry { delivered: 10, returned: 1 })
+  expect guesses(open_paper("/plan", paper)).is_empty()
 }
 
 test "the plan says which returns it's still waiting for" {
@@ -159,7 +171,7 @@ test "a new shop that sells out of a few isn't thought smaller than average, unt
 
   paper.ledger.add_issue(issue(edition(2027, 1), [(20, 5), (3, 0)]))
   tab = open_paper("/plan", paper)
-  expect [1, 2, 3].map(line => row(tab, line)[1]) == ["15", "15", "Guess 15"]
+  expect [1, 2, 3].map(line => row(tab, line)[1]) == ["15", "Guess 15", "Guess 15"]
   paper.ledger.add_issue(issue(edition(2027, 2), [(20, 5), (15, 12)]))
   later = open_paper("/plan", paper)
   expect later.is_visible("Dividing March 2027") and row(later, 2)[1] == "3"
