@@ -11,7 +11,7 @@ import ./advice { Advice }
 import ./bundles { Bundles }
 import ./plan
 import ./run_bar { RunBar }
-import ./run_form { Figures, RunForm, field_to_correct, saved_figures }
+import ./run_form { Field, Figures, RunForm, field_to_correct, saved_figures }
 
 pub view PlanScreen() at "/plan" in Frame {
   var typed = Draft.of(saved_figures())
@@ -45,8 +45,9 @@ pub view PlanScreen() at "/plan" in Frame {
 
 // It reads the plan afresh, since a field that was being typed in has only just been saved.
 fn record(typed: Draft<Figures>) {
-  if field_to_correct(typed) is some(label) {
-    toasts.show("Nothing was recorded. Correct “{label}” first.", kind: :error)
+  ask_to_correct.stop()
+  if field_to_correct(typed) is some(field) {
+    ask_to_correct(field)
     return
   }
 
@@ -63,6 +64,14 @@ fn record(typed: Draft<Figures>) {
     kind: :success,
   )
   router.push("/labels")
+}
+
+// A toast with a button goes when its action is stopped, so only one of these ever shows.
+action ask_to_correct(field: Field) {
+  restart if running
+
+  notice = "Nothing was recorded. Correct “{field.label}” first."
+  if await toasts.show_with_button(notice, "Go to it", kind: :error) { Window.focus(field.id) }
 }
 
 // Says what the estimates haven't been able to use.

@@ -38,6 +38,28 @@ test "while a figure can't be read, Record names its field and records nothing, 
   expect tab.texts(css(".page .copies")) == ["15", "8", "22", "20", "5"]
 }
 
+test "choosing Record again shows one notice, even if the last was dismissed" {
+  tab = open_paper("/plan")
+  tab.type("Print run", "7o")
+  tab.click(record)
+  tab.click(record)
+  expect tab.count(css(".toast")) == 1
+  tab.click("Dismiss")
+  tab.click(record)
+  expect tab.count(css(".toast")) == 1
+  tab.click("Go to it")
+  expect tab.is_focused("Print run") and tab.count(css(".toast")) == 0
+}
+
+test "the notice goes once the issue has been recorded" {
+  tab = open_paper("/plan")
+  tab.type("Print run", "7o")
+  tab.click(record)
+  tab.type("Print run", "70")
+  tab.click(record)
+  expect tab.count(css(".toast")) == 1 and tab.has_text(css(".toast"), "is in the grid")
+}
+
 // Leaving the field makes the tab catch up, so the click itself no longer finds it out of date.
 test "a click on Record that loses what was being typed records nothing" {
   set_time_limit(120s)

@@ -20,12 +20,18 @@ pub fn saved_figures() -> Figures {
   }
 }
 
-// The label of the first field that doesn't show the figure that the plan is using.
-pub fn field_to_correct(typed: Draft<Figures>) -> Text? {
+pub table Field | id: Literal     | label: Str {
+  run           | "run"           | "Print run"
+  subscriptions | "subscriptions" | "Subscriptions"
+  reserved      | "reserved"      | "Reserved"
+}
+
+// The first field that doesn't show the figure that the plan is using.
+pub fn field_to_correct(typed: Draft<Figures>) -> Field? {
   saved = saved_figures()
-  if typed.run.value() != saved.run { return "Print run" }
-  if typed.subscriptions.value() != saved.subscriptions { return "Subscriptions" }
-  if typed.reserved.value() != saved.reserved { return "Reserved" }
+  if typed.run.value() != saved.run { return :run }
+  if typed.subscriptions.value() != saved.subscriptions { return :subscriptions }
+  if typed.reserved.value() != saved.reserved { return :reserved }
   none
 }
 
@@ -34,19 +40,19 @@ pub view RunForm(edit typed: Draft<Figures>) {
 
   <SavedFields class="fields">
     <CopiesField
-      label="Print run"
+      field={:run}
       saved={plan.run}
       typed={edit @typed.run}
       on.enter={plan.set_run(value)}
     />
     <CopiesField
-      label="Subscriptions"
+      field={:subscriptions}
       saved={@edition.subscriptions}
       typed={edit @typed.subscriptions}
       on.enter={plan.set_edition(Edition { ..@edition, subscriptions: value })}
     />
     <CopiesField
-      label="Reserved"
+      field={:reserved}
       saved={@edition.reserved}
       typed={edit @typed.reserved}
       on.enter={plan.set_edition(Edition { ..@edition, reserved: value })}
@@ -84,7 +90,7 @@ pub view RunForm(edit typed: Draft<Figures>) {
   </SavedFields>
 }
 
-view CopiesField(label: Str, saved: Copies, edit typed: Draft<Copies>, on.enter: Copies) {
+view CopiesField(field: Field, saved: Copies, edit typed: Draft<Copies>, on.enter: Copies) {
   var is_left = false
 
   task follow {
@@ -102,8 +108,9 @@ view CopiesField(label: Str, saved: Copies, edit typed: Draft<Copies>, on.enter:
   live is_wrong = @is_left and @typed.value() is none
 
   <label>
-    {label}
+    {field.label}
     <input
+      id={field.id}
       inputmode="numeric"
       aria-invalid={@is_wrong}
       value={edit @typed}
@@ -113,7 +120,7 @@ view CopiesField(label: Str, saved: Copies, edit typed: Draft<Copies>, on.enter:
   </label>
   if @is_wrong {
     <p class="alert danger" role="alert">
-      "“{label}” needs a whole number from 0 to {max_copies.with_commas()}."
+      "“{field.label}” needs a whole number from 0 to {max_copies.with_commas()}."
     </p>
   }
 }
