@@ -69,6 +69,13 @@ pub fn enter(tab: BrowserTab, line: Int, column: Int, text: Str) {
   tab.press("enter")
 }
 
+// Prices an issue from the grid, by its form.
+pub fn set_price(tab: BrowserTab, issue: Str, price: Str) {
+  tab.click(issue)
+  tab.type("Price per copy, in pounds", price)
+  tab.click("Save")
+}
+
 pub fn choose_backup(tab: BrowserTab, contents: [u8]) {
   tab.add_file("backup.json", "application/json", contents)
   tab.type(css("input[type=file]"), "backup.json")

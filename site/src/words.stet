@@ -1,8 +1,8 @@
 // How months, money and chances are written.
 import time { Month, YearMonth }
 import ./rules/issue { Edition }
+import ./rules/money { Pounds }
 import ./rules/odds { Chance, certain }
-import ./rules/outlook { Pounds }
 
 const english_months = [
   "January", "February", "March", "April", "May", "June",

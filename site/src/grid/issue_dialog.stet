@@ -6,6 +6,7 @@ import ../leaving { KeepTyping }
 import ../mismatch { Mismatch }
 import ../rules/entry { Copies }
 import ../rules/issue { Edition, Issue }
+import ../rules/money { Price, read_pounds }
 import ../words
 
 // A slip in the year would make every other count look ancient.
@@ -20,6 +21,7 @@ pub view IssueDialog(existing: Issue?, on.save: YearMonth, on.close) {
   var subscriptions: Copies? = @draft.subscriptions
   var reserved: Copies? = @draft.reserved
   var kept_run: Copies? = @opened_with?.kept_run
+  var price: Text = if @opened_with?.price is some(saved) { "{saved}" } else { "" }
   var problem: Text? = none
   var is_touched = false
 
@@ -44,8 +46,15 @@ pub view IssueDialog(existing: Issue?, on.save: YearMonth, on.close) {
       return
     }
 
+    typed_price = read_price(@price)
+    if typed_price is none and not @price.is_blank() {
+      @problem = "Type a price from £0 to £100 in whole pence, or leave it blank."
+      return
+    }
+
     edition = Edition {
       ..@typed,
+      price: typed_price,
       month: YearMonth { year: typed_year, month: @month },
       note: @draft.note.trim(),
     }
@@ -91,6 +100,10 @@ pub view IssueDialog(existing: Issue?, on.save: YearMonth, on.close) {
           "Print run"
           <input inputmode="numeric" placeholder="Sum of the parts" value={edit @kept_run}/>
         </label>
+        <label>
+          "Price per copy, in pounds"
+          <input inputmode="decimal" placeholder="No price" value={edit @price}/>
+        </label>
         <label class="tick">
           <input type="checkbox" checked={edit @draft.is_special}/>"Special issue"
         </label>
@@ -126,6 +139,8 @@ view Sum(issue: Issue) {
   </p>
   <Mismatch issue={issue}/>
 }
+
+fn read_price(typed: Str) -> Price? { Price.of(try read_pounds(typed)) }
 
 fn save(was: Edition?, edition: Edition) -> Bool {
   book.change(paper => {

@@ -11,7 +11,10 @@ pub live edition = book.paper.next_edition()
 pub live run = book.paper.run
 pub live odds = book.forecast.odds(@edition)
 
-pub live outcome = Outcome.divided(divide(book.ledger, @edition, @run, @odds)) catch problem {
+// The issue that's recorded keeps the takings of the day as its price.
+live priced = Edition { ..@edition, price: book.paper.prices.takings }
+
+pub live outcome = Outcome.divided(divide(book.ledger, @priced, @run, @odds)) catch problem {
   Outcome.refused(problem)
 }
 

@@ -1,11 +1,13 @@
 // One month's paper, and where its copies went.
 import time { YearMonth }
 import ./entry { Copies, Entry }
+import ./money { Price }
 
 pub type ShopId = Int
 
 // What's known of an issue apart from the shops' figures. `note` says why it's special.
 // `kept_run` is how many were printed. It's none for a plan, and may be for any other issue.
+// `price` is what a shop is charged for each copy that it sells. With none, nothing is charged.
 pub data Edition {
   month: YearMonth,
   is_special: Bool = false,
@@ -13,6 +15,7 @@ pub data Edition {
   subscriptions: Copies = 0,
   reserved: Copies = 0,
   kept_run: Copies? = none,
+  price: Price? = none,
 }
 
 pub data Issue { edition: Edition, entries: Map<ShopId, Entry> = Map() }

@@ -3,11 +3,10 @@ import ./division { committed, outlets_of }
 import ./entry { Copies, max_copies }
 import ./issue { Edition, ShopId }
 import ./ledger { Ledger }
+import ./money { Pounds, Price }
 import ./odds { Odds, certain }
 import ./sharing { spare_odds }
 
-pub type Pounds = Decimal(2)
-pub type Price = Pounds where 0 <= it <= 100, "must be from £0 to £100"
 pub type Batch = Int where 1 <= it <= 1_000, "must be a whole number from 1 to 1,000"
 
 // `takings` is what the paper gets for a copy that a shop sells, and `copy_cost` is what the

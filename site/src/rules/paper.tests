@@ -72,13 +72,13 @@ test "any run that keeps the promises can be divided, advised on, recorded and l
   expect labels_for(edition, rounds_of(ledger, recorded)).sum(label => label.copies) == advised
 }
 
-test "records from before runs were kept still open, and have none" {
+test "records from before runs and prices were kept still open, and have none" {
   saved = `{"name":"Y Gloch","ledger":{"shops":[[1,{"name":"Y Becws"}]],"issues":{"2027-01":{`
     + `"edition":{"month":"2027-01","is_special":false,"note":"","subscriptions":20,"reserved":5},`
     + `"entries":[[1,{"delivered":10,"returned":0}]]}},"next_id":2},`
     + `"draft":{"month":"2027-02"},"run":60}`
   january = json.decode<Paper>(saved).ledger.issues[YearMonth { year: 2027, month: 1 }]
-  expect january.edition.kept_run is none
+  expect january.edition.kept_run is none and january.edition.price is none
   expect (january.sum_of_parts(), january.unaccounted()) == (35, 0)
 }
 
