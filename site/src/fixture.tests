@@ -1,12 +1,14 @@
 // A paper that's small enough to work out by hand, for the page tests.
 import json
 import test_tabs { BrowserTab, css, open_tab }
-import time { Month, Year, YearMonth }
+import time { Date, Month, Year, YearMonth }
 import ./rules/entry { Copies, Entry }
 import ./rules/issue { Edition, Issue }
 import ./rules/ledger { Ledger, Shop }
+import ./rules/money { Amount, Price }
 import ./rules/outlook { Prices }
 import ./rules/paper { Paper }
+import ./rules/payment { Payment }
 
 pub fn month(year: Year, name: Month) -> YearMonth { YearMonth { year, month: name } }
 
@@ -28,6 +30,26 @@ pub fn small_paper() -> Paper {
   ledger.add_issue(issue(edition(2027, 1), [(10, 0), (25, none), (8, 6)]))
   prices = Prices { takings: 1.00, copy_cost: 0.30, batch: 5 }
   Paper { name: "Y Gloch", ledger, draft: edition(2027, 2), run: 60, prices }
+}
+
+// Y Becws owes £30.90, Siop y Cei £47.20 and Y Neuadd £6.90.
+pub fn priced_paper() -> Paper {
+  var paper = small_paper()
+  prices: List<Price> = [0.80, 1.20, 0.85]
+  for i, issued in paper.ledger.months() {
+    seen = copy paper.ledger.issues[issued].edition
+    paper.ledger.change_edition(seen, Edition { ..seen, price: prices[i] })
+  }
+
+  paper
+}
+
+pub fn paid(shop: Int, amount: Amount, date: Str = "2027-01-08") -> Payment {
+  Payment { kind: :paid, shop, amount, date: Date.parse(date) else panic("that's a date") }
+}
+
+pub fn written_off(shop: Int, amount: Amount, date: Str = "2027-01-08") -> Payment {
+  Payment { ..paid(shop, amount, date), kind: :written_off }
 }
 
 pub fn edition(year: Year, name: Month, note: Str = "") -> Edition {

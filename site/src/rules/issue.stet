@@ -1,7 +1,7 @@
 // One month's paper, and where its copies went.
 import time { YearMonth }
 import ./entry { Copies, Entry }
-import ./money { Price }
+import ./money { Pounds, Price }
 
 pub type ShopId = Int
 
@@ -78,6 +78,44 @@ pub fn Issue.still_out(self) -> Int {
 }
 
 pub fn Issue.uncollected(self) -> Int { @entries.count((_, entry) => entry.returned is none) }
+
+// What the issue charges a shop.
+pub fn Issue.charge(self, id: ShopId) -> Pounds {
+  claim if @edition.price is some(price) and @entries.get(id) is some(entry) {
+    result == if entry.returned is some(back) { price * (entry.delivered - back) } else { 0 }
+  } else {
+    result == 0
+  }
+
+  price = @edition.price else return 0
+  price * (@entries.get(id)?.sale()?.sold else 0)
+}
+
+// A shop's copies that have a price, but can't be charged for until its returns are collected.
+pub fn Issue.still_out_at(self, id: ShopId) -> Copies {
+  // Each copy is charged for, or came back, or is still out, and never two of those.
+  claim if @edition.price is some(price) {
+    @charge(id) == price * (@bundle(id) - (@entries.get(id)?.returned else 0) - result)
+  } else {
+    result == 0
+  }
+
+  claim result == 0 or (result == @bundle(id) and @entries.get(id)?.returned is none)
+
+  if @edition.price is none or @entries.get(id)?.returned is not none { return 0 }
+  @bundle(id)
+}
+
+test "only the copies that a shop is known to have sold are charged for, and only at a price" {
+  var issue = Issue { edition: Edition { month: YearMonth { year: 2026, month: 3 } } }
+  issue.entries[1] = Entry { delivered: 20, returned: 3 }
+  issue.entries[2] = Entry { delivered: 10, returned: 10 }
+  issue.entries[3] = Entry { delivered: 8 }
+  expect [1, 2, 3, 4].all(id => issue.charge(id) == 0 and issue.still_out_at(id) == 0)
+  issue.edition.price = 0.85
+  expect [1, 2, 3, 4].map(id => issue.charge(id).units) == [1445, 0, 0, 0]
+  expect [1, 2, 3, 4].map(id => issue.still_out_at(id)) == [0, 0, 8, 0]
+}
 
 test "an uncollected bundle is neither sold nor returned" {
   month = YearMonth { year: 2026, month: 3 }

@@ -1,9 +1,11 @@
-// The shops and the issues, which are the rows and the columns of the grid.
+// The shops and the issues, which are the rows and the columns of the grid, and what's been paid.
 import json { Json }
 import time { YearMonth }
 import unicode
 import ./entry { Copies, Entry }
 import ./issue { Edition, Issue, ShopId }
+import ./money { Pounds }
+import ./payment { Payment, PaymentId }
 
 // `minimum` is what the shop has been promised of every issue. One that isn't open keeps its
 // history, and gets no more copies.
@@ -23,21 +25,35 @@ pub fn Shop.title(self) -> Text {
 // Capitals and outer spaces don't count.
 pub fn is_same_name(a: Str, b: Str) -> Bool { unicode.name_key(a) == unicode.name_key(b) }
 
-pub type Refusal = month_taken | no_such_issue | no_such_shop | changed_meanwhile | out_of_ids
+pub type Refusal =
+  | month_taken
+  | no_such_issue
+  | no_such_shop
+  | changed_meanwhile
+  | out_of_ids
+  | more_than_owed
+  | has_account
 
-// Adding shops would never get this far, so only damage does.
+// Adding shops and payments would never get this far, so only damage does.
 const last_id = 1 << 53
 
 pub type Ledger {
   pub readonly shops: Map<ShopId, Shop> = Map(),
   pub readonly issues: Map<YearMonth, Issue> = Map(),
-  next_id: ShopId = 1,
+  pub readonly payments: Map<PaymentId, Payment> = Map(),
+  next_id: Int = 1,
 }
   // An id is never used twice, so a new shop can't inherit another's sales.
   claim every id, _ in @shops { id < @next_id }
   claim every month, issue in @issues { issue.edition.month == month }
   claim every _, issue in @issues {
     every id, _ in issue.entries { @shops.has(id) }
+  }
+  claim every id, payment in @payments { id < @next_id and @shops.has(payment.shop) }
+
+  // Nothing else that's done to a ledger touches a payment or a write-off.
+  claim every method except [add_payment, change_payment, remove_payment] {
+    identical(@payments, old @payments)
   }
 
 pub Ledger is Json
@@ -143,9 +159,16 @@ pub fn Ledger.respell_volunteer(edit self, spelling: Str) {
   }
 }
 
+// The shop has been charged something, or has a payment or a write-off.
+pub fn Ledger.has_account(self, id: ShopId) -> Bool {
+  @issues.any((_, issue) => issue.charge(id) > 0) or @payments.any((_, it) => it.shop == id)
+}
+
 // The shop's figures go with it, and nobody else's do.
 pub fn Ledger.remove_shop(edit self, id: ShopId) {
-  claim not @shops.has(id)
+  spec is_charged = any _, issue in old @issues { issue.charge(id) != 0 }
+  claim fails == (is_charged or any _, payment in old @payments { payment.shop == id })
+  claim if fails { identical(self, old self) } else { not @shops.has(id) }
   claim every other: ShopId { other == id or @shops.get(other) == (old @shops).get(other) }
   claim every month: YearMonth { @edition(month) == old @edition(month) }
   claim every other: ShopId {
@@ -154,6 +177,7 @@ pub fn Ledger.remove_shop(edit self, id: ShopId) {
     }
   }
 
+  if @has_account(id) { fail Refusal.has_account }
   for _, edit issue in @issues { issue.entries.swap_remove(id) }
   @shops.retain((other, _) => other != id)
 }
@@ -223,4 +247,80 @@ pub fn Ledger.set_entry(edit self, id: ShopId, month: YearMonth, entry: Entry?) 
   if not @shops.has(id) { fail Refusal.no_such_shop }
   edit issue = @issues.get(month) else fail Refusal.no_such_issue
   if entry is some(figures) { issue.entries[id] = figures } else { issue.entries.swap_remove(id) }
+}
+
+// What a shop owes now. It's below 0 if the shop is in credit.
+pub fn Ledger.balance(self, id: ShopId) -> Pounds {
+  @months().sum(month => @issues[month].charge(id))
+    - @payments.values().sum(payment => payment.share_of(id))
+}
+
+pub fn Ledger.add_payment(edit self, take payment: Payment) -> ignorable PaymentId {
+  spec new = old payment
+  spec is_too_much = new.kind == :written_off and new.amount > old @balance(new.shop)
+  claim succeeds == ((old @shops).has(new.shop) and not is_too_much and old @next_id <= last_id)
+  claim if fails { identical(self, old self) } else { @payments.get(result) == new }
+  claim if succeeds {
+    (every earlier, _ in old @payments { earlier < result }) and every other: PaymentId {
+      other == result or @payments.get(other) == (old @payments).get(other)
+    }
+  }
+
+  // It's counted once, for its own shop.
+  claim if succeeds {
+    every id: ShopId {
+      @balance(id) == old @balance(id) - if id == new.shop { new.amount } else { 0 }
+    }
+  }
+
+  claim identical(@shops, old @shops) and identical(@issues, old @issues)
+
+  if not @shops.has(payment.shop) { fail Refusal.no_such_shop }
+  if payment.kind == :written_off and payment.amount > @balance(payment.shop) {
+    fail Refusal.more_than_owed
+  }
+
+  if @next_id > last_id { fail Refusal.out_of_ids }
+  @payments[@next_id] = payment
+  @next_id += 1
+  @next_id - 1
+}
+
+// It keeps its id, and so its place among others of its date. `seen` is as for `change_shop`.
+pub fn Ledger.change_payment(edit self, id: PaymentId, seen: Payment, take payment: Payment) {
+  spec new = old payment
+  spec leaves = old @balance(new.shop) + seen.share_of(new.shop) - new.amount
+  claim succeeds
+    == ((old @payments).get(id) == seen
+      and (old @shops).has(new.shop)
+      and not (new.writes_off_more_than(seen) and leaves < 0))
+  claim if fails { identical(self, old self) } else { @payments.get(id) == new }
+  claim every other: PaymentId {
+    other == id or @payments.get(other) == (old @payments).get(other)
+  }
+
+  // No write-off puts a shop in credit, or further into it.
+  claim if succeeds and new.kind == :written_off {
+    @balance(new.shop) >= 0
+      or (seen.kind == :written_off and @balance(new.shop) >= old @balance(new.shop))
+  }
+
+  claim identical(@shops, old @shops) and identical(@issues, old @issues)
+
+  if @payments.get(id) != seen { fail Refusal.changed_meanwhile }
+  if not @shops.has(payment.shop) { fail Refusal.no_such_shop }
+  owed = @balance(payment.shop) + seen.share_of(payment.shop)
+  if payment.writes_off_more_than(seen) and payment.amount > owed { fail Refusal.more_than_owed }
+  @payments[id] = payment
+}
+
+pub fn Ledger.remove_payment(edit self, id: PaymentId) {
+  claim not @payments.has(id)
+  claim every other: PaymentId {
+    other == id or @payments.get(other) == (old @payments).get(other)
+  }
+
+  claim identical(@shops, old @shops) and identical(@issues, old @issues)
+
+  @payments.swap_remove(id)
 }

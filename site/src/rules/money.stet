@@ -3,6 +3,7 @@ import unicode
 
 pub type Pounds = Decimal(2)
 pub type Price = Pounds where 0 <= it <= 100, "must be from £0 to £100"
+pub type Amount = Pounds where 0.01 <= it <= 9_999.99, "must be from £0.01 to £9,999.99"
 
 // Reads a sum such as 10, 10.5 or £1,012.40. It never rounds, and a comma only parts thousands, so
 // 12,50 isn't taken for £1,250.

@@ -24,6 +24,12 @@ pub view ShopScreen(id: ShopId) at "/shops/{id}" in Frame {
 
 view ShopDetails(id: ShopId, shop: Shop) {
   var is_changing = false
+  var is_removal_refused = false
+
+  fn remove() {
+    @is_removal_refused = book.ledger.has_account(id)
+    if not @is_removal_refused { ask_to_remove(id, shop.title()) }
+  }
 
   <title>"{shop.title()} · {book.paper.name}"</title>
   <header>
@@ -33,11 +39,21 @@ view ShopDetails(id: ShopId, shop: Shop) {
     </hgroup>
     <div class="row">
       <button on.click={@is_changing = true}><Icon name={icons.pencil}/>"Change"</button>
-      <button class="ghost" on.click={ask_to_remove(id, shop.title())}>
+      <button class="ghost" on.click={remove()}>
         <Icon name={icons.trash_2}/>"Remove"
       </button>
     </div>
   </header>
+  if @is_removal_refused and book.ledger.has_account(id) {
+    <p class="alert danger" role="alert">
+      "This shop has charges, payments or write-offs in the accounts, so it can't be removed. "
+      if shop.is_open {
+        "To mark it as stopped, choose Change and untick “Still takes the paper”."
+      } else {
+        "It's marked as stopped, so it gets no more copies."
+      }
+    </p>
+  }
   <Stats summary={summary_of(id)}/>
   <section class="card stack">
     <h2>"Sales, and the demand behind them"</h2>

@@ -1,5 +1,5 @@
 import test_tabs { BrowserTab, css, open_tab, role }
-import ../fixture { edition, issue, open_paper, row, small_paper }
+import ../fixture { edition, issue, open_paper, paid, priced_paper, row, small_paper }
 import ../rules/ledger { Shop }
 
 with test_tabs
@@ -98,6 +98,17 @@ test "removing a shop asks first, and can be undone" {
   expect tab.has_text(css(".empty"), "This shop isn't in the grid.")
   tab.click("Undo")
   expect tab.texts(css(".stats dd")) == ["14", "14", "3 of 3"]
+}
+
+test "a shop that has an account isn't removed, and the page suggests stopping it" {
+  var paper = priced_paper()
+  paper.ledger.add_payment(paid(1, 30.90))
+  tab = open_paper("/shops/1", paper)
+  tab.click("Remove")
+  expect tab.has_text(role(:alert), "can't be removed. To mark it as stopped, choose Change")
+  expect tab.count(role(:dialog)) == 0 and tab.is_disabled("Undo")
+  for target in ["Change", "Still takes the paper", "Save"] { tab.click(target) }
+  expect tab.has_text(role(:alert), "can't be removed. It's marked as stopped")
 }
 
 test "only the shop that's showing is removed, and the others keep their figures" {

@@ -1,0 +1,23 @@
+// What's taken off a shop's debt: money that it has paid, or a sum that has been written off.
+import time { Date, YearMonth }
+import ./issue { ShopId }
+import ./money { Amount, Pounds }
+
+// A payment that was added later has a higher id.
+pub type PaymentId = Int
+
+pub type Kind = paid | written_off
+
+pub data Payment { kind: Kind, shop: ShopId, date: Date, amount: Amount, note: Text = "" }
+
+pub fn Payment.month(self) -> YearMonth { YearMonth { year: @date.year, month: @date.month } }
+
+// What it takes off this shop's debt.
+pub fn Payment.share_of(self, id: ShopId) -> Pounds {
+  if @shop == id { @amount } else { 0 }
+}
+
+// A write-off that's no greater than it was can still be corrected once its shop is in credit.
+pub fn Payment.writes_off_more_than(self, was: Payment) -> Bool {
+  @kind == :written_off and (was.kind != :written_off or was.shop != @shop or was.amount < @amount)
+}
