@@ -44,6 +44,16 @@ pub fn priced_paper() -> Paper {
   paper
 }
 
+// The priced paper, with payments either side of the new year, and a write-off.
+pub fn paid_paper() -> Paper {
+  var paper = priced_paper()
+  paper.ledger.add_payment(paid(1, 10, "2026-12-05"))
+  paper.ledger.add_payment(paid(2, 20, "2027-01-01"))
+  paper.ledger.add_payment(paid(2, 16, "2026-12-31"))
+  paper.ledger.add_payment(written_off(3, 1.60, "2027-01-02"))
+  paper
+}
+
 pub fn paid(shop: Int, amount: Amount, date: Str = "2027-01-08") -> Payment {
   Payment { kind: :paid, shop, amount, date: Date.parse(date) else panic("that's a date") }
 }

@@ -252,7 +252,12 @@ pub fn Ledger.set_entry(edit self, id: ShopId, month: YearMonth, entry: Entry?) 
 // What a shop owes now. It's below 0 if the shop is in credit.
 pub fn Ledger.balance(self, id: ShopId) -> Pounds {
   @months().sum(month => @issues[month].charge(id))
-    - @payments.values().sum(payment => payment.share_of(id))
+    - @payments_of(id).sum(payment => payment.amount)
+}
+
+// A shop's payments and write-offs, in the order they were added.
+pub fn Ledger.payments_of(self, id: ShopId) -> List<Payment> {
+  @payments.values().filter(payment => payment.shop == id)
 }
 
 pub fn Ledger.add_payment(edit self, take payment: Payment) -> ignorable PaymentId {
@@ -261,7 +266,7 @@ pub fn Ledger.add_payment(edit self, take payment: Payment) -> ignorable Payment
   claim succeeds == ((old @shops).has(new.shop) and not is_too_much and old @next_id <= last_id)
   claim if fails { identical(self, old self) } else { @payments.get(result) == new }
   claim if succeeds {
-    (every earlier, _ in old @payments { earlier < result }) and every other: PaymentId {
+    not (old @payments).has(result) and every other: PaymentId {
       other == result or @payments.get(other) == (old @payments).get(other)
     }
   }
@@ -322,5 +327,5 @@ pub fn Ledger.remove_payment(edit self, id: PaymentId) {
 
   claim identical(@shops, old @shops) and identical(@issues, old @issues)
 
-  @payments.swap_remove(id)
+  @payments.retain((other, _) => other != id)
 }

@@ -3,7 +3,6 @@ import time { Date, YearMonth }
 import ./issue { ShopId }
 import ./money { Amount, Pounds }
 
-// A payment that was added later has a higher id.
 pub type PaymentId = Int
 
 pub type Kind = paid | written_off
