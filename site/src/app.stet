@@ -1,6 +1,7 @@
 // A grid of a community paper's deliveries and returns, which divides its next print run.
 import calls { CallError }
 import widgets/dialog
+import ./accounts/accounts_screen
 import ./book
 import ./frame { Frame }
 import ./grid/grid_screen

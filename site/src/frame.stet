@@ -33,6 +33,7 @@ pub view Frame(children: view()) {
         <NavLink to="/" section="" icon={icons.grid_3x3}>"Grid"</NavLink>
         <NavLink to="/plan" section="plan" icon={icons.split}>"Next issue"</NavLink>
         <NavLink to="/labels" section="labels" icon={icons.tags}>"Labels"</NavLink>
+        <NavLink to="/accounts" section="accounts" icon={icons.pound_sterling}>"Accounts"</NavLink>
         <NavLink to="/shops" section="shops" icon={icons.store}>"Shops"</NavLink>
         <NavLink to="/settings" section="settings" icon={icons.settings}>"Settings"</NavLink>
       </nav>

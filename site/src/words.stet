@@ -61,3 +61,5 @@ pub fn signed_money(amount: Pounds) -> Text {
     money(amount)
   }
 }
+
+pub fn balance(owed: Pounds) -> Text { if owed < 0 { "{money(owed)} in credit" } else { money(owed) } }

@@ -1,4 +1,5 @@
 // What each shop owes. Nothing here is saved, so a correction anywhere carries through.
+import fields
 import time { YearMonth }
 import ./issue { ShopId }
 import ./ledger { Ledger, Shop }
@@ -22,6 +23,9 @@ pub data Account {
   still_out: Int,
   oldest_uncleared: YearMonth?,
 }
+
+pub Sums is fields.Fields
+pub Account is fields.Fields
 
 pub fn account_of(ledger: Ledger, id: ShopId, period: Period) -> Account {
   Account {

@@ -1,4 +1,5 @@
 // The shops and the issues, which are the rows and the columns of the grid, and what's been paid.
+import fields
 import json { Json }
 import time { YearMonth }
 import unicode
@@ -17,6 +18,8 @@ pub data Shop {
   has_visitors: Bool = false,
   is_open: Bool = true,
 }
+
+pub Shop is fields.Fields
 
 pub fn Shop.title(self) -> Text {
   if @village.is_empty() { @name } else { "{@name}, {@village}" }

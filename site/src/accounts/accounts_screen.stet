@@ -1,0 +1,51 @@
+// Who owes what. The months and the volunteers that are chosen here apply to all that it shows.
+import time { YearMonth }
+import extra/data_table
+import ../book
+import ../frame { Frame }
+import ../rules/account { account_of }
+import ./balances { Balances, columns }
+import ./range { RangeFields, period_of }
+
+pub view AccountsScreen(
+  edit from: YearMonth? = none,
+  edit to: YearMonth? = none,
+  edit filter: Text = "",
+  edit sort: Text = "",
+) at "/accounts" in Frame {
+  live period = period_of(@from, @to)
+  live accounts = book.ledger.shops.keys().map(id => account_of(book.ledger, id, @period))
+
+  // Every shop is on one page, so that all of them are printed.
+  live table = data_table.table(
+    @accounts,
+    account => "{account.id}",
+    columns,
+    data_table.Query { filter: @filter, sort: @sort, page_size: max(1, @accounts.size) },
+    on.query: (@filter, @sort) = (value.filter, value.sort),
+  )
+
+  live listed = @table.matching_rows()
+  live unpriced = book.ledger.issues.count((_, issue) => issue.edition.price is none)
+
+  <title>"Accounts · {book.paper.name}"</title>
+  <header class="screen-only">
+    <hgroup>
+      <h1>"Accounts"</h1>
+      <p class="unpriced">
+        if @unpriced == 0 {
+          "Every issue has a price."
+        } else {
+          "{@unpriced.with_noun("issue has", "issues have")} no price, so nothing is charged for "
+          if @unpriced == 1 { "it. " } else { "them. " }
+          "To give one, choose its month in " <a href="/">"the grid"</a> "."
+        }
+      </p>
+    </hgroup>
+  </header>
+  <div class="row screen-only">
+    <RangeFields from={edit @from} to={edit @to}/>
+    <data_table.Filter table={@table} field="shop.volunteer"/>
+  </div>
+  <Balances table={@table} listed={@listed}/>
+}
