@@ -1,7 +1,7 @@
 // The paper that's saved in this browser, and what follows from it.
 import locale
 import storage
-import time { YearMonth }
+import time { Date }
 import extra/undo
 import widgets/dialog
 import widgets/toasts
@@ -12,7 +12,7 @@ import ./rules/paper { Paper }
 
 const storage_key = "paper"
 
-pub var this_month = local_month()
+pub var this_month = today().year_month()
 
 var history = undo.History<Paper>.new(max_steps: 100)
 
@@ -89,7 +89,4 @@ pub fn damaged_text() -> Text? {
   Storage.get(:unsent, if @is_unreadable { storage_key } else { "{storage_key}.unread" })
 }
 
-fn local_month() -> YearMonth {
-  today = locale.local_date(Clock.now()) else time.date(Clock.now())
-  YearMonth { year: today.year, month: today.month }
-}
+pub fn today() -> Date { locale.local_date(Clock.now()) else time.date(Clock.now()) }

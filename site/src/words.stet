@@ -1,5 +1,5 @@
 // How months, money and chances are written.
-import time { Month, YearMonth }
+import time { Date, Month, YearMonth }
 import ./rules/issue { Edition }
 import ./rules/money { Pounds }
 import ./rules/odds { Chance, certain }
@@ -21,6 +21,8 @@ pub fn long_month(month: YearMonth) -> Text { "{month_name(month.month)} {month.
 pub fn short_month(month: YearMonth) -> Text { "{month_name(month.month)[..3]} {month.year}" }
 
 pub fn welsh_month(month: YearMonth) -> Text { "{welsh_months[month.month - 1]} {month.year}" }
+
+pub fn day(date: Date) -> Text { "{date.day} {long_month(date.year_month())}" }
 
 pub fn copies(count: Int) -> Text { count.with_noun("copy", "copies") }
 

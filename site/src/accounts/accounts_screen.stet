@@ -1,10 +1,12 @@
 // Who owes what. The months and the volunteers that are chosen here apply to all that it shows.
+import icons { Icon }
 import time { YearMonth }
 import extra/data_table
 import ../book
 import ../frame { Frame }
 import ../rules/account { account_of }
 import ./balances { Balances, columns }
+import ./payment_dialog { PaymentDialog }
 import ./range { RangeFields, period_of }
 
 pub view AccountsScreen(
@@ -13,6 +15,8 @@ pub view AccountsScreen(
   edit filter: Text = "",
   edit sort: Text = "",
 ) at "/accounts" in Frame {
+  var is_adding = false
+
   live period = period_of(@from, @to)
   live accounts = book.ledger.shops.keys().map(id => account_of(book.ledger, id, @period))
 
@@ -42,10 +46,14 @@ pub view AccountsScreen(
         }
       </p>
     </hgroup>
+    <button class="primary" disabled={@accounts.is_empty()} on.click={@is_adding = true}>
+      <Icon name={icons.plus}/>"Add payments or write-offs"
+    </button>
   </header>
   <div class="row screen-only">
     <RangeFields from={edit @from} to={edit @to}/>
     <data_table.Filter table={@table} field="shop.volunteer"/>
   </div>
   <Balances table={@table} listed={@listed}/>
+  if @is_adding { <PaymentDialog on.close={@is_adding = false}/> }
 }

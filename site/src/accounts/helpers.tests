@@ -21,3 +21,21 @@ pub fn choose_volunteer(tab: BrowserTab, name: Str) {
   tab.click(css("label", showing: name))
   tab.press("escape")
 }
+
+pub const add_payments = "Add payments or write-offs"
+pub const amount_field = "Amount, in pounds"
+
+// Fills in the form that's open.
+pub fn type_payment(tab: BrowserTab, shop: Str, amount: Str) {
+  tab.type(css("#payment-shop"), shop)
+  tab.press("enter")
+  tab.type(amount_field, amount)
+}
+
+pub fn pay(tab: BrowserTab, shop: Str, amount: Str, date: Str) {
+  tab.click(add_payments)
+  type_payment(tab, shop, amount)
+  tab.type(css("#payment-date"), date)
+  tab.click("Add payment")
+  tab.click("Close")
+}

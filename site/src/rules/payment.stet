@@ -5,7 +5,10 @@ import ./money { Amount, Pounds }
 
 pub type PaymentId = Int
 
-pub type Kind = paid | written_off
+pub table Kind | title: Str {
+  paid         | "Payment"
+  written_off  | "Write-off"
+}
 
 pub data Payment { kind: Kind, shop: ShopId, date: Date, amount: Amount, note: Text = "" }
 

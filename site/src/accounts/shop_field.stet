@@ -1,0 +1,62 @@
+// Picks a shop by typing any part of its name or village.
+import text_search
+import unicode
+import widgets/combobox
+import ../book
+import ../rules/issue { ShopId }
+import ../rules/ledger { Ledger, Shop, is_same_name }
+
+// What's in the field. `picked` tells apart two shops that have one title.
+pub data Choice { text: Text = "", picked: ShopId? = none }
+
+pub fn Choice.of(ledger: Ledger, id: ShopId) -> Choice {
+  Choice { text: ledger.shops[id].title(), picked: id }
+}
+
+fn Choice.matches(self, ledger: Ledger) -> List<ShopId> {
+  typed = unicode.trim(@text)
+  ledger.shops.keys().filter(id => text_search.contains(ledger.shops[id].title(), typed))
+}
+
+// It's none unless the text leaves no doubt. It goes by the text, so that it can't be another
+// shop than the one that's showing, whatever another tab has done.
+pub fn Choice.shop(self, ledger: Ledger) -> ShopId? {
+  if @picked is some(id) and ledger.shops.get(id)?.title() == @text { return id }
+  if @picked is not none or @text.is_blank() { return none }
+  matches = @matches(ledger)
+  exact = matches.filter(id => is_same_name(ledger.shops[id].title(), @text))
+  [only] = (if exact.is_empty() { matches } else { exact }) else return none
+  only
+}
+
+pub view ShopField(edit choice: Choice, on.pick) {
+  fn pick(id: ShopId) {
+    @choice = Choice.of(book.ledger, id)
+    on.pick()
+  }
+
+  <combobox.Combobox
+    id="payment-shop"
+    autofocus
+    aria-label="Shop"
+    mode={:auto_highlight}
+    text={@choice.text}
+    options={@choice.matches(book.ledger)}
+    no_options="No shop matches."
+    on.input={@choice = Choice { text: value }}
+    on.pick={pick(value)}
+  >
+    view row(id) { {book.ledger.shops.get(id)?.title() else ""} }
+  </combobox.Combobox>
+}
+
+test "a shop is only chosen by text that names no other" {
+  var ledger = Ledger()
+  for village in ["", "Rhydygro", "Penrhos Fach"] {
+    ledger.add_shop(Shop { name: "Y Post", village })
+  }
+
+  typed = ["", "post", " y post ", "RHYD", "Y Becws"]
+  expect typed.map(text => Choice { text }.shop(ledger)) == [none, none, 1, 2, none]
+  expect Choice { text: "Y Post", picked: 2 }.shop(ledger) is none
+}
