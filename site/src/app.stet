@@ -12,9 +12,10 @@ import ./settings/settings_screen
 import ./shops/shop_screen
 import ./shops/shops_screen
 
-// No screen removes a shop's or an issue's figures without asking.
+// No screen removes a shop's or an issue's figures, or a payment, without asking.
 claim before Ledger.remove_shop(_, _) { dialog.confirm returned true }
 claim before Ledger.remove_issue(_, _) { dialog.confirm returned true }
+claim before Ledger.remove_payment(_, _) { dialog.confirm returned true }
 
 // Every question is asked through the one function that checks it's still about the same paper.
 claim never uses dialog.confirm except [book.confirm]

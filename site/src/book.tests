@@ -1,6 +1,7 @@
 import json
 import test_tabs { BrowserTab, css, role }
-import ./fixture { month, open_paper, small_paper }
+import ./accounts/helpers { add_payments, amount_field, type_payment }
+import ./fixture { month, open_paper, paid, set_price, small_paper }
 import ./rules/ledger { Shop }
 
 with test_tabs
@@ -10,8 +11,8 @@ const out_of_date = "Another tab has changed the paper, so that wasn't done. Try
 fn saved_in(tab: BrowserTab) -> Paper? { json.try_decode<Paper>(try tab.stored(:unsent, "paper")) }
 
 // Another tab promises Y Becws 20 copies while this one is frozen, and so doesn't hear of it.
-fn miss_a_save(tab: BrowserTab) -> Paper {
-  var theirs = small_paper()
+fn miss_a_save(tab: BrowserTab, take shown: Paper = small_paper()) -> Paper {
+  var theirs = shown
   bakery = copy theirs.ledger.shops[1]
   theirs.ledger.change_shop(1, bakery, Shop { ..bakery, minimum: 20 })
   tab.store(:unsent, "paper", json.encode(theirs), is_heard: false)
@@ -36,29 +37,39 @@ test "a tab that was frozen doesn't record bundles that break a newer promise" {
 }
 
 // Each way that the screens change the paper.
-table Edit     | address: Str {
-  fill_square  | "/"
-  add_issue    | "/"
-  change_issue | "/"
-  remove_issue | "/"
-  set_run      | "/plan"
-  set_edition  | "/plan"
-  record       | "/plan"
-  add_shop     | "/shops"
-  change_shop  | "/shops/2"
-  respell      | "/shops/3"
-  remove_shop  | "/shops/2"
-  rename       | "/settings"
-  set_price    | "/settings"
-  set_summer   | "/settings"
-  start_afresh | "/settings"
-  undo         | "/plan"
-  redo         | "/plan"
+table Edit       | address: Str {
+  fill_square    | "/"
+  add_issue      | "/"
+  change_issue   | "/"
+  remove_issue   | "/"
+  set_run        | "/plan"
+  set_edition    | "/plan"
+  record         | "/plan"
+  add_shop       | "/shops"
+  change_shop    | "/shops/2"
+  respell        | "/shops/3"
+  remove_shop    | "/shops/2"
+  rename         | "/settings"
+  set_price      | "/settings"
+  set_summer     | "/settings"
+  start_afresh   | "/settings"
+  price_issue    | "/"
+  add_payment    | "/accounts"
+  change_payment | "/accounts?show=payments"
+  remove_payment | "/accounts?show=payments"
+  undo           | "/plan"
+  redo           | "/plan"
+}
+
+fn paper_for(change: Edit) -> Paper {
+  var opening = small_paper()
+  if change is :change_payment | :remove_payment { opening.ledger.add_payment(paid(1, 10)) }
+  opening
 }
 
 // Opens the edit's screen, with a step to undo and one to redo if it needs them.
 fn open_for(change: Edit) -> BrowserTab {
-  tab = open_paper(change.address)
+  tab = open_paper(change.address, paper_for(change))
   if change is :undo | :redo { tab.click("Make it 70") }
   if change == :redo { tab.click("Undo") }
   tab
@@ -90,6 +101,17 @@ fn make(tab: BrowserTab, change: Edit) {
     :set_price => set(tab, css("[name=cost]"), "0.4")
     :set_summer => tab.click("June")
     :start_afresh => click_all(tab, ["Start a new paper", "Start"])
+    :price_issue => set_price(tab, "Jan 2027", "0.85")
+    :add_payment => {
+      tab.click(add_payments)
+      type_payment(tab, "Y Becws", "5")
+      tab.press("enter")
+    }
+    :change_payment => {
+      tab.click(css("tbody button"))
+      set(tab, amount_field, "11")
+    }
+    :remove_payment => click_all(tab, [css("tbody button"), "Remove", "Remove payment"])
     :undo => tab.click("Undo")
     :redo => tab.click("Redo")
   }
@@ -108,7 +130,7 @@ test "a tab only ever changes the paper that it's showing, and says so if that w
   set_time_limit(120s)
   change = each(Edit.all)
   tab = open_for(change)
-  theirs = miss_a_save(tab)
+  theirs = miss_a_save(tab, paper_for(change))
   make(tab, change)
   expect saved_in(tab) == theirs
   expect tab.is_visible(out_of_date)
@@ -176,7 +198,7 @@ test "whatever hasn't been stored is flagged, and can be downloaded, until a sav
   stored = saved_in(tab)
   tab.set_storage_full(true)
   make(tab, change)
-  if change == :add_shop { tab.click("Close") }
+  if change is :add_shop | :add_payment { tab.click("Close") }
   tab.click(css(".notice button", text: "Download a backup"))
   backup = json.try_decode<Paper>(tab.downloads()[0].text())
   expect backup is not none and backup != stored and saved_in(tab) == stored

@@ -1,4 +1,5 @@
 import test_tabs { css }
+import ./accounts/helpers { add_payments, type_payment }
 import ./fixture { open_paper, row }
 
 with test_tabs
@@ -37,6 +38,16 @@ test "the browser asks before a reload just while something that was typed isn't
   }
 
   tab.type(if field.starts_with("[") { css(field) } else { field }, text)
+  is_entered = each(false, true)
+  if is_entered { tab.press("enter") }
+  tab.reload()
+  expect tab.browser_messages().size == if is_entered { 0 } else { 1 }
+}
+
+test "the browser asks before a reload just while a payment that was typed isn't added" {
+  tab = open_paper("/accounts")
+  tab.click(add_payments)
+  type_payment(tab, "Y Becws", "5")
   is_entered = each(false, true)
   if is_entered { tab.press("enter") }
   tab.reload()

@@ -2,14 +2,22 @@
 import icons { Icon }
 import time { YearMonth }
 import extra/data_table
+import widgets/tabs
 import ../book
 import ../frame { Frame }
 import ../rules/account { account_of }
 import ./balances { Balances, columns }
 import ./payment_dialog { PaymentDialog }
+import ./payments { Payments }
 import ./range { RangeFields, period_of }
 
+pub table Part | title: Str {
+  balances     | "Balances"
+  payments     | "Payments and write-offs"
+}
+
 pub view AccountsScreen(
+  edit show: Part = :balances,
   edit from: YearMonth? = none,
   edit to: YearMonth? = none,
   edit filter: Text = "",
@@ -54,6 +62,21 @@ pub view AccountsScreen(
     <RangeFields from={edit @from} to={edit @to}/>
     <data_table.Filter table={@table} field="shop.volunteer"/>
   </div>
-  <Balances table={@table} listed={@listed}/>
-  if @is_adding { <PaymentDialog on.close={@is_adding = false}/> }
+  <tabs.Tabs
+    id="parts"
+    class="screen-only"
+    aria-label="What to show"
+    items={Part.all}
+    selected={@show}
+    on.select={@show = value}
+  >
+    view label(part) { {part.title} }
+  </tabs.Tabs>
+  <tabs.Panel id="parts">
+    match @show {
+      :balances => <Balances table={@table} listed={@listed}/>
+      :payments => <Payments listed={@listed} period={@period}/>
+    }
+  </tabs.Panel>
+  if @is_adding { <PaymentDialog id={none} on.close={@is_adding = false}/> }
 }

@@ -1,4 +1,4 @@
-// Adds payments and write-offs.
+// Adds payments and write-offs, or corrects or removes one.
 import time { Date }
 import unicode
 import widgets/dialog
@@ -7,20 +7,33 @@ import ../leaving { KeepTyping }
 import ../rules/issue { ShopId }
 import ../rules/ledger { Refusal }
 import ../rules/money { Amount, read_pounds }
-import ../rules/payment { Kind, Payment }
+import ../rules/payment { Kind, Payment, PaymentId }
 import ../words
 import ./shop_field { Choice, ShopField }
 
-// It stays open after each one, and keeps its date and kind, since a whole round is typed at once.
-pub view PaymentDialog(on.close) {
-  var kind = Kind.paid
-  var choice = Choice {}
-  var amount = ""
-  var date: Date? = book.today()
-  var note = ""
+// With no `id`, it stays open after each one, and keeps its date and kind, since a whole round is
+// typed at once.
+pub view PaymentDialog(id: PaymentId?, on.close) {
+  var opened_with = saved_payment(id)
+  var kind = @opened_with?.kind else :paid
+  var choice = if @opened_with is some(seen) {
+    Choice.of(book.ledger, seen.shop)
+  } else {
+    Choice {}
+  }
+
+  var amount: Text = if @opened_with is some(seen) { "{seen.amount}" } else { "" }
+  var date: Date? = @opened_with?.date else book.today()
+  var note: Text = @opened_with?.note else ""
   var problem: Text? = none
   var is_touched = false
   var last_added: Text? = none
+
+  live title = if @opened_with is some(seen) {
+    "Correct this {noun(seen.kind)}"
+  } else {
+    "Add payments and write-offs"
+  }
 
   live shop = @choice.shop(book.ledger)
 
@@ -43,19 +56,29 @@ pub view PaymentDialog(on.close) {
       note: unicode.trim(@note),
     }
 
-    is_saved = book.change(paper => paper.ledger.add_payment(copy payment)) catch refusal {
+    is_saved = save(id, @opened_with, payment) catch refusal {
       return refuse("payment-amount", explain(refusal))
     }
 
     if not is_saved { return }
+    if id is not none { return on.close() }
     (@choice, @amount, @note) = (Choice {}, "", "")
     (@problem, @is_touched, @last_added) = (none, false, describe(payment))
     Window.focus("payment-shop")
   }
 
-  <dialog.Dialog aria-label="Add payments and write-offs" on.close={on.close()}>
+  action ask_to_remove(unwanted: PaymentId) {
+    skip if running
+
+    payment = copy book.ledger.payments[unwanted]
+    if await book.confirm("Remove {describe(payment)}?", "Remove {noun(payment.kind)}") {
+      if book.change(paper => paper.ledger.remove_payment(unwanted)) { on.close() }
+    }
+  }
+
+  <dialog.Dialog aria-label={@title} on.close={on.close()}>
     <form on.input={@is_touched = true} on.submit={submit()}>
-      <h2>"Add payments and write-offs"</h2>
+      <h2>{@title}</h2>
       <label>
         "Shop"
         <ShopField
@@ -66,7 +89,11 @@ pub view PaymentDialog(on.close) {
           }
         />
         <small class="standing">
-          if @shop is some(id) { {standing(id)} } else { "Type part of its name, and press Enter." }
+          if @shop is some(chosen) {
+            {standing(chosen)}
+          } else {
+            "Type part of its name, and press Enter."
+          }
         </small>
       </label>
       <div class="fields pairs">
@@ -91,13 +118,34 @@ pub view PaymentDialog(on.close) {
         }
       </div>
       <footer>
-        <button class="primary">"Add {@kind.title.lower_ascii()}"</button>
+        if id is some(known) {
+          <button type="button" class="ghost aside" on.click={ask_to_remove(known)}>
+            "Remove"
+          </button>
+        }
+        <button class="primary">
+          if id is none { "Add {noun(@kind)}" } else { "Save" }
+        </button>
         <button type="button" on.click={on.close()}>"Close"</button>
       </footer>
     </form>
   </dialog.Dialog>
   if @is_touched { <KeepTyping/> }
 }
+
+fn saved_payment(id: PaymentId?) -> Payment? { book.ledger.payments.get(try id) }
+
+fn save(id: PaymentId?, was: Payment?, payment: Payment) -> Bool {
+  book.change(paper => {
+    if id is some(known) and was is some(seen) {
+      paper.ledger.change_payment(known, seen, copy payment)
+    } else {
+      paper.ledger.add_payment(copy payment)
+    }
+  })
+}
+
+fn noun(kind: Kind) -> Text { kind.title.lower_ascii() }
 
 fn read_amount(typed: Str) -> Amount? { Amount.of(try read_pounds(typed)) }
 
@@ -107,12 +155,12 @@ fn standing(id: ShopId) -> Text {
 }
 
 fn describe(payment: Payment) -> Text {
-  "the {payment.kind.title.lower_ascii()} of {words.money(payment.amount)} for "
+  "the {noun(payment.kind)} of {words.money(payment.amount)} for "
     + "{book.ledger.shops[payment.shop].title()}, dated {words.day(payment.date)}"
 }
 
 table explain(refusal: Refusal) -> Str {
   :more_than_owed => "A write-off can't be more than the shop owes, since that would put it in credit."
   :out_of_ids     => "These records are damaged, so nothing can be added. Restore an earlier backup."
-  else            => "Another tab has changed this. Close it, and open it again."
+  else            => "Another tab has changed this, so nothing was saved. Close it, and open it again."
 }
