@@ -79,6 +79,20 @@ test "an issue's charges move with its month" {
   expect totals(tab) == ["£25.60", "£0.00", "£0.00", "£0.00", "£25.60"]
 }
 
+test "removing an issue says what charges go with it, and leaves the payments" {
+  var paper = priced_paper()
+  paper.ledger.add_payment(paid(1, 30.90))
+  tab = open_paper("/", paper)
+  for target in ["Dec 2026", "Remove"] { tab.click(target) }
+  expect tab.is_visible("£49.20 in charges goes with it. Payments and write-offs stay.")
+  for target in ["Remove issue", "Accounts"] { tab.click(target) }
+  expect owed(tab) == ["£14.40 in credit", "£16.00", "£3.30"]
+  tab.click("Undo")
+  expect owed(tab) == ["£0.00", "£47.20", "£6.90"]
+  for target in ["Grid", "Jan 2027", "Remove"] { tab.click(target) }
+  expect tab.is_visible("£10.20 in charges goes with it. Payments and write-offs stay.")
+}
+
 test "a shop that has stopped, or has no volunteer, is listed, and a credit is called one" {
   var paper = priced_paper()
   paper.ledger.change_shop(3, copy paper.ledger.shops[3], Shop { name: "Y Neuadd", is_open: false })

@@ -76,7 +76,9 @@ pub view IssueDialog(existing: Issue?, on.save: YearMonth, on.close) {
     skip if running
 
     question = "Remove {words.long_month(unwanted)} and all its figures?"
-    if await book.confirm(question, "Remove issue") {
+    charges = words.money(book.ledger.issues[unwanted].charges())
+    detail = "{charges} in charges goes with it. Payments and write-offs stay."
+    if await book.confirm(question, "Remove issue", detail: detail) {
       if book.change(paper => paper.ledger.remove_issue(unwanted)) { on.close() }
     }
   }

@@ -91,6 +91,8 @@ pub fn Issue.charge(self, id: ShopId) -> Pounds {
   price * (@entries.get(id)?.sale()?.sold else 0)
 }
 
+pub fn Issue.charges(self) -> Pounds { @entries.keys().sum(id => @charge(id)) }
+
 // A shop's copies that have a price, but can't be charged for until its returns are collected.
 pub fn Issue.still_out_at(self, id: ShopId) -> Copies {
   // Each copy is charged for, or came back, or is still out, and never two of those.
