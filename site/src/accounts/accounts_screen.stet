@@ -1,4 +1,5 @@
 // Who owes what. The months and the volunteers that are chosen here apply to all that it shows.
+import browser
 import icons { Icon }
 import time { YearMonth }
 import extra/data_table
@@ -10,6 +11,7 @@ import ./balances { Balances, columns }
 import ./payment_dialog { PaymentDialog }
 import ./payments { Payments }
 import ./range { RangeFields, period_of }
+import ./spreadsheet { accounts_csv }
 
 pub table Part | title: Str {
   balances     | "Balances"
@@ -40,6 +42,13 @@ pub view AccountsScreen(
   live listed = @table.matching_rows()
   live unpriced = book.ledger.issues.count((_, issue) => issue.edition.price is none)
 
+  fn download() {
+    var name = "{book.paper.name} accounts"
+    if @from is not none { name.add(" from {@period.first}") }
+    if @to is not none { name.add(" to {@period.last}") }
+    Files.download(File([accounts_csv(@listed)], "{name}.csv"))
+  }
+
   <title>"Accounts · {book.paper.name}"</title>
   <header class="screen-only">
     <hgroup>
@@ -54,9 +63,12 @@ pub view AccountsScreen(
         }
       </p>
     </hgroup>
-    <button class="primary" disabled={@accounts.is_empty()} on.click={@is_adding = true}>
-      <Icon name={icons.plus}/>"Add payments or write-offs"
-    </button>
+    <div class="row screen-only">
+      <button on.click={download()}><Icon name={icons.sheet}/>"Download for a spreadsheet"</button>
+      <button class="primary" disabled={@accounts.is_empty()} on.click={@is_adding = true}>
+        <Icon name={icons.plus}/>"Add payments or write-offs"
+      </button>
+    </div>
   </header>
   <div class="row screen-only">
     <RangeFields from={edit @from} to={edit @to}/>

@@ -7,7 +7,7 @@ import ../rules/issue { ShopId }
 import ../rules/ledger { Ledger, Shop }
 
 // Excel needs this at the start, or it garbles letters such as ŵ.
-const byte_order_mark = "\u{feff}"
+pub const byte_order_mark = "\u{feff}"
 
 data Line { month: YearMonth, id: ShopId, shop: Shop, entry: Entry }
 
