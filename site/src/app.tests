@@ -27,7 +27,7 @@ test "several changes are undone and redone in order" {
 
 test "on a phone, every screen fits" {
   tab = open_tab(
-    each("/", "/plan", "/labels", "/labels?show=rounds", "/accounts", "/shops", "/shops/1", "/settings")
+    each("/", "/plan", "/labels", "/labels?show=rounds", "/accounts", "/accounts?show=payments", "/accounts?show=statements", "/shops", "/shops/1", "/settings")
   )
   tab.resize(390, 800)
   expect not tab.overflows_horizontally(css("html"))

@@ -7,21 +7,25 @@ import widgets/tabs
 import ../book
 import ../frame { Frame }
 import ../rules/account { account_of }
+import ../rules/issue { ShopId }
 import ./balances { Balances, columns }
 import ./payment_dialog { PaymentDialog }
 import ./payments { Payments }
 import ./range { RangeFields, period_of }
 import ./spreadsheet { accounts_csv }
+import ./statements { Statements }
 
 pub table Part | title: Str {
   balances     | "Balances"
   payments     | "Payments and write-offs"
+  statements   | "Statements"
 }
 
 pub view AccountsScreen(
   edit show: Part = :balances,
   edit from: YearMonth? = none,
   edit to: YearMonth? = none,
+  edit shop: ShopId? = none,
   edit filter: Text = "",
   edit sort: Text = "",
 ) at "/accounts" in Frame {
@@ -50,7 +54,7 @@ pub view AccountsScreen(
   }
 
   <title>"Accounts · {book.paper.name}"</title>
-  <header class="screen-only">
+  <header class.screen-only={@show == :statements}>
     <hgroup>
       <h1>"Accounts"</h1>
       <p class="unpriced">
@@ -70,7 +74,7 @@ pub view AccountsScreen(
       </button>
     </div>
   </header>
-  <div class="row screen-only">
+  <div class="row" class.screen-only={@show == :statements}>
     <RangeFields from={edit @from} to={edit @to}/>
     <data_table.Filter table={@table} field="shop.volunteer"/>
   </div>
@@ -80,14 +84,19 @@ pub view AccountsScreen(
     aria-label="What to show"
     items={Part.all}
     selected={@show}
-    on.select={@show = value}
+    on.select={(@show, @shop) = (value, none)}
   >
     view label(part) { {part.title} }
   </tabs.Tabs>
   <tabs.Panel id="parts">
     match @show {
-      :balances => <Balances table={@table} listed={@listed}/>
+      :balances => <Balances
+        table={@table}
+        listed={@listed}
+        on.open={(@show, @shop) = (:statements, value)}
+      />
       :payments => <Payments listed={@listed} period={@period}/>
+      :statements => <Statements listed={@listed} period={@period} chosen={edit @shop}/>
     }
   </tabs.Panel>
   if @is_adding { <PaymentDialog id={none} on.close={@is_adding = false}/> }

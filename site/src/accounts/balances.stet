@@ -1,6 +1,7 @@
 // A row for each shop's account, under their totals.
 import extra/data_table
 import ../rules/account { Account, total_of }
+import ../rules/issue { ShopId }
 import ../rules/money { Pounds }
 import ../words
 
@@ -16,7 +17,8 @@ pub const columns = [
   data_table.column("oldest_uncleared", "Oldest not cleared"),
 ]
 
-pub view Balances(table: data_table.table<Account>, listed: List<Account>) {
+// `on.open` asks for a shop's statement.
+pub view Balances(table: data_table.table<Account>, listed: List<Account>, on.open: ShopId) {
   live total = total_of(listed)
 
   <section class="card stack">
@@ -28,7 +30,7 @@ pub view Balances(table: data_table.table<Account>, listed: List<Account>) {
       <div><dt>"Carried forward"</dt><dd>{words.balance(@total.carried)}</dd></div>
     </dl>
     <data_table.Table table={table} label="Accounts" empty="There are no shops yet.">
-      view cell(account, field) { <AccountCell account={account} field={field}/> }
+      view cell(account, field) { <AccountCell account={account} field={field} on.open={on.open(account.id)}/> }
     </data_table.Table>
     <small class="muted">
       "Copies still out have a price, but aren't charged for until their returns are typed in. "
@@ -37,10 +39,10 @@ pub view Balances(table: data_table.table<Account>, listed: List<Account>) {
   </section>
 }
 
-view AccountCell(account: Account, field: Str) {
+view AccountCell(account: Account, field: Str, on.open) {
   match field {
     "shop.name" => <span>
-      {account.shop.name} " " <span class="muted">{account.shop.village}</span>
+      <button class="link" data-tip="See its statement" on.click={on.open()}>{account.shop.name}</button> " " <span class="muted">{account.shop.village}</span>
       if not account.shop.is_open { " " <span class="badge">"Stopped"</span> }
     </span>
     "shop.volunteer" => "{account.shop.volunteer}"

@@ -5,9 +5,9 @@ import ./money { Amount, Pounds }
 
 pub type PaymentId = Int
 
-pub table Kind | title: Str {
-  paid         | "Payment"
-  written_off  | "Write-off"
+pub table Kind | title: Str | welsh: Str {
+  paid         | "Payment" | "Taliad"
+  written_off  | "Write-off" | "Dileu dyled"
 }
 
 pub data Payment { kind: Kind, shop: ShopId, date: Date, amount: Amount, note: Text = "" }
