@@ -50,7 +50,6 @@ pub view LabelsScreen(
     }
   </header>
   if @issue is some(shown) {
-    rounds = rounds_of(book.ledger, shown)
     <Mismatch issue={shown}/>
     <tabs.Tabs
       id="printouts"
@@ -64,8 +63,8 @@ pub view LabelsScreen(
     </tabs.Tabs>
     <tabs.Panel id="printouts">
       match @show {
-        :labels => <Labels edition={shown.edition} rounds={rounds}/>
-        :rounds => <RoundSheets edition={shown.edition} rounds={rounds}/>
+        :labels => <Labels edition={shown.edition} rounds={rounds_of(book.ledger, shown)}/>
+        :rounds => <RoundSheets issue={shown}/>
       }
     </tabs.Panel>
   } else {

@@ -1,5 +1,5 @@
-import test_tabs { css }
-import ../fixture { edition, issue, month, open_paper, small_paper }
+import test_tabs { BrowserTab, css }
+import ../fixture { edition, issue, month, open_paper, paid, priced_paper, small_paper }
 import ../rules/ledger { Shop }
 
 with test_tabs
@@ -10,9 +10,9 @@ test "each volunteer's sheet has what to leave, and the returns that are still t
   tab.click("Round sheets")
   expect tab.texts(css("article h2")) == ["Mair", "Huw"]
   expect tab.texts(css("article tbody td")) == [
-    "Y Becws, Trefelin", "10", "",
-    "Y Neuadd, Bwlch Du", "8", "",
-    "Siop y Cei, Abergwylan", "17", "Ionawr 2027",
+    "Y Becws, Trefelin", "10", "", "£0.00", "£",
+    "Y Neuadd, Bwlch Du", "8", "", "£0.00", "£",
+    "Siop y Cei, Abergwylan", "17", "Ionawr 2027", "£0.00", "£",
   ]
   expect tab.texts(css("article tfoot .leave")) == ["18", "17"]
 }
@@ -25,7 +25,7 @@ test "a shop with no bundle is still visited for its returns, for three months" 
   expect tab.texts(css("article tbody td"))
     == ["Y Becws, Trefelin", "9", "", "Siop y Cei, Abergwylan", "0", "Ionawr 2027"]
   tab.type("Issue", "May 2027")
-  expect tab.texts(css("article tbody td")) == ["Y Becws, Trefelin", "7", ""]
+  expect tab.texts(css("article tbody td")) == ["Y Becws, Trefelin", "7", "", "£0.00", "£"]
 }
 
 test "a shop that has stopped is still visited for its last returns" {
@@ -39,7 +39,8 @@ test "a shop that has stopped is still visited for its last returns" {
   tab.click("Record and make labels")
   tab.click("Round sheets")
   expect tab.texts(css("article h2")) == ["Mair", "Huw"]
-  expect tab.texts(css("article tbody td"))[6..] == ["Siop y Cei, Abergwylan", "0", "Ionawr 2027"]
+  expect tab.texts(css("article tbody td"))[10..]
+    == ["Siop y Cei, Abergwylan", "0", "Ionawr 2027", "£0.00", "£"]
 }
 
 test "each month that's still to collect has a box of its own" {
@@ -50,4 +51,58 @@ test "each month that's still to collect has a box of its own" {
 
   tab = open_paper("/labels?show=rounds", paper)
   expect tab.texts(css("article .box")) == ["Ionawr 2027", "Chwefror 2027"]
+}
+
+// Y Becws stops, Y Neuadd pays £10, and February is recorded.
+fn record_february(is_bakery_paid_up: Bool = false) -> BrowserTab {
+  var paper = priced_paper()
+  bakery = copy paper.ledger.shops[1]
+  paper.ledger.change_shop(1, bakery, Shop { ..bakery, is_open: false })
+  if is_bakery_paid_up { paper.ledger.add_payment(paid(1, each(30.90, 31.00))) }
+  paper.ledger.add_payment(paid(3, 10))
+  tab = open_paper("/plan", paper)
+  tab.click("Record and make labels")
+  tab
+}
+
+test "the latest sheets have each debt or credit, and a stopped shop that owes" {
+  tab = record_february()
+  tab.click("Round sheets")
+  expect tab.texts(css("article h2")) == ["Mair", "Huw"]
+  expect tab.texts(css("article tbody td")) == [
+    "Y Becws, Trefelin", "0", "", "£30.90", "£",
+    "Y Neuadd, Bwlch Du", "8", "", "£3.10 in credit", "£",
+    "Siop y Cei, Abergwylan", "27", "Ionawr 2027 at £0.85", "£47.20", "£",
+  ]
+  expect tab.texts(css("tfoot .owed")) == ["£30.90", "£47.20"]
+  tab.click("Accounts")
+  tab.click("Statements")
+  expect tab.texts(css("article h3")) == ["Y Becws, Trefelin", "Siop y Cei, Abergwylan"]
+}
+
+test "a debt changes no label, nor their order" {
+  tab = record_february(is_bakery_paid_up: each(false, true))
+  expect tab.texts(css(".page .title")) == ["Siop y Cei", "Y Neuadd", "Tanysgrifiadau", "Wrth gefn"]
+  expect tab.texts(css(".page .copies")) == ["27", "8", "20", "5"]
+  expect tab.texts(css(".page .place"))[..2] == ["Huw 1/1", "Mair 1/1"]
+}
+
+test "a shop with no bundle that doesn't owe isn't visited" {
+  tab = record_february(is_bakery_paid_up: true)
+  tab.click("Round sheets")
+  expect tab.texts(css("article tbody td:first-child"))
+    == ["Siop y Cei, Abergwylan", "Y Neuadd, Bwlch Du"]
+}
+
+test "an earlier issue's sheets show no money, and no shop that only owes" {
+  var paper = priced_paper()
+  for name in [2, 3] {
+    paper.ledger.add_issue(issue(edition(2027, name), [(9, none)]))
+  }
+
+  tab = open_paper("/labels?show=rounds&month=2027-02", paper)
+  expect tab.texts(css("article tbody td"))
+    == ["Y Becws, Trefelin", "9", "", "Siop y Cei, Abergwylan", "0", "Ionawr 2027"]
+  tab.type("Issue", "January 2027")
+  expect not tab.has_text(css("main"), "£")
 }
