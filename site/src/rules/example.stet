@@ -5,7 +5,10 @@ import time { Month, YearMonth }
 import ./entry { Copies, Entry }
 import ./issue { Edition, Issue }
 import ./ledger { Ledger, Shop }
+import ./money { Amount, Pounds }
+import ./outlook { Prices }
 import ./paper { Paper, month_after }
+import ./payment { Payment }
 
 const issue_count = 18
 const summer: List<Month> = [7, 8]
@@ -66,17 +69,42 @@ pub fn example_paper(latest: YearMonth) -> Paper {
   ids = models.map(it => ledger.add_shop(it.shop)) catch _ { panic("the ledger is new") }
   first = latest.plus_months(1 - issue_count) else latest
   for month in first.through(latest) {
-    var issue = Issue { edition: edition_in(month) }
+    var issue = Issue { edition: Edition { ..edition_in(month), price: Prices {}.takings } }
     for i, it in models {
       is_still_out = month == latest and it.shop.volunteer is "Mair" | "Huw"
       issue.entries[ids[i]] = it.entry(issue.edition, is_still_out, edit rng)
     }
 
     ledger.add_issue(issue) catch _ { panic("the example has each month once") }
+    if month.months_until(latest) % 3 == 1 {
+      settle_up(edit ledger, month) catch _ { panic("no more is written off than is owed") }
+    }
   }
 
   draft = edition_in(month_after(latest))
   Paper { name: "Cloch y Glannau", ledger, draft, run: 800, summer, is_example: true }
+}
+
+// The shops settle up every third month. One pays in round sums, one is always behind, and one is
+// let off its odd pence.
+fn settle_up(edit ledger: Ledger, month: YearMonth) {
+  for shop in ledger.shops.keys() {
+    owed = ledger.balance(shop).units
+    name = copy ledger.shops[shop].name
+    pence = match name {
+      "Y Neuadd" => owed.ceil_div(2_000) * 2_000
+      "Garej y Groes" => owed / 2
+      "Tafarn y Llew" => owed / 100 * 100
+      else => owed
+    }
+
+    amount = Amount.of(Pounds.units(pence)) else continue
+    payment = Payment { kind: :paid, shop, date: month.last_day(), amount }
+    ledger.add_payment(payment)
+    if name == "Tafarn y Llew" and Amount.of(Pounds.units(owed - pence)) is some(odd) {
+      ledger.add_payment(Payment { ..payment, kind: :written_off, amount: odd, note: "Odd pence" })
+    }
+  }
 }
 
 fn edition_in(month: YearMonth) -> Edition {

@@ -36,3 +36,13 @@ test "shops that have always had too few are estimated above their usual bundles
 
   expect estimated > left and estimated.is_near(wanted, 0.1 * wanted)
 }
+
+test "the example has prices, debts, payments and write-offs, and none is dated after today" {
+  latest = YearMonth { year: 2026, month: Month(each(1..=12)) }
+  paper = example_paper(latest)
+  expect paper.ledger.issues.all((_, issue) => issue.edition.price == paper.prices.takings)
+  expect paper.ledger.payments.all((_, payment) => payment.month() < latest)
+  expect paper.ledger.payments.any((_, payment) => payment.kind == :written_off)
+  expect paper.ledger.shops.keys().all(id => not paper.ledger.payments_of(id).is_empty())
+  expect paper.ledger.shops.keys().count(id => paper.ledger.balance(id) > 0) >= 15
+}
