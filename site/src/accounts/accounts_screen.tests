@@ -1,4 +1,4 @@
-import test_tabs { css }
+import test_tabs { css, open_tab }
 import ../fixture { cell, enter, month, open_paper, paid, paid_paper, priced_paper, row, set_price }
 import ../rules/ledger { Shop }
 import ../rules/paper { Paper }
@@ -112,4 +112,12 @@ test "every shop is listed, however many there are" {
   var paper = priced_paper()
   for number in 4..=130 { paper.ledger.add_shop(Shop { name: "Siop {number}" }) }
   expect owed(open_paper("/accounts", paper)).size == 130
+}
+
+test "a printout of the table has all its columns" {
+  tab = open_tab("/accounts")
+  tab.resize(718, 1000)
+  tab.set_printing(true)
+  last = tab.bounding_box(css("thead th:last-child"))
+  expect last.x + last.width <= 718.0 and tab.is_visible("From")
 }

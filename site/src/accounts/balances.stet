@@ -21,7 +21,7 @@ pub const columns = [
 pub view Balances(table: data_table.table<Account>, listed: List<Account>, on.open: ShopId) {
   live total = total_of(listed)
 
-  <section class="card stack">
+  <div class="card stack">
     <dl class="stats" aria-label="Totals">
       <div><dt>"Brought forward"</dt><dd>{words.balance(@total.brought)}</dd></div>
       <div><dt>"Charged"</dt><dd>{words.money(@total.charged)}</dd></div>
@@ -36,7 +36,7 @@ pub view Balances(table: data_table.table<Account>, listed: List<Account>, on.op
       "Copies still out have a price, but aren't charged for until their returns are typed in. "
       "They and the oldest issue that isn't cleared are as things stand now, whatever the months."
     </small>
-  </section>
+  </div>
 }
 
 view AccountCell(account: Account, field: Str, on.open) {

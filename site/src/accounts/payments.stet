@@ -62,7 +62,7 @@ pub view Payments(listed: List<Account>, period: Period) {
     @opened = none
   }
 
-  <section class="card stack">
+  <div class="card stack">
     <div class="row screen-only"><data_table.Search table={@table}/></div>
     <data_table.Table
       table={@table}
@@ -85,7 +85,7 @@ pub view Payments(listed: List<Account>, period: Period) {
       }
     </data_table.Table>
     <data_table.Footer table={@table}/>
-  </section>
+  </div>
   if @opened is some(id) and book.ledger.payments.has(id) {
     <PaymentDialog key={id} id={id} on.close={@opened = none}/>
   }
