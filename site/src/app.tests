@@ -1,5 +1,5 @@
 import test_tabs { css, open_blank_tab, open_tab }
-import ./fixture { open_paper, row }
+import ./fixture { open_paper, paid_paper, row }
 
 with test_tabs
 
@@ -27,7 +27,18 @@ test "several changes are undone and redone in order" {
 
 test "on a phone, every screen fits" {
   tab = open_tab(
-    each("/", "/plan", "/labels", "/labels?show=rounds", "/accounts", "/accounts?show=payments", "/accounts?show=statements", "/shops", "/shops/1", "/settings")
+    each(
+      "/",
+      "/plan",
+      "/labels",
+      "/labels?show=rounds",
+      "/accounts",
+      "/accounts?show=payments",
+      "/accounts?show=statements",
+      "/shops",
+      "/shops/1",
+      "/settings",
+    )
   )
   tab.resize(390, 800)
   expect not tab.overflows_horizontally(css("html"))
@@ -52,4 +63,10 @@ test "an unknown address leads back to the grid" {
 test "random use never breaks the page" {
   set_time_limit(120s)
   open_paper(each("/", "/plan", "/labels", "/shops/1", "/settings")).run_random_steps(40)
+}
+
+test "random use never breaks the accounts" {
+  set_time_limit(120s)
+  open_paper("/accounts?show={each("balances", "payments", "statements")}", paid_paper())
+    .run_random_steps(40)
 }

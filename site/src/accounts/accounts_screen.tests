@@ -1,5 +1,7 @@
 import test_tabs { css, open_tab }
 import ../fixture { cell, enter, month, open_paper, paid, paid_paper, priced_paper, row, set_price }
+import ../rules/entry { Entry }
+import ../rules/issue { Edition, Issue }
 import ../rules/ledger { Shop }
 import ../rules/paper { Paper }
 import ./helpers { choose_months, choose_volunteer, column, owed, totals }
@@ -120,4 +122,20 @@ test "a printout of the table has all its columns" {
   tab.set_printing(true)
   last = tab.bounding_box(css("thead th:last-child"))
   expect last.x + last.width <= 718.0 and tab.is_visible("From")
+}
+
+test "ten years of thirty shops come right to the penny" {
+  set_time_limit(120s)
+  var paper = Paper.blank("Y Llais", month(2027, 1))
+  ids = List.filled_by(30, i => paper.ledger.add_shop(Shop { name: "Siop {i + 1}" }))
+  entries = Map.of(ids, id => (id, Entry { delivered: 25, returned: 4 }))
+  for issued in month(2017, 1).through(month(2026, 12)) {
+    paper.ledger.add_issue(Issue { edition: Edition { month: issued, price: 0.85 }, entries })
+    for id in ids { paper.ledger.add_payment(paid(id, 17.84, "{issued}-15")) }
+  }
+
+  tab = open_paper("/accounts", paper)
+  expect totals(tab) == ["£0.00", "£64,260.00", "£64,224.00", "£0.00", "£36.00"]
+  expect owed(tab) == List.filled(30, "£1.20")
+    and column(tab, 9) == List.filled(30, "December 2026")
 }

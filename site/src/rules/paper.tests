@@ -1,5 +1,6 @@
 // Whole papers, with figures and dates that no example has.
-import ../fixture { small_paper }
+import ../fixture { paid, paid_paper }
+import ./account { account_of }
 import ./division { divide }
 import ./entry { Entry, max_copies }
 import ./forecast { Forecast }
@@ -7,7 +8,9 @@ import ./issue { Issue }
 import ./ledger { Shop }
 import ./outlook { outlook_for }
 import ./packing { labels_for }
+import ./period { all_months }
 import ./rounds { rounds_of }
+import ./statement { lines_of }
 
 type Shops = List<Shop> where 1 <= it.size <= 3
 type Issues = List<(Edition, List<Entry?>)> where it.size <= 6
@@ -97,12 +100,21 @@ fn with_each_number(text: Str, number: Int) -> List<Text> {
 
 test "a paper that can be read can be worked on, whichever of its numbers is wild" {
   number = each(Int.max_value(), Int.max_value() - 1, Int.min_value(), -1, 0, 9_999)
-  for text in with_each_number(json.encode(small_paper()), number) {
+  for text in with_each_number(json.encode(paid_paper()), number) {
     var paper = json.try_decode<Paper>(text) else continue
     for name in ["Y Post", "Y Garej"] {
       _ = paper.ledger.add_shop(Shop { name }) catch :out_of_ids {
         expect not paper.ledger.has_sound_ids()
       }
+    }
+
+    for id in paper.ledger.shops.keys() {
+      _ = paper.ledger.add_payment(paid(id, 9_999.99)) catch :out_of_ids {
+        expect not paper.ledger.has_sound_ids()
+      }
+
+      carried = account_of(paper.ledger, id, all_months).sums.carried
+      expect (lines_of(paper.ledger, id, all_months).last()?.balance else 0) == carried
     }
 
     edition = paper.next_edition()
