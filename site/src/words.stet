@@ -64,4 +64,6 @@ pub fn signed_money(amount: Pounds) -> Text {
   }
 }
 
-pub fn balance(owed: Pounds) -> Text { if owed < 0 { "{money(owed)} in credit" } else { money(owed) } }
+pub fn balance(owed: Pounds) -> Text {
+  if owed < 0 { "{money(owed)} in credit" } else { money(owed) }
+}

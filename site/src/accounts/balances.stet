@@ -30,7 +30,9 @@ pub view Balances(table: data_table.table<Account>, listed: List<Account>, on.op
       <div><dt>"Carried forward"</dt><dd>{words.balance(@total.carried)}</dd></div>
     </dl>
     <data_table.Table table={table} label="Accounts" empty="There are no shops yet.">
-      view cell(account, field) { <AccountCell account={account} field={field} on.open={on.open(account.id)}/> }
+      view cell(account, field) {
+        <AccountCell account={account} field={field} on.open={on.open(account.id)}/>
+      }
     </data_table.Table>
     <small class="muted">
       "Copies still out have a price, but aren't charged for until their returns are typed in. "
@@ -42,7 +44,10 @@ pub view Balances(table: data_table.table<Account>, listed: List<Account>, on.op
 view AccountCell(account: Account, field: Str, on.open) {
   match field {
     "shop.name" => <span>
-      <button class="link" data-tip="See its statement" on.click={on.open()}>{account.shop.name}</button> " " <span class="muted">{account.shop.village}</span>
+      <button class="link" data-tip="See its statement" on.click={on.open()}>
+        {account.shop.name}
+      </button> " "
+      <span class="muted">{account.shop.village}</span>
       if not account.shop.is_open { " " <span class="badge">"Stopped"</span> }
     </span>
     "shop.volunteer" => "{account.shop.volunteer}"
@@ -51,7 +56,9 @@ view AccountCell(account: Account, field: Str, on.open) {
     "sums.paid" => <Sum pounds={account.sums.paid}/>
     "sums.written_off" => <Sum pounds={account.sums.written_off}/>
     "sums.carried" => <strong><Sum pounds={account.sums.carried}/></strong>
-    "still_out" => <span class.muted={account.still_out == 0}>{account.still_out.with_commas()}</span>
+    "still_out" => <span class.muted={account.still_out == 0}>
+      {account.still_out.with_commas()}
+    </span>
     else => if account.oldest_uncleared is some(month) {
       {words.long_month(month)}
     } else {

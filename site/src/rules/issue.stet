@@ -87,6 +87,9 @@ pub fn Issue.charge(self, id: ShopId) -> Pounds {
     result == 0
   }
 
+  claim result >= 0
+  claim never panics
+
   price = @edition.price else return 0
   price * (@entries.get(id)?.sale()?.sold else 0)
 }

@@ -5,8 +5,8 @@ import ./money { Amount, Pounds }
 
 pub type PaymentId = Int
 
-pub table Kind | title: Str | welsh: Str {
-  paid         | "Payment" | "Taliad"
+pub table Kind | title: Str  | welsh: Str {
+  paid         | "Payment"   | "Taliad"
   written_off  | "Write-off" | "Dileu dyled"
 }
 

@@ -1,6 +1,6 @@
 // The lines of a shop's statement.
 import time { YearMonth }
-import ./account { sums_of }
+import ./account { amounts, charges, sums_of }
 import ./entry { Copies }
 import ./issue { ShopId }
 import ./ledger { Ledger }
@@ -42,7 +42,11 @@ pub fn lines_of(ledger: Ledger, id: ShopId, period: Period) -> List<Line> {
   claim result.map(line => line.item) == items_of(ledger, id, period)
 
   var balance = sums_of(ledger, id, period).brought, lines = List<Line>()
-  for item in items_of(ledger, id, period) {
+  items = items_of(ledger, id, period)
+  for at, item in items {
+    invariant balance == sums.brought + items[..at].sum(it => it.change())
+    invariant balance == (lines.last()?.balance else sums.brought)
+
     balance += item.change()
     lines.push(Line { item, balance })
   }
@@ -50,14 +54,43 @@ pub fn lines_of(ledger: Ledger, id: ShopId, period: Period) -> List<Line> {
   lines
 }
 
+spec fn is_as_counted(ledger: Ledger, id: ShopId, charge: Charge) -> Bool {
+  ledger.entry(id, charge.month) is some(entry)
+    and entry.delivered == charge.left
+    and entry.returned == charge.back
+    and ledger.issues[charge.month].edition.price == charge.price
+}
+
 // The sort is stable, so payments of one date stay in the order they were added.
 fn items_of(ledger: Ledger, id: ShopId, period: Period) -> List<Item> {
   claim every i in 1..result.size { result[i - 1].place() <= result[i].place() }
+  spec sums = sums_of(ledger, id, period)
+  claim result.sum(item => item.change()) == sums.carried - sums.brought
+
+  // A charge has the grid's counts and its issue's price, and no other shop's payment is shown.
+  claim every item in result {
+    match item {
+      :charge(charge) => period.has(charge.month) and is_as_counted(ledger, id, charge)
+      :payment(payment) => period.has(payment.month()) and payment.shop == id
+    }
+  }
+
+  // No payment is left out, and there are no more lines for them than there are payments.
+  spec due = ledger.payments_of(id).filter(payment => period.has(payment.month()))
+  claim every payment in due { result.has(:payment(payment)) }
+  claim result.count(item => item is :payment(_)) == due.size
 
   months = ledger.months().filter(month => period.has(month))
   payments = ledger.payments_of(id).filter(payment => period.has(payment.month()))
-  items = months.filter_map(month => charge_in(ledger, id, month))
-    + payments.map(payment => Item.payment(payment))
+  charged = months.filter_map(month => charge_in(ledger, id, month))
+  credited = payments.map(payment => Item.payment(payment))
+  proof charges_add_up(ledger, id, months)
+  proof payments_add_up(payments)
+  prove every i, payment in payments { credited[i] == :payment(payment) }
+  prove every payment in payments { credited.has(:payment(payment)) }
+  prove charged.count(item => item is :payment(_)) == 0
+  prove credited.count(item => item is :payment(_)) == payments.size
+  items = charged + credited
   items.sorted_by(item => item.place())
 }
 
@@ -73,4 +106,19 @@ fn charge_in(ledger: Ledger, id: ShopId, month: YearMonth) -> Item? {
     back: try entry.returned,
     price: try issue.edition.price,
   })
+}
+
+proof fn charges_add_up(ledger: Ledger, id: ShopId, months: [YearMonth]) {
+  require every month in months { ledger.issues.has(month) }
+  claim months.filter_map(month => charge_in(ledger, id, month)).sum(item => item.change())
+    == charges(ledger, id, months)
+
+  if months.size > 0 { charges_add_up(ledger, id, months[..months.size - 1]) }
+}
+
+proof fn payments_add_up(payments: [Payment]) {
+  claim payments.map(payment => Item.payment(payment)).sum(item => item.change())
+    == -amounts(payments)
+
+  if payments.size > 0 { payments_add_up(payments[..payments.size - 1]) }
 }
