@@ -56,6 +56,7 @@ pub view PaymentDialog(id: PaymentId?, on.close) {
       note: unicode.trim(@note),
     }
 
+    (@problem, @last_added) = (none, none)
     is_saved = save(id, @opened_with, payment) catch refusal {
       return refuse("payment-amount", explain(refusal))
     }
@@ -63,7 +64,7 @@ pub view PaymentDialog(id: PaymentId?, on.close) {
     if not is_saved { return }
     if id is not none { return on.close() }
     (@choice, @amount, @note) = (Choice {}, "", "")
-    (@problem, @is_touched, @last_added) = (none, false, describe(payment))
+    (@is_touched, @last_added) = (false, describe(payment))
     Window.focus("payment-shop")
   }
 

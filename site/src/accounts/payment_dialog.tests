@@ -1,5 +1,6 @@
+import json
 import test_tabs { BrowserTab, css, open_tab, role, wait }
-import ../fixture { enter, open_paper, priced_paper, row }
+import ../fixture { enter, open_paper, paid_paper, priced_paper, row }
 import ./helpers { add_payments, amount_field, owed, pay, totals, type_payment }
 
 with test_tabs
@@ -112,4 +113,18 @@ test "two tabs that both have the form open each add their own payment" {
 
   for tab in [second, first] { tab.click("Add payment") }
   expect owed(first)[0] == "£20.90" and owed(second)[0] == "£20.90"
+}
+
+test "a payment that an out-of-date tab couldn't add is kept in the form, and isn't said to be added" {
+  tab = open_paper("/accounts", priced_paper())
+  tab.click(add_payments)
+  type_payment(tab, "Y Becws", "5")
+  tab.press("enter")
+  expect tab.has_text(css(".outcome"), "Added")
+  tab.store(:unsent, "paper", json.encode(paid_paper()), is_heard: false)
+  type_payment(tab, "Y Becws", "5")
+  tab.press("enter")
+  expect not tab.has_text(css(".outcome"), "Added") and owed(tab)[0] == "£20.90"
+  tab.press("enter")
+  expect owed(tab)[0] == "£15.90"
 }
