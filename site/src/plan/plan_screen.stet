@@ -11,10 +11,41 @@ import ./advice { Advice }
 import ./bundles { Bundles }
 import ./plan
 import ./run_bar { RunBar }
-import ./run_form { Field, Figures, RunForm, field_to_correct, saved_figures }
+import ./run_form { RunForm, field_to_correct, saved_figures }
 
 pub view PlanScreen() at "/plan" in Frame {
   var typed = Draft.of(saved_figures())
+  var attempts = 0
+
+  // It reads the plan afresh, since a field that was being typed in has only just been saved.
+  fn record() {
+    @attempts += 1
+    if field_to_correct(@typed) is not none { return }
+
+    // If that save found the tab out of date, the plan has changed since the button went down.
+    if plan.take_lost_change() {
+      toasts.show("Nothing was recorded. Check the plan, and try again.", kind: :error)
+      return
+    }
+
+    :divided(issue) = copy plan.outcome else return
+    if not book.change(paper => paper.ledger.add_issue(copy issue)) { return }
+    toasts.show(
+      "{words.long_month(issue.month())} is in the grid, ready for its returns.",
+      kind: :success,
+    )
+    router.push("/labels")
+  }
+
+  // A toast with a button goes when its task stops, so only one of these ever shows.
+  task ask_to_correct {
+    run while @attempts > 0
+    restart on @attempts
+
+    field = field_to_correct(@typed) else return
+    notice = "Nothing was recorded. Correct “{field.label}” first."
+    if await toasts.show_with_button(notice, "Go to it", kind: :error) { Window.focus(field.id) }
+  }
 
   <title>"Next issue · {book.paper.name}"</title>
   <header>
@@ -24,7 +55,7 @@ pub view PlanScreen() at "/plan" in Frame {
       <Caveat/>
     </hgroup>
     if plan.outcome is :divided(_) {
-      <button class="primary" on.pointerdown={plan.take_lost_change()} on.click={record(@typed)}>
+      <button class="primary" on.pointerdown={plan.take_lost_change()} on.click={record()}>
         <Icon name={icons.tags}/>"Record and make labels"
       </button>
     }
@@ -41,37 +72,6 @@ pub view PlanScreen() at "/plan" in Frame {
     if plan.outlook is some(outlook) { <Advice outlook={outlook} run={plan.run}/> }
   </div>
   if plan.outcome is :divided(issue) { <Bundles issue={issue}/> }
-}
-
-// It reads the plan afresh, since a field that was being typed in has only just been saved.
-fn record(typed: Draft<Figures>) {
-  ask_to_correct.stop()
-  if field_to_correct(typed) is some(field) {
-    ask_to_correct(field)
-    return
-  }
-
-  // If that save found the tab out of date, the plan has changed since the button went down.
-  if plan.take_lost_change() {
-    toasts.show("Nothing was recorded. Check the plan, and try again.", kind: :error)
-    return
-  }
-
-  :divided(issue) = copy plan.outcome else return
-  if not book.change(paper => paper.ledger.add_issue(copy issue)) { return }
-  toasts.show(
-    "{words.long_month(issue.month())} is in the grid, ready for its returns.",
-    kind: :success,
-  )
-  router.push("/labels")
-}
-
-// A toast with a button goes when its action is stopped, so only one of these ever shows.
-action ask_to_correct(field: Field) {
-  restart if running
-
-  notice = "Nothing was recorded. Correct “{field.label}” first."
-  if await toasts.show_with_button(notice, "Go to it", kind: :error) { Window.focus(field.id) }
 }
 
 // Says what the estimates haven't been able to use.

@@ -51,6 +51,14 @@ test "choosing Record again shows one notice, even if the last was dismissed" {
   expect tab.is_focused("Print run") and tab.count(css(".toast")) == 0
 }
 
+test "the notice goes with the screen that has its field" {
+  tab = open_paper("/plan")
+  tab.type("Print run", "7o")
+  tab.click(record)
+  tab.click("Grid")
+  expect tab.count(css(".toast")) == 0
+}
+
 test "the notice goes once the issue has been recorded" {
   tab = open_paper("/plan")
   tab.type("Print run", "7o")
