@@ -104,7 +104,7 @@ pub fn enter(tab: BrowserTab, line: Int, column: Int, text: Str) {
 // Prices an issue from the grid, by its form.
 pub fn set_price(tab: BrowserTab, issue: Str, price: Str) {
   tab.click(issue)
-  tab.type("Price per copy, in pounds", price)
+  tab.type("Price per copy (£)", price)
   tab.click("Save")
 }
 

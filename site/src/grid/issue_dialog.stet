@@ -103,7 +103,7 @@ pub view IssueDialog(existing: Issue?, on.save: YearMonth, on.close) {
           <input inputmode="numeric" placeholder="Sum of the parts" value={edit @kept_run}/>
         </label>
         <label>
-          "Price per copy, in pounds"
+          "Price per copy (£)"
           <input inputmode="decimal" placeholder="No price" value={edit @price}/>
         </label>
         <label class="tick">

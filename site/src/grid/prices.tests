@@ -3,7 +3,7 @@ import ../fixture { open_paper, set_price }
 
 with test_tabs
 
-const field = "Price per copy, in pounds"
+const field = "Price per copy (£)"
 
 fn price_of(tab: BrowserTab, issue: Str) -> Text {
   tab.click("Grid")
