@@ -1,6 +1,6 @@
 # Community Paper Delivery Grid
 
-A page for the treasurer of a *papur bro*, a Welsh-language community monthly. It keeps the copies that were left at each shop and those that came back, estimates the demand that sellouts hid, and divides the next print run. It has no server, and keeps its records in the browser.
+A page for the treasurer of a *papur bro*, a Welsh-language community monthly. It keeps the copies that were left at each shop and those that came back, estimates the demand that sellouts hid, divides the next print run, and keeps each shop's account. It has no server, and keeps its records in the browser.
 
 It's written in Stet, whose pages are experimental. It has only been tried in Chromium.
 
@@ -11,6 +11,7 @@ A first visit shows an invented paper with thirty shops. Try that, and then choo
 1. **Grid.** Type each shop's copies left and back, as in a spreadsheet, or paste them from one. Type 0 for a sellout, and leave the cell blank if nobody has collected.
 2. **Next issue.** Give the print run, the subscriptions and the reserved copies. The page shows each bundle, and says whether a longer run would pay.
 3. **Record and make labels** puts those bundles in the grid. Print their labels, on A4 sheets of 14, and a sheet for each volunteer's round.
+4. **Accounts** shows who owes what, for any range of months and any volunteers. Type the money that comes back there: part of a shop's name, Enter, the amount, Enter, and on to the next. Its tabs correct or remove a payment, and print statements.
 
 **Shops** has each shop's promise and history. **Settings** has the prices, the summer months, backups and how the estimate works. The last 100 changes can be undone, until the page is reloaded or another tab saves.
 
@@ -73,30 +74,42 @@ These are proved of the functions that work them out, for every call that return
 - **The labels add up to the issue's bundles, subscriptions and reserved copies.** Each bundle of a recorded issue has a label with its shop and its count, even a bundle of one copy.
 - **Nobody is missed on the rounds.** A shop that has a bundle, or uncollected returns from the three months before, is on its volunteer's round once, with that bundle and those months. That's so even if it has since stopped.
 
+**Keeping the accounts**
+
+- **No shop is charged for a copy that came back or is still out.** An issue charges its price for each of the others, and nothing if it has no price. The copies still out are those of the shop's priced, uncollected bundles.
+- **Each account adds up.** For any shop and range, brought forward plus charges, less payments and write-offs, is carried forward, and so it is for the totals. Each of those sums has just the issues, payments and write-offs of its own months, and the next range starts from what's carried forward.
+- **A statement runs from that brought forward to that carried forward,** a line at a time and by date, with a month's charge first. Each charge has the grid's counts and its issue's price, and each of the shop's payments and write-offs in the range is on it. That ties keep their order is only tested.
+- **A round with money has each shop's balance,** which is what all the months carry forward. Every shop that owes is on its volunteer's round, and the total is of the debts alone. That only the latest issue's sheets have money, and no labels do, is only tested.
+- **The oldest issue that isn't cleared** is the first whose charge takes the shop past all that it has paid or had written off. There's none just when it owes nothing.
+- **A payment changes only when it's corrected or removed.** Nothing else that's done to the shops, the issues or another payment touches it, and a new one comes off its own shop's debt once. Undo and restoring a backup replace the whole paper, and are only tested, as are reading an amount that's typed and adding one payment for a double click.
+- **No write-off that's added or corrected puts a shop in credit,** or further into it. One that's within the shop's debt isn't refused for its amount.
+- **A shop's removal is refused just if it has been charged anything, or has a payment or a write-off.**
+
 **Keeping the records**
 
 - **A change touches nothing else.** Adding, changing or removing a shop or an issue, or filling a square, leaves every other shop, issue and figure as it was. One that's refused changes nothing. Respelling a volunteer changes the spelling on all their shops, and nothing else. When the form does that is only tested.
-- **A kept run isn't changed by a figure in the grid, or by anything done to a shop or another issue.** The difference that's worked out is exactly the kept run less the parts, and is 0 if no run is kept. That the issue's form keeps the run when something else in it is changed, and that each screen shows the difference, are only tested.
+- **A kept run or a price isn't changed by a figure in the grid, or by anything done to a shop or another issue.** The difference that's worked out is exactly the kept run less the parts, and is 0 if no run is kept. That the issue's form keeps them when something else in it is changed, and that each screen shows the difference, are only tested.
 - **A pasted name is only let through for the shop that it names,** and the row that's refused is the first that differs. Splitting the paste into cells, finding the rows that it lies over, and which spellings count as a shop's name are only tested.
-- **A shop or an issue is only changed from what was seen,** so a form that was left open can't take back another tab's change. That each form passes what it opened with is only tested.
+- **A shop, an issue or a payment is only changed from what was seen,** so a form that was left open can't take back another tab's change. That each form passes what it opened with is only tested.
 - **A typed figure goes to its own square,** and never over one that another tab has changed meanwhile. Every issue is on a sheet of the grid, and no sheet has two months of one name. Turning keys and pastes into a changed row is only tested.
 - **Adding a shop to the records can't overflow,** whatever was saved. It's refused only once their next_id is past 2⁵³.
-- **The spreadsheet has each bundle once,** even if its shop has stopped, and an uncollected one has blanks for its returns and sales. Writing those lines to the file is only tested.
-- **No screen removes a shop or an issue until a question has been answered yes.** This one is proved of the whole page, on Stet's experimental model of pages. It leaves out Undo and Redo, which don't ask. What the question says, that the yes removes the one that it named, and that replacing the whole paper asks too, are only tested.
+- **The grid's spreadsheet has each bundle once,** even if its shop has stopped, and an uncollected one has blanks for its returns and sales. Writing those lines to the file is only tested.
+- **No screen removes a shop, an issue, a payment or a write-off until a question has been answered yes.** This one is proved of the whole page, on Stet's experimental model of pages. It leaves out Undo and Redo, which don't ask. What the question says, that the yes removes the one that it named, and that replacing the whole paper asks too, are only tested.
 
 ## What's checked as it runs
 
 **Returns can't exceed deliveries.** That's part of an entry's type, and is checked whenever an entry is made or read, so no entry can break it. Tests show that too many returns are refused when they're typed, pasted or in a backup.
 
-**A damaged backup is refused.** It's also checked for figures of a shop that it doesn't have, and for a next_id so large that no adding of shops could have reached it (past 2⁵³). Records like that last kind that are already in the browser still open, and refuse a new shop.
+**A damaged backup is refused.** It's also checked for figures or payments of a shop that it doesn't have, and for a next_id so large that no adding of shops and payments could have reached it (past 2⁵³). Records like that last kind that are already in the browser still open, and refuse a new shop or payment.
 
 **A tab only changes the paper that it's showing.** Each save, Undo and Redo first compares that with what's stored, and each yes with the paper that the question was about. If another tab has changed it, nothing is done, and the page says so. A browser has no lock on its storage, so two saves within a few milliseconds could still cross.
 
 ## What's only tested
 
 - **The estimates,** which are floating-point statistics. Tests compare the chances with their definition, find the example's true demand again, try ordinary and special issues in each season, and check that an uncollected bundle changes no estimate. Generated counts check that both seasons' steady sales are found again, however far apart they are, and that a sellout doesn't lower its season's estimate once a shop has any counts. The small test paper's figures were worked out by a separate program, which isn't kept here. Nothing has been tried on a real paper's sales.
+- **The accounts as a whole.** After generated runs of counts, prices, payments and corrections, every range's sums, the statements and the rounds are compared with a notebook that's kept in pence. The accounts' spreadsheet, the price that Record gives and the sum in the question about removing an issue are checked against the owner's own cases.
 - **That those calls do return.** Generated papers, with wild figures and dates, are forecast, divided, advised on and labelled, and read back from their backups. A saved paper is also worked on with each of its numbers made wild in turn.
-- **All else that the page draws and does,** including typing, pasting, the notice of a promise, what Record refuses, Undo, two tabs at once, full storage, phones and backups. The labels' size is tested in the browser's print layout, and not on a printer. No Welsh speaker has checked their words.
+- **All else that the page draws and does,** including typing, pasting, the notice of a promise, what Record refuses, Undo, two tabs at once, full storage, phones and backups. The labels' size is tested in the browser's print layout, and not on a printer. No Welsh speaker has checked their words, or those of the round sheets and statements.
 
 ## Choices where the brief is silent
 
@@ -106,18 +119,25 @@ These are proved of the functions that work them out, for every call that return
 - A run that's too short is offered the exact number that it needs, and not whole batches.
 - If two shops are equally likely to sell a copy, the smaller bundle gets it.
 - Leaving 0 copies is the same as leaving a square blank.
-- A form closes, with whatever was typed in it, if another tab removes its issue or shop.
+- A form closes, with whatever was typed in it, if another tab removes its issue, shop or payment.
 - There's one issue to a month, and a planned run, a kept run or a bundle is at most 9,999 copies.
 - Shops stay in the order they were added, in the grid and on each round.
 - A round sheet asks for uncollected returns from the three months before its issue.
-- The page is in English. Labels and round sheets are headed in Welsh first.
+- The page is in English. Labels, round sheets and statements are headed in Welsh first.
+- An issue that's added by hand has no price until its form gives it one. A price of £0 is still a price.
+- A shop whose priced copies have all come back or are still out hasn't been charged anything, so it can be removed. A bundle that all came back has a line of £0.00 on a statement.
+- An amount may have a £, and commas between its thousands. “12,50” is refused. A payment can have any date, even one in the future, and counts in the round sheets at once.
+- A write-off is measured against all that the shop owes, whatever its date. A later payment or correction can still leave that shop in credit, and the write-off can then be cut or redated, but not raised.
+- The form for payments keeps its date and its kind for the next one. A correction keeps its place among others of its date.
+- The Accounts screen's totals take credits off, unlike a round's. Its spreadsheet has the listed shops and their totals, with a credit as a negative number.
+- The range offers every month of each year that has an issue or a payment. Moving one end past the other takes the other along.
 
 ## The code
 
-site/src/rules has the rules, with no vars or views. best_sharing.stet, pooling.stet and sound_advice.stet there are only proofs. book.stet saves the paper, leaving.stet asks before unsaved work is left, mismatch.stet says when parts don't add up to a kept run, and grid/, plan/, labels/, shops/ and settings/ are the screens.
+site/src/rules has the rules, with no vars or views. best_sharing.stet, pooling.stet and sound_advice.stet there are only proofs. book.stet saves the paper, leaving.stet asks before unsaved work is left, mismatch.stet says when parts don't add up to a kept run, and grid/, plan/, labels/, accounts/, shops/ and settings/ are the screens.
 
 It uses Stet's look, data tables, spreadsheet cursor, undo, dialogs, tabs, toasts, tooltips, shortcuts, combobox, file button and icons. These parts were left:
 
 - The grid has its own markup on the cursor, in place of `grid.Grid` and `grid.Editor`. It needs a heading over each pair of columns, rows of totals, and a phone's number pad.
-- A round sheet is a plain table, since it's a paper form with nothing to sort or search.
+- A round sheet or a statement is a plain table, since it's a paper form with nothing to sort or search.
 - extra/sortable doesn't suit a table's rows, so shops can't be dragged into another order.

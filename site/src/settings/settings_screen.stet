@@ -49,7 +49,9 @@ view PriceFields(prices: Prices) {
       value={prices.takings}
       on.change={set_prices(Prices { ..prices, takings: value })}
     />
-    <small>"The cover price, less the shop's share. Each issue that you record keeps it as its price."</small>
+    <small>
+      "The cover price, less the shop's share. Each issue that you record keeps it as its price."
+    </small>
   </label>
   <label>
     "Cost of one more copy, in pounds"
