@@ -12,7 +12,7 @@ pub table Kind | title: Str  | welsh: Str {
 
 pub data Payment { kind: Kind, shop: ShopId, date: Date, amount: Amount, note: Text = "" }
 
-pub fn Payment.month(self) -> YearMonth { YearMonth { year: @date.year, month: @date.month } }
+pub fn Payment.month(self) -> YearMonth { @date.year_month() }
 
 // What it takes off this shop's debt.
 pub fn Payment.share_of(self, id: ShopId) -> Pounds {

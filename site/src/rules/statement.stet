@@ -54,6 +54,15 @@ pub fn lines_of(ledger: Ledger, id: ShopId, period: Period) -> List<Line> {
   lines
 }
 
+spec fn may_follow(earlier: Item, later: Item) -> Bool {
+  match (earlier, later) {
+    (:charge(a), :charge(b)) => a.month <= b.month
+    (:charge(a), :payment(b)) => a.month <= b.month()
+    (:payment(a), :charge(b)) => a.month() < b.month
+    (:payment(a), :payment(b)) => a.date <= b.date
+  }
+}
+
 spec fn is_as_counted(ledger: Ledger, id: ShopId, charge: Charge) -> Bool {
   ledger.entry(id, charge.month) is some(entry)
     and entry.delivered == charge.left
@@ -63,7 +72,7 @@ spec fn is_as_counted(ledger: Ledger, id: ShopId, charge: Charge) -> Bool {
 
 // The sort is stable, so payments of one date stay in the order they were added.
 fn items_of(ledger: Ledger, id: ShopId, period: Period) -> List<Item> {
-  claim every i in 1..result.size { result[i - 1].place() <= result[i].place() }
+  claim every i in 1..result.size { may_follow(result[i - 1], result[i]) }
   spec sums = sums_of(ledger, id, period)
   claim result.sum(item => item.change()) == sums.carried - sums.brought
 
@@ -91,6 +100,10 @@ fn items_of(ledger: Ledger, id: ShopId, period: Period) -> List<Item> {
   prove charged.count(item => item is :payment(_)) == 0
   prove credited.count(item => item is :payment(_)) == payments.size
   items = charged + credited
+
+  // The sum is simplest to follow before the sort.
+  prove items.sum(item => item.change()) == charges(ledger, id, months) - amounts(payments)
+  prove sums.carried - sums.brought == charges(ledger, id, months) - amounts(payments)
   items.sorted_by(item => item.place())
 }
 
