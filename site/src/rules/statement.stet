@@ -74,7 +74,7 @@ spec fn is_as_counted(ledger: Ledger, id: ShopId, charge: Charge) -> Bool {
 fn items_of(ledger: Ledger, id: ShopId, period: Period) -> List<Item> {
   claim every i in 1..result.size { may_follow(result[i - 1], result[i]) }
   spec sums = sums_of(ledger, id, period)
-  claim result.sum(item => item.change()) == sums.carried - sums.brought
+  claim result.sum(item => item.change()) == sums.charged - sums.paid - sums.written_off
 
   // A charge has the grid's counts and its issue's price, and no other shop's payment is shown.
   claim every item in result {
@@ -99,12 +99,14 @@ fn items_of(ledger: Ledger, id: ShopId, period: Period) -> List<Item> {
   prove every payment in payments { credited.has(:payment(payment)) }
   prove charged.count(item => item is :payment(_)) == 0
   prove credited.count(item => item is :payment(_)) == payments.size
-  items = charged + credited
 
-  // The sum is simplest to follow before the sort.
-  prove items.sum(item => item.change()) == charges(ledger, id, months) - amounts(payments)
-  prove sums.carried - sums.brought == charges(ledger, id, months) - amounts(payments)
-  items.sorted_by(item => item.place())
+  // Neither joining the lists nor sorting them changes their sum.
+  items = charged + credited
+  spec unsorted = items
+  prove unsorted.sum(item => item.change()) == charges(ledger, id, months) - amounts(payments)
+  sorted = items.sorted_by(item => item.place())
+  prove sorted.sum(item => item.change()) == unsorted.sum(item => item.change())
+  sorted
 }
 
 // There's none for a bundle that has no price or hasn't been collected.
