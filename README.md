@@ -9,7 +9,7 @@ It's written in Stet, whose pages are experimental. It has only been tried in Ch
 A first visit shows an invented paper with thirty shops. Try that, and then choose **Start your own**.
 
 1. **Grid.** Type each shop's copies left and back, as in a spreadsheet, or paste them from one. Type 0 for a sellout, and leave the cell blank if nobody has collected.
-2. **Next issue.** Give the print run, the subscriptions and the reserved copies. The page shows each bundle, and says whether a longer run would pay.
+2. **Next issue.** Give the print run, the subscriptions and the reserved copies. The page shows each bundle, and says whether a longer run would pay. To set a shop's bundle by hand, type it under **Your figure**.
 3. **Record and make labels** puts those bundles in the grid. Print their labels, on A4 sheets of 14, and a sheet for each volunteer's round.
 4. **Accounts** shows who owes what, for any range of months and any volunteers. Type the money that comes back there: part of a shop's name, Enter, the amount, Enter, and on to the next. Its tabs correct or remove a payment, and print statements.
 
@@ -29,9 +29,19 @@ Serve site/dist at the top of a site, with index.html for any address that isn't
 - A kept print run changes only when the treasurer changes it, and any copy by which the parts differ from it is shown.
 - A pasted row that names a shop never goes to a shop of another name.
 - What's recorded is what the screen showed.
+- A bundle that the plan shows as set by hand is the same on its label, on its round sheet and in the grid.
+- A figure that's set by hand changes no estimate, and doesn't carry over to the next issue. With none set, it makes no difference to any bundle or advice.
 - For every shop and range of months, brought forward plus charges, less payments and write-offs, is carried forward, to the penny, and the next range starts from it. The screen, statements, spreadsheet and round sheets agree.
 - No shop is charged for a copy that came back or is still out.
 - No payment is lost, counted twice or changed, unless the treasurer changes or removes it.
+
+## Bundles set by hand
+
+- **A shop that takes the paper gets the figure that's typed for it,** a whole number from 0 to 9,999, and its row is marked “By hand”. The rest of the run goes to the other shops, and the advice is about theirs alone. Clearing the figure hands the shop back to the page.
+- **A figure can't break a promise.** One that's below its shop's promised minimum can't be used, even if the promise was raised afterwards. For a promised shop that's shut, lower the promise, or record the issue and then correct that bundle.
+- **The run still has to add up.** Figures can't be used if they leave it too short, or if every shop has one and copies are left over. The page offers the run that would fit, and doesn't change it unasked.
+- **While a figure can't be used, the page says why, and nothing can be recorded.** Text that isn't such a number stays in its field, and isn't saved. Any other figure is saved, as one step of Undo.
+- **A figure lasts until its issue is in the grid,** whatever else changes in the plan. Recording clears them all, and so does giving the grid that month, or a later one, by an issue's form. A shop that's stopped or removed loses its figure.
 
 ## Accounts
 
@@ -40,7 +50,7 @@ Serve site/dist at the top of a site, with index.html for any address that isn't
 - **A payment or a write-off** has a shop, a date, an optional note, and whole pence from £0.01 to £9,999.99. Any other amount is refused. Overpaying leaves a credit, but a write-off that would put a shop in credit is refused. Both clear a shop's oldest charges first, whatever their dates.
 - **A range of months** has the charges of its issues, and the payments and write-offs that are dated in it. The copies still out, the oldest issue that isn't cleared and the count of issues with no price don't depend on it.
 - **A statement's lines go by date,** with a month's charge first. Ties keep the order they were added in.
-- **Only the latest issue's round sheets show money.** A shop that owes is on them, even with no bundle. A round's total debt has no credits taken off it.
+- **Only the latest issue's round sheets show money.** A month to collect that has a price shows how many copies were left, beside it. A shop that owes is on them, even with no bundle. A round's total debt has no credits taken off it.
 - **A shop that has been charged anything, or has a payment or a write-off, can't be removed.** Removing an issue takes its charges with it, and leaves payments and write-offs.
 
 ## Corrections
