@@ -10,6 +10,7 @@ td { vertical-align: middle }
 td.leave { font-size: 1.15rem; font-weight: 700 }
 .box { display: flex; justify-content: space-between; align-items: center; gap: 0.5rem; padding-block: 1px }
 .box::after { content: ""; flex: none; width: 3rem; height: 1.6rem; border: 1px solid black }
+.bill { white-space: nowrap }
 .with-money .leave { width: 11%; padding-right: 1rem }
 .with-money .collect { width: 31% }
 .with-money th { white-space: normal }

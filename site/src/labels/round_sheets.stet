@@ -58,10 +58,14 @@ view StopRow(stop: Stop, with_money: Bool) {
     <td>
       for month in stop.to_collect key month {
         <div class="box">
-          {words.welsh_month(month)}
-          if with_money and book.ledger.issues.get(month)?.edition.price is some(price) {
-            " at {words.money(price)}"
-          }
+          <span>
+            {words.welsh_month(month)}
+            if with_money
+                and book.ledger.issues.get(month) is some(due)
+                and due.edition.price is some(price) {
+              ": " <span class="bill">"{due.bundle(stop.id)} left, at {words.money(price)}"</span>
+            }
+          </span>
         </div>
       }
     </td>

@@ -53,6 +53,18 @@ test "each month that's still to collect has a box of its own" {
   expect tab.texts(css("article .box")) == ["Ionawr 2027", "Chwefror 2027"]
 }
 
+test "each price has the copies that were left at that shop in that month" {
+  var paper = priced_paper()
+  february = Edition { ..edition(2027, 2), price: 0.90 }
+  paper.ledger.add_issue(issue(february, [(9, none), (20, none)]))
+  paper.ledger.add_issue(issue(edition(2027, 3), [(7, none), (6, none)]))
+  expect open_paper("/labels?show=rounds", paper).texts(css("article .box")) == [
+    "Chwefror 2027: 9 left, at £0.90",
+    "Ionawr 2027: 25 left, at £0.85",
+    "Chwefror 2027: 20 left, at £0.90",
+  ]
+}
+
 // Y Becws stops, Y Neuadd pays £10, and February is recorded.
 fn record_february(is_bakery_paid_up: Bool = false) -> BrowserTab {
   var paper = priced_paper()
@@ -72,7 +84,7 @@ test "the latest sheets have each debt or credit, and a stopped shop that owes" 
   expect tab.texts(css("article tbody td")) == [
     "Y Becws, Trefelin", "0", "", "£30.90", "£",
     "Y Neuadd, Bwlch Du", "8", "", "£3.10 in credit", "£",
-    "Siop y Cei, Abergwylan", "27", "Ionawr 2027 at £0.85", "£47.20", "£",
+    "Siop y Cei, Abergwylan", "27", "Ionawr 2027: 25 left, at £0.85", "£47.20", "£",
   ]
   expect tab.texts(css("tfoot .owed")) == ["£30.90", "£47.20"]
   tab.click("Accounts")
