@@ -4,6 +4,7 @@ import ../rules/division { Problem, divide }
 import ../rules/entry { Copies }
 import ../rules/issue { Edition, Issue }
 import ../rules/outlook { outlook_for }
+import ../words
 
 pub type Outcome = divided(Issue) | refused(Problem)
 
@@ -14,15 +15,31 @@ pub live odds = book.forecast.odds(@edition)
 // The issue that's recorded keeps the takings of the day as its price.
 live priced = Edition { ..@edition, price: book.paper.prices.takings }
 
-pub live outcome = Outcome.divided(divide(book.ledger, @priced, @run, @odds)) catch problem {
+pub live outcome = Outcome.divided(divide(book.ledger, @priced, Map(), @run, @odds)) catch problem {
   Outcome.refused(problem)
 }
 
 // There's no outlook while the run can't be divided.
 pub live outlook = if @outcome is :divided(_) {
-  some(outlook_for(book.ledger, @edition, @odds, book.paper.prices))
+  some(outlook_for(book.ledger, @edition, Map(), @odds, book.paper.prices))
 } else {
   none
+}
+
+// Says why the run can't be divided.
+pub fn explain(problem: Problem) -> Text {
+  match problem {
+    :no_shops => "There are no shops to deliver to."
+    :below_promise(id) => {
+      shop = book.ledger.shops[id]
+      "{shop.title()} is promised at least {words.copies(shop.minimum)}, so its bundle can't be less. "
+        + "Change your figure, or the promise."
+    }
+    :too_short(needed) => "Subscriptions, reserved copies and promises need {words.copies(needed)}, "
+      + "which is {(needed - @run).with_commas()} more than this run."
+    :too_long(needed) => "Every bundle is set by hand, so no shop can take the "
+      + "{words.copies(@run - needed)} left over. Clear a figure, or shorten the run."
+  }
 }
 
 var has_lost_change = false

@@ -92,19 +92,17 @@ view Caveat() {
 
 view Refusal(problem: Problem) {
   <div class="alert danger" role="alert">
-    match problem {
-      :no_shops => <p>"There are no shops to deliver to. " <a href="/shops">"Add some"</a></p>
-      :too_short(needed) => {
-        <p>
-          "Subscriptions, reserved copies and promises need {words.copies(needed)}, "
-          "which is {(needed - plan.run).with_commas()} more than this run. "
-          if Copies.of(needed) is some(run) {
-            <button class="link" on.click={plan.set_run(run)}>"Make it {run.with_commas()}"</button>
-          } else {
-            "The longest run is {max_copies.with_commas()}."
-          }
-        </p>
+    <p>
+      "{plan.explain(problem)} "
+      match problem {
+        :no_shops => <a href="/shops">"Add some"</a>
+        :below_promise(id) => <a href="/shops/{id}">"See the shop"</a>
+        :too_short(needed) | :too_long(needed) => if Copies.of(needed) is some(run) {
+          <button class="link" on.click={plan.set_run(run)}>"Make it {run.with_commas()}"</button>
+        } else {
+          "The longest run is {max_copies.with_commas()}."
+        }
       }
-    }
+    </p>
   </div>
 }

@@ -17,7 +17,7 @@ fn parts_of(issue: Issue, spoken_for: Int) -> List<Part> {
 }
 
 pub view RunBar(issue: Issue) {
-  live parts = parts_of(issue, committed(book.ledger, issue.edition))
+  live parts = parts_of(issue, committed(book.ledger, issue.edition, Map()))
 
   <div class="run">
     <div class="bar" aria-hidden="true">

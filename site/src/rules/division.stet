@@ -6,30 +6,85 @@ import ./ledger { Ledger }
 import ./odds { Odds }
 import ./sharing { Outlet, share }
 
-// A run that's too short is refused, since no promise is cut to make it fit.
-pub type Problem = too_short(needed: Int) | no_shops
+// The bundles that the treasurer has set. A figure only counts if its shop is open.
+pub type ByHand = Map<ShopId, Copies>
 
-// The copies that are spoken for before any are shared.
-pub fn committed(ledger: Ledger, edition: Edition) -> Int {
-  edition.subscriptions + edition.reserved + ledger.open_shops().sum(id => ledger.shops[id].minimum)
+// A run that's too short is refused, since no promise or figure is cut to make it fit. One is too
+// long if copies are left over when every bundle is set by hand.
+pub type Problem =
+  | too_short(needed: Int)
+  | too_long(needed: Int)
+  | below_promise(id: ShopId)
+  | no_shops
+
+// The open shops that have no figure, and so share the rest of the run, in the ledger's order.
+pub fn sharers(ledger: Ledger, by_hand: ByHand) -> List<ShopId> {
+  claim every id in result {
+    ledger.shops.get(id)?.is_open == true and not by_hand.has(id)
+  }
+
+  claim every id, shop in ledger.shops {
+    if shop.is_open and not by_hand.has(id) { result.has(id) }
+  }
+
+  claim result.all_distinct(id => id)
+  claim if by_hand.is_empty() { result == ledger.open_shops() }
+
+  ledger.open_shops().filter(id => not by_hand.has(id))
 }
 
-// The open shops, in the ledger's order. `odds` has every shop's.
-pub fn outlets_of(ledger: Ledger, odds: Map<ShopId, Odds>) -> List<Outlet> {
-  claim result.size == ledger.open_shops().size
-  claim every i, id in ledger.open_shops() {
+// The other open shops.
+pub fn set_shops(ledger: Ledger, by_hand: ByHand) -> List<ShopId> {
+  ledger.open_shops().filter(id => by_hand.has(id))
+}
+
+pub fn copies_by_hand(ledger: Ledger, by_hand: ByHand) -> Int {
+  set_shops(ledger, by_hand).sum(id => by_hand[id])
+}
+
+// The copies that are spoken for before any are shared. A figure takes the place of a promise.
+pub fn committed(ledger: Ledger, edition: Edition, by_hand: ByHand) -> Int {
+  promised = sharers(ledger, by_hand).sum(id => ledger.shops[id].minimum)
+  edition.subscriptions + edition.reserved + copies_by_hand(ledger, by_hand) + promised
+}
+
+// The shops that share the run. `odds` has every shop's.
+pub fn outlets_of(ledger: Ledger, by_hand: ByHand, odds: Map<ShopId, Odds>) -> List<Outlet> {
+  claim result.size == sharers(ledger, by_hand).size
+  claim every i, id in sharers(ledger, by_hand) {
     result[i].minimum == ledger.shops[id].minimum and odds.get(id) == result[i].odds
   }
 
-  ledger.open_shops().map(id => Outlet { minimum: ledger.shops[id].minimum, odds: odds[id] })
+  sharers(ledger, by_hand).map(id => Outlet { minimum: ledger.shops[id].minimum, odds: odds[id] })
 }
 
-pub fn divide(ledger: Ledger, edition: Edition, run: Copies, odds: Map<ShopId, Odds>) -> Issue {
-  claim succeeds == (run >= committed(ledger, edition) and not ledger.open_shops().is_empty())
+pub fn divide(
+  ledger: Ledger,
+  edition: Edition,
+  by_hand: ByHand,
+  run: Copies,
+  odds: Map<ShopId, Odds>,
+) -> Issue {
+  spec spare = run - committed(ledger, edition, by_hand)
+  spec breaks_a_promise = any id, shop in ledger.shops {
+    shop.is_open and by_hand.get(id) is some(figure) and figure < shop.minimum
+  }
+
+  claim succeeds
+    == (not ledger.open_shops().is_empty()
+      and not breaks_a_promise
+      and if sharers(ledger, by_hand).is_empty() { spare == 0 } else { spare >= 0 })
 
   // Bundles, subscriptions and reserved copies add up exactly to the run, which the issue keeps.
   claim if succeeds { result.edition == Edition { ..edition, kept_run: run } }
   claim if succeeds { result.sum_of_parts() == run and result.unaccounted() == 0 }
+
+  // A shop with a figure gets just that, whatever the run.
+  claim if succeeds {
+    every id, shop in ledger.shops {
+      if shop.is_open and by_hand.get(id) is some(figure) { result.bundle(id) == figure }
+    }
+  }
 
   // Each open shop has at least its promise, and nothing goes anywhere else.
   claim if succeeds {
@@ -42,10 +97,10 @@ pub fn divide(ledger: Ledger, edition: Edition, run: Copies, odds: Map<ShopId, O
     every id, _ in result.entries { ledger.shops.get(id)?.is_open == true }
   }
 
-  // No copy beyond a promise would have a better chance in another shop.
+  // No copy beyond a promise would have a better chance in another of the shops that share.
   claim if succeeds {
-    every from in ledger.open_shops() {
-      every to in ledger.open_shops() {
+    every from in sharers(ledger, by_hand) {
+      every to in sharers(ledger, by_hand) {
         result.bundle(from) <= ledger.shops[from].minimum
           or odds[from].after(result.bundle(from) - 1) >= odds[to].after(result.bundle(to))
       }
@@ -57,19 +112,25 @@ pub fn divide(ledger: Ledger, edition: Edition, run: Copies, odds: Map<ShopId, O
     every _, entry in result.entries { entry.returned is none }
   }
 
-  // The bundles are those that `share` gives, so what's proved of those is true of the issue.
+  // Their bundles are those that `share` gives, so what's proved of those is true of the issue.
   claim if succeeds {
-    every i, id in ledger.open_shops() {
-      result.bundle(id) == share(outlets_of(ledger, odds), run - committed(ledger, edition))[i]
+    every i, id in sharers(ledger, by_hand) {
+      result.bundle(id) == share(outlets_of(ledger, by_hand, odds), spare)[i]
     }
   }
 
-  ids = ledger.open_shops()
-  needed = committed(ledger, edition)
-  if ids.is_empty() { fail Problem.no_shops }
+  (sharing, set) = (sharers(ledger, by_hand), set_shops(ledger, by_hand))
+  needed = committed(ledger, edition, by_hand)
+  if ledger.open_shops().is_empty() { fail Problem.no_shops }
+  if set.first_where(id => by_hand[id] < ledger.shops[id].minimum) is some(id) {
+    fail Problem.below_promise(id)
+  }
+
   if run < needed { fail Problem.too_short(needed) }
-  bundles = share(outlets_of(ledger, odds), run - needed)
-  Issue { edition: Edition { ..edition, kept_run: run }, entries: entries_for(ids, bundles) }
+  if run > needed and sharing.is_empty() { fail Problem.too_long(needed) }
+  shared = share(outlets_of(ledger, by_hand, odds), run - needed)
+  entries = entries_for(sharing + set, shared + set.map(id => Size(by_hand[id])))
+  Issue { edition: Edition { ..edition, kept_run: run }, entries }
 }
 
 fn entries_for(ids: [ShopId], bundles: [Size]) -> Map<ShopId, Entry> {

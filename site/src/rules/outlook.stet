@@ -1,5 +1,5 @@
 // Whether a longer or a shorter print run would pay.
-import ./division { committed, outlets_of }
+import ./division { ByHand, committed, outlets_of }
 import ./entry { Copies, max_copies }
 import ./issue { Edition, ShopId }
 import ./ledger { Ledger }
@@ -20,12 +20,13 @@ pub data Outlook { committed: Copies, spare: Odds, prices: Prices }
 pub fn outlook_for(
   ledger: Ledger,
   edition: Edition,
+  by_hand: ByHand,
   odds: Map<ShopId, Odds>,
   prices: Prices,
 ) -> Outlook {
   Outlook {
-    committed: committed(ledger, edition),
-    spare: spare_odds(outlets_of(ledger, odds)),
+    committed: committed(ledger, edition, by_hand),
+    spare: spare_odds(outlets_of(ledger, by_hand, odds)),
     prices,
   }
 }

@@ -36,7 +36,8 @@ test "free copies aren't advised once none of them could sell" {
 type Few = Int where 0 <= it <= 6
 type Pile = List<Chance> where it.size <= 8
 
-data Stall { minimum: Few, is_open: Bool, pile: Pile }
+// `extra` is how far above its promise the stall's bundle is set by hand.
+data Stall { minimum: Few, is_open: Bool, pile: Pile, extra: Few? = none }
 
 type Stalls = List<Stall> where it.size <= 4
 
@@ -47,10 +48,11 @@ test "the advice holds for the issues that would really be divided" (
   cost: Few,
   batch: Few,
 ) {
-  var ledger = Ledger(), odds = Map<ShopId, Odds>()
+  var ledger = Ledger(), odds = Map<ShopId, Odds>(), by_hand = Map<ShopId, Copies>()
   for stall in stalls + [Stall { minimum: 1, is_open: true, pile: [900_000, 600_000, 300_000] }] {
     id = ledger.add_shop(Shop { name: "Siop", minimum: stall.minimum, is_open: stall.is_open })
     odds[id] = Odds(stall.pile)
+    if stall.extra is some(extra) { by_hand[id] = stall.minimum + extra }
   }
 
   edition = Edition { month: YearMonth { year: 2026, month: 3 }, subscriptions: 7, reserved: 2 }
@@ -60,15 +62,16 @@ test "the advice holds for the issues that would really be divided" (
     batch: batch + 1,
   }
 
-  shortest = 10 + stalls.filter(stall => stall.is_open).sum(stall => stall.minimum)
+  shortest =
+    10 + stalls.filter(stall => stall.is_open).sum(stall => stall.minimum + (stall.extra else 0))
   run = shortest + spare
-  found = outlook_for(ledger, edition, odds, prices)
+  found = outlook_for(ledger, edition, by_hand, odds, prices)
   expect found.committed == shortest
 
   // Fifty spare copies are more than could ever sell.
   var sales = Map<Int, Int>()
   for other in shortest..=shortest + 50 {
-    divided = divide(ledger, edition, other, odds)
+    divided = divide(ledger, edition, by_hand, other, odds)
     sales[other] = odds.keys().sum(id => odds[id].sales(divided.bundle(id)))
   }
 

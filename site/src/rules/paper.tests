@@ -65,12 +65,12 @@ test "any run that keeps the promises can be divided, advised on, recorded and l
   needed = 25 + ledger.shops.values().filter(shop => shop.is_open).sum(shop => shop.minimum)
   run = min(needed + spare, max_copies)
   if run < needed {
-    expect divide(ledger, edition, run, odds) fails :too_short(_)
+    expect divide(ledger, edition, Map(), run, odds) fails :too_short(_)
     return
   }
 
-  advised = outlook_for(ledger, edition, odds, prices).best_run(run)
-  recorded = divide(ledger, edition, advised, odds)
+  advised = outlook_for(ledger, edition, Map(), odds, prices).best_run(run)
+  recorded = divide(ledger, edition, Map(), advised, odds)
   ledger.add_issue(recorded)
   expect labels_for(edition, rounds_of(ledger, recorded)).sum(label => label.copies) == advised
 }
@@ -119,8 +119,11 @@ test "a paper that can be read can be worked on, whichever of its numbers is wil
 
     edition = paper.next_edition()
     odds = Forecast(paper.ledger, paper.summer).odds(edition)
-    recorded = divide(paper.ledger, edition, paper.run, odds) catch :too_short(_) { continue }
-    _ = outlook_for(paper.ledger, edition, odds, paper.prices).best_run(paper.run)
+    recorded = divide(paper.ledger, edition, Map(), paper.run, odds) catch :too_short(_) {
+      continue
+    }
+
+    _ = outlook_for(paper.ledger, edition, Map(), odds, paper.prices).best_run(paper.run)
     paper.ledger.add_issue(recorded)
     expect labels_for(edition, rounds_of(paper.ledger, recorded)).sum(it => it.copies) == paper.run
   }

@@ -1,8 +1,8 @@
 // Proves that the advice on the print run is about the issues that `divide` would really make. Its
-// sales and profits are defined here shop by shop, apart from the sums in Outlook. None of this is
-// run.
+// sales and profits are defined here shop by shop, apart from the sums in Outlook. A bundle that's
+// set by hand sells as many in any run, so they leave it out. None of this is run.
 import ./best_sharing { no_other_bundles_sell_more, sales }
-import ./division { committed, divide, outlets_of }
+import ./division { ByHand, committed, divide, outlets_of, set_shops, sharers }
 import ./entry { Copies }
 import ./issue { Edition, Issue, ShopId, bundles_add_up }
 import ./ledger { Ledger }
@@ -39,57 +39,61 @@ proof fn sold_is_sales(
 pub proof fn outlook_has_divided_sales(
   ledger: Ledger,
   edition: Edition,
+  by_hand: ByHand,
   odds: Map<ShopId, Odds>,
   prices: Prices,
   run: Copies,
 ) {
-  require outlook_for(ledger, edition, odds, prices) returns _
-  require divide(ledger, edition, run, odds) returns _
-  claim sold_by(ledger.open_shops(), odds, divide(ledger, edition, run, odds))
-    == promised_sales(outlets_of(ledger, odds))
-      + outlook_for(ledger, edition, odds, prices).sales(run)
+  require outlook_for(ledger, edition, by_hand, odds, prices) returns _
+  require divide(ledger, edition, by_hand, run, odds) returns _
+  claim sold_by(sharers(ledger, by_hand), odds, divide(ledger, edition, by_hand, run, odds))
+    == promised_sales(outlets_of(ledger, by_hand, odds))
+      + outlook_for(ledger, edition, by_hand, odds, prices).sales(run)
 
-  outlets = outlets_of(ledger, odds)
-  spare = run - committed(ledger, edition)
+  outlets = outlets_of(ledger, by_hand, odds)
+  spare = run - committed(ledger, edition, by_hand)
   pool_sells_as_bundles_do(outlets, spare)
 
   // That's about the bundles that `share` gives, which are the issue's.
-  ids = ledger.open_shops()
+  ids = sharers(ledger, by_hand)
   sold_is_sales(
     ids,
     odds,
-    divide(ledger, edition, run, odds),
+    divide(ledger, edition, by_hand, run, odds),
     outlets,
     share(outlets, spare),
     ids.size,
   )
 }
 
-// The issue is some way to divide this run among the open shops that keeps their promises.
-spec fn is_a_division(ledger: Ledger, edition: Edition, run: Copies, issue: Issue) -> Bool {
+// The issue is some way to divide this run among the open shops that keeps their promises, and
+// the figures that were set by hand.
+spec fn is_a_division(ledger: Ledger, edition: Edition, by_hand: ByHand, run: Copies, issue: Issue) -> Bool {
   issue.entries.values().sum(entry => entry.delivered) + edition.subscriptions + edition.reserved
       == run
     and (every id, _ in issue.entries { ledger.shops.get(id)?.is_open == true })
+    and (every id in set_shops(ledger, by_hand) { by_hand.get(id) == issue.bundle(id) })
     and every id, shop in ledger.shops { not shop.is_open or issue.bundle(id) >= shop.minimum }
 }
 
 pub proof fn no_other_division_sells_more(
   ledger: Ledger,
   edition: Edition,
+  by_hand: ByHand,
   odds: Map<ShopId, Odds>,
   run: Copies,
   other: Issue,
 ) {
-  require divide(ledger, edition, run, odds) returns _
-  require is_a_division(ledger, edition, run, other)
-  claim sold_by(ledger.open_shops(), odds, other)
-    <= sold_by(ledger.open_shops(), odds, divide(ledger, edition, run, odds))
+  require divide(ledger, edition, by_hand, run, odds) returns _
+  require is_a_division(ledger, edition, by_hand, run, other)
+  claim sold_by(sharers(ledger, by_hand), odds, other)
+    <= sold_by(sharers(ledger, by_hand), odds, divide(ledger, edition, by_hand, run, odds))
 
-  ids = ledger.open_shops()
-  outlets = outlets_of(ledger, odds)
-  spare = run - committed(ledger, edition)
+  ids = sharers(ledger, by_hand)
+  outlets = outlets_of(ledger, by_hand, odds)
+  spare = run - committed(ledger, edition, by_hand)
   others = ids.map(id => Size(other.bundle(id)))
-  bundles_add_up(other, ids)
+  bundles_add_up(other, ids + set_shops(ledger, by_hand))
   prove others.sum() == ids.sum(id => other.bundle(id))
   prove sharing.promised(outlets) == ids.sum(id => ledger.shops[id].minimum)
   prove sharing.keeps_promises(outlets, others)
@@ -98,7 +102,7 @@ pub proof fn no_other_division_sells_more(
   sold_is_sales(
     ids,
     odds,
-    divide(ledger, edition, run, odds),
+    divide(ledger, edition, by_hand, run, odds),
     outlets,
     share(outlets, spare),
     ids.size,
@@ -108,12 +112,13 @@ pub proof fn no_other_division_sells_more(
 // The shops' expected takings less the cost of the run, in millionths of a penny.
 spec fn profit_of(
   ledger: Ledger,
+  by_hand: ByHand,
   odds: Map<ShopId, Odds>,
   prices: Prices,
   run: Copies,
   issue: Issue,
 ) -> Int {
-  sold_by(ledger.open_shops(), odds, issue) * prices.takings.units
+  sold_by(sharers(ledger, by_hand), odds, issue) * prices.takings.units
     - run * prices.copy_cost.units * certain
 }
 
@@ -122,6 +127,7 @@ spec fn profit_of(
 pub proof fn advised_run_pays_best(
   ledger: Ledger,
   edition: Edition,
+  by_hand: ByHand,
   odds: Map<ShopId, Odds>,
   prices: Prices,
   run: Copies,
@@ -129,24 +135,24 @@ pub proof fn advised_run_pays_best(
   other_run: Copies,
   other: Issue,
 ) {
-  require outlook_for(ledger, edition, odds, prices) returns _
-  require run >= committed(ledger, edition)
-    and advised == outlook_for(ledger, edition, odds, prices).best_run(run)
-  require divide(ledger, edition, advised, odds) returns _
-  require divide(ledger, edition, other_run, odds) returns _
-  require (other_run - run) % prices.batch == 0 and is_a_division(ledger, edition, other_run, other)
-  claim profit_of(ledger, odds, prices, other_run, other)
-    < profit_of(ledger, odds, prices, advised, divide(ledger, edition, advised, odds)) + certain
+  require outlook_for(ledger, edition, by_hand, odds, prices) returns _
+  require run >= committed(ledger, edition, by_hand)
+    and advised == outlook_for(ledger, edition, by_hand, odds, prices).best_run(run)
+  require divide(ledger, edition, by_hand, advised, odds) returns _
+  require divide(ledger, edition, by_hand, other_run, odds) returns _
+  require (other_run - run) % prices.batch == 0 and is_a_division(ledger, edition, by_hand, other_run, other)
+  claim profit_of(ledger, by_hand, odds, prices, other_run, other)
+    < profit_of(ledger, by_hand, odds, prices, advised, divide(ledger, edition, by_hand, advised, odds)) + certain
 
-  no_other_division_sells_more(ledger, edition, odds, other_run, other)
-  outlook_has_divided_sales(ledger, edition, odds, prices, other_run)
-  outlook_has_divided_sales(ledger, edition, odds, prices, advised)
+  no_other_division_sells_more(ledger, edition, by_hand, odds, other_run, other)
+  outlook_has_divided_sales(ledger, edition, by_hand, odds, prices, other_run)
+  outlook_has_divided_sales(ledger, edition, by_hand, odds, prices, advised)
 
   // The promised copies bring in the same for both runs, and rounding loses less than a penny.
-  outlook = outlook_for(ledger, edition, odds, prices)
+  outlook = outlook_for(ledger, edition, by_hand, odds, prices)
   prove outlook.profit(other_run) <= outlook.profit(advised)
-  spec ids = ledger.open_shops()
-  spec promised = promised_sales(outlets_of(ledger, odds))
-  prove sold_by(ids, odds, divide(ledger, edition, advised, odds)) * prices.takings.units
+  spec ids = sharers(ledger, by_hand)
+  spec promised = promised_sales(outlets_of(ledger, by_hand, odds))
+  prove sold_by(ids, odds, divide(ledger, edition, by_hand, advised, odds)) * prices.takings.units
     == promised * prices.takings.units + outlook.sales(advised) * prices.takings.units
 }
