@@ -3,7 +3,8 @@
 @palette { color: #1d6b4f; gray: warm }
 
 /* Every screen uses the same colors: green for sales, red for demand that a sellout hid, blue for
-   copies that came back, and hatching for returns that haven't been collected. */
+   copies that came back, purple for bundles that are set by hand, and hatching for returns that
+   haven't been collected. */
 :root {
   --font-heading: "Iowan Old Style", "Palatino Linotype", Palatino, Georgia, "Liberation Serif", serif;
   --radius: 6px;
@@ -11,6 +12,7 @@
   --rule: light-dark(#d3ccbd, #47433c);
   --sold: light-dark(#30845f, #4aa580);
   --promised: light-dark(#14432f, #b5ead3);
+  --by-hand: light-dark(#7a5aa6, #b79ce0);
   --hidden: light-dark(#d8543f, #ec7a66);
   --hidden-ink: light-dark(#a82c1a, #ffab9b);
   --hidden-tint: light-dark(#fde0d6, #4b251e);

@@ -60,6 +60,7 @@ fn save(shown: Paper, make_change: pure fn(edit Paper) fails Refusal) -> ignorab
   @store.change(saved => {
     if saved != shown { fail OutOfDate {} }
     make_change(edit saved)
+    saved.drop_lapsed_figures()
   }) catch OutOfDate(_) {
     say_out_of_date()
     return false

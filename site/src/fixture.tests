@@ -54,6 +54,13 @@ pub fn paid_paper() -> Paper {
   paper
 }
 
+// The priced paper, with these shops' bundles set by hand.
+pub fn with_figures(figures: [(Int, Copies)]) -> Paper {
+  var paper = priced_paper()
+  for (id, copies) in figures { paper.set_by_hand(id, copies) }
+  paper
+}
+
 pub fn paid(shop: Int, amount: Amount, date: Str = "2027-01-08") -> Payment {
   Payment { kind: :paid, shop, amount, date: Date.parse(date) else panic("that's a date") }
 }

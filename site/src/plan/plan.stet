@@ -10,18 +10,19 @@ pub type Outcome = divided(Issue) | refused(Problem)
 
 pub live edition = book.paper.next_edition()
 pub live run = book.paper.run
+pub live by_hand = book.paper.by_hand
 pub live odds = book.forecast.odds(@edition)
 
 // The issue that's recorded keeps the takings of the day as its price.
 live priced = Edition { ..@edition, price: book.paper.prices.takings }
 
-pub live outcome = Outcome.divided(divide(book.ledger, @priced, Map(), @run, @odds)) catch problem {
+pub live outcome = Outcome.divided(divide(book.ledger, @priced, @by_hand, @run, @odds)) catch problem {
   Outcome.refused(problem)
 }
 
 // There's no outlook while the run can't be divided.
 pub live outlook = if @outcome is :divided(_) {
-  some(outlook_for(book.ledger, @edition, Map(), @odds, book.paper.prices))
+  some(outlook_for(book.ledger, @edition, @by_hand, @odds, book.paper.prices))
 } else {
   none
 }

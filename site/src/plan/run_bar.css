@@ -1,5 +1,6 @@
 .subscriptions { --part: light-dark(#c9a24b, #c9a24b) }
 .reserved { --part: light-dark(#8a8378, #9a9387) }
+.by-hand { --part: var(--by-hand) }
 .promised { --part: var(--promised) }
 .shared { --part: var(--sold) }
 

@@ -100,7 +100,9 @@ fn with_each_number(text: Str, number: Int) -> List<Text> {
 
 test "a paper that can be read can be worked on, whichever of its numbers is wild" {
   number = each(Int.max_value(), Int.max_value() - 1, Int.min_value(), -1, 0, 9_999)
-  for text in with_each_number(json.encode(paid_paper()), number) {
+  var sound = paid_paper()
+  sound.set_by_hand(1, 15)
+  for text in with_each_number(json.encode(sound), number) {
     var paper = json.try_decode<Paper>(text) else continue
     for name in ["Y Post", "Y Garej"] {
       _ = paper.ledger.add_shop(Shop { name }) catch :out_of_ids {
@@ -119,11 +121,13 @@ test "a paper that can be read can be worked on, whichever of its numbers is wil
 
     edition = paper.next_edition()
     odds = Forecast(paper.ledger, paper.summer).odds(edition)
-    recorded = divide(paper.ledger, edition, Map(), paper.run, odds) catch :too_short(_) {
+    recorded = divide(paper.ledger, edition, paper.by_hand, paper.run, odds) catch problem {
+      is_over_promised = paper.ledger.shops[1].minimum > 15
+      expect if is_over_promised { problem == :below_promise(1) } else { problem is :too_short(_) }
       continue
     }
 
-    _ = outlook_for(paper.ledger, edition, Map(), odds, paper.prices).best_run(paper.run)
+    _ = outlook_for(paper.ledger, edition, paper.by_hand, odds, paper.prices).best_run(paper.run)
     paper.ledger.add_issue(recorded)
     expect labels_for(edition, rounds_of(paper.ledger, recorded)).sum(it => it.copies) == paper.run
   }

@@ -61,7 +61,8 @@ fn download(contents: Str, extension: Str) {
 
 fn read_backup(text: Str) -> Paper? {
   paper = try json.try_decode<Paper>(text)
-  if paper.ledger.has_sound_ids() { paper } else { none }
+  has_sound_figures = paper.by_hand.all((id, _) => paper.can_have_figure(id))
+  if paper.ledger.has_sound_ids() and has_sound_figures { paper } else { none }
 }
 
 fn restore(file: File) {

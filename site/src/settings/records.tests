@@ -1,5 +1,5 @@
 import test_tabs { BrowserTab, css, open_tab, role }
-import ../fixture { choose_backup, month, open_paper, row, small_paper }
+import ../fixture { choose_backup, month, open_paper, priced_paper, row, small_paper, with_figures }
 import ../rules/ledger { Shop }
 
 with test_tabs
@@ -26,6 +26,8 @@ fn backup_from(tab: BrowserTab) -> Paper? {
 fn other_paper() -> Paper {
   var paper = Paper { ..Paper.blank("Y Llais", month(2027, 6)), summer: [6], is_example: true }
   paper.ledger.add_shop(Shop { name: "Y Post", minimum: 4, is_open: false })
+  id = paper.ledger.add_shop(Shop { name: "Y Garej" })
+  paper.set_by_hand(id, 0)
   paper
 }
 
@@ -45,6 +47,22 @@ test "a file that isn't a sound backup changes nothing" {
   choose_backup(tab, each(too_many_back, "\{}", "Shop,Left,Back"))
   expect tab.is_visible("That file isn't a backup, or it's damaged. Nothing was changed.")
   expect tab.is_disabled("Undo")
+}
+
+test "a backup with a bundle set by hand for a shop that it doesn't have is refused" {
+  tab = open_paper("/settings")
+  choose_backup(tab, json.encode(with_figures([(4, 15)])))
+  expect tab.is_visible("That file isn't a backup, or it's damaged. Nothing was changed.")
+  expect tab.is_disabled("Undo")
+}
+
+test "a backup from before bundles were set by hand is restored, and has none" {
+  tab = open_paper("/settings", with_figures([(1, 15)]))
+  older = json.encode(priced_paper()).replace(`"by_hand":[],`, "")
+  expect not older.contains("by_hand")
+  choose_backup(tab, older)
+  tab.click("Restore")
+  expect backup_from(tab) == priced_paper()
 }
 
 test "a backup that has run out of numbers for shops is refused as damaged" {
