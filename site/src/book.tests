@@ -44,6 +44,7 @@ table Edit       | address: Str {
   remove_issue   | "/"
   set_run        | "/plan"
   set_edition    | "/plan"
+  set_by_hand    | "/plan"
   record         | "/plan"
   add_shop       | "/shops"
   change_shop    | "/shops/2"
@@ -86,6 +87,7 @@ fn make(tab: BrowserTab, change: Edit) {
     :remove_issue => click_all(tab, ["Jan 2027", "Remove", "Remove issue"])
     :set_run => set(tab, "Print run", "61")
     :set_edition => tab.click("Special issue")
+    :set_by_hand => set(tab, "Your figure for Y Becws, Trefelin", "25")
     :record => tab.click("Record and make labels")
     :add_shop => {
       tab.click("Add shops")

@@ -27,6 +27,7 @@ test "the browser asks before a reload just while something that was typed isn't
     ("/shops/1", "Change", "Promised minimum", "5"),
     ("/plan", "", "Print run", "70"),
     ("/plan", "", "Subscriptions", "5"),
+    ("/plan", "", "Your figure for Y Becws, Trefelin", "15"),
     ("/settings", "", "Name", "Y Llais"),
     ("/settings", "", "[name=cost]", "0.4"),
   )

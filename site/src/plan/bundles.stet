@@ -2,11 +2,14 @@
 import fields
 import extra/data_table
 import ../book
+import ../leaving { SavedFields }
 import ../odds_strip { OddsLegend, OddsStrip }
+import ../rules/entry { max_copies }
 import ../rules/issue { Issue, ShopId }
 import ../rules/odds { Chance }
 import ../rules/readings { readings_of }
 import ../words
+import ./figure_field { FigureField, Typed, figure_label, is_unreadable }
 import ./plan
 
 // `last_copy` is the chance that the whole bundle sells.
@@ -17,6 +20,7 @@ pub data BundleRow {
   is_guess: Bool,
   demand: Int,
   minimum: Int,
+  is_by_hand: Bool,
   copies: Int,
   change: Int,
   last_copy: Chance?,
@@ -28,7 +32,8 @@ const columns = [
   data_table.column("name", "Shop", width: 240),
   data_table.column("demand", "Likely demand", width: 140),
   data_table.column("minimum", "Promised", width: 110, cell_class: "wide-only"),
-  data_table.column("copies", "Bundle", width: 96, cell_class: "card-top"),
+  data_table.column("figure", "Your figure", width: 110, numeric: true, has_data: false),
+  data_table.column("copies", "Bundle", width: 140, cell_class: "card-top"),
   data_table.column("change", "Change", width: 100),
   data_table.column(
     "odds",
@@ -39,7 +44,7 @@ const columns = [
   data_table.column("last_copy", "Last copy", width: 110, cell_class: "wide-only"),
 ]
 
-pub view Bundles(issue: Issue) {
+pub view Bundles(issue: Issue, edit typed: Typed) {
   live previous = book.ledger.latest_issue()
   live rows = book.ledger.open_shops().map(id => {
     shop = book.ledger.shops[id]
@@ -51,6 +56,7 @@ pub view Bundles(issue: Issue) {
       is_guess: readings_of(book.ledger, id).all(reading => reading.sale.is_sellout),
       demand: words.rounded(book.forecast.demand(id, issue.edition).mean()),
       minimum: shop.minimum,
+      is_by_hand: plan.by_hand.has(id),
       copies,
       change: copies - (@previous?.bundle(id) else 0),
       last_copy: if copies > 0 { plan.odds[id].after(copies - 1) } else { none },
@@ -71,14 +77,27 @@ pub view Bundles(issue: Issue) {
         if @previous is some(last) { " Each change is from {words.long_month(last.month())}." }
       </p>
     </hgroup>
-    <data_table.Table table={@table} label="Bundles">
-      view cell(row, field) { <BundleCell row={row} field={field} slots={@slots}/> }
-    </data_table.Table>
+    <SavedFields>
+      <data_table.Table table={@table} label="Bundles">
+        view cell(row, field) {
+          <BundleCell row={row} field={field} slots={@slots} typed={edit @typed}/>
+        }
+      </data_table.Table>
+    </SavedFields>
     <div class="wide-only"><OddsLegend/></div>
+    <div class="problems stack">
+      for row in @rows key row.id {
+        if @typed.get(row.id) is some(text) and is_unreadable(text) {
+          <p class="alert danger" role="alert">
+            "“{figure_label(row.id)}” needs a whole number from 0 to {max_copies.with_commas()}, or nothing."
+          </p>
+        }
+      }
+    </div>
   </section>
 }
 
-view BundleCell(row: BundleRow, field: Str, slots: Int) {
+view BundleCell(row: BundleRow, field: Str, slots: Int, edit typed: Typed) {
   match field {
     "name" => <a class="row-link" href="/shops/{row.id}">
       {row.name} " " <span class="muted">{row.village}</span>
@@ -87,7 +106,11 @@ view BundleCell(row: BundleRow, field: Str, slots: Int) {
       if row.is_guess { <span class="badge">"Guess"</span> " " } "{row.demand}"
     </span>
     "minimum" => if row.minimum > 0 { "{row.minimum}" } else { <span class="muted">"–"</span> }
-    "copies" => <strong class="bundle">"{row.copies}"</strong>
+    "figure" => <FigureField id={row.id} typed={edit @typed}/>
+    "copies" => <span>
+      if row.is_by_hand { <span class="badge by-hand">"By hand"</span> " " }
+      <strong class="bundle">"{row.copies}"</strong>
+    </span>
     "change" => <span class.up={row.change > 0} class.muted={row.change <= 0}>
       {words.signed(row.change)}
     </span>

@@ -1,16 +1,153 @@
-import test_tabs { BrowserTab, css }
-import ../fixture { edition, open_paper, small_paper, with_figures }
+import test_tabs { BrowserTab, css, open_tab, role }
+import ../fixture {
+  choose_backup, edition, open_paper, priced_paper, row, small_paper, with_figures,
+}
 import ../rules/paper { Paper }
 import ../words
 
 with test_tabs
 
 const record = "Record and make labels"
+const becws = "Your figure for Y Becws, Trefelin"
+const cei = "Your figure for Siop y Cei, Abergwylan"
+const neuadd = "Your figure for Y Neuadd, Bwlch Du"
+
+fn open_plan() -> BrowserTab { open_paper("/plan", priced_paper()) }
+
+fn set(tab: BrowserTab, field: Str, text: Str) {
+  tab.type(field, text)
+  tab.press("enter")
+}
+
+// The Bundle column, with its marks.
+fn marked(tab: BrowserTab) -> List<Text> { tab.texts(css("td:has(.bundle)")) }
+
+fn verdict(tab: BrowserTab) -> Text { tab.texts(css(".verdict")).join("") }
 
 fn bundles(tab: BrowserTab) -> List<Text> { tab.texts(css(".bundle")) }
 
 fn click_all(tab: BrowserTab, targets: [Str]) {
   for target in targets { tab.click(target) }
+}
+
+test "a shop gets the figure that's typed, until it's cleared, and each is one step of Undo" {
+  tab = open_plan()
+  set(tab, becws, "15")
+  expect marked(tab) == ["By hand 15", "12", "8"]
+  expect tab.texts(css(".run .by-hand dd")) == ["15"]
+  expect [1, 2, 3].map(line => row(tab, line)[1]) == ["Guess 14", "20", "2"]
+  set(tab, becws, "")
+  expect marked(tab) == ["10", "17", "8"] and tab.count(css(".run .by-hand")) == 0
+  tab.click("Undo")
+  expect marked(tab) == ["By hand 15", "12", "8"] and tab.value(becws) == "15"
+  tab.click("Undo")
+  expect marked(tab) == ["10", "17", "8"] and tab.value(becws) == "" and tab.is_disabled("Undo")
+}
+
+test "the advice takes a figure as given, even one that the shop already had" {
+  tab = open_plan()
+  expect verdict(tab).starts_with("Yes, by about £2.47.") and tab.is_visible("Make it 70")
+  set(tab, becws, "10")
+  expect marked(tab) == ["By hand 10", "17", "8"]
+  expect verdict(tab).starts_with("Yes, by about £1.21.")
+  tab.click("Make it 65")
+  expect marked(tab) == ["By hand 10", "22", "8"]
+}
+
+test "figures stay through a longer run, a reload and a backup" {
+  tab = open_plan()
+  set(tab, becws, "5")
+  set(tab, neuadd, "12")
+  expect bundles(tab) == ["5", "18", "12"]
+  set(tab, "Print run", "70")
+  expected: List<Text> = ["By hand 5", "28", "By hand 12"]
+  expect marked(tab) == expected
+  tab.reload()
+  expect marked(tab) == expected
+  click_all(tab, ["Settings", "Download a backup"])
+  other = open_tab("/settings", browser: "laptop")
+  choose_backup(other, tab.downloads()[0].body)
+  click_all(other, ["Restore", "Next issue"])
+  expect marked(other) == expected
+}
+
+test "a shop that's set to 0 has no label, and is still visited for its returns" {
+  tab = open_plan()
+  set(tab, cei, "0")
+  expect marked(tab) == ["27", "By hand 0", "8"] and tab.is_visible("Make it 50")
+  tab.click(record)
+  expect tab.texts(css(".page .title")) == ["Y Becws", "Y Neuadd", "Tanysgrifiadau", "Wrth gefn"]
+  tab.click("Round sheets")
+  expect tab.texts(css("article h2")) == ["Mair", "Huw"]
+  expect tab.texts(css("article tbody td"))[10..13]
+    == ["Siop y Cei, Abergwylan", "0", "Ionawr 2027: 25 left, at £0.85"]
+  tab.click("Grid")
+  expect row(tab, 2)[1..5] == ["", "", "25", "?"]
+}
+
+test "Record takes a figure that hasn't been entered, and the next issue doesn't" {
+  tab = open_plan()
+  tab.type(becws, "15")
+  tab.click(record)
+  expect tab.texts(css(".page .title"))[..3] == ["Y Becws", "Y Neuadd", "Siop y Cei"]
+  expect tab.texts(css(".page .copies"))[..3] == ["15", "8", "12"]
+  tab.click("Round sheets")
+  expect tab.texts(css("article tbody .leave")) == ["15", "8", "12"]
+  tab.click("Grid")
+  expect [1, 2, 3].map(line => row(tab, line)[1]) == ["15", "12", "8"]
+  tab.click("Next issue")
+  expect tab.is_visible("Dividing March 2027") and marked(tab) == ["10", "17", "8"]
+  tab.click("Undo")
+  expect tab.is_visible("Dividing February 2027") and marked(tab) == ["By hand 15", "12", "8"]
+}
+
+test "while a figure can't be read, the page says why, and Record records nothing" {
+  set_time_limit(120s)
+  tab = open_plan()
+  text = each("1o", "-1", "2.5", "10000")
+  tab.type(becws, text)
+  tab.click(record)
+  expect tab.address() == "/plan" and tab.is_disabled("Undo") and tab.value(becws) == text
+  expect tab.texts(css(".problems p"))
+    == ["“{becws}” needs a whole number from 0 to 9,999, or nothing."]
+  expect tab.has_text(css(".toasts"), "Nothing was recorded. Correct “{becws}” first.")
+  tab.click("Go to it")
+  expect tab.is_focused(becws)
+  set(tab, becws, "")
+  expect tab.count(role(:alert)) == 0 and tab.is_disabled("Undo")
+  tab.click(record)
+  expect tab.texts(css(".page .copies")) == ["10", "8", "17", "20", "5"]
+}
+
+test "a shop that stops loses its figure, and doesn't get it back" {
+  tab = open_plan()
+  set(tab, becws, "15")
+  for expected in ["27, 8", "10, 17, 8"] {
+    tab.visit("/shops/1")
+    click_all(tab, ["Change", "Still takes the paper", "Save", "Next issue"])
+    expect marked(tab).join(", ") == expected
+  }
+}
+
+test "a figure that can't be read waits through other changes, and gives way to Undo of its own" {
+  tab = open_plan()
+  set(tab, becws, "15")
+  set(tab, becws, "1o")
+  set(tab, cei, "3")
+  tab.click("Undo")
+  tab.click(record)
+  expect tab.address() == "/plan" and tab.value(becws) == "1o"
+  tab.click("Undo")
+  expect tab.value(becws) == "" and tab.count(css(".problems p")) == 0
+}
+
+test "two tabs show each other's figures" {
+  tab = open_plan()
+  other = open_tab("/plan")
+  set(tab, becws, "5")
+  set(other, neuadd, "12")
+  for shown in [tab, other] { expect marked(shown) == ["By hand 5", "18", "By hand 12"] }
+  expect tab.value(neuadd) == "12" and tab.is_disabled("Undo")
 }
 
 test "the bar has the copies that are set by hand, in place of those shops' promises" {
@@ -25,11 +162,9 @@ test "a figure stays through any other change to the plan" {
   tab = open_paper("/plan", with_figures([(1, 15)]))
   tab.type("Month", "August 2027")
   tab.click("Special issue")
-  for (field, text) in [("Occasion", "Sioe"), ("Subscriptions", "22"), ("Reserved", "0")] {
-    tab.type(field, text)
-    tab.press("enter")
-  }
-
+  set(tab, "Occasion", "Sioe")
+  set(tab, "Subscriptions", "22")
+  set(tab, "Reserved", "0")
   expect tab.is_visible("Dividing August 2027") and bundles(tab) == ["15", "15", "8"]
 }
 

@@ -2,7 +2,7 @@
 import ../book
 import ../rules/division { Problem, divide }
 import ../rules/entry { Copies }
-import ../rules/issue { Edition, Issue }
+import ../rules/issue { Edition, Issue, ShopId }
 import ../rules/outlook { outlook_for }
 import ../words
 
@@ -51,6 +51,10 @@ pub fn set_edition(changed: Edition) {
 
 pub fn set_run(copies: Copies) {
   @has_lost_change = not book.change(paper => paper.run = copies)
+}
+
+pub fn set_by_hand(id: ShopId, figure: Copies?) {
+  @has_lost_change = not book.change(paper => paper.set_by_hand(id, figure))
 }
 
 // Says, once, if the last change to the plan was dropped because another tab had changed the paper.

@@ -9,18 +9,36 @@ import ../rules/entry { Copies, max_copies }
 import ../words
 import ./advice { Advice }
 import ./bundles { Bundles }
+import ./figure_field { Typed, figure_label, shop_to_correct }
 import ./plan
 import ./run_bar { RunBar }
 import ./run_form { RunForm, field_to_correct, saved_figures }
 
 pub view PlanScreen() at "/plan" in Frame {
   var typed = Draft.of(saved_figures())
+  var typed_bundles: Typed = Map()
+  var figures_seen = plan.by_hand
   var attempts = 0
+
+  // What was typed over a figure gives way when Undo or another tab changes that figure.
+  task follow_figures {
+    restart on plan.by_hand
+
+    @typed_bundles.retain((id, _) => plan.by_hand.get(id) == @figures_seen.get(id))
+    @figures_seen = plan.by_hand
+  }
+
+  // The label and the id of the first field that doesn't show what the plan is using.
+  fn to_correct() -> (Text, Text)? {
+    if field_to_correct(@typed) is some(field) { return (field.label, field.id) }
+    shop = try shop_to_correct(@typed_bundles)
+    (figure_label(shop), "figure-{shop}")
+  }
 
   // It reads the plan afresh, since a field that was being typed in has only just been saved.
   fn record() {
     @attempts += 1
-    if field_to_correct(@typed) is not none { return }
+    if to_correct() is not none { return }
 
     // If that save found the tab out of date, the plan has changed since the button went down.
     if plan.take_lost_change() {
@@ -42,9 +60,9 @@ pub view PlanScreen() at "/plan" in Frame {
     run while @attempts > 0
     restart on @attempts
 
-    field = field_to_correct(@typed) else return
-    notice = "Nothing was recorded. Correct “{field.label}” first."
-    if await toasts.show_with_button(notice, "Go to it", kind: :error) { Window.focus(field.id) }
+    (label, id) = to_correct() else return
+    notice = "Nothing was recorded. Correct “{label}” first."
+    if await toasts.show_with_button(notice, "Go to it", kind: :error) { Window.focus(id) }
   }
 
   <title>"Next issue · {book.paper.name}"</title>
@@ -71,7 +89,7 @@ pub view PlanScreen() at "/plan" in Frame {
     </section>
     if plan.outlook is some(outlook) { <Advice outlook={outlook} run={plan.run}/> }
   </div>
-  if plan.outcome is :divided(issue) { <Bundles issue={issue}/> }
+  if plan.outcome is :divided(issue) { <Bundles issue={issue} typed={edit @typed_bundles}/> }
 }
 
 // Says what the estimates haven't been able to use.

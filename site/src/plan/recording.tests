@@ -76,7 +76,8 @@ test "a click on Record that loses what was being typed records nothing" {
   tab = open_paper("/plan", paper)
   theirs = json.encode(Paper { ..paper, run: 80 })
   tab.store(:unsent, "paper", theirs, is_heard: false)
-  field = each("Print run", "Subscriptions", "Reserved", "Occasion")
+  field =
+    each("Print run", "Subscriptions", "Reserved", "Occasion", "Your figure for Y Becws, Trefelin")
   shown = if field == "Print run" { "80" } else { tab.value(field) }
   tab.type(field, "40")
   tab.click(record)
