@@ -1,4 +1,6 @@
 // Says whether a longer run would pay, and charts what the runs around this one would gain.
+import ../book
+import ../rules/division { sharers }
 import ../rules/entry { Copies, max_copies }
 import ../rules/outlook { Change, Outlook }
 import ../words
@@ -8,6 +10,7 @@ const batches_each_way = 4
 
 pub view Advice(outlook: Outlook, run: Copies) {
   live best = outlook.change(run, outlook.best_run(run))
+  live is_all_by_hand = sharers(book.ledger, plan.by_hand).is_empty()
 
   <section class="card stack">
     <div class="row">
@@ -17,7 +20,10 @@ pub view Advice(outlook: Outlook, run: Copies) {
       </a>
     </div>
     <p class="verdict" role="status">
-      if @best.copies > 0 {
+      if @is_all_by_hand {
+        <strong>"No. "</strong>
+        "Every bundle is set by hand, so no shop could take another copy."
+      } else if @best.copies > 0 {
         <strong>"Yes, by about {words.money(@best.gain)}. "</strong>
         {describe_more(@best)}
       } else if Copies.of(run + outlook.prices.batch) is some(longer) {
@@ -35,7 +41,9 @@ pub view Advice(outlook: Outlook, run: Copies) {
         </button>
       }
     </p>
-    <Gains changes={nearby(outlook, run)} best={@best.run} batch={outlook.prices.batch}/>
+    if not @is_all_by_hand {
+      <Gains changes={nearby(outlook, run)} best={@best.run} batch={outlook.prices.batch}/>
+    }
   </section>
 }
 

@@ -5,14 +5,15 @@ import ../book
 import ../leaving { SavedFields }
 import ../odds_strip { OddsLegend, OddsStrip }
 import ../rules/entry { max_copies }
-import ../rules/issue { Issue, ShopId }
+import ../rules/issue { ShopId }
 import ../rules/odds { Chance }
 import ../rules/readings { readings_of }
 import ../words
 import ./figure_field { FigureField, Typed, figure_label, is_unreadable }
 import ./plan
 
-// `last_copy` is the chance that the whole bundle sells.
+// `last_copy` is the chance that the whole bundle sells. There are no `copies`, and so no `change`,
+// while the run can't be divided.
 pub data BundleRow {
   id: ShopId,
   name: Text,
@@ -21,8 +22,8 @@ pub data BundleRow {
   demand: Int,
   minimum: Int,
   is_by_hand: Bool,
-  copies: Int,
-  change: Int,
+  copies: Int?,
+  change: Int?,
   last_copy: Chance?,
 }
 
@@ -44,37 +45,42 @@ const columns = [
   data_table.column("last_copy", "Last copy", width: 110, cell_class: "wide-only"),
 ]
 
-pub view Bundles(issue: Issue, edit typed: Typed) {
+pub view Bundles(edit typed: Typed) {
+  live issue = if plan.outcome is :divided(divided) { some(divided) } else { none }
   live previous = book.ledger.latest_issue()
   live rows = book.ledger.open_shops().map(id => {
     shop = book.ledger.shops[id]
-    copies = issue.bundle(id)
+    copies = @issue?.bundle(id)
     BundleRow {
       id,
       name: shop.name,
       village: shop.village,
       is_guess: readings_of(book.ledger, id).all(reading => reading.sale.is_sellout),
-      demand: words.rounded(book.forecast.demand(id, issue.edition).mean()),
+      demand: words.rounded(book.forecast.demand(id, plan.edition).mean()),
       minimum: shop.minimum,
       is_by_hand: plan.by_hand.has(id),
       copies,
-      change: copies - (@previous?.bundle(id) else 0),
-      last_copy: if copies > 0 { plan.odds[id].after(copies - 1) } else { none },
+      change: copies.map(count => count - (@previous?.bundle(id) else 0)),
+      last_copy: if copies is some(count) and count > 0 { plan.odds[id].after(count - 1) } else { none },
     }
   })
 
   live table = data_table.table(@rows, row => "{row.id}", columns, is_paged: false)
-  live expected = @rows.sum(row => plan.odds[row.id].sales(row.copies))
+  live expected = @rows.sum(row => plan.odds[row.id].sales(row.copies else 0))
 
   // All the strips have one scale, with room for some copies that weren't given.
-  live slots = (@rows.map(row => row.copies).max() else 0) + 12
+  live slots = (@rows.filter_map(row => row.copies).max() else 0) + 12
 
   <section class="card stack">
     <hgroup>
       <h2>"The bundles"</h2>
       <p class="expected">
-        "Of {words.copies(issue.delivered())} in the shops, about {words.whole_copies(@expected).with_commas()} should sell."
-        if @previous is some(last) { " Each change is from {words.long_month(last.month())}." }
+        if @issue is some(issue) {
+          "Of {words.copies(issue.delivered())} in the shops, about {words.whole_copies(@expected).with_commas()} should sell."
+          if @previous is some(last) { " Each change is from {words.long_month(last.month())}." }
+        } else {
+          "There are none until the run can be divided."
+        }
       </p>
     </hgroup>
     <SavedFields>
@@ -86,6 +92,8 @@ pub view Bundles(issue: Issue, edit typed: Typed) {
     </SavedFields>
     <div class="wide-only"><OddsLegend/></div>
     <div class="problems stack">
+      // The print run's card announces this too, but may be far above the field.
+      if plan.outcome is :refused(problem) { <p class="alert danger">{plan.explain(problem)}</p> }
       for row in @rows key row.id {
         if @typed.get(row.id) is some(text) and is_unreadable(text) {
           <p class="alert danger" role="alert">
@@ -109,13 +117,17 @@ view BundleCell(row: BundleRow, field: Str, slots: Int, edit typed: Typed) {
     "figure" => <FigureField id={row.id} typed={edit @typed}/>
     "copies" => <span>
       if row.is_by_hand { <span class="badge by-hand">"By hand"</span> " " }
-      <strong class="bundle">"{row.copies}"</strong>
+      if row.copies is some(copies) {
+        <strong class="bundle">"{copies}"</strong>
+      } else {
+        <span class="muted">"–"</span>
+      }
     </span>
-    "change" => <span class.up={row.change > 0} class.muted={row.change <= 0}>
-      {words.signed(row.change)}
-    </span>
-    "odds" => if plan.odds.get(row.id) is some(odds) {
-      <OddsStrip odds={odds} minimum={row.minimum} copies={row.copies} slots={slots}/>
+    "change" => if row.change is some(change) {
+      <span class.up={change > 0} class.muted={change <= 0}>{words.signed(change)}</span>
+    }
+    "odds" => if plan.odds.get(row.id) is some(odds) and row.copies is some(copies) {
+      <OddsStrip odds={odds} minimum={row.minimum} copies={copies} slots={slots}/>
     }
     else => if row.last_copy is some(chance) { {words.percent(chance)} }
   }

@@ -141,6 +141,70 @@ test "a figure that can't be read waits through other changes, and gives way to 
   expect tab.value(becws) == "" and tab.count(css(".problems p")) == 0
 }
 
+// The run isn't divided, so there's nothing to record, and the table gives the reason.
+fn is_refused(tab: BrowserTab, reason: Str) -> Bool {
+  tab.texts(css(".problems p")) == [reason]
+    and tab.has_text(role(:alert), reason)
+    and bundles(tab).is_empty()
+    and not tab.is_visible(record)
+}
+
+const broken_promise =
+  "Y Neuadd, Bwlch Du is promised at least 8 copies, so its bundle can't be less. "
+    + "Change your figure, or the promise."
+
+test "a figure below a promise can't be used, and can be put right where it was typed" {
+  tab = open_plan()
+  set(tab, neuadd, each("0", "7"))
+  expect is_refused(tab, broken_promise) and tab.is_focused(neuadd)
+  set(tab, neuadd, "8")
+  expect marked(tab) == ["10", "17", "By hand 8"] and tab.is_visible(record)
+}
+
+test "a figure waits for its promise to be lowered, and stops the plan if that's raised again" {
+  tab = open_paper("/plan", with_figures([(3, 0)]))
+  click_all(tab, ["See the shop", "Change"])
+  set(tab, "Promised minimum", "0")
+  tab.click("Next issue")
+  expect marked(tab) == ["14", "21", "By hand 0"]
+  click_all(tab, [css("a", text: "Y Neuadd Bwlch Du"), "Change"])
+  set(tab, "Promised minimum", "8")
+  tab.click("Next issue")
+  expect is_refused(tab, broken_promise) and tab.value(neuadd) == "0"
+}
+
+test "Record doesn't take the old bundles when the figure that it enters can't be used" {
+  tab = open_plan()
+  (field, text) = each((neuadd, "7"), (becws, "28"))
+  tab.type(field, text)
+  tab.click(record)
+  expect tab.address() == "/plan" and tab.count(css(".problems p")) == 1
+  tab.click("Grid")
+  expect tab.count(css("th.issue")) == 3
+}
+
+test "a figure that the run can't cover is kept, and the run that would is offered" {
+  tab = open_plan()
+  set(tab, becws, "30")
+  reason = "Subscriptions, reserved copies, promises and your figures need 63 copies, which is 3 more than this run."
+  expect is_refused(tab, reason) and tab.value("Print run") == "60"
+  tab.click("Make it 63")
+  expect marked(tab) == ["By hand 30", "0", "8"]
+  set(tab, becws, "9,999")
+  expect tab.has_text(role(:alert), "The longest run is 9,999.")
+}
+
+test "with every bundle set by hand, the run has to fit, and no other is advised" {
+  tab = open_paper("/plan", with_figures([(1, 10), (2, 10), (3, 10)]))
+  reason = "Every bundle is set by hand, so no shop can take the 5 copies left over. Clear a figure, or shorten the run."
+  expect is_refused(tab, reason) and tab.value("Print run") == "60"
+  tab.click("Make it 55")
+  expect verdict(tab) == "No. Every bundle is set by hand, so no shop could take another copy."
+  expect tab.count(css(".gains")) == 0
+  tab.click(record)
+  expect tab.texts(css(".page .copies")) == ["10", "10", "10", "20", "5"]
+}
+
 test "two tabs show each other's figures" {
   tab = open_plan()
   other = open_tab("/plan")

@@ -36,8 +36,11 @@ pub fn explain(problem: Problem) -> Text {
       "{shop.title()} is promised at least {words.copies(shop.minimum)}, so its bundle can't be less. "
         + "Change your figure, or the promise."
     }
-    :too_short(needed) => "Subscriptions, reserved copies and promises need {words.copies(needed)}, "
-      + "which is {(needed - @run).with_commas()} more than this run."
+    :too_short(needed) => {
+      parts = if @by_hand.is_empty() { " and promises" } else { ", promises and your figures" }
+      "Subscriptions, reserved copies{parts} need {words.copies(needed)}, "
+        + "which is {(needed - @run).with_commas()} more than this run."
+    }
     :too_long(needed) => "Every bundle is set by hand, so no shop can take the "
       + "{words.copies(@run - needed)} left over. Clear a figure, or shorten the run."
   }

@@ -89,7 +89,11 @@ pub view PlanScreen() at "/plan" in Frame {
     </section>
     if plan.outlook is some(outlook) { <Advice outlook={outlook} run={plan.run}/> }
   </div>
-  if plan.outcome is :divided(issue) { <Bundles issue={issue} typed={edit @typed_bundles}/> }
+
+  // A figure that stops the run from being divided has to stay within reach.
+  if plan.outcome is :divided(_) or not plan.by_hand.is_empty() {
+    <Bundles typed={edit @typed_bundles}/>
+  }
 }
 
 // Says what the estimates haven't been able to use.
