@@ -4,15 +4,19 @@ import ./rules/odds { Odds, certain }
 
 // The first `minimum` copies were promised, and those after `copies` aren't in the bundle. `slots`
 // is how many bars the strip has room for.
-pub view OddsStrip(odds: Odds, minimum: Int, copies: Int, slots: Int) {
+pub view OddsStrip(odds: Odds, minimum: Int, copies: Int, slots: Int, is_by_hand: Bool) {
   <svg
     viewBox="0 0 {slots} 100"
     preserveAspectRatio="none"
     role="img"
     aria-label="Each copy's chance of selling"
   >
-    <path class="promised" d={bars(odds, 0, minimum)}/>
-    <path class="shared" d={bars(odds, minimum, copies)}/>
+    if is_by_hand {
+      <path class="by-hand" d={bars(odds, 0, copies)}/>
+    } else {
+      <path class="promised" d={bars(odds, 0, minimum)}/>
+      <path class="shared" d={bars(odds, minimum, copies)}/>
+    }
     <path
       class="withheld"
       d={bars(odds, copies, min(slots, odds.chances.count(chance => chance >= faint)))}
@@ -20,8 +24,9 @@ pub view OddsStrip(odds: Odds, minimum: Int, copies: Int, slots: Int) {
   </svg>
 }
 
-pub view OddsLegend() {
+pub view OddsLegend(has_by_hand: Bool) {
   <Legend>
+    if has_by_hand { <Swatch paint="var(--by-hand)">"Set by hand"</Swatch> }
     <Swatch paint="var(--promised)">"Promised"</Swatch>
     <Swatch paint="var(--sold)">"Shared by demand"</Swatch>
     <Swatch paint="var(--rule)">"Not in the bundle"</Swatch>

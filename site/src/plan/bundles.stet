@@ -90,7 +90,7 @@ pub view Bundles(edit typed: Typed) {
         }
       </data_table.Table>
     </SavedFields>
-    <div class="wide-only"><OddsLegend/></div>
+    <div class="wide-only"><OddsLegend has_by_hand={not plan.by_hand.is_empty()}/></div>
     <div class="problems stack">
       // The print run's card announces this too, but may be far above the field.
       if plan.outcome is :refused(problem) { <p class="alert danger">{plan.explain(problem)}</p> }
@@ -127,7 +127,7 @@ view BundleCell(row: BundleRow, field: Str, slots: Int, edit typed: Typed) {
       <span class.up={change > 0} class.muted={change <= 0}>{words.signed(change)}</span>
     }
     "odds" => if plan.odds.get(row.id) is some(odds) and row.copies is some(copies) {
-      <OddsStrip odds={odds} minimum={row.minimum} copies={copies} slots={slots}/>
+      <OddsStrip odds={odds} minimum={row.minimum} copies={copies} slots={slots} is_by_hand={row.is_by_hand}/>
     }
     else => if row.last_copy is some(chance) { {words.percent(chance)} }
   }

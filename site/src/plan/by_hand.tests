@@ -222,6 +222,15 @@ test "the bar has the copies that are set by hand, in place of those shops' prom
   expect widths.map(width => words.rounded(60.0 * width / widths.sum())) == [20, 5, 17, 18]
 }
 
+test "a bundle that's set by hand isn't drawn as promised or shared, here or on its shop's screen" {
+  tab = open_paper("/plan", with_figures([(3, 12)]))
+  expect ["by-hand", "promised", "shared"].map(kind => tab.count(css("path.{kind}"))) == [1, 2, 2]
+  expect tab.attribute(css("path.by-hand"), "d")?.bytes.count(byte => byte == 'M') == 12
+  tab.visit("/shops/3")
+  expect tab.is_visible("12 copies planned for February 2027")
+  expect tab.has_text(css(".reason"), "That's set by hand.") and tab.count(css("path.shared")) == 0
+}
+
 test "a figure stays through any other change to the plan" {
   tab = open_paper("/plan", with_figures([(1, 15)]))
   tab.type("Month", "August 2027")

@@ -60,7 +60,12 @@ view ShopDetails(id: ShopId, shop: Shop) {
     <History id={id}/>
   </section>
   if shop.is_open and plan.outcome is :divided(issue) {
-    <NextBundle odds={plan.odds[id]} minimum={shop.minimum} copies={issue.bundle(id)}/>
+    <NextBundle
+      odds={plan.odds[id]}
+      minimum={shop.minimum}
+      copies={issue.bundle(id)}
+      is_by_hand={plan.by_hand.has(id)}
+    />
   }
   if @is_changing { <ShopDialog id={id} on.close={@is_changing = false}/> }
 }
@@ -108,20 +113,27 @@ view Stats(summary: ShopSummary) {
   }
 }
 
-view NextBundle(odds: Odds, minimum: Size, copies: Size) {
+view NextBundle(odds: Odds, minimum: Size, copies: Size, is_by_hand: Bool) {
   <section class="card stack" style.--strip-height="6rem">
     <hgroup>
       <h2>"{words.copies(copies)} planned for {words.long_month(plan.edition.month)}"</h2>
       <p class="reason">
+        if is_by_hand { "That's set by hand. " }
         if copies > 0 {
           "The chance that the last of them sells is {words.percent(odds.after(copies - 1))}. "
         }
         "The chance for one more would be {words.percent(odds.after(copies))}."
       </p>
     </hgroup>
-    <OddsStrip odds={odds} minimum={minimum} copies={copies} slots={max(40, copies + 15)}/>
+    <OddsStrip
+      odds={odds}
+      minimum={minimum}
+      copies={copies}
+      slots={max(40, copies + 15)}
+      is_by_hand={is_by_hand}
+    />
     <div class="row">
-      <OddsLegend/>
+      <OddsLegend has_by_hand={is_by_hand}/>
       <small class="muted end">"Each bar is a copy, as tall as its chance of selling."</small>
     </div>
   </section>
