@@ -31,11 +31,11 @@ pub BundleRow is fields.Fields
 
 const columns = [
   data_table.column("name", "Shop", width: 240),
-  data_table.column("demand", "Likely demand", width: 140),
-  data_table.column("minimum", "Promised", width: 110, cell_class: "wide-only"),
-  data_table.column("figure", "Your figure", width: 110, numeric: true, has_data: false),
-  data_table.column("copies", "Bundle", width: 140, cell_class: "card-top"),
-  data_table.column("change", "Change", width: 100),
+  data_table.column("demand", "Likely demand", width: 132),
+  data_table.column("minimum", "Promised", width: 96, cell_class: "wide-only"),
+  data_table.column("copies", "Bundle", width: 136, cell_class: "card-top"),
+  data_table.column("figure", "Your figure", width: 96, numeric: true, has_data: false),
+  data_table.column("change", "Change", width: 90),
   data_table.column(
     "odds",
     "Each copy's chance of selling",
@@ -61,7 +61,11 @@ pub view Bundles(edit typed: Typed) {
       is_by_hand: plan.by_hand.has(id),
       copies,
       change: copies.map(count => count - (@previous?.bundle(id) else 0)),
-      last_copy: if copies is some(count) and count > 0 { plan.odds[id].after(count - 1) } else { none },
+      last_copy: if copies is some(count) and count > 0 {
+        plan.odds[id].after(count - 1)
+      } else {
+        none
+      },
     }
   })
 
@@ -114,7 +118,6 @@ view BundleCell(row: BundleRow, field: Str, slots: Int, edit typed: Typed) {
       if row.is_guess { <span class="badge">"Guess"</span> " " } "{row.demand}"
     </span>
     "minimum" => if row.minimum > 0 { "{row.minimum}" } else { <span class="muted">"–"</span> }
-    "figure" => <FigureField id={row.id} typed={edit @typed}/>
     "copies" => <span>
       if row.is_by_hand { <span class="badge by-hand">"By hand"</span> " " }
       if row.copies is some(copies) {
@@ -123,11 +126,18 @@ view BundleCell(row: BundleRow, field: Str, slots: Int, edit typed: Typed) {
         <span class="muted">"–"</span>
       }
     </span>
+    "figure" => <FigureField id={row.id} typed={edit @typed}/>
     "change" => if row.change is some(change) {
       <span class.up={change > 0} class.muted={change <= 0}>{words.signed(change)}</span>
     }
     "odds" => if plan.odds.get(row.id) is some(odds) and row.copies is some(copies) {
-      <OddsStrip odds={odds} minimum={row.minimum} copies={copies} slots={slots} is_by_hand={row.is_by_hand}/>
+      <OddsStrip
+        odds={odds}
+        minimum={row.minimum}
+        copies={copies}
+        slots={slots}
+        is_by_hand={row.is_by_hand}
+      />
     }
     else => if row.last_copy is some(chance) { {words.percent(chance)} }
   }

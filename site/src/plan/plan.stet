@@ -16,7 +16,9 @@ pub live odds = book.forecast.odds(@edition)
 // The issue that's recorded keeps the takings of the day as its price.
 live priced = Edition { ..@edition, price: book.paper.prices.takings }
 
-pub live outcome = Outcome.divided(divide(book.ledger, @priced, @by_hand, @run, @odds)) catch problem {
+pub live outcome = Outcome.divided(
+  divide(book.ledger, @priced, @by_hand, @run, @odds)
+) catch problem {
   Outcome.refused(problem)
 }
 

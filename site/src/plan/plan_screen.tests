@@ -26,9 +26,9 @@ test "the run is divided, and adds up" {
   tab = open_paper("/plan")
   expect tab.is_visible("Dividing February 2027")
   expect sum(tab) == ["20", "5", "8", "27", "60"]
-  expect row(tab, 1) == ["Y Becws Trefelin", "Guess 14", "–", "", "10", "0", "", "80%"]
-  expect row(tab, 2) == ["Siop y Cei Abergwylan", "20", "–", "", "17", "−8", "", "76%"]
-  expect row(tab, 3) == ["Y Neuadd Bwlch Du", "2", "8", "", "8", "0", "", "under 1%"]
+  expect row(tab, 1) == ["Y Becws Trefelin", "Guess 14", "–", "10", "", "0", "", "80%"]
+  expect row(tab, 2) == ["Siop y Cei Abergwylan", "20", "–", "17", "", "−8", "", "76%"]
+  expect row(tab, 3) == ["Y Neuadd Bwlch Du", "2", "8", "8", "", "0", "", "under 1%"]
   expect tab.texts(css(".expected"))
     == ["Of 35 copies in the shops, about 28 should sell. Each change is from January 2027."]
 }

@@ -68,7 +68,13 @@ pub proof fn outlook_has_divided_sales(
 
 // The issue is some way to divide this run among the open shops that keeps their promises, and
 // the figures that were set by hand.
-spec fn is_a_division(ledger: Ledger, edition: Edition, by_hand: ByHand, run: Copies, issue: Issue) -> Bool {
+spec fn is_a_division(
+  ledger: Ledger,
+  edition: Edition,
+  by_hand: ByHand,
+  run: Copies,
+  issue: Issue,
+) -> Bool {
   issue.entries.values().sum(entry => entry.delivered) + edition.subscriptions + edition.reserved
       == run
     and (every id, _ in issue.entries { ledger.shops.get(id)?.is_open == true })
@@ -140,9 +146,17 @@ pub proof fn advised_run_pays_best(
     and advised == outlook_for(ledger, edition, by_hand, odds, prices).best_run(run)
   require divide(ledger, edition, by_hand, advised, odds) returns _
   require divide(ledger, edition, by_hand, other_run, odds) returns _
-  require (other_run - run) % prices.batch == 0 and is_a_division(ledger, edition, by_hand, other_run, other)
+  require (other_run - run) % prices.batch == 0
+    and is_a_division(ledger, edition, by_hand, other_run, other)
   claim profit_of(ledger, by_hand, odds, prices, other_run, other)
-    < profit_of(ledger, by_hand, odds, prices, advised, divide(ledger, edition, by_hand, advised, odds)) + certain
+    < profit_of(
+      ledger,
+      by_hand,
+      odds,
+      prices,
+      advised,
+      divide(ledger, edition, by_hand, advised, odds),
+    ) + certain
 
   no_other_division_sells_more(ledger, edition, by_hand, odds, other_run, other)
   outlook_has_divided_sales(ledger, edition, by_hand, odds, prices, other_run)
