@@ -88,7 +88,7 @@ pub view Bundles(edit typed: Typed) {
       </p>
     </hgroup>
     <SavedFields>
-      <data_table.Table table={@table} label="Bundles">
+      <data_table.Table id="bundles" table={@table} label="Bundles">
         view cell(row, field) {
           <BundleCell row={row} field={field} slots={@slots} typed={edit @typed}/>
         }

@@ -2,6 +2,7 @@ import test_tabs { BrowserTab, css, open_tab, role }
 import ../fixture {
   choose_backup, edition, open_paper, priced_paper, row, small_paper, with_figures,
 }
+import ../rules/ledger { Shop }
 import ../rules/paper { Paper }
 import ../words
 
@@ -117,6 +118,20 @@ test "while a figure can't be read, the page says why, and Record records nothin
   expect tab.count(role(:alert)) == 0 and tab.is_disabled("Undo")
   tab.click(record)
   expect tab.texts(css(".page .copies")) == ["10", "8", "17", "20", "5"]
+}
+
+test "in a list too long to draw, a figure that can't be read still stops Record, and is found" {
+  var paper = small_paper()
+  for number in 1..=150 { paper.ledger.add_shop(Shop { name: "Siop {number}" }) }
+  tab = open_paper("/plan", paper)
+  tab.scroll_by(css("html"), 0, 10_000)
+  set(tab, "Your figure for Siop 150", "1o")
+  tab.focus("Your figure for Siop 149")  // The row that last had the focus is always drawn.
+  tab.click(record)
+  expect tab.address() == "/plan" and tab.count(css("#figure-153")) == 0
+  tab.click("Go to it")
+  expect tab.is_focused("Your figure for Siop 150")
+    and tab.value("Your figure for Siop 150") == "1o"
 }
 
 test "a shop that stops loses its figure, and doesn't get it back" {

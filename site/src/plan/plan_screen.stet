@@ -28,11 +28,19 @@ pub view PlanScreen() at "/plan" in Frame {
     @figures_seen = plan.by_hand
   }
 
-  // The label and the id of the first field that doesn't show what the plan is using.
-  fn to_correct() -> (Text, Text)? {
-    if field_to_correct(@typed) is some(field) { return (field.label, field.id) }
-    shop = try shop_to_correct(@typed_bundles)
-    (figure_label(shop), "figure-{shop}")
+  // The label of the first field that doesn't show what the plan is using.
+  fn to_correct() -> Text? {
+    if field_to_correct(@typed) is some(field) { return field.label }
+    figure_label(try shop_to_correct(@typed_bundles))
+  }
+
+  fn go_to_correct() {
+    if field_to_correct(@typed) is some(field) {
+      Window.focus(field.id)
+    } else if shop_to_correct(@typed_bundles) is some(id) {
+      Window.scroll_to_row("bundles", "{id}", 0.0)  // A long table only draws the rows in view.
+      Window.focus("figure-{id}")
+    }
   }
 
   // It reads the plan afresh, since a field that was being typed in has only just been saved.
@@ -60,9 +68,9 @@ pub view PlanScreen() at "/plan" in Frame {
     run while @attempts > 0
     restart on @attempts
 
-    (label, id) = to_correct() else return
+    label = to_correct() else return
     notice = "Nothing was recorded. Correct “{label}” first."
-    if await toasts.show_with_button(notice, "Go to it", kind: :error) { Window.focus(id) }
+    if await toasts.show_with_button(notice, "Go to it", kind: :error) { go_to_correct() }
   }
 
   <title>"Next issue · {book.paper.name}"</title>
