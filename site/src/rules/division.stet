@@ -44,6 +44,9 @@ pub fn copies_by_hand(ledger: Ledger, by_hand: ByHand) -> Int {
 
 // The copies that are spoken for before any are shared. A figure takes the place of a promise.
 pub fn committed(ledger: Ledger, edition: Edition, by_hand: ByHand) -> Int {
+  spec in_shops = ledger.open_shops().sum(id => by_hand.get(id) else ledger.shops[id].minimum)
+  claim result == edition.subscriptions + edition.reserved + in_shops
+
   promised = sharers(ledger, by_hand).sum(id => ledger.shops[id].minimum)
   edition.subscriptions + edition.reserved + copies_by_hand(ledger, by_hand) + promised
 }

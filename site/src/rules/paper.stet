@@ -83,9 +83,9 @@ pub fn Paper.drop_lapsed_figures(edit self) {
   claim @by_hand.is_empty() or @next_edition() == @draft
   claim identical(self, Paper { ..old self, by_hand: @by_hand })
 
-  for id in @by_hand.keys() {
-    if not @can_have_figure(id) { @by_hand.swap_remove(id) }
-  }
+  var kept = copy @by_hand
+  kept.retain((id, _) => @can_have_figure(id))
+  @by_hand = kept
 }
 
 test "the plan moves on when its issue goes into the grid" {

@@ -2,7 +2,7 @@
 // sales and profits are defined here shop by shop, apart from the sums in Outlook. A bundle that's
 // set by hand sells as many in any run, so they leave it out. None of this is run.
 import ./best_sharing { no_other_bundles_sell_more, sales }
-import ./division { ByHand, committed, divide, outlets_of, set_shops, sharers }
+import ./division { ByHand, committed, copies_by_hand, divide, outlets_of, set_shops, sharers }
 import ./entry { Copies }
 import ./issue { Edition, Issue, ShopId, bundles_add_up }
 import ./ledger { Ledger }
@@ -52,7 +52,7 @@ pub proof fn outlook_has_divided_sales(
 
   outlets = outlets_of(ledger, by_hand, odds)
   spare = run - committed(ledger, edition, by_hand)
-  pool_sells_as_bundles_do(outlets, spare)
+  if not outlets.is_empty() { pool_sells_as_bundles_do(outlets, spare) }
 
   // That's about the bundles that `share` gives, which are the issue's.
   ids = sharers(ledger, by_hand)
@@ -96,12 +96,25 @@ pub proof fn no_other_division_sells_more(
     <= sold_by(sharers(ledger, by_hand), odds, divide(ledger, edition, by_hand, run, odds))
 
   ids = sharers(ledger, by_hand)
+  if ids.is_empty() { return }
   outlets = outlets_of(ledger, by_hand, odds)
   spare = run - committed(ledger, edition, by_hand)
   others = ids.map(id => Size(other.bundle(id)))
-  bundles_add_up(other, ids + set_shops(ledger, by_hand))
+  bundles_add_up(other, ledger.open_shops())
+
+  // The copies that aren't set by hand are the sharers'.
+  prove set_shops(ledger, by_hand).sum(id => other.bundle(id)) == copies_by_hand(ledger, by_hand)
+  prove ledger.open_shops().sum(id => other.bundle(id))
+    == ids.sum(id => other.bundle(id)) + set_shops(ledger, by_hand).sum(id => other.bundle(id))
   prove others.sum() == ids.sum(id => other.bundle(id))
   prove sharing.promised(outlets) == ids.sum(id => ledger.shops[id].minimum)
+  prove committed(ledger, edition, by_hand)
+    == edition.subscriptions
+      + edition.reserved
+      + copies_by_hand(ledger, by_hand)
+      + sharing.promised(outlets)
+  prove others.sum()
+    == run - edition.subscriptions - edition.reserved - copies_by_hand(ledger, by_hand)
   prove sharing.keeps_promises(outlets, others)
   no_other_bundles_sell_more(outlets, spare, others)
   sold_is_sales(ids, odds, other, outlets, others, ids.size)
