@@ -46,6 +46,9 @@ pub fn copies_by_hand(ledger: Ledger, by_hand: ByHand) -> Int {
 pub fn committed(ledger: Ledger, edition: Edition, by_hand: ByHand) -> Int {
   spec in_shops = ledger.open_shops().sum(id => by_hand.get(id) else ledger.shops[id].minimum)
   claim result == edition.subscriptions + edition.reserved + in_shops
+  claim in_shops
+    == copies_by_hand(ledger, by_hand)
+      + sharers(ledger, by_hand).sum(id => ledger.shops[id].minimum)
 
   promised = sharers(ledger, by_hand).sum(id => ledger.shops[id].minimum)
   edition.subscriptions + edition.reserved + copies_by_hand(ledger, by_hand) + promised
@@ -132,8 +135,15 @@ pub fn divide(
   if run < needed { fail Problem.too_short(needed) }
   if run > needed and sharing.is_empty() { fail Problem.too_long(needed) }
   shared = share(outlets_of(ledger, by_hand, odds), run - needed)
-  entries = entries_for(sharing + set, shared + set.map(id => Size(by_hand[id])))
-  Issue { edition: Edition { ..edition, kept_run: run }, entries }
+  figures = set.map(id => Size(by_hand[id]))
+  prove figures.sum() == copies_by_hand(ledger, by_hand)
+  prove shared.sum() == sharing.sum(id => ledger.shops[id].minimum) + run - needed
+  prove shared.sum() + figures.sum() == run - edition.subscriptions - edition.reserved
+  (ids, bundles) = (sharing + set, shared + figures)
+  prove every id, shop in ledger.shops { not shop.is_open or ids.has(id) }
+  prove every i, id in ids { not by_hand.has(id) or bundles[i] == by_hand[id] }
+  prove every i, id in ids { bundles[i] >= ledger.shops[id].minimum }
+  Issue { edition: Edition { ..edition, kept_run: run }, entries: entries_for(ids, bundles) }
 }
 
 fn entries_for(ids: [ShopId], bundles: [Size]) -> Map<ShopId, Entry> {
