@@ -30,7 +30,7 @@ Serve site/dist at the top of a site, with index.html for any address that isn't
 - A pasted row that names a shop never goes to a shop of another name.
 - What's recorded is what the screen showed.
 - A bundle that the plan shows as set by hand is the same on its label, on its round sheet and in the grid.
-- A figure that's set by hand changes no estimate, and doesn't carry over to the next issue. With none set, it makes no difference to any bundle or advice.
+- A figure that's set by hand changes no estimate, and doesn't carry over to the next issue. With none set, every open shop shares the run.
 - For every shop and range of months, brought forward plus charges, less payments and write-offs, is carried forward, to the penny, and the next range starts from it. The screen, statements, spreadsheet and round sheets agree.
 - No shop is charged for a copy that came back or is still out.
 - No payment is lost, counted twice or changed, unless the treasurer changes or removes it.
@@ -68,9 +68,13 @@ These are proved of the functions that work them out, for every call that return
 **Dividing the run**
 
 - **The run adds up.** Shop bundles, subscriptions and reserved copies come to exactly the print run, and the issue that's made keeps that run.
-- **Promises come first.** Each shop that takes the paper gets at least its minimum, and one that has stopped gets nothing. A run is refused only if it can't cover the promises, subscriptions and reserved copies, or no shop takes the paper.
-- **Each other copy goes where it's likeliest to sell.** Going by the estimated chances, no copy beyond a promise would do better in another shop, and no other way to divide the run, with the promises kept, could be expected to sell more.
-- **The advised run pays best.** Going by the same chances, no run that keeps the promises and is whole batches from the present one could be expected to make a penny more, however it was divided. The extra sales that are quoted for a run are those of the bundles that it would really have, and their takings are right to within a penny.
+- **Promises come first.** Each shop that takes the paper gets at least its minimum, and one that has stopped gets nothing. That's so even if its bundle is set by hand.
+- **A shop with a figure gets just that,** whatever the run.
+- **A run is refused just if** it can't cover the figures, the other shops' promises, the subscriptions and the reserved copies, or a figure is below its shop's promise, or every shop has a figure and copies are left over, or no shop takes the paper. Which reason is given is only tested.
+- **Each other copy goes where it's likeliest to sell.** Going by the estimated chances, no copy beyond a promise would do better in another shop, of those that have no figure, and no other way to divide the run, with the promises and figures kept, could be expected to sell more.
+- **The advised run pays best.** Going by the same chances, no run that keeps the promises and figures and is whole batches from the present one could be expected to make a penny more, however it was divided. The extra sales that are quoted for a run are those of the bundles that it would really have, and their takings are right to within a penny.
+- **Setting or clearing a figure changes no count, shop or setting,** and so no estimate, and no other shop's figure.
+- **A figure lapses just when** its shop has stopped or gone, or the grid has reached its month. That every save drops those, Record's included, is only tested.
 
 **Reading the counts**
 
@@ -110,7 +114,7 @@ These are proved of the functions that work them out, for every call that return
 
 **Returns can't exceed deliveries.** That's part of an entry's type, and is checked whenever an entry is made or read, so no entry can break it. Tests show that too many returns are refused when they're typed, pasted or in a backup.
 
-**A damaged backup is refused.** It's also checked for figures or payments of a shop that it doesn't have, and for a next_id so large that no adding of shops and payments could have reached it (past 2⁵³). Records like that last kind that are already in the browser still open, and refuse a new shop or payment.
+**A damaged backup is refused.** It's also checked for figures or payments of a shop that it doesn't have, for a bundle set by hand that should have lapsed, and for a next_id so large that no adding of shops and payments could have reached it (past 2⁵³). Records like that last kind that are already in the browser still open, and refuse a new shop or payment.
 
 **A tab only changes the paper that it's showing.** Each save, Undo and Redo first compares that with what's stored, and each yes with the paper that the question was about. If another tab has changed it, nothing is done, and the page says so. A browser has no lock on its storage, so two saves within a few milliseconds could still cross.
 
@@ -119,7 +123,7 @@ These are proved of the functions that work them out, for every call that return
 - **The estimates,** which are floating-point statistics. Tests compare the chances with their definition, find the example's true demand again, try ordinary and special issues in each season, and check that an uncollected bundle changes no estimate. Generated counts check that both seasons' steady sales are found again, however far apart they are, and that a sellout doesn't lower its season's estimate once a shop has any counts. The small test paper's figures were worked out by a separate program, which isn't kept here. Nothing has been tried on a real paper's sales.
 - **The accounts as a whole.** After generated runs of counts, prices, payments and corrections, every range's sums, the statements and the rounds are compared with a notebook that's kept in pence. The accounts' spreadsheet, the price that Record gives and the sum in the question about removing an issue are checked against the owner's own cases.
 - **That those calls do return.** Generated papers, with wild figures and dates, are forecast, divided, advised on and labelled, and read back from their backups. A saved paper is also worked on with each of its numbers made wild in turn.
-- **All else that the page draws and does,** including typing, pasting, the notice of a promise, what Record refuses, Undo, two tabs at once, full storage, phones and backups. The labels' size is tested in the browser's print layout, and not on a printer. No Welsh speaker has checked their words, or those of the round sheets and statements.
+- **All else that the page draws and does,** including typing, pasting, reading a figure that's set by hand, the counts beside the round sheets' prices, the notice of a promise, what Record refuses, Undo, two tabs at once, full storage, phones and backups. The labels' size is tested in the browser's print layout, and not on a printer. No Welsh speaker has checked their words, or those of the round sheets and statements.
 
 ## Choices where the brief is silent
 
@@ -128,6 +132,8 @@ These are proved of the functions that work them out, for every call that return
 - A shop with no promise can get no copies, and then gives no new counts. To send it a trial copy, promise it 1.
 - A run that's too short is offered the exact number that it needs, and not whole batches.
 - If two shops are equally likely to sell a copy, the smaller bundle gets it.
+- A figure that's set by hand takes the place of its shop's promise in the run's bar. Setting one fixes the plan's month, as changing the subscriptions does, so removing the latest issue then doesn't move the plan back.
+- While every bundle is set by hand, no other run is advised.
 - Leaving 0 copies is the same as leaving a square blank.
 - A form closes, with whatever was typed in it, if another tab removes its issue, shop or payment.
 - There's one issue to a month, and a planned run, a kept run or a bundle is at most 9,999 copies.
