@@ -63,25 +63,29 @@ Serve site/dist at the top of a site, with index.html for any address that isn't
 
 ## The rules that it keeps
 
-These are proved of the functions that work them out, for every call that returns. That the screens give those functions the right figures, and show their answers, is only tested.
+These are proved of the functions that work them out, for every call that returns. That the screens give those functions the right numbers, and show their answers, is only tested. Here a *count* is a Left or a Back in the grid, and a *figure* is a bundle that's set by hand.
 
 **Dividing the run**
 
 - **The run adds up.** Shop bundles, subscriptions and reserved copies come to exactly the print run, and the issue that's made keeps that run.
 - **Promises come first.** Each shop that takes the paper gets at least its minimum, and one that has stopped gets nothing. That's so even if its bundle is set by hand.
-- **A shop with a figure gets just that,** whatever the run.
-- **A run is refused just if** it can't cover the figures, the other shops' promises, the subscriptions and the reserved copies, or a figure is below its shop's promise, or every shop has a figure and copies are left over, or no shop takes the paper. Which reason is given is only tested.
-- **Each other copy goes where it's likeliest to sell.** Going by the estimated chances, no copy beyond a promise would do better in another shop, of those that have no figure, and no other way to divide the run, with the promises and figures kept, could be expected to sell more.
-- **The advised run pays best.** Going by the same chances, no run that keeps the promises and figures and is whole batches from the present one could be expected to make a penny more, however it was divided. The extra sales that are quoted for a run are those of the bundles that it would really have, and their takings are right to within a penny.
+- **A shop with a figure gets just that,** in any run that isn't refused.
+- **A run is refused in these four cases, and no others.** Which reason is given is only tested.
+  - It's too short for the subscriptions, the reserved copies, the figures and the other shops' promises.
+  - A figure is below its shop's promise.
+  - Every shop has a figure, and copies are left over.
+  - No shop takes the paper.
+- **Each other copy goes where it's likeliest to sell.** Going by the estimated chances, no other division that keeps the promises and figures could be expected to sell more. Among the shops with no figure, no copy beyond a promise would do better in another.
+- **The advised run pays best.** It's compared with every run that keeps the promises and figures, and is longer or shorter than the present one by whole batches. Going by the same chances, none could be expected to make a penny more, however it was divided. The extra sales that are quoted for a run are those of the bundles that it would really have, and their takings are right to within a penny.
 - **Setting or clearing a figure changes no count, shop or setting,** and so no estimate, and no other shop's figure.
-- **A figure lapses just when** its shop has stopped or gone, or the grid has reached its month. That every save drops those, Record's included, is only tested.
+- **The page drops a figure just when** its shop has stopped or been removed, or the grid has an issue of the plan's month or later. That it looks for those at every save, Record's included, is only tested.
 
 **Reading the counts**
 
 - **An uncollected return is never taken for a sellout.** A square with nothing in its Back cell is an uncollected bundle, and so is all of a newly divided issue. Only a bundle with 0 back is marked as sold out in the grid, or given missed sales. How many it missed is only tested.
-- **A shop is estimated from its collected counts,** each of them once, and marked as special just if its issue was. The two figures that all shops share, which are the special lift and the average sale, are only tested.
+- **A shop is estimated from its collected counts,** each of them once, and marked as special just if its issue was. The two numbers that all shops share are only tested: how much more a special issue sells, and the average sale.
 - **A shop that has only sold out is estimated no lower than one with no counts** and the same tick for visitors, in each season. Any other shop gets what its own counts say. How large either estimate is, is only tested.
-- **A special issue in summer gets both lifts.** The proof covers which season's estimate and which lift are used, and not how large they are.
+- **A special issue in summer counts as both.** It takes the shop's summer estimate, times the lift for special issues. How large those are is only tested.
 
 **Packing and delivering**
 
@@ -91,9 +95,9 @@ These are proved of the functions that work them out, for every call that return
 **Keeping the accounts**
 
 - **No shop is charged for a copy that came back or is still out.** An issue charges its price for each of the others, and nothing if it has no price. The copies still out are those of the shop's priced, uncollected bundles.
-- **Each account adds up.** For any shop and range, brought forward plus charges, less payments and write-offs, is carried forward, and so it is for the totals. Each of those sums has just the issues, payments and write-offs of its own months, and the next range starts from what's carried forward.
+- **Each account adds up.** For any shop and range, brought forward plus charges, less payments and write-offs, is carried forward. Each of those sums has just the issues, payments and write-offs of its own months, and the next range starts from what's carried forward. The totals balance in the same way, but that each is the sum of the shops' is only tested.
 - **A statement runs from that brought forward to that carried forward,** a line at a time and by date, with a month's charge first. Each charge has the grid's counts and its issue's price, and each of the shop's payments and write-offs in the range is on it. That ties keep their order is only tested.
-- **A round with money has each shop's balance,** which is what all the months carry forward. Every shop that owes is on its volunteer's round, and the total is of the debts alone. That only the latest issue's sheets have money, and no labels do, is only tested.
+- **A round sheet that shows money has each shop's balance,** which is what all the months carry forward. Every shop that owes is on its volunteer's round, and the total is of the debts alone. That only the latest issue's sheets have money, and no labels do, is only tested.
 - **The oldest issue that isn't cleared** is the first whose charge takes the shop past all that it has paid or had written off. There's none just when it owes nothing.
 - **A payment changes only when it's corrected or removed.** Nothing else that's done to the shops, the issues or another payment touches it, and a new one comes off its own shop's debt once. Undo and restoring a backup replace the whole paper, and are only tested, as are reading an amount that's typed and adding one payment for a double click.
 - **No write-off that's added or corrected puts a shop in credit,** or further into it. One that's within the shop's debt isn't refused for its amount.
@@ -101,12 +105,12 @@ These are proved of the functions that work them out, for every call that return
 
 **Keeping the records**
 
-- **A change touches nothing else.** Adding, changing or removing a shop or an issue, or filling a square, leaves every other shop, issue and figure as it was. One that's refused changes nothing. Respelling a volunteer changes the spelling on all their shops, and nothing else. When the form does that is only tested.
-- **A kept run or a price isn't changed by a figure in the grid, or by anything done to a shop or another issue.** The difference that's worked out is exactly the kept run less the parts, and is 0 if no run is kept. That the issue's form keeps them when something else in it is changed, and that each screen shows the difference, are only tested.
+- **A change touches nothing else.** Adding, changing or removing a shop or an issue, or filling a square, leaves every other shop, issue and count as it was, though the plan can lose figures, as above. One that's refused changes nothing. For a paste of several squares, that's only tested. Respelling a volunteer changes the spelling on all their shops, and nothing else. When the form does that is only tested.
+- **A kept run or a price isn't changed by a count in the grid, or by anything done to a shop or another issue.** The difference that's worked out is exactly the kept run less the parts, and is 0 if no run is kept. That the issue's form keeps them when something else in it is changed, and that each screen shows the difference, are only tested.
 - **A pasted name is only let through for the shop that it names,** and the row that's refused is the first that differs. Splitting the paste into cells, finding the rows that it lies over, and which spellings count as a shop's name are only tested.
 - **A shop, an issue or a payment is only changed from what was seen,** so a form that was left open can't take back another tab's change. That each form passes what it opened with is only tested.
-- **A typed figure goes to its own square,** and never over one that another tab has changed meanwhile. Every issue is on a sheet of the grid, and no sheet has two months of one name. Turning keys and pastes into a changed row is only tested.
-- **Adding a shop to the records can't overflow,** whatever was saved. It's refused only once their next_id is past 2⁵³.
+- **A typed count goes to its own square,** and never over one that another tab has changed meanwhile. Every issue is on a sheet of the grid, and no sheet has two months of one name. Turning keys and pastes into a changed row is only tested.
+- **Adding a shop can't crash,** whatever was saved. It's refused only if the records have run out of ids, which takes damage (see below).
 - **The grid's spreadsheet has each bundle once,** even if its shop has stopped, and an uncollected one has blanks for its returns and sales. Writing those lines to the file is only tested.
 - **No screen removes a shop, an issue, a payment or a write-off until a question has been answered yes.** This one is proved of the whole page, on Stet's experimental model of pages. It leaves out Undo and Redo, which don't ask. What the question says, that the yes removes the one that it named, and that replacing the whole paper asks too, are only tested.
 
