@@ -108,6 +108,11 @@ pub fn enter(tab: BrowserTab, line: Int, column: Int, text: Str) {
   tab.press("enter")
 }
 
+// Presses keys such as "1 down 2 enter", wherever the focus is.
+pub fn press_all(tab: BrowserTab, keys: Str) {
+  for key in keys.split(' ') { tab.press(key) }
+}
+
 // Prices an issue from the grid, by its form.
 pub fn set_price(tab: BrowserTab, issue: Str, price: Str) {
   tab.click(issue)

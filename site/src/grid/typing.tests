@@ -1,0 +1,71 @@
+// Which square a typed count goes to.
+import json
+import test_tabs { BrowserTab, css, open_blank_tab }
+import ../accounts/helpers { owed }
+import ../fixture { cell, open_paper, press_all, priced_paper, row }
+
+with test_tabs
+
+fn january(tab: BrowserTab, line: Int) -> List<Text> { row(tab, line)[1..3] }
+
+fn is_current(tab: BrowserTab, line: Int, column: Int) -> Bool {
+  tab.attribute(css("[role=grid]"), "aria-activedescendant")
+    == tab.attribute(cell(line, column), "id")
+}
+
+fn debts(tab: BrowserTab) -> List<Text> {
+  tab.click("Accounts")
+  owed(tab)
+}
+
+test "Down between two counts keeps each in its own cell, as its own step of Undo" {
+  tab = open_paper("/", priced_paper())
+  tab.click(cell(2, 2))
+  press_all(tab, "1 down 2 enter")
+  expect january(tab, 2) == ["25", "1"] and january(tab, 3) == ["8", "2"]
+  expect debts(tab) == ["£30.90", "£67.60", "£10.30"]
+  tab.click("Undo")
+  expect owed(tab) == ["£30.90", "£67.60", "£6.90"]
+}
+
+test "Up and Right keep a count that's typed over a cell, and move" {
+  tab = open_paper("/", priced_paper())
+  (line, column, keys, cei, neuadd) =
+    each((3, 2, "1 up 2 enter", "£66.75", "£11.15"), (2, 1, "1 2 right 3 enter", "£54.85", "£6.90"))
+  tab.click(cell(line, column))
+  press_all(tab, keys)
+  expect debts(tab) == ["£30.90", cei, neuadd]
+}
+
+test "an arrow leaves a refused count open, and stays put at the grid's edge" {
+  tab = open_paper("/", priced_paper())
+  tab.click(cell(3, 2))
+  press_all(tab, "9 up")
+  expect tab.value("Jan 2027 back") == "9" and is_current(tab, 3, 2)
+  expect tab.is_visible("Returns can't be more than the copies that were left.")
+  tab.press("escape")
+  expect january(tab, 3) == ["8", "6"]
+  press_all(tab, "4 down")
+  expect january(tab, 3) == ["8", "4"] and is_current(tab, 3, 2)
+  expect debts(tab)[2] == "£8.60"
+}
+
+test "in a cell that's opened to correct, Left and Right move in the text, and Down keeps it" {
+  tab = open_blank_tab()
+  way = each("enter", "f2", "double click", "tap")
+  if way == "tap" { tab.add_touch_screen() }
+  tab.visit("/")
+  tab.store(:unsent, "paper", json.encode(priced_paper()))
+
+  // The cell was last typed over, which mustn't be remembered.
+  tab.click(cell(2, 1))
+  press_all(tab, "7 escape")
+  match way {
+    "double click" => tab.double_click(cell(2, 1))
+    "tap" => tab.tap(cell(2, 1))
+    else => tab.press(way)
+  }
+
+  press_all(tab, "left left right 1 {each("enter", "down")}")
+  expect january(tab, 2) == ["215", "?"] and is_current(tab, 3, 1)
+}
