@@ -3,6 +3,7 @@ import json
 import test_tabs { BrowserTab, css, open_blank_tab }
 import ../accounts/helpers { owed }
 import ../fixture { cell, open_paper, press_all, priced_paper, row }
+import ../rules/paper { Paper }
 
 with test_tabs
 
@@ -68,4 +69,67 @@ test "in a cell that's opened to correct, Left and Right move in the text, and D
 
   press_all(tab, "left left right 1 {each("enter", "down")}")
   expect january(tab, 2) == ["215", "?"] and is_current(tab, 3, 1)
+}
+
+// The small paper's grid has 3 lines, so a page is all of them.
+table Key  | lines: Int | columns: Int {
+  enter    | 1          | 0
+  tab      | 0          | 1
+  up       | -1         | 0
+  down     | 1          | 0
+  left     | 0          | -1
+  right    | 0          | 1
+  pageup   | -3         | 0
+  pagedown | 3          | 0
+}
+
+type Digit = Int where 0 <= it <= 9
+
+// Each shop's counts, in the grid's order, as they're saved.
+fn counts_in(tab: BrowserTab) -> List<List<Int?>> {
+  ledger = json.decode<Paper>(tab.stored(:unsent, "paper") else "").ledger
+  ledger.shops.keys().map(id => {
+    var counts = List<Int?>()
+    for month in reverse ledger.months() {
+      entry = ledger.entry(id, month)
+      counts.push(entry.map(it => Int(it.delivered)))
+      counts.push(entry?.returned.map(it => Int(it)))
+    }
+
+    counts
+  })
+}
+
+// Writes a count in a paper copy of a shop's line, unless more would come back than were left.
+fn write(edit counts: List<Int?>, at: Int, count: Int?) -> Bool {
+  first = at - at % 2
+  (left, back) = if at == first { (count, counts[at + 1]) } else { (counts[first], count) }
+  if back is some(returned) and (left is none or returned > (left else 0)) { return false }
+  (counts[first], counts[first + 1]) = if (left else 0) == 0 { (none, none) } else { (left, back) }
+  true
+}
+
+test "whichever keys lead from one count to the next, each goes to its own square and no other" (
+  steps: List<(Digit, Key)>,
+) {
+  tab = open_paper("/")
+  var expected = counts_in(tab), line = 2, column = 2
+  tab.click(cell(line, column))
+  for (digit, key) in steps {
+    // Column 0 has the shops' names.
+    if column == 0 {
+      tab.press("right")
+      column = 1
+    }
+
+    press_all(tab, "{digit} {key.name}")
+    if write(edit expected[line - 1], column - 1, digit) {
+      (line, column) = ((line + key.lines).clamp(1, 3), (column + key.columns).clamp(0, 6))
+    } else {
+      expect tab.value(css(".sheet input[aria-invalid=true]")) == "{digit}"
+      tab.press("escape")
+    }
+
+    expect counts_in(tab) == expected and is_current(tab, line, column)
+  }
 }
