@@ -27,6 +27,7 @@ Serve site/dist at the top of a site, with index.html for any address that isn't
 ## What must always hold
 
 - A kept print run changes only when the treasurer changes it, and any copy by which the parts differ from it is shown.
+- A count goes to the square that it was typed in, and to no other.
 - A pasted row that names a shop never goes to a shop of another name.
 - What's recorded is what the screen showed.
 - A bundle that the plan shows as set by hand is the same on its label, on its round sheet and in the grid.
@@ -34,6 +35,13 @@ Serve site/dist at the top of a site, with index.html for any address that isn't
 - For every shop and range of months, brought forward plus charges, less payments and write-offs, is carried forward, to the penny, and the next range starts from it. The screen, statements, spreadsheet and round sheets agree.
 - No shop is charged for a copy that came back or is still out.
 - No payment is lost, counted twice or changed, unless the treasurer changes or removes it.
+
+## Moving about the grid
+
+- **The arrows, Home, End, Page Up and Page Down move,** and with Shift they select a block. Delete or Backspace clears it.
+- **Typing replaces a cell's count.** Any arrow then keeps the count and moves one cell that way, or stays put at the grid's edge.
+- **Enter, F2, a double click or a tap opens a cell to correct.** There Left and Right move within the text, and Up and Down keep it and move.
+- **In either case,** Enter keeps the count and moves down, Tab moves right, and Page Up and Page Down move ten rows. Home and End stay within the text, and Escape drops it. A count that's refused stays open, with its reason.
 
 ## Bundles set by hand
 

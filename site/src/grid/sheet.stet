@@ -3,7 +3,7 @@ import icons { Icon }
 import router
 import time { YearMonth }
 import extra/data_table
-import extra/data_table/cells { Cell }
+import extra/data_table/cells { Cell, Move }
 import extra/data_table/clipboard_text
 import extra/data_table/grid
 import widgets/toasts
@@ -19,6 +19,7 @@ import ./rows { ShopRow, field_of, is_below_promise, rows_of, save_row }
 
 pub view Sheet(months: List<YearMonth>, on.open_issue: YearMonth) {
   var refused_paste: Text? = none
+  var is_typed_over = false  // The open cell was begun by typing, and not opened to correct.
 
   live issues = months.filter_map(month => book.ledger.issues.get(month))
   live table = data_table.table(
@@ -45,6 +46,31 @@ pub view Sheet(months: List<YearMonth>, on.open_issue: YearMonth) {
     restart on @cursor.news, @cursor.editing is none, @issues
 
     @refused_paste = none
+  }
+
+  task forget_typing {
+    run while @cursor.editing is none
+
+    @is_typed_over = false
+  }
+
+  fn press(event: KeyEvent) {
+    if event.target_is_self {
+      _ = @cursor.press(event)
+      @is_typed_over = @cursor.editing is not none and event.key is not "Enter" | "F2"
+    } else if event.in_text_field and move_out(event.key, @is_typed_over) is some(move) {
+      event.prevent_default()
+      keep_and(move)
+    }
+  }
+
+  // A count that's refused stays open.
+  fn keep_and(move: Move) {
+    if not @cursor.keep() { return }
+    Window.focus(@cursor.id)
+    from = @cursor.cell else return
+    last = Cell { line: @cursor.lines.size - 1, column: 2 * months.size }
+    @cursor.go_to(from.after(move, last, page_lines))
   }
 
   // The cursor would skip the names, since they can't be edited.
@@ -77,7 +103,7 @@ pub view Sheet(months: List<YearMonth>, on.open_issue: YearMonth) {
       aria-label="Copies left and back"
       aria-multiselectable="true"
       aria-activedescendant={@cursor.cell.map(cell => @cursor.id_of(cell))}
-      on.keydown={if event.target_is_self { _ = @cursor.press(event) }}
+      on.keydown={press(event)}
       on.paste={paste(event)}
       on.mouseup={@cursor.end_drag()}
     >
@@ -96,6 +122,19 @@ pub view Sheet(months: List<YearMonth>, on.open_issue: YearMonth) {
   </div>
   <p class="news" role="status">{@refused_paste else @cursor.news}</p>
   if @cursor.editing is not none { <KeepTyping/> }
+}
+
+const page_lines = 10
+
+// Where a key goes from an open cell, if it leaves it. The cursor sees to Enter and Tab.
+table move_out(key: Str, is_typed_over: Bool) -> Move? {
+  "ArrowUp"    | _    => :up
+  "ArrowDown"  | _    => :down
+  "PageUp"     | _    => :page_up
+  "PageDown"   | _    => :page_down
+  "ArrowLeft"  | true => :back
+  "ArrowRight" | true => :forward
+  _            | _    => none
 }
 
 fn problem_with_names(text: Str, rows: [ShopRow]) -> Text? {

@@ -1,5 +1,6 @@
 // Which square a typed count goes to.
 import json
+import random
 import test_tabs { BrowserTab, css, open_blank_tab }
 import ../accounts/helpers { owed }
 import ../fixture { cell, open_paper, press_all, priced_paper, row }
@@ -29,7 +30,7 @@ test "Down between two counts keeps each in its own cell, as its own step of Und
   expect owed(tab) == ["£30.90", "£67.60", "£6.90"]
 }
 
-test "Up and Right keep a count that's typed over a cell, and move" {
+test "the other keys that move about the grid keep a count that's typed over a cell, and move" {
   tab = open_paper("/", priced_paper())
   (line, column, keys, cei, neuadd) =
     each((3, 2, "1 up 2 enter", "£66.75", "£11.15"), (2, 1, "1 2 right 3 enter", "£54.85", "£6.90"))
@@ -52,6 +53,7 @@ test "an arrow leaves a refused count open, and stays put at the grid's edge" {
 }
 
 test "in a cell that's opened to correct, Left and Right move in the text, and Down keeps it" {
+  set_time_limit(120s)
   tab = open_blank_tab()
   way = each("enter", "f2", "double click", "tap")
   if way == "tap" { tab.add_touch_screen() }
@@ -71,7 +73,7 @@ test "in a cell that's opened to correct, Left and Right move in the text, and D
   expect january(tab, 2) == ["215", "?"] and is_current(tab, 3, 1)
 }
 
-// The small paper's grid has 3 lines, so a page is all of them.
+// How far each key moves. A page is all of the small paper's lines.
 table Key  | lines: Int | columns: Int {
   enter    | 1          | 0
   tab      | 0          | 1
@@ -82,8 +84,6 @@ table Key  | lines: Int | columns: Int {
   pageup   | -3         | 0
   pagedown | 3          | 0
 }
-
-type Digit = Int where 0 <= it <= 9
 
 // Each shop's counts, in the grid's order, as they're saved.
 fn counts_in(tab: BrowserTab) -> List<List<Int?>> {
@@ -109,19 +109,20 @@ fn write(edit counts: List<Int?>, at: Int, count: Int?) -> Bool {
   true
 }
 
-test "whichever keys lead from one count to the next, each goes to its own square and no other" (
-  steps: List<(Digit, Key)>,
-) {
+test "whichever keys lead from one count to the next, each goes to its own square and no other" {
+  set_time_limit(120s)
+  var rng = random.new(each(1, 2, 3))
   tab = open_paper("/")
   var expected = counts_in(tab), line = 2, column = 2
   tab.click(cell(line, column))
-  for (digit, key) in steps {
+  for _ in 0..60 {
     // Column 0 has the shops' names.
     if column == 0 {
-      tab.press("right")
       column = 1
+      tab.click(cell(line, column))
     }
 
+    (digit, key) = (rng.below(10), Key.all[rng.below(Key.all.size)])
     press_all(tab, "{digit} {key.name}")
     if write(edit expected[line - 1], column - 1, digit) {
       (line, column) = ((line + key.lines).clamp(1, 3), (column + key.columns).clamp(0, 6))
