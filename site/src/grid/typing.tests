@@ -3,7 +3,9 @@ import json
 import random
 import test_tabs { BrowserTab, css, open_blank_tab }
 import ../accounts/helpers { owed }
-import ../fixture { cell, open_paper, press_all, priced_paper, row }
+import ../fixture { cell, month, open_paper, press_all, priced_paper, row }
+import ../rules/entry { Entry }
+import ../rules/ledger { Shop }
 import ../rules/paper { Paper }
 
 with test_tabs
@@ -71,6 +73,26 @@ test "in a cell that's opened to correct, Left and Right move in the text, and D
 
   press_all(tab, "left left right 1 {each("enter", "down")}")
   expect january(tab, 2) == ["215", "?"] and is_current(tab, 3, 1)
+}
+
+// Y Garej has stopped, and its only bundle is 12 in January.
+fn with_stopped_shop() -> Paper {
+  var paper = priced_paper()
+  garage = Shop { name: "Y Garej", is_open: false }
+  id = paper.ledger.add_shop(garage)
+  paper.ledger.set_entry(id, month(2027, 1), Entry { delivered: 12, returned: none })
+  paper
+}
+
+test "a stopped shop's only count can be cleared and retyped, and its row goes at a reload" {
+  tab = open_paper("/", with_stopped_shop())
+  tab.click(cell(4, 1))
+  press_all(tab, "{each("delete", "backspace")} 2 0 enter")
+  expect january(tab, 3) == ["8", "6"] and january(tab, 4) == ["20", "?"]
+  press_all(tab, "0 enter")
+  expect row(tab, 4) == ["Y Garej", "", "", "", "", "", ""]
+  tab.reload()
+  expect tab.count(css("tbody tr")) == 3 and debts(tab)[2] == "£6.90"
 }
 
 // How far each key moves. A page is all of the small paper's lines.
