@@ -1,9 +1,11 @@
 // Which square a typed count goes to.
 import json
 import random
-import test_tabs { BrowserTab, css, open_blank_tab }
+import test_tabs { BrowserTab, css, open_blank_tab, open_tab }
 import ../accounts/helpers { owed }
-import ../fixture { cell, month, open_paper, press_all, priced_paper, row }
+import ../fixture {
+  cell, edition, enter, issue, month, open_paper, press_all, priced_paper, row, small_paper,
+}
 import ../rules/entry { Entry }
 import ../rules/ledger { Shop }
 import ../rules/paper { Paper }
@@ -93,6 +95,71 @@ test "a stopped shop's only count can be cleared and retyped, and its row goes a
   expect row(tab, 4) == ["Y Garej", "", "", "", "", "", ""]
   tab.reload()
   expect tab.count(css("tbody tr")) == 3 and debts(tab)[2] == "£6.90"
+}
+
+type Loss = deleted | zero | block | pasted | undone | redone | other_tab | issue_removed
+
+// Takes away the 12 of the shop in the first line, which has no other bundle.
+fn lose_bundle(tab: BrowserTab, loss: Loss) {
+  tab.click(cell(1, 1))
+  match loss {
+    :deleted => tab.press("delete")
+    :zero => press_all(tab, "0 tab")
+    :block => {
+      tab.drag(cell(1, 1), cell(1, 4))
+      tab.press("backspace")
+    }
+    :pasted => tab.paste(css("[role=grid]"), "0")
+    :undone | :redone => {
+      tab.press("delete")
+      if loss == :undone { press_all(tab, "5 tab") } else { tab.click("Undo") }
+
+      // The sheet is opened afresh, so that it's Undo or Redo that takes the bundle.
+      for target in ["Settings", "Grid"] { tab.click(target) }
+      tab.click(if loss == :undone { "Undo" } else { "Redo" })
+    }
+    :other_tab => {
+      other = open_tab("/")
+      other.click(cell(1, 1))
+      other.press("delete")
+    }
+    :issue_removed => for target in ["Jan 2027", "Remove", "Remove issue"] { tab.click(target) }
+  }
+}
+
+// Y Becws has stopped, and its only bundle is 12 in January 2027. There's an older sheet too.
+fn with_stopped_bakery() -> Paper {
+  var paper = small_paper()
+  bakery = copy paper.ledger.shops[1]
+  paper.ledger.change_shop(1, bakery, Shop { ..bakery, is_open: false })
+  for issued in paper.ledger.months() { paper.ledger.set_entry(1, issued, none) }
+  paper.ledger.set_entry(1, month(2027, 1), Entry { delivered: 12, returned: none })
+  paper.ledger.add_issue(issue(edition(2025, 6), []))
+  paper
+}
+
+fn listed(tab: BrowserTab) -> List<Text> { tab.texts(css("tbody a")) }
+
+test "no row leaves a sheet that's open, however its bundles go, so a count can't reach the next" {
+  set_time_limit(120s)
+  tab = open_paper("/", with_stopped_bakery())
+  lose_bundle(tab, each(Loss.all))
+  expect listed(tab) == ["Y Becws", "Siop y Cei", "Y Neuadd"]
+  var expected = counts_in(tab)
+  expect expected[0].all(count => count is none)
+  enter(tab, 1, 1, "20")
+  expected[0][0] = 20
+  expect counts_in(tab) == expected
+}
+
+test "a stopped shop's empty row isn't taken to another sheet, and goes once its sheet is left" {
+  tab = open_paper("/", with_stopped_bakery())
+  lose_bundle(tab, :deleted)
+  (away, back) = each(("Older", "Newer"), ("Settings", "Grid"))
+  tab.click(away)
+  expect not listed(tab).has("Y Becws")
+  tab.click(back)
+  expect listed(tab) == ["Siop y Cei", "Y Neuadd"]
 }
 
 // How far each key moves. A page is all of the small paper's lines.
