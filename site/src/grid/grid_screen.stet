@@ -57,7 +57,7 @@ pub view GridScreen() at "/" in Frame {
       </span>
     </p>
   } else if @sheets.get(@sheet) is some(months) {
-    <Sheet months={months} on.open_issue={@form = :issue(value)}/>
+    <Sheet number={@sheet} months={months} on.open_issue={@form = :issue(value)}/>
   } else {
     <p class="empty">
       "Add an issue, and type what each shop was left and sent back. Three or four past issues make a good start."

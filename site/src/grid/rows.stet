@@ -143,12 +143,21 @@ pub fn sheets_of(ledger: Ledger) -> List<List<YearMonth>> {
   sheets
 }
 
-// A shop that has closed is only on the sheets where it has figures.
-pub fn rows_of(ledger: Ledger, sheet: [YearMonth]) -> List<ShopRow> {
+// A shop that has stopped is only on the sheets where it has figures, or is `listed` already.
+pub fn rows_of(ledger: Ledger, sheet: [YearMonth], listed: Set<ShopId> = Set()) -> List<ShopRow> {
+  // If a row went from under the cursor, the next count would go to its neighbour.
+  claim every id, _ in ledger.shops {
+    if listed.has(id) {
+      any row in result { row.id == id }
+    }
+  }
+
   ledger.shops.keys()
-    .filter(
-      id => ledger.shops[id].is_open or sheet.any(month => ledger.entry(id, month) is not none)
-    )
+    .filter(id => {
+      ledger.shops[id].is_open
+        or listed.has(id)
+        or sheet.any(month => ledger.entry(id, month) is not none)
+    })
     .map(id => row_of(ledger, id, sheet))
 }
 

@@ -12,28 +12,35 @@ import ../leaving { KeepTyping }
 import ../legend { Legend, Swatch }
 import ../mismatch { BriefMismatch }
 import ../rules/entry { Entry }
-import ../rules/issue { Issue }
+import ../rules/issue { Issue, ShopId }
 import ../words
 import ./pasting { first_misnamed, name_in }
 import ./rows { ShopRow, field_of, is_below_promise, rows_of, save_row }
 
-pub view Sheet(months: List<YearMonth>, on.open_issue: YearMonth) {
+// The shops that have had a row since a sheet was turned to.
+data Listed { sheet: Int, shops: Set<ShopId> = Set() }
+
+// `number` tells the sheets apart, since a sheet's months can change while it's open.
+pub view Sheet(number: Int, months: List<YearMonth>, on.open_issue: YearMonth) {
+  var listed = Listed { sheet: number }
   var refused_paste: Text? = none
   var is_typed_over = false  // The open cell was begun by typing, and not opened to correct.
 
   live issues = months.filter_map(month => book.ledger.issues.get(month))
-  live table = data_table.table(
-    rows_of(book.ledger, months),
-    row => "{row.id}",
-    columns_for(months),
-    is_paged: false,
-  )
+  live rows = rows_of(book.ledger, months, if @listed.sheet == number { @listed.shops } else { Set() })
+  live table = data_table.table(@rows, row => "{row.id}", columns_for(months), is_paged: false)
   live cursor = grid.cursor(
     @table,
     can_edit: (_, field) => field != "name",
     on.edit: save(value),
     on.open: router.push("/shops/{value.id}"),
   )
+
+  task keep_rows {
+    restart on number, @rows
+
+    @listed = Listed { sheet: number, shops: Set.of(@rows.map(row => row.id)) }
+  }
 
   // A refused entry stays open to be corrected, but it mustn't end up over another issue's cell.
   task drop_entry {
