@@ -36,8 +36,12 @@ test "Down between two counts keeps each in its own cell, as its own step of Und
 
 test "the other keys that move about the grid keep a count that's typed over a cell, and move" {
   tab = open_paper("/", priced_paper())
-  (line, column, keys, cei, neuadd) =
-    each((3, 2, "1 up 2 enter", "£66.75", "£11.15"), (2, 1, "1 2 right 3 enter", "£54.85", "£6.90"))
+  (line, column, keys, cei, neuadd) = each(
+    (3, 2, "1 up 2 enter", "£66.75", "£11.15"),
+    (2, 1, "1 2 right 3 enter", "£54.85", "£6.90"),
+    (2, 2, "1 shift+down 2 enter", "£67.60", "£10.30"),
+    (2, 2, "1 pagedown 2 enter", "£67.60", "£10.30"),
+  )
   tab.click(cell(line, column))
   press_all(tab, keys)
   expect debts(tab) == ["£30.90", cei, neuadd]
