@@ -1,6 +1,8 @@
 import json
 import test_tabs { BrowserTab, css, open_tab, role, wait }
-import ../fixture { enter, open_paper, paid_paper, priced_paper, row }
+import ../fixture { enter, open_paper, paid_paper, press_all, priced_paper, row }
+import ../rules/ledger { Shop }
+import ../rules/paper { Paper }
 import ./helpers { add_payments, amount_field, owed, pay, totals, type_payment }
 
 with test_tabs
@@ -89,6 +91,38 @@ test "a round's payments are typed one after another, by keyboard alone" {
   tab.press("escape")
   tab.reload()
   expect owed(tab) == ["£30.89", "£9,952.79 in credit", "£3.90"]
+}
+
+fn with_post_offices() -> Paper {
+  var paper = priced_paper()
+  for village in ["Llanfair Uchaf", "Llanfair"] {
+    paper.ledger.add_shop(Shop { name: "Y Post", village })
+  }
+
+  paper
+}
+
+test "a shop's whole name and Enter pick that shop, and part of a name picks the first that has it" {
+  tab = open_paper("/accounts", with_post_offices())
+  tab.click(add_payments)
+  for (name, amount) in [
+    ("Y Post, Llanfair", "10"), (" y post, llanfair ", "2"), ("Llanfair", "5"),
+  ] {
+    type_payment(tab, name, amount)
+    tab.press("enter")
+  }
+
+  expect owed(tab)[3..] == ["£5.00 in credit", "£12.00 in credit"]
+}
+
+test "a shop whose whole name is typed is highlighted, and another can still be chosen" {
+  tab = open_paper("/accounts", with_post_offices())
+  tab.click(add_payments)
+  tab.type(css("#payment-shop"), "Y Post, Llanfair")
+  highlighted = tab.attribute(css("#payment-shop"), "aria-activedescendant") else ""
+  expect tab.texts(css("[id='{highlighted}']")) == ["Y Post, Llanfair"]
+  press_all(tab, "down enter 3 enter")
+  expect owed(tab)[3..] == ["£3.00 in credit", "£0.00"]
 }
 
 test "the date is today's when the form opens, and then stays as it's typed" {
