@@ -13,7 +13,20 @@ pub fn Choice.of(ledger: Ledger, id: ShopId) -> Choice {
   Choice { text: ledger.shops[id].title(), picked: id }
 }
 
+// The shops to offer. The first is highlighted, and Enter picks it.
 fn Choice.matches(self, ledger: Ledger) -> List<ShopId> {
+  // A shop's whole name never highlights a shop of another name.
+  claim every _, shop in ledger.shops {
+    if is_same_name(shop.title(), @text) {
+      result.size > 0 and is_same_name(ledger.shops[result[0]].title(), @text)
+    }
+  }
+
+  // Any other shop that has the text in its name can still be chosen.
+  claim every id, shop in ledger.shops {
+    if text_search.contains(shop.title(), unicode.trim(@text)) { result.has(id) }
+  }
+
   typed = unicode.trim(@text)
   ledger.shops.keys().filter(id => text_search.contains(ledger.shops[id].title(), typed))
 }
@@ -21,6 +34,13 @@ fn Choice.matches(self, ledger: Ledger) -> List<ShopId> {
 // It's none unless the text leaves no doubt. It goes by the text, so that it can't be another
 // shop than the one that's showing, whatever another tab has done.
 pub fn Choice.shop(self, ledger: Ledger) -> ShopId? {
+  // Unless another was picked, a shop's whole name never stands for a shop of another name.
+  claim every _, shop in ledger.shops {
+    if @picked is none and is_same_name(shop.title(), @text) and result is some(id) {
+      is_same_name(ledger.shops[id].title(), @text)
+    }
+  }
+
   if @picked is some(id) and ledger.shops.get(id)?.title() == @text { return id }
   if @picked is not none or @text.is_blank() { return none }
   matches = @matches(ledger)
