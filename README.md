@@ -34,6 +34,7 @@ Serve site/dist at the top of a site, with index.html for any address that isn't
 - A figure that's set by hand changes no estimate, and doesn't carry over to the next issue. With none set, every open shop shares the run.
 - For every shop and range of months, brought forward plus charges, less payments and write-offs, is carried forward, to the penny, and the next range starts from it. The screen, statements, spreadsheet and round sheets agree.
 - No shop is charged for a copy that came back or is still out.
+- A payment goes to the shop whose whole name was typed, unless the treasurer chooses another.
 - No payment is lost, counted twice or changed, unless the treasurer changes or removes it.
 
 ## Moving about the grid
@@ -57,6 +58,7 @@ Serve site/dist at the top of a site, with index.html for any address that isn't
 - **Recording an issue gives it the takings in Settings as its price.** Its form can give, correct or clear a price, from £0 to £100, and nothing else changes it. An issue with no price charges nothing.
 - **A shop is charged for Left less Back,** at the issue's price. An uncollected bundle isn't charged. If it's priced, its copies are still out.
 - **A payment or a write-off** has a shop, a date, an optional note, and whole pence from £0.01 to £9,999.99. Any other amount is refused. Overpaying leaves a credit, but a write-off that would put a shop in credit is refused. Both clear a shop's oldest charges first, whatever their dates.
+- **A shop's whole name puts it first in the payment form's list,** whatever the capitals and outer spaces, so Enter picks it. The other shops that have that text follow, in the order they were added.
 - **A range of months** has the charges of its issues, and the payments and write-offs that are dated in it. The copies still out, the oldest issue that isn't cleared and the count of issues with no price don't depend on it.
 - **A statement's lines go by date,** with a month's charge first. Ties keep the order they were added in.
 - **Only the latest issue's round sheets show money.** A month to collect that has a price shows how many copies were left, beside it. A shop that owes is on them, even with no bundle. A round's total debt has no credits taken off it.

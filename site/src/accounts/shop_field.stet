@@ -13,6 +13,11 @@ pub fn Choice.of(ledger: Ledger, id: ShopId) -> Choice {
   Choice { text: ledger.shops[id].title(), picked: id }
 }
 
+// The shops whose whole name this is.
+fn Choice.named(self, ledger: Ledger) -> List<ShopId> {
+  ledger.shops.keys().filter(id => is_same_name(ledger.shops[id].title(), @text))
+}
+
 // The shops to offer. The first is highlighted, and Enter picks it.
 fn Choice.matches(self, ledger: Ledger) -> List<ShopId> {
   // A shop's whole name never highlights a shop of another name.
@@ -27,8 +32,10 @@ fn Choice.matches(self, ledger: Ledger) -> List<ShopId> {
     if text_search.contains(shop.title(), unicode.trim(@text)) { result.has(id) }
   }
 
-  typed = unicode.trim(@text)
-  ledger.shops.keys().filter(id => text_search.contains(ledger.shops[id].title(), typed))
+  (named, typed) = (@named(ledger), unicode.trim(@text))
+  named + ledger.shops.keys().filter(id => {
+    not named.has(id) and text_search.contains(ledger.shops[id].title(), typed)
+  })
 }
 
 // It's none unless the text leaves no doubt. It goes by the text, so that it can't be another
@@ -43,9 +50,8 @@ pub fn Choice.shop(self, ledger: Ledger) -> ShopId? {
 
   if @picked is some(id) and ledger.shops.get(id)?.title() == @text { return id }
   if @picked is not none or @text.is_blank() { return none }
-  matches = @matches(ledger)
-  exact = matches.filter(id => is_same_name(ledger.shops[id].title(), @text))
-  [only] = (if exact.is_empty() { matches } else { exact }) else return none
+  named = @named(ledger)
+  [only] = (if named.is_empty() { @matches(ledger) } else { named }) else return none
   only
 }
 
