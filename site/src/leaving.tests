@@ -1,6 +1,6 @@
-import test_tabs { css }
+import test_tabs { BrowserTab, css, role }
 import ./accounts/helpers { add_payments, type_payment }
-import ./fixture { open_paper, row }
+import ./fixture { enter, open_paper, priced_paper, row }
 
 with test_tabs
 
@@ -62,4 +62,54 @@ test "nothing is asked once a field has been left, or if a form wasn't touched" 
   tab.click("Add shops")
   tab.reload()
   expect tab.address() == "/shops" and tab.browser_messages().is_empty()
+}
+
+const question = "Leave without saving what you've typed?"
+const becws = "Your figure for Y Becws, Trefelin"
+
+fn set(tab: BrowserTab, field: Str, text: Str) {
+  tab.type(field, text)
+  tab.press("enter")
+}
+
+test "a mistyped figure is asked about, stays if the answer is no, and isn't once it's corrected" {
+  tab = open_paper("/plan", priced_paper())
+  set(tab, becws, "15")
+  tab.type(becws, "2o")
+  tab.click("Grid")
+  expect tab.browser_messages() == [question] and tab.value(becws) == "2o"
+  expect tab.has_text(role(:alert), "“{becws}” needs a whole number")
+  tab.click("Record and make labels")
+  expect tab.address() == "/plan"
+  set(tab, becws, "20")
+  tab.click("Grid")
+  expect tab.address() == "/" and tab.browser_messages() == [question]
+  expect tab.count(css("th.issue")) == 3
+  tab.click("Next issue")
+  expect tab.texts(css(".bundle")) == ["20", "7", "8"]
+}
+
+test "a mistyped run is dropped by leaving, after one question however much is unsaved" {
+  tab = open_paper("/shops", priced_paper())
+  tab.click("Next issue")
+  tab.click("Special issue")
+  set(tab, becws, "2o")
+  set(tab, "Print run", "7o")
+  tab.type("Occasion", "Sioe")
+  tab.set_allowed(:dialogs, true)
+  tab.back()
+  expect tab.address() == "/shops" and tab.browser_messages() == [question]
+  tab.click("Next issue")
+  expect tab.value("Print run") == "60" and tab.value(becws) == ""
+}
+
+test "a mistyped price is asked about until it's corrected, and the next issue then has it" {
+  tab = open_paper("/settings", priced_paper())
+  takings = css("[name=takings]")
+  set(tab, takings, "0.9o")
+  tab.click("Next issue")
+  expect tab.browser_messages() == [question] and tab.value(takings) == "0.9o"
+  set(tab, takings, "0.90")
+  for target in ["Next issue", "Record and make labels", "Grid", "Feb 2027"] { tab.click(target) }
+  expect tab.browser_messages() == [question] and tab.value("Price per copy (£)") == "0.90"
 }

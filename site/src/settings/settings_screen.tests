@@ -1,4 +1,4 @@
-import test_tabs { BrowserTab, css }
+import test_tabs { BrowserTab, css, role }
 import ../fixture { open_paper }
 
 with test_tabs
@@ -31,6 +31,25 @@ test "a setting that can't be used is put back" {
   tab.type(field, text)
   tab.focus("January")
   expect tab.value(field) == kept and tab.is_disabled("Undo")
+}
+
+test "a number that can't be used stays in its field, which is named with what it needs" {
+  tab = open_paper("/settings")
+  price = "needs an amount from £0 to £100 in whole pence, typed like 0.85."
+  (field, text, message) = each(
+    ("takings", "0.9o", "“Takings from a copy sold” {price}"),
+    ("takings", "100.01", "“Takings from a copy sold” {price}"),
+    ("cost", "x", "“Cost of one more copy” {price}"),
+    ("cost", "-1", "“Cost of one more copy” {price}"),
+    ("cost", "0.305", "“Cost of one more copy” {price}"),
+    ("batch", "0", "“Printer's batch” needs a whole number from 1 to 1,000."),
+    ("batch", "", "“Printer's batch” needs a whole number from 1 to 1,000."),
+  )
+  set(tab, named(field), text)
+  expect tab.texts(role(:alert)) == [message]
+  tab.focus("January")
+  expect tab.value(named(field)) == text and tab.texts(role(:alert)) == [message]
+  expect tab.is_disabled("Undo")
 }
 
 test "the summer months can be changed" {
