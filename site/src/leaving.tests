@@ -113,3 +113,47 @@ test "a mistyped price is asked about until it's corrected, and the next issue t
   for target in ["Next issue", "Record and make labels", "Grid", "Feb 2027"] { tab.click(target) }
   expect tab.browser_messages() == [question] and tab.value("Price per copy (£)") == "0.90"
 }
+
+// Every field for a number that isn't in a form or the grid.
+fn number_fields(address: Str) -> List<Text> {
+  if address == "/settings" {
+    return ["takings", "cost", "batch"].map(name => css("[name={name}]"))
+  }
+
+  shops = ["Y Becws, Trefelin", "Siop y Cei, Abergwylan", "Y Neuadd, Bwlch Du"]
+  run: List<Text> = ["Print run", "Subscriptions", "Reserved"]
+  run + shops.map(shop => "Your figure for {shop}")
+}
+
+test "every way out asks while any number isn't saved, and none does once it's put right" {
+  set_time_limit(120s)
+  (address, link) = each(("/plan", "Next issue"), ("/settings", "Settings"))
+  tab = open_paper("/shops")
+  tab.click(link)
+  expect tab.count(css("input[inputmode]")) == number_fields(address).size
+  var asked = List<Text>()
+  for field in number_fields(address) {
+    saved = tab.value(field)
+    tab.type(field, "1o")
+    tab.back()
+    tab.click("Grid")
+    asked += [question, question]
+    expect tab.browser_messages() == asked and tab.address() == address
+    expect tab.value(field) == "1o"
+
+    set(tab, field, "10000")
+    tab.reload()
+    asked.push("Leave site?")
+    expect tab.browser_messages() == asked and tab.value(field) == saved
+
+    // The browser reports no change for text that's put back as it was.
+    tab.type(field, "1o")
+    set(tab, field, saved)
+    tab.reload()
+    expect tab.browser_messages() == asked
+  }
+
+  set(tab, number_fields(address)[0], "1o")
+  tab.close()
+  expect tab.browser_messages() == asked + ["Leave site?"]
+}
