@@ -29,6 +29,7 @@ Serve site/dist at the top of a site, with index.html for any address that isn't
 - A kept print run changes only when the treasurer changes it, and any copy by which the parts differ from it is shown.
 - A count goes to the square that it was typed in, and to no other.
 - A pasted row that names a shop never goes to a shop of another name.
+- Changing screen, reloading or closing never drops a number that was typed without asking.
 - What's recorded is what the screen showed.
 - A bundle that the plan shows as set by hand is the same on its label, on its round sheet and in the grid.
 - A figure that's set by hand changes no estimate, and doesn't carry over to the next issue. With none set, every open shop shares the run.
@@ -70,6 +71,7 @@ Serve site/dist at the top of a site, with index.html for any address that isn't
 - **A bundle can be corrected to less than its promise.** If it's of the latest issue, and the shop still takes the paper, a notice then names the shop and its promise.
 - **A paste that covers the Shop column has to name each row's shop,** alone or as "name, village", whatever its capitals and outer spaces. Otherwise nothing changes. That includes a row of figures whose name is blank, unless they all are: a paste with no names goes by position.
 - **Record waits for figures that it can read.** The print run, subscriptions and reserved copies keep what was typed, and while one can't be read, Record names it and records nothing. It also records nothing if the same click finds that another tab has changed the plan.
+- **A number that can't be saved stays in its field,** on Next issue and in Settings, and the page names the field and says what it needs. Until it's put right, the browser asks before a change of screen, a reload or closing. Staying keeps the text, and leaving drops it. It also gives way when Undo or another tab changes that number, or the whole paper is replaced.
 - **A volunteer is respelled from any of their shops.** Changing just the capitals there changes them on all that volunteer's shops, as one step of Undo. A shop that joins the round takes the spelling in use.
 
 ## The rules that it keeps

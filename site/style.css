@@ -52,6 +52,9 @@ main > .empty {
 .fields.pairs { grid-template-columns: 1fr 1fr; align-items: start }
 .fields .tick { align-self: end; padding-bottom: 0.35rem }
 
+/* It goes under all the fields, so that none of them moves as it's being clicked. */
+.fields > .alert { grid-column: 1 / -1; order: 1 }
+
 /* A paste can go below many promises at once. */
 .toasts [data-kind=warning] > span { max-height: 30vh; overflow-y: auto }
 

@@ -10,16 +10,12 @@ pub view KeepTyping() {
   <AskBeforeLeaving question="Leave without saving what you've typed?"/>
 }
 
-// Goes round fields that are each saved at Enter, or as the focus leaves them.
-pub view SavedFields(children: view(), ...div) {
+// Goes round a field whose text is saved at Enter, or as the focus leaves it. It won't do for a
+// number, which may be refused.
+pub view SavedText(children: view()) {
   var is_typing = false
 
-  <div
-    on.input={@is_typing = true}
-    on.change={@is_typing = false}
-    on.focusout={@is_typing = false}
-    ...
-  >
+  <div on.input={@is_typing = true} on.change={@is_typing = false} on.focusout={@is_typing = false}>
     children()
   </div>
   if @is_typing { <KeepTyping/> }

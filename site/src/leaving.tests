@@ -1,4 +1,4 @@
-import test_tabs { BrowserTab, css, role }
+import test_tabs { BrowserTab, css, open_tab, role }
 import ./accounts/helpers { add_payments, type_payment }
 import ./fixture { enter, open_paper, priced_paper, row }
 
@@ -103,6 +103,16 @@ test "a mistyped run is dropped by leaving, after one question however much is u
   expect tab.value("Print run") == "60" and tab.value(becws) == ""
 }
 
+test "a mistyped figure stays in sight while the run can't be divided" {
+  tab = open_paper("/plan")
+  set(tab, becws, "2o")
+  set(tab, "Print run", "30")
+  expect tab.value(becws) == "2o"
+  set(tab, becws, "")
+  tab.click("Grid")
+  expect tab.address() == "/"
+}
+
 test "a mistyped price is asked about until it's corrected, and the next issue then has it" {
   tab = open_paper("/settings", priced_paper())
   takings = css("[name=takings]")
@@ -154,6 +164,7 @@ test "every way out asks while any number isn't saved, and none does once it's p
   }
 
   set(tab, number_fields(address)[0], "1o")
+  other = open_tab("/shops")  // A closed tab can't say what the browser asked.
   tab.close()
-  expect tab.browser_messages() == asked + ["Leave site?"]
+  expect other.browser_messages() == asked + ["Leave site?"]
 }

@@ -2,7 +2,6 @@
 import fields
 import extra/data_table
 import ../book
-import ../leaving { SavedFields }
 import ../odds_strip { OddsLegend, OddsStrip }
 import ../rules/entry { max_copies }
 import ../rules/issue { ShopId }
@@ -87,13 +86,11 @@ pub view Bundles(edit typed: Typed) {
         }
       </p>
     </hgroup>
-    <SavedFields>
-      <data_table.Table id="bundles" table={@table} label="Bundles">
-        view cell(row, field) {
-          <BundleCell row={row} field={field} slots={@slots} typed={edit @typed}/>
-        }
-      </data_table.Table>
-    </SavedFields>
+    <data_table.Table id="bundles" table={@table} label="Bundles">
+      view cell(row, field) {
+        <BundleCell row={row} field={field} slots={@slots} typed={edit @typed}/>
+      }
+    </data_table.Table>
     <div class="wide-only"><OddsLegend has_by_hand={not plan.by_hand.is_empty()}/></div>
     <div class="problems stack">
       // The print run's card announces this too, but may be far above the field.

@@ -4,6 +4,7 @@ import router
 import widgets/toasts
 import ../book
 import ../frame { Frame }
+import ../leaving { KeepTyping }
 import ../rules/division { Problem }
 import ../rules/entry { Copies, max_copies }
 import ../words
@@ -98,10 +99,11 @@ pub view PlanScreen() at "/plan" in Frame {
     if plan.outlook is some(outlook) { <Advice outlook={outlook} run={plan.run}/> }
   </div>
 
-  // A figure that stops the run from being divided has to stay within reach.
-  if plan.outcome is :divided(_) or not plan.by_hand.is_empty() {
+  // A figure that stops the run from being divided, or isn't saved, has to stay within reach.
+  if plan.outcome is :divided(_) or not plan.by_hand.is_empty() or not @typed_bundles.is_empty() {
     <Bundles typed={edit @typed_bundles}/>
   }
+  if to_correct() is not none { <KeepTyping/> }
 }
 
 // Says what the estimates haven't been able to use.

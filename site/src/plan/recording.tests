@@ -12,6 +12,7 @@ test "a run that can't be read isn't recorded as the one that it was typed over"
   tab.type("Print run", "7o")
   tab.click(record)
   expect tab.address() == "/plan"
+  tab.set_allowed(:dialogs, true)
   tab.click("Grid")
   expect tab.count(css("th.issue")) == 3
 }
@@ -55,6 +56,7 @@ test "the notice goes with the screen that has its field" {
   tab = open_paper("/plan")
   tab.type("Print run", "7o")
   tab.click(record)
+  tab.set_allowed(:dialogs, true)
   tab.click("Grid")
   expect tab.count(css(".toast")) == 0
 }

@@ -2,7 +2,8 @@
 import editing { Draft }
 import time { YearMonth }
 import ../book
-import ../leaving { SavedFields }
+import ../leaving { SavedText }
+import ../number_field { NumberField }
 import ../rules/entry { Copies, max_copies }
 import ../rules/issue { Edition }
 import ../rules/paper { month_after }
@@ -38,7 +39,7 @@ pub fn field_to_correct(typed: Draft<Figures>) -> Field? {
 pub view RunForm(edit typed: Draft<Figures>) {
   live edition = plan.edition
 
-  <SavedFields class="fields">
+  <div class="fields">
     <CopiesField
       field={:run}
       saved={plan.run}
@@ -78,51 +79,33 @@ pub view RunForm(edit typed: Draft<Figures>) {
       "Special issue"
     </label>
     if @edition.is_special {
-      <label>
-        "Occasion"
-        <input
-          placeholder="Eisteddfod"
-          value={@edition.note}
-          on.change={plan.set_edition(Edition { ..@edition, note: value.trim() })}
-        />
-      </label>
+      <SavedText>
+        <label>
+          "Occasion"
+          <input
+            placeholder="Eisteddfod"
+            value={@edition.note}
+            on.change={plan.set_edition(Edition { ..@edition, note: value.trim() })}
+          />
+        </label>
+      </SavedText>
     }
-  </SavedFields>
+  </div>
 }
 
 view CopiesField(field: Field, saved: Copies, edit typed: Draft<Copies>, on.enter: Copies) {
-  var is_left = false
-
-  task follow {
-    restart on saved
-    @typed.set(saved)
-  }
-
-  fn enter() {
-    @is_left = true
-    copies = @typed.value() else return
-    on.enter(copies)
-    @typed.set(saved)  // It's the old figure if the change was refused.
-  }
-
-  live is_wrong = @is_left and @typed.value() is none
-
-  <label>
-    {field.label}
-    <input
-      id={field.id}
-      inputmode="numeric"
-      aria-invalid={@is_wrong}
-      value={edit @typed}
-      on.input={@is_left = false}
-      on.change={enter()}
-    />
-  </label>
-  if @is_wrong {
-    <p class="alert danger" role="alert">
-      "“{field.label}” needs a whole number from 0 to {max_copies.with_commas()}."
-    </p>
-  }
+  <NumberField
+    label={field.label}
+    problem="“{field.label}” needs a whole number from 0 to {max_copies.with_commas()}."
+    saved={saved}
+    typed={@typed.value()}
+    on.enter={on.enter(value)}
+    on.show={@typed.set(value)}
+  >
+    view control(is_wrong) {
+      <input id={field.id} inputmode="numeric" aria-invalid={is_wrong} value={edit @typed}/>
+    }
+  </NumberField>
 }
 
 // Many papers skip a month, and a grid may be out of date. So the choices go from just after the

@@ -1,7 +1,10 @@
+import editing { Draft }
 import time { Month }
 import ../book
 import ../frame { Frame }
-import ../leaving { SavedFields }
+import ../leaving { KeepTyping, SavedText }
+import ../number_field { NumberField }
+import ../rules/money { Price }
 import ../rules/outlook { Prices }
 import ../words
 import ./records { Records }
@@ -12,12 +15,12 @@ pub view SettingsScreen() at "/settings" in Frame {
   <div class="columns" style.--column-width="26rem">
     <section class="card stack">
       <h2>"The paper"</h2>
-      <SavedFields class="stack">
+      <SavedText>
         <label>
           "Name" <input name="title" value={book.paper.name} on.change={rename(value.trim())}/>
         </label>
-        <PriceFields prices={book.paper.prices}/>
-      </SavedFields>
+      </SavedText>
+      <PriceFields prices={book.paper.prices}/>
       <SummerMonths/>
     </section>
     <Method/>
@@ -41,38 +44,63 @@ fn set_summer(month: Month, is_summer: Bool) {
 }
 
 view PriceFields(prices: Prices) {
-  <label>
-    "Takings from a copy sold, in pounds"
-    <input
-      inputmode="decimal"
-      name="takings"
-      value={prices.takings}
-      on.change={set_prices(Prices { ..prices, takings: value })}
-    />
-    <small>
-      "The cover price, less the shop's share. Each issue that you record keeps it as its price."
-    </small>
-  </label>
-  <label>
-    "Cost of one more copy, in pounds"
-    <input
-      inputmode="decimal"
-      name="cost"
-      value={prices.copy_cost}
-      on.change={set_prices(Prices { ..prices, copy_cost: value })}
-    />
-    <small>"The printer's run-on price, without the cost of setting up."</small>
-  </label>
-  <label>
-    "Printer's batch"
-    <input
-      inputmode="numeric"
-      name="batch"
-      value={prices.batch}
-      on.change={set_prices(Prices { ..prices, batch: value })}
-    />
-    <small>"A run grows or shrinks by this many copies at a time."</small>
-  </label>
+  var typed = Draft.of(prices)
+
+  <PriceField
+    name="takings"
+    title="Takings from a copy sold"
+    saved={prices.takings}
+    typed={edit @typed.takings}
+    on.enter={set_prices(Prices { ..prices, takings: value })}
+  >
+    "The cover price, less the shop's share. Each issue that you record keeps it as its price."
+  </PriceField>
+  <PriceField
+    name="cost"
+    title="Cost of one more copy"
+    saved={prices.copy_cost}
+    typed={edit @typed.copy_cost}
+    on.enter={set_prices(Prices { ..prices, copy_cost: value })}
+  >
+    "The printer's run-on price, without the cost of setting up."
+  </PriceField>
+  <NumberField
+    label="Printer's batch"
+    problem="“Printer's batch” needs a whole number from 1 to 1,000."
+    saved={prices.batch}
+    typed={@typed.batch.value()}
+    on.enter={set_prices(Prices { ..prices, batch: value })}
+    on.show={@typed.batch.set(value)}
+  >
+    view control(is_wrong) {
+      <input inputmode="numeric" name="batch" aria-invalid={is_wrong} value={edit @typed.batch}/>
+      <small>"A run grows or shrinks by this many copies at a time."</small>
+    }
+  </NumberField>
+  if @typed.value() != prices { <KeepTyping/> }
+}
+
+view PriceField(
+  name: HtmlName,
+  title: Str,
+  saved: Price,
+  edit typed: Draft<Price>,
+  on.enter: Price,
+  children: view(),
+) {
+  <NumberField
+    label="{title}, in pounds"
+    problem="“{title}” needs an amount from £0 to £100 in whole pence, typed like 0.85."
+    saved={saved}
+    typed={@typed.value()}
+    on.enter={on.enter(value)}
+    on.show={@typed.set(value)}
+  >
+    view control(is_wrong) {
+      <input inputmode="decimal" name={name} aria-invalid={is_wrong} value={edit @typed}/>
+      <small>children()</small>
+    }
+  </NumberField>
 }
 
 view SummerMonths() {

@@ -21,16 +21,11 @@ test "the prices and the batch decide whether a longer run pays" {
     == ["No. Another 10 copies would cost £11.00. About 5 should sell, bringing in £10.93."]
 }
 
-test "a setting that can't be used is put back" {
+test "a blank name is put back" {
   tab = open_paper("/settings")
-  (field, text, kept) = each(
-    (named("cost"), "-1", "0.30"),
-    (named("batch"), "0", "5"),
-    (named("title"), " ", "Y Gloch"),
-  )
-  tab.type(field, text)
+  tab.type(named("title"), " ")
   tab.focus("January")
-  expect tab.value(field) == kept and tab.is_disabled("Undo")
+  expect tab.value(named("title")) == "Y Gloch" and tab.is_disabled("Undo")
 }
 
 test "a number that can't be used stays in its field, which is named with what it needs" {
@@ -50,6 +45,20 @@ test "a number that can't be used stays in its field, which is named with what i
   tab.focus("January")
   expect tab.value(named(field)) == text and tab.texts(role(:alert)) == [message]
   expect tab.is_disabled("Undo")
+}
+
+test "a number that can't be used waits through other changes, and gives way to Undo of its own" {
+  tab = open_paper("/settings")
+  for (field, text) in [("takings", "0.9"), ("takings", "0.8o"), ("cost", "0.4"), ("batch", "10")] {
+    set(tab, named(field), text)
+  }
+
+  for _ in 0..2 { tab.click("Undo") }
+  expect ["takings", "cost", "batch"].map(field => tab.value(named(field))) == ["0.8o", "0.30", "5"]
+  tab.click("Undo")
+  expect tab.value(named("takings")) == "1.00" and tab.count(role(:alert)) == 0
+  tab.click("Grid")
+  expect tab.address() == "/"
 }
 
 test "the summer months can be changed" {
