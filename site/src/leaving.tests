@@ -124,6 +124,20 @@ test "a mistyped price is asked about until it's corrected, and the next issue t
   expect tab.browser_messages() == [question] and tab.value("Price per copy (£)") == "0.90"
 }
 
+test "a refused count is asked about at a shop's name, too" {
+  tab = open_paper("/")
+  enter(tab, 3, 2, "9")
+  tab.click("Y Becws")
+  expect tab.address() == "/" and tab.browser_messages() == [question]
+  tab.double_click(css("tbody small", text: "Trefelin"))
+  expect tab.address() == "/" and tab.value("Jan 2027 back") == "9"
+  tab.type("Jan 2027 back", "7")
+  tab.click("Y Becws")
+  expect tab.address() == "/shops/1" and tab.browser_messages() == [question]
+  tab.back()
+  expect row(tab, 3)[1..3] == ["8", "7"]
+}
+
 // Every field for a number that isn't in a form or the grid.
 fn number_fields(address: Str) -> List<Text> {
   if address == "/settings" {
