@@ -43,7 +43,7 @@ Serve site/dist at the top of a site, with index.html for any address that isn't
 - **The arrows, Home, End, Page Up and Page Down move,** and with Shift they select a block. Delete or Backspace clears it.
 - **Typing replaces a cell's count.** Any arrow then keeps the count and moves one cell that way, or stays put at the grid's edge.
 - **Enter, F2, a double click or a tap opens a cell to correct.** There Left and Right move within the text, and Up and Down keep it and move.
-- **In either case,** Enter keeps the count and moves down, Tab moves right, and Page Up and Page Down move ten rows. Home and End stay within the text, and Escape drops it. A count that's refused stays open, with its reason.
+- **In either case,** Enter keeps the count and moves down, Tab moves right, and Page Up and Page Down move ten rows. Home and End stay within the text, and Escape drops it. A count that's refused stays open, with its reason, and the browser asks before the grid is left. Choosing another square or another sheet gives it up.
 - **A stopped shop has a row on the sheets where it has a bundle.** Once it's showing, the row stays until that sheet is left or the page is reloaded, however its last bundle there goes.
 
 ## Bundles set by hand

@@ -27,7 +27,8 @@ pub view Sheet(number: Int, months: List<YearMonth>, on.open_issue: YearMonth) {
   var is_typed_over = false  // The open cell was begun by typing, and not opened to correct.
 
   live issues = months.filter_map(month => book.ledger.issues.get(month))
-  live rows = rows_of(book.ledger, months, if @listed.sheet == number { @listed.shops } else { Set() })
+  live rows =
+    rows_of(book.ledger, months, if @listed.sheet == number { @listed.shops } else { Set() })
   live table = data_table.table(@rows, row => "{row.id}", columns_for(months), is_paged: false)
   live cursor = grid.cursor(
     @table,
@@ -266,12 +267,22 @@ fn outcome(entry: Entry?) -> Outcome {
 view GridCell(cursor: grid.cursor<ShopRow>, at: Cell, children: view(), ...td) {
   live is_current = cursor.cell == at
 
+  // Moving the cursor gives up a refused count. A shop's name leads to another screen, so there the
+  // count stays open, to be asked about.
+  fn point(event: PointerEvent) {
+    if at.column == 0 and cursor.editing is not none and not cursor.keep() {
+      event.prevent_default()
+    } else {
+      cursor.point_at(at, event)
+    }
+  }
+
   <td
     id={cursor.id_of(at)}
     role="gridcell"
     class.current={@is_current}
     aria-selected={cursor.block?.has(at) else false}
-    on.mousedown={cursor.point_at(at, event)}
+    on.mousedown={point(event)}
     on.pointerenter={if not event.touch { cursor.drag_to(at, event) }}
     on.click={if event.touch and cursor.editing is none { cursor.open() }}
     on.dblclick={if cursor.editing is none { cursor.open() }}
