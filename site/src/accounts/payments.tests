@@ -1,5 +1,5 @@
 import json
-import test_tabs { BrowserTab, css, open_tab, role }
+import test_tabs { BrowserTab, css, open_tab, role, wait }
 import ../fixture { choose_backup, open_paper, paid, paid_paper, priced_paper, row }
 import ./helpers {
   amount_field, choose_months, choose_volunteer, column, owed, totals, type_payment,
@@ -26,6 +26,27 @@ test "payments are listed latest first, for the chosen months and volunteers" {
   expect column(tab, 4) == ["£20.00"]
   tab.type("From", "February 2027")
   expect tab.is_visible("There are no payments or write-offs for these shops and months.")
+}
+
+fn found_by(tab: BrowserTab, search: Str) -> List<Text> {
+  tab.type(css("input[type=search]"), search)
+  wait(1s)
+  column(tab, 4)
+}
+
+test "a date or an amount is found as it's shown, whole or in part, and still sorts by its value" {
+  var paper = priced_paper()
+  paper.ledger.add_payment(paid(1, 10, "2027-01-09"))
+  paper.ledger.add_payment(paid(2, 1_250, "2027-02-21"))
+  tab = open_paper(address, paper)
+  for search in ["£10.00", "£10", "10.00", "January", "Jan", "9 January 2027"] {
+    expect found_by(tab, search) == ["£10.00"]
+  }
+
+  for search in ["£1,250.00", "February", "1250"] { expect found_by(tab, search) == ["£1,250.00"] }
+  expect found_by(tab, "") == ["£1,250.00", "£10.00"]
+  tab.click("Amount")
+  expect column(tab, 4) == ["£10.00", "£1,250.00"]
 }
 
 test "every part of a payment can be corrected, as one step of Undo" {
