@@ -1,6 +1,7 @@
 import json
 import test_tabs { BrowserTab, css, open_tab, role, wait }
-import ../fixture { choose_backup, open_paper, paid, paid_paper, priced_paper, row }
+import ../fixture { choose_backup, open_paper, paid, paid_paper, priced_paper, row, written_off }
+import ../rules/payment { Payment }
 import ./helpers {
   amount_field, choose_months, choose_volunteer, column, owed, totals, type_payment,
 }
@@ -43,10 +44,27 @@ test "a date or an amount is found as it's shown, whole or in part, and still so
     expect found_by(tab, search) == ["£10.00"]
   }
 
-  for search in ["£1,250.00", "February", "1250"] { expect found_by(tab, search) == ["£1,250.00"] }
+  for search in ["£1,250.00", "February", "1250", "2027-02"] {
+    expect found_by(tab, search) == ["£1,250.00"]
+  }
+
   expect found_by(tab, "") == ["£1,250.00", "£10.00"]
   tab.click("Amount")
   expect column(tab, 4) == ["£10.00", "£1,250.00"]
+}
+
+test "whatever a payment's cell shows finds that payment" {
+  set_time_limit(120s)
+  var paper = priced_paper()
+  paper.ledger.add_payment(paid(1, 9_999.99, "2026-09-30"))
+  paper.ledger.add_payment(Payment { ..paid(2, 20, "2027-05-01"), note: "Siec Siân" })
+  paper.ledger.add_payment(written_off(3, 0.05, "2026-12-25"))
+  tab = open_paper(address, paper)
+  for cells in [1, 2, 3].map(line => row(tab, line)) {
+    for shown in cells[..cells.size - 1] {  // The last is its button.
+      expect found_by(tab, shown).has(cells[3])
+    }
+  }
 }
 
 test "every part of a payment can be corrected, as one step of Undo" {
