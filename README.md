@@ -61,6 +61,7 @@ Serve site/dist at the top of a site, with index.html for any address that isn't
 - **A payment or a write-off** has a shop, a date, an optional note, and whole pence from £0.01 to £9,999.99. Any other amount is refused. Overpaying leaves a credit, but a write-off that would put a shop in credit is refused. Both clear a shop's oldest charges first, whatever their dates.
 - **A shop's whole name puts it first in the payment form's list,** whatever the capitals and outer spaces, so Enter picks it. The other shops that have that text follow, in the order they were added.
 - **A range of months** has the charges of its issues, and the payments and write-offs that are dated in it. The copies still out, the oldest issue that isn't cleared and the count of issues with no price don't depend on it.
+- **The payments' search finds a date or an amount as it's shown,** whole or in part. A row has to have every word that's typed.
 - **A statement's lines go by date,** with a month's charge first. Ties keep the order they were added in.
 - **Only the latest issue's round sheets show money.** A month to collect that has a price shows how many copies were left, beside it. A shop that owes is on them, even with no bundle. A round's total debt has no credits taken off it.
 - **A shop that has been charged anything, or has a payment or a write-off, can't be removed.** Removing an issue takes its charges with it, and leaves payments and write-offs.

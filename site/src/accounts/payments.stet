@@ -10,12 +10,15 @@ import ../rules/period { Period }
 import ../words
 import ./payment_dialog { PaymentDialog }
 
+// The table sorts by `date` and `amount`, and its search also finds them as they're shown.
 pub data PaymentRow {
   id: PaymentId,
   date: Date,
+  shown_date: Text,
   shop: Text,
   kind: Text,
   amount: Pounds,
+  shown_amount: Text,
   note: Text,
 }
 
@@ -23,9 +26,9 @@ pub PaymentRow is fields.Fields
 
 const columns = [
   data_table.column("shop", "Shop", cell_class: "wrap"),
-  data_table.column("date", "Date"),
+  data_table.column("date", "Date", also_shows: ["shown_date"]),
   data_table.column("kind", "Kind"),
-  data_table.column("amount", "Amount"),
+  data_table.column("amount", "Amount", also_shows: ["shown_amount"]),
   data_table.column("note", "Note", cell_class: "wrap"),
   data_table.actions_column("Correct", width: 96),
 ]
@@ -39,9 +42,11 @@ fn rows_of(listed: [Account], period: Period) -> List<PaymentRow> {
     rows.push(PaymentRow {
       id,
       date: payment.date,
+      shown_date: words.day(payment.date),
       shop,
       kind: payment.kind.title,
       amount: payment.amount,
+      shown_amount: words.money(payment.amount),
       note: payment.note,
     })
   }
@@ -71,11 +76,11 @@ pub view Payments(listed: List<Account>, period: Period) {
     >
       view cell(row, field) {
         match field {
-          "date" => "{words.day(row.date)}"
-          "amount" => "{words.money(row.amount)}"
+          "date" => "{row.shown_date}"
+          "amount" => "{row.shown_amount}"
           "actions" => <button
             class="ghost small screen-only"
-            aria-label="Correct {words.money(row.amount)} for {row.shop}, {words.day(row.date)}"
+            aria-label="Correct {row.shown_amount} for {row.shop}, {row.shown_date}"
             on.click={@opened = row.id}
           >
             "Correct"
