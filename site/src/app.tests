@@ -44,6 +44,17 @@ test "on a phone, every screen fits" {
   expect not tab.overflows_horizontally(css("html"))
 }
 
+test "in a window 1,280 px wide, every table's headings read in full" {
+  set_time_limit(120s)
+  tab = if each(false, true) { open_tab("/") } else { open_paper("/", paid_paper()) }
+  tab.resize(1280, 800)
+  for address in ["/plan", "/shops", "/accounts", "/accounts?show=payments"] {
+    tab.visit(address)
+    headings = css("thead th span:not(.sr-only)")  // The others are only for screen readers.
+    expect tab.count(headings) > 0 and not tab.overflows_horizontally(headings)
+  }
+}
+
 test "on a phone, one tap begins an entry, and a tap on the next cell keeps it" {
   tab = open_blank_tab()
   tab.add_touch_screen()
