@@ -31,7 +31,7 @@ pub BundleRow is fields.Fields
 const columns = [
   data_table.column("name", "Shop", width: 240),
   data_table.column("demand", "Likely demand", width: 132),
-  data_table.column("minimum", "Promised", width: 96, cell_class: "wide-only"),
+  data_table.column("minimum", "Promised", width: 112, cell_class: "wide-only"),
   data_table.column("copies", "Bundle", width: 136, cell_class: "card-top"),
   data_table.column("figure", "Your figure", width: 96, numeric: true, has_data: false),
   data_table.column("change", "Change", width: 90),
