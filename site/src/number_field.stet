@@ -19,13 +19,19 @@ pub view NumberField<T: Copy + Equal + Owned>(
   }
 
   fn enter() {
-    @is_left = true
     on.enter(typed else return)
     on.show(saved)  // It's the old number if the change was refused.
   }
 
   live is_wrong = @is_left and typed is none
 
-  <label on.input={@is_left = false} on.change={enter()}>{label} control(@is_wrong)</label>
+  <label
+    on.input={@is_left = false}
+    on.keydown.enter={@is_left = true}
+    on.focusout={@is_left = true}
+    on.change={enter()}
+  >
+    {label} control(@is_wrong)
+  </label>
   if @is_wrong { <p class="alert danger" role="alert">{problem}</p> }
 }

@@ -47,6 +47,15 @@ test "a number that can't be used stays in its field, which is named with what i
   expect tab.is_disabled("Undo")
 }
 
+// The browser reports no change for it.
+test "the same mistake, typed again, gets its message again" {
+  tab = open_paper("/settings")
+  set(tab, named("cost"), "x")
+  tab.type(named("cost"), "x")
+  if each(false, true) { tab.press("enter") } else { tab.focus("January") }
+  expect tab.has_text(role(:alert), "“Cost of one more copy” needs")
+}
+
 test "a number that can't be used waits through other changes, and gives way to Undo of its own" {
   tab = open_paper("/settings")
   for (field, text) in [("takings", "0.9"), ("takings", "0.8o"), ("cost", "0.4"), ("batch", "10")] {
