@@ -15,7 +15,12 @@ pub view KeepTyping() {
 pub view SavedText(children: view()) {
   var is_typing = false
 
-  <div on.input={@is_typing = true} on.change={@is_typing = false} on.focusout={@is_typing = false}>
+  <div
+    class="stack"
+    on.input={@is_typing = true}
+    on.change={@is_typing = false}
+    on.focusout={@is_typing = false}
+  >
     children()
   </div>
   if @is_typing { <KeepTyping/> }
