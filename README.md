@@ -8,7 +8,7 @@ It's written in Stet, whose pages are experimental. It has only been tried in Ch
 
 A first visit shows an invented paper with thirty shops. Try that, and then choose **Start your own**.
 
-1. **Grid.** Type each shop's copies left and back, as in a spreadsheet, or paste them from one. Type 0 for a sellout, and leave the cell blank if nobody has collected.
+1. **Grid.** Type each shop's copies left and back, or paste them from a spreadsheet. The arrows, Enter and Tab keep a count and move on. Type 0 for a sellout, and leave the cell blank if nobody has collected.
 2. **Next issue.** Give the print run, the subscriptions and the reserved copies. The page shows each bundle, and says whether a longer run would pay. To set a shop's bundle by hand, type it under **Your figure**.
 3. **Record and make labels** puts those bundles in the grid. Print their labels, on A4 sheets of 14, and a sheet for each volunteer's round.
 4. **Accounts** shows who owes what, for any range of months and any volunteers. Type the money that comes back there: part of a shop's name, Enter, the amount, Enter, and on to the next. Its tabs correct or remove a payment, and print statements.
@@ -113,6 +113,7 @@ These are proved of the functions that work them out, for every call that return
 - **A statement runs from that brought forward to that carried forward,** a line at a time and by date, with a month's charge first. Each charge has the grid's counts and its issue's price, and each of the shop's payments and write-offs in the range is on it. That ties keep their order is only tested.
 - **A round sheet that shows money has each shop's balance,** which is what all the months carry forward. Every shop that owes is on its volunteer's round, and the total is of the debts alone. That only the latest issue's sheets have money, and no labels do, is only tested.
 - **The oldest issue that isn't cleared** is the first whose charge takes the shop past all that it has paid or had written off. There's none just when it owes nothing.
+- **A shop's whole name puts a shop of that name first in the payment form's list,** and is never taken for a shop of another name unless that one is picked. Every shop that has the text in its name is still on the list. That Enter picks the first, and which spellings count as a shop's name, are only tested.
 - **A payment changes only when it's corrected or removed.** Nothing else that's done to the shops, the issues or another payment touches it, and a new one comes off its own shop's debt once. Undo and restoring a backup replace the whole paper, and are only tested, as are reading an amount that's typed and adding one payment for a double click.
 - **No write-off that's added or corrected puts a shop in credit,** or further into it. One that's within the shop's debt isn't refused for its amount.
 - **A shop's removal is refused just if it has been charged anything, or has a payment or a write-off.**
@@ -124,6 +125,7 @@ These are proved of the functions that work them out, for every call that return
 - **A pasted name is only let through for the shop that it names,** and the row that's refused is the first that differs. Splitting the paste into cells, finding the rows that it lies over, and which spellings count as a shop's name are only tested.
 - **A shop, an issue or a payment is only changed from what was seen,** so a form that was left open can't take back another tab's change. That each form passes what it opened with is only tested.
 - **A typed count goes to its own square,** and never over one that another tab has changed meanwhile. Every issue is on a sheet of the grid, and no sheet has two months of one name. Turning keys and pastes into a changed row is only tested.
+- **A shop that a sheet has listed keeps its row,** unless the shop is removed. That the sheet remembers which it has listed is only tested.
 - **Adding a shop can't crash,** whatever was saved. It's refused only if the records have run out of ids, which takes damage (see below).
 - **The grid's spreadsheet has each bundle once,** even if its shop has stopped, and an uncollected one has blanks for its returns and sales. Writing those lines to the file is only tested.
 - **No screen removes a shop, an issue, a payment or a write-off until a question has been answered yes.** This one is proved of the whole page, on Stet's experimental model of pages. It leaves out Undo and Redo, which don't ask. What the question says, that the yes removes the one that it named, and that replacing the whole paper asks too, are only tested.
@@ -140,12 +142,15 @@ These are proved of the functions that work them out, for every call that return
 
 - **The estimates,** which are floating-point statistics. Tests compare the chances with their definition, find the example's true demand again, try ordinary and special issues in each season, and check that an uncollected bundle changes no estimate. Generated counts check that both seasons' steady sales are found again, however far apart they are, and that a sellout doesn't lower its season's estimate once a shop has any counts. The small test paper's figures were worked out by a separate program, which isn't kept here. Nothing has been tried on a real paper's sales.
 - **The accounts as a whole.** After generated runs of counts, prices, payments and corrections, every range's sums, the statements and the rounds are compared with a notebook that's kept in pence. The accounts' spreadsheet, the price that Record gives and the sum in the question about removing an issue are checked against the owner's own cases.
+- **The grid's keys.** Random runs of counts, arrows, Enter, Tab, Page Up and Page Down are compared with a paper copy of the grid.
+- **The question before leaving.** Back, a link and a reload are tried on every number of Next issue and Settings, and closing on one of each.
 - **That those calls do return.** Generated papers, with wild figures and dates, are forecast, divided, advised on and labelled, and read back from their backups. A saved paper is also worked on with each of its numbers made wild in turn.
 - **All else that the page draws and does,** including typing, pasting, reading a figure that's set by hand, the counts beside the round sheets' prices, the notice of a promise, what Record refuses, Undo, two tabs at once, full storage, phones and backups. The labels' size is tested in the browser's print layout, and not on a printer. No Welsh speaker has checked their words, or those of the round sheets and statements.
 
 ## Choices where the brief is silent
 
 - A month's buyers are taken to be Poisson. A count matters half as much as one that's a year newer, so even a sellout can lower an estimate a little, by making the earlier counts older. Each shop has its own summer lift, and all special issues share one lift.
+- An old sellout's missed sales go by today's estimate of its shop's demand, and not by what was known then. So they change as later counts come in.
 - A shop with no counts is taken to be average, and one that has always sold out gets a rough guess. The page says so for both, and the plan marks both as a “Guess”. Until some copies come back, that guess is no lower, in either season, than for a shop with no counts and the same tick for visitors. So a tiny shop is sent too many once.
 - A shop with no promise can get no copies, and then gives no new counts. To send it a trial copy, promise it 1.
 - A run that's too short is offered the exact number that it needs, and not whole batches.
@@ -160,7 +165,7 @@ These are proved of the functions that work them out, for every call that return
 - The page is in English. Labels, round sheets and statements are headed in Welsh first.
 - An issue that's added by hand has no price until its form gives it one. A price of £0 is still a price.
 - A shop whose priced copies have all come back or are still out hasn't been charged anything, so it can be removed. A bundle that all came back has a line of £0.00 on a statement.
-- An amount may have a £, and commas between its thousands. “12,50” is refused. A payment can have any date, even one in the future, and counts in the round sheets at once.
+- An amount may have a £, and commas between its thousands. “12,50” is refused. The prices in Settings are typed without the £. A payment can have any date, even one in the future, and counts in the round sheets at once.
 - A write-off is measured against all that the shop owes, whatever its date. A later payment or correction can still leave that shop in credit, and the write-off can then be cut or redated, but not raised.
 - The form for payments keeps its date and its kind for the next one. A correction keeps its place among others of its date.
 - The Accounts screen's totals take credits off, unlike a round's. Its spreadsheet has the listed shops and their totals, with a credit as a negative number.
@@ -168,7 +173,7 @@ These are proved of the functions that work them out, for every call that return
 
 ## The code
 
-site/src/rules has the rules, with no vars or views. best_sharing.stet, pooling.stet and sound_advice.stet there are only proofs. book.stet saves the paper, leaving.stet asks before unsaved work is left, mismatch.stet says when parts don't add up to a kept run, and grid/, plan/, labels/, accounts/, shops/ and settings/ are the screens.
+site/src/rules has the rules, with no vars or views. best_sharing.stet, pooling.stet and sound_advice.stet there are only proofs. book.stet saves the paper, leaving.stet asks before unsaved work is left, number_field.stet keeps a mistyped number to be corrected, mismatch.stet says when parts don't add up to a kept run, and grid/, plan/, labels/, accounts/, shops/ and settings/ are the screens.
 
 It uses Stet's look, data tables, spreadsheet cursor, undo, dialogs, tabs, toasts, tooltips, shortcuts, combobox, file button and icons. These parts were left:
 

@@ -1,5 +1,7 @@
 # Reviews
 
+The five bugs below have since been fixed. The choices for the owner stand.
+
 ## 9 January 2027, after "Set a bundle by hand"
 
 I drove the built page in Chromium, by keys, mouse and touch. I tried odd figures, Record without Enter, double clicks, Undo, sorted rows, a stale second tab, pastes, payments, odd volunteers' names, printing, damaged records and backups, and 200 shops with ten years of issues and payments. On 25 random papers the accounts matched a separate calculation, and the plan kept its sum, promises and figures through random edits. Ten of those were recorded, and their labels and round sheets matched too. No proved rule failed.
