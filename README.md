@@ -152,6 +152,8 @@ These are proved of the functions that work them out, for every call that return
 - A month's buyers are taken to be Poisson. A count matters half as much as one that's a year newer, so even a sellout can lower an estimate a little, by making the earlier counts older. Each shop has its own summer lift, and all special issues share one lift.
 - An old sellout's missed sales go by today's estimate of its shop's demand, and not by what was known then. So they change as later counts come in.
 - A shop with no counts is taken to be average, and one that has always sold out gets a rough guess. The page says so for both, and the plan marks both as a “Guess”. Until some copies come back, that guess is no lower, in either season, than for a shop with no counts and the same tick for visitors. So a tiny shop is sent too many once.
+- A shop that only opens in summer is planned for in winter, unless it's stopped or set to 0.
+- The estimate follows a real change slowly, and one shop's odd month can't be set aside.
 - A shop with no promise can get no copies, and then gives no new counts. To send it a trial copy, promise it 1.
 - A run that's too short is offered the exact number that it needs, and not whole batches.
 - If two shops are equally likely to sell a copy, the smaller bundle gets it.
@@ -159,6 +161,9 @@ These are proved of the functions that work them out, for every call that return
 - While every bundle is set by hand, no other run is advised.
 - Leaving 0 copies is the same as leaving a square blank.
 - A form closes, with whatever was typed in it, if another tab removes its issue, shop or payment.
+- Closing a form, even by a click outside it, drops what was typed without asking. A search or filter that hides a refused count's row gives it up.
+- A statement's second page doesn't name its shop.
+- The Shops search doesn't look at the badges.
 - There's one issue to a month, and a planned run, a kept run or a bundle is at most 9,999 copies.
 - Shops stay in the order they were added, in the grid and on each round.
 - A round sheet asks for uncollected returns from the three months before its issue.
