@@ -1,5 +1,6 @@
 import test_tabs { css, open_blank_tab, open_tab }
-import ./fixture { open_paper, paid_paper, row }
+import ./fixture { paid_paper }
+import ./helpers { bundles, open_paper, row, set }
 
 with test_tabs
 
@@ -9,15 +10,12 @@ test "typing a month's returns changes the next issue's bundles" {
   tab.press("0")
   tab.press("enter")
   tab.click("Next issue")
-  expect tab.texts(css(".bundle")) == ["9", "18", "8"]
+  expect bundles(tab) == ["9", "18", "8"]
 }
 
 test "several changes are undone and redone in order" {
   tab = open_paper("/plan")
-  for run in ["61", "62", "63"] {
-    tab.type("Print run", run)
-    tab.press("enter")
-  }
+  for run in ["61", "62", "63"] { set(tab, "Print run", run) }
 
   for (button, run) in [("Undo", "62"), ("Undo", "61"), ("Undo", "60"), ("Redo", "61")] {
     tab.click(button)

@@ -1,7 +1,10 @@
 import json
 import test_tabs { BrowserTab, css, role }
-import ./accounts/helpers { add_payments, amount_field, type_payment }
-import ./fixture { month, open_paper, paid, set_price, small_paper }
+import ./fixture { month, paid, promise, small_paper }
+import ./helpers {
+  add_payments, amount_field, becws, bundles, click_all, open_paper, record, set, set_price,
+  type_payment,
+}
 import ./rules/ledger { Shop }
 
 with test_tabs
@@ -13,8 +16,7 @@ fn saved_in(tab: BrowserTab) -> Paper? { json.try_decode<Paper>(try tab.stored(:
 // Another tab promises Y Becws 20 copies while this one is frozen, and so doesn't hear of it.
 fn miss_a_save(tab: BrowserTab, take shown: Paper = small_paper()) -> Paper {
   var theirs = shown
-  bakery = copy theirs.ledger.shops[1]
-  theirs.ledger.change_shop(1, bakery, Shop { ..bakery, minimum: 20 })
+  promise(edit theirs.ledger, 1, 20)
   tab.store(:unsent, "paper", json.encode(theirs), is_heard: false)
   theirs
 }
@@ -30,9 +32,9 @@ test "Undo in a tab that was frozen doesn't erase what another has saved" {
 test "a tab that was frozen doesn't record bundles that break a newer promise" {
   tab = open_paper("/plan")
   _ = miss_a_save(tab)
-  tab.click("Record and make labels")
-  expect tab.texts(css(".bundle")) == ["20", "7", "8"]
-  tab.click("Record and make labels")
+  tab.click(record)
+  expect bundles(tab) == ["20", "7", "8"]
+  tab.click(record)
   expect tab.texts(css(".page .copies")) == ["20", "8", "7", "20", "5"]
 }
 
@@ -87,8 +89,8 @@ fn make(tab: BrowserTab, change: Edit) {
     :remove_issue => click_all(tab, ["Jan 2027", "Remove", "Remove issue"])
     :set_run => set(tab, "Print run", "61")
     :set_edition => tab.click("Special issue")
-    :set_by_hand => set(tab, "Your figure for Y Becws, Trefelin", "25")
-    :record => tab.click("Record and make labels")
+    :set_by_hand => set(tab, becws, "25")
+    :record => tab.click(record)
     :add_shop => {
       tab.click("Add shops")
       set(tab, "Name", "Y Post")
@@ -117,15 +119,6 @@ fn make(tab: BrowserTab, change: Edit) {
     :undo => tab.click("Undo")
     :redo => tab.click("Redo")
   }
-}
-
-fn set(tab: BrowserTab, field: Str, text: Str) {
-  tab.type(field, text)
-  tab.press("enter")
-}
-
-fn click_all(tab: BrowserTab, targets: [Str]) {
-  for target in targets { tab.click(target) }
 }
 
 test "a tab only ever changes the paper that it's showing, and says so if that was out of date" {

@@ -1,6 +1,4 @@
 // A paper that's small enough to work out by hand, for the page tests.
-import json
-import test_tabs { BrowserTab, css, open_tab }
 import time { Date, Month, Year, YearMonth }
 import ./rules/entry { Copies, Entry }
 import ./rules/issue { Edition, Issue }
@@ -61,6 +59,16 @@ pub fn with_figures(figures: [(Int, Copies)]) -> Paper {
   paper
 }
 
+pub fn stop_shop(edit ledger: Ledger, id: Int) {
+  shop = copy ledger.shops[id]
+  ledger.change_shop(id, shop, Shop { ..shop, is_open: false })
+}
+
+pub fn promise(edit ledger: Ledger, id: Int, minimum: Copies) {
+  shop = copy ledger.shops[id]
+  ledger.change_shop(id, shop, Shop { ..shop, minimum })
+}
+
 pub fn paid(shop: Int, amount: Amount, date: Str = "2027-01-08") -> Payment {
   Payment { kind: :paid, shop, amount, date: Date.parse(date) else panic("that's a date") }
 }
@@ -83,44 +91,4 @@ pub fn issue(edition: Edition, figures: [(Copies, Copies?)]) -> Issue {
   var entries = Map<Int, Entry>()
   for i, (delivered, returned) in figures { entries[i + 1] = Entry { delivered, returned } }
   Issue { edition, entries }
-}
-
-pub fn open_paper(address: Str, paper: Paper = small_paper()) -> BrowserTab {
-  tab = open_tab(address)
-  tab.store(:unsent, "paper", json.encode(paper))
-  tab.reload()
-  tab
-}
-
-// The cells of one row of a table's body, counting from 1.
-pub fn row(tab: BrowserTab, number: Int) -> List<Text> {
-  tab.texts(css("tbody tr:nth-of-type({number}) td"))
-}
-
-// A cell of the grid. Rows count from 1, and so do the columns after the shop's name.
-pub fn cell(line: Int, column: Int) -> Text {
-  css("tbody tr:nth-of-type({line}) td:nth-of-type({column + 1})")
-}
-
-pub fn enter(tab: BrowserTab, line: Int, column: Int, text: Str) {
-  tab.click(cell(line, column))
-  for key in text.chars { tab.press("{key}") }
-  tab.press("enter")
-}
-
-// Presses keys such as "1 down 2 enter", wherever the focus is.
-pub fn press_all(tab: BrowserTab, keys: Str) {
-  for key in keys.split(' ') { tab.press(key) }
-}
-
-// Prices an issue from the grid, by its form.
-pub fn set_price(tab: BrowserTab, issue: Str, price: Str) {
-  tab.click(issue)
-  tab.type("Price per copy (£)", price)
-  tab.click("Save")
-}
-
-pub fn choose_backup(tab: BrowserTab, contents: [u8]) {
-  tab.add_file("backup.json", "application/json", contents)
-  tab.type(css("input[type=file]"), "backup.json")
 }

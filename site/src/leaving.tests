@@ -1,6 +1,8 @@
-import test_tabs { BrowserTab, css, open_tab, role }
-import ./accounts/helpers { add_payments, type_payment }
-import ./fixture { enter, open_paper, priced_paper, row }
+import test_tabs { css, open_tab, role }
+import ./fixture { priced_paper }
+import ./helpers {
+  add_payments, becws, bundles, click_all, enter, open_paper, record, row, set, type_payment,
+}
 
 with test_tabs
 
@@ -27,7 +29,7 @@ test "the browser asks before a reload just while something that was typed isn't
     ("/shops/1", "Change", "Promised minimum", "5"),
     ("/plan", "", "Print run", "70"),
     ("/plan", "", "Subscriptions", "5"),
-    ("/plan", "", "Your figure for Y Becws, Trefelin", "15"),
+    ("/plan", "", becws, "15"),
     ("/settings", "", "Name", "Y Llais"),
     ("/settings", "", "[name=cost]", "0.4"),
   )
@@ -65,12 +67,6 @@ test "nothing is asked once a field has been left, or if a form wasn't touched" 
 }
 
 const question = "Leave without saving what you've typed?"
-const becws = "Your figure for Y Becws, Trefelin"
-
-fn set(tab: BrowserTab, field: Str, text: Str) {
-  tab.type(field, text)
-  tab.press("enter")
-}
 
 test "a mistyped figure is asked about, stays if the answer is no, and isn't once it's corrected" {
   tab = open_paper("/plan", priced_paper())
@@ -79,14 +75,14 @@ test "a mistyped figure is asked about, stays if the answer is no, and isn't onc
   tab.click("Grid")
   expect tab.browser_messages() == [question] and tab.value(becws) == "2o"
   expect tab.has_text(role(:alert), "“{becws}” needs a whole number")
-  tab.click("Record and make labels")
+  tab.click(record)
   expect tab.address() == "/plan"
   set(tab, becws, "20")
   tab.click("Grid")
   expect tab.address() == "/" and tab.browser_messages() == [question]
   expect tab.count(css("th.issue")) == 3
   tab.click("Next issue")
-  expect tab.texts(css(".bundle")) == ["20", "7", "8"]
+  expect bundles(tab) == ["20", "7", "8"]
 }
 
 test "a mistyped run is dropped by leaving, after one question however much is unsaved" {
@@ -120,7 +116,7 @@ test "a mistyped price is asked about until it's corrected, and the next issue t
   tab.click("Next issue")
   expect tab.browser_messages() == [question] and tab.value(takings) == "0.9o"
   set(tab, takings, "0.90")
-  for target in ["Next issue", "Record and make labels", "Grid", "Feb 2027"] { tab.click(target) }
+  click_all(tab, ["Next issue", record, "Grid", "Feb 2027"])
   expect tab.browser_messages() == [question] and tab.value("Price per copy (£)") == "0.90"
 }
 

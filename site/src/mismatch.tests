@@ -1,18 +1,17 @@
 // The small paper's February is divided as 60 = 20 subscriptions + 5 reserved + 10 + 17 + 8.
 import test_tabs { BrowserTab, css, open_tab }
-import ./fixture { cell, choose_backup, enter, open_paper }
+import ./helpers { cell, choose_backup, click_all, enter, open_paper, open_recorded }
 
 with test_tabs
 
-fn record_february() -> BrowserTab {
-  tab = open_paper("/plan")
-  tab.click("Record and make labels")
+fn grid_with_february() -> BrowserTab {
+  tab = open_recorded()
   tab.click("Grid")
   tab
 }
 
 test "the Labels screen says when a retyped bundle leaves part of the run unaccounted for" {
-  tab = record_february()
+  tab = grid_with_february()
   enter(tab, 3, 1, "2")
   tab.click("Labels")
   expect tab.texts(css(".mismatch")) == ["6 of the 60 copies printed aren't accounted for."]
@@ -46,9 +45,7 @@ fn set_in_form(tab: BrowserTab, field: Str, text: Str) {
   tab.click("Save")
 }
 
-fn remove_bakery(tab: BrowserTab) {
-  for target in ["Y Becws", "Remove", "Remove shop"] { tab.click(target) }
-}
+fn remove_bakery(tab: BrowserTab) { click_all(tab, ["Y Becws", "Remove", "Remove shop"]) }
 
 // Each way to change a recorded issue's figures, and the copies that it adds to the parts.
 table Correction | added: Int {
@@ -83,7 +80,7 @@ fn make(tab: BrowserTab, correction: Correction) {
 test "no correction changes a recorded run, and each copy that it gains or loses is shown" {
   set_time_limit(120s)
   correction = each(Correction.all)
-  tab = record_february()
+  tab = grid_with_february()
   make(tab, correction)
   tab.reload()
   added = correction.added
@@ -92,7 +89,7 @@ test "no correction changes a recorded run, and each copy that it gains or loses
 }
 
 test "the flags follow each correction, until the parts add up again" {
-  tab = record_february()
+  tab = grid_with_february()
   expect flags(tab).is_empty()
   tab.click("Grid")
   enter(tab, 3, 1, "2")
@@ -107,7 +104,7 @@ test "the flags follow each correction, until the parts add up again" {
 }
 
 test "a backup keeps the run, and an issue without one is just the sum of its parts" {
-  tab = record_february()
+  tab = grid_with_february()
   tab.visit("/labels?month=2027-01")
   expect tab.texts(css(".packing")) == ["68 copies in all, with 3 bundles for shops."]
   tab.click("Grid")
@@ -124,7 +121,7 @@ test "a backup keeps the run, and an issue without one is just the sum of its pa
 }
 
 test "a printout isn't flagged" {
-  tab = record_february()
+  tab = grid_with_february()
   enter(tab, 3, 1, "2")
   tab.visit(each("/labels", "/labels?show=rounds"))
   expect tab.is_visible(css(".mismatch"))
@@ -133,7 +130,7 @@ test "a printout isn't flagged" {
 }
 
 test "the form shows the run, and a correction to it can be undone" {
-  tab = record_february()
+  tab = grid_with_february()
   remove_bakery(tab)
   tab.click("Grid")
   tab.click("Feb 2027")
@@ -162,7 +159,7 @@ test "an issue that's typed by hand can be given a run, which moves with it" {
 }
 
 test "a run that can't be read doesn't clear the one that's kept" {
-  tab = record_february()
+  tab = grid_with_february()
   set_in_form(tab, "Print run", each("7o", "10000"))
   tab.click("Save")
   tab.click("Close")
@@ -171,7 +168,7 @@ test "a run that can't be read doesn't clear the one that's kept" {
 }
 
 test "a form that was left open doesn't take back another tab's correction to the run" {
-  first = record_february()
+  first = grid_with_february()
   first.click("Feb 2027")
   second = open_tab("/")
   set_in_form(second, "Print run", "65")

@@ -1,10 +1,13 @@
 import test_tabs { css, open_tab }
-import ../fixture { cell, enter, month, open_paper, paid, paid_paper, priced_paper, row, set_price }
+import ../fixture { month, paid, paid_paper, priced_paper }
+import ../helpers {
+  cell, choose_months, choose_volunteer, click_all, column, enter, open_paper, owed, row, set_price,
+  totals,
+}
 import ../rules/entry { Entry }
 import ../rules/issue { Edition, Issue }
 import ../rules/ledger { Shop }
 import ../rules/paper { Paper }
-import ./helpers { choose_months, choose_volunteer, column, owed, totals }
 
 with test_tabs
 
@@ -85,13 +88,13 @@ test "removing an issue says what charges go with it, and leaves the payments" {
   var paper = priced_paper()
   paper.ledger.add_payment(paid(1, 30.90))
   tab = open_paper("/", paper)
-  for target in ["Dec 2026", "Remove"] { tab.click(target) }
+  click_all(tab, ["Dec 2026", "Remove"])
   expect tab.is_visible("£49.20 in charges goes with it. Payments and write-offs stay.")
-  for target in ["Remove issue", "Accounts"] { tab.click(target) }
+  click_all(tab, ["Remove issue", "Accounts"])
   expect owed(tab) == ["£14.40 in credit", "£16.00", "£3.30"]
   tab.click("Undo")
   expect owed(tab) == ["£0.00", "£47.20", "£6.90"]
-  for target in ["Grid", "Jan 2027", "Remove"] { tab.click(target) }
+  click_all(tab, ["Grid", "Jan 2027", "Remove"])
   expect tab.is_visible("£10.20 in charges goes with it. Payments and write-offs stay.")
 }
 

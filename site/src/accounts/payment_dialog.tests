@@ -1,9 +1,12 @@
 import json
 import test_tabs { BrowserTab, css, open_tab, role, wait }
-import ../fixture { enter, open_paper, paid_paper, press_all, priced_paper, row }
+import ../fixture { paid_paper, priced_paper }
+import ../helpers {
+  add_payments, amount_field, click_all, enter, open_paper, owed, pay, press_all, record, row, set,
+  totals, type_payment,
+}
 import ../rules/ledger { Shop }
 import ../rules/paper { Paper }
-import ./helpers { add_payments, amount_field, owed, pay, totals, type_payment }
 
 with test_tabs
 
@@ -17,7 +20,7 @@ test "payments clear the oldest issues first, and a credit goes towards the next
   expect bakery(tab) == ["£8.50", "January 2027"]
   pay(tab, "Y Becws", "10.5", "2027-01-08")
   expect bakery(tab) == ["£2.00 in credit", "All cleared"]
-  for target in ["Next issue", "Record and make labels", "Grid"] { tab.click(target) }
+  click_all(tab, ["Next issue", record, "Grid"])
   enter(tab, 1, 2, "0")
   tab.click("Accounts")
   expect bakery(tab) == ["£8.00", "February 2027"]
@@ -27,8 +30,7 @@ test "a payment needs one shop, whole pence within the limits, and a date" {
   tab = open_paper("/accounts", priced_paper())
   tab.click(add_payments)
   tab.type(css("#payment-shop"), "y")
-  tab.type(amount_field, "5")
-  tab.press("enter")
+  set(tab, amount_field, "5")
   expect tab.texts(role(:alert)) == ["Choose a shop from the list."]
   for amount in ["0", "-3", "12.505", "1o", "10000", ""] {
     type_payment(tab, "Y Becws", amount)
@@ -132,8 +134,7 @@ test "the date is today's when the form opens, and then stays as it's typed" {
   expect tab.value("Date") == "{time.date(Clock.now())}"
   tab.type("Date", "2026-12-05")
   type_payment(tab, "Y Becws", "5")
-  tab.type("Note", "Cheque")
-  tab.press("enter")
+  set(tab, "Note", "Cheque")
   expect ["Date", amount_field, "Note"].map(field => tab.value(field)) == ["2026-12-05", "", ""]
 }
 

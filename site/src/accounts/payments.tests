@@ -1,10 +1,11 @@
 import json
 import test_tabs { BrowserTab, css, open_tab, role, wait }
-import ../fixture { choose_backup, open_paper, paid, paid_paper, priced_paper, row, written_off }
-import ../rules/payment { Payment }
-import ./helpers {
-  amount_field, choose_months, choose_volunteer, column, owed, totals, type_payment,
+import ../fixture { paid, paid_paper, priced_paper, written_off }
+import ../helpers {
+  amount_field, choose_backup, choose_months, choose_volunteer, click_all, column, open_paper, owed,
+  row, totals, type_payment,
 }
+import ../rules/payment { Payment }
 
 with test_tabs
 
@@ -128,7 +129,7 @@ test "a payment's form stays closed when another tab removes it and undoes that"
   first = open_paper(address, paid_paper())
   first.click(bakery_payment)
   second = open_tab(address)
-  for target in [bakery_payment, "Remove", "Remove payment", "Undo"] { second.click(target) }
+  click_all(second, [bakery_payment, "Remove", "Remove payment", "Undo"])
   expect column(first, 4).size == 4 and first.count(role(:dialog)) == 0
 }
 
@@ -137,7 +138,7 @@ test "a backup gives the same accounts in another browser" {
   tab.click("Download a backup")
   other = open_tab("/settings", browser: "laptop")
   choose_backup(other, tab.downloads()[0].body)
-  for target in ["Restore", "Accounts"] { other.click(target) }
+  click_all(other, ["Restore", "Accounts"])
   expect totals(other) == ["£0.00", "£85.00", "£46.00", "£1.60", "£37.40"]
   expect owed(other) == ["£20.90", "£11.20", "£5.30"]
 }

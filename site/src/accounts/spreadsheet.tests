@@ -1,7 +1,7 @@
 import test_tabs { BrowserTab }
-import ../fixture { open_paper, paid, paid_paper }
+import ../fixture { paid, paid_paper }
+import ../helpers { choose_volunteer, open_paper }
 import ../rules/ledger { Shop }
-import ./helpers { choose_volunteer }
 
 with test_tabs
 

@@ -1,7 +1,7 @@
 import test_tabs { BrowserTab, css }
-import ../fixture { open_paper, paid, paid_paper, priced_paper, row, written_off }
+import ../fixture { paid, paid_paper, priced_paper, written_off }
+import ../helpers { choose_months, choose_volunteer, open_paper, row }
 import ../rules/payment { Payment }
-import ./helpers { choose_months, choose_volunteer }
 
 with test_tabs
 

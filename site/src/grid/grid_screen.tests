@@ -1,5 +1,6 @@
 import test_tabs { becomes_true, css, open_tab, role }
-import ../fixture { edition, issue, month, open_paper, row, small_paper }
+import ../fixture { edition, issue, month, small_paper }
+import ../helpers { click_all, open_paper, row, set }
 import ../rules/paper { Paper }
 
 with test_tabs
@@ -117,7 +118,7 @@ test "an issue's form stays closed when another tab removes the issue and undoes
   first = open_paper("/")
   first.click("Dec 2026")
   second = open_tab("/")
-  for target in ["Dec 2026", "Remove", "Remove issue", "Undo"] { second.click(target) }
+  click_all(second, ["Dec 2026", "Remove", "Remove issue", "Undo"])
   expect first.texts(css("th.issue")) == ["Jan 2027", "Dec 2026 Nadolig", "Nov 2026"]
   expect first.count(role(:dialog)) == 0
 }
@@ -146,8 +147,7 @@ test "an empty grid says what to do" {
   tab = open_paper("/", Paper.blank("Y Gloch", month(2027, 4)))
   tab.click("Add your shops")
   tab.click("Add shops")
-  tab.type("Name", "Y Post")
-  tab.press("enter")
+  set(tab, "Name", "Y Post")
   tab.click("Close")
   tab.click("Grid")
   expect tab.has_text(css(".empty"), "Add an issue")

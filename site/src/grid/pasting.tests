@@ -1,5 +1,5 @@
 import test_tabs { BrowserTab, css }
-import ../fixture { cell, enter, open_paper, row }
+import ../helpers { cell, choose_volunteer, enter, open_paper, press_all, row }
 
 with test_tabs
 
@@ -29,12 +29,7 @@ test "a pasted row only goes to the shop that it names, wherever it starts and w
   (is_filtered, line) = each((false, 1), (false, 2), (true, 1))
   pasted = each([0, 1], [0, 2], [1, 2], [2, 0])
   tab = open_paper("/")
-  if is_filtered {
-    tab.click("Filter by Volunteer")
-    tab.click(css("label", showing: "Mair"))
-    tab.press("escape")
-  }
-
+  if is_filtered { choose_volunteer(tab, "Mair") }
   paste_on_name(tab, line, pasted.map(shop => "{shops[shop]}\t{20 + shop}\r\n").join(""))
   tab.reload()
   var expected = ["10", "25", "8"].map(left => Text(left))
@@ -48,7 +43,7 @@ test "a pasted row only goes to the shop that it names, wherever it starts and w
 test "a block that was selected from its figures back to the names is checked too" {
   tab = open_paper("/")
   tab.click(cell(3, 2))
-  for key in ["shift+up", "shift+left", "shift+left"] { tab.press(key) }
+  press_all(tab, "shift+up shift+left shift+left")
   tab.paste(css("[role=grid]"), "Siop y Cei\t25\t3\n\t33\t9\n")
   expect tab.texts(css(".news"))
     == ["Nothing was changed. A line with no name was pasted on the row of Y Neuadd, Bwlch Du."]

@@ -1,5 +1,5 @@
 import test_tabs { BrowserTab, css, role }
-import ../fixture { open_paper, set_price }
+import ../helpers { click_all, open_paper, open_recorded, record, set_price }
 
 with test_tabs
 
@@ -38,15 +38,14 @@ test "a price that Settings wouldn't take is refused" {
 }
 
 test "a recorded issue keeps the takings of that day, whatever else is changed" {
-  tab = open_paper("/plan")
-  tab.click("Record and make labels")
+  tab = open_recorded()
   tab.click("Settings")
   tab.type(css("[name=takings]"), "2")
   tab.click("Grid")
-  for target in ["Feb 2027", "Special issue", "Save"] { tab.click(target) }
+  click_all(tab, ["Feb 2027", "Special issue", "Save"])
   expect price_of(tab, "Feb 2027") == "1.00" and price_of(tab, "Jan 2027") == ""
   tab.click("Next issue")
-  tab.click("Record and make labels")
+  tab.click(record)
   expect price_of(tab, "Mar 2027") == "2.00"
 }
 

@@ -1,5 +1,5 @@
 import fields
-import ../fixture { edition, issue, small_paper }
+import ../fixture { edition, issue, small_paper, stop_shop }
 import ../rules/ledger { Shop }
 
 test "each month's column is read from its own issue, and saved to it" {
@@ -20,7 +20,7 @@ test "each month's column is read from its own issue, and saved to it" {
 
 test "a shop that has stopped is only on the sheets where it has figures" {
   var ledger = small_paper().ledger
-  ledger.change_shop(3, copy ledger.shops[3], Shop { name: "Y Neuadd", is_open: false })
+  stop_shop(edit ledger, 3)
   ledger.add_issue(issue(edition(2028, 6), []))
   expect sheets_of(ledger).map(sheet => rows_of(ledger, sheet).size) == [2, 3]
 }

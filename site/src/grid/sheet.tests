@@ -1,10 +1,9 @@
-import test_tabs { BrowserTab, css, open_tab, role }
-import ../fixture { cell, edition, enter, issue, open_paper, row, small_paper }
+import test_tabs { css, open_tab, role }
+import ../fixture { edition, issue, promise, small_paper }
+import ../helpers { cell, enter, january, open_paper, open_recorded, row }
 import ../rules/ledger { Shop }
 
 with test_tabs
-
-fn january(tab: BrowserTab, line: Int) -> List<Text> { row(tab, line)[1..3] }
 
 test "returns are typed down a column, and kept" {
   tab = open_paper("/")
@@ -167,8 +166,7 @@ test "a drag that's let go outside the grid selects no more" {
 const below_promise = "Saved, but below a promise."
 
 test "a bundle that's typed or cleared below its promise is saved, and the promise is named" {
-  tab = open_paper("/plan")
-  tab.click("Record and make labels")
+  tab = open_recorded()
   tab.click("Grid")
   (key, left) = each(("2", "2"), ("0", ""), ("delete", ""))
   tab.click(cell(3, 1))
@@ -180,8 +178,7 @@ test "a bundle that's typed or cleared below its promise is saved, and the promi
 
 test "a paste names each promise that it goes below" {
   var paper = small_paper()
-  bakery = copy paper.ledger.shops[1]
-  paper.ledger.change_shop(1, bakery, Shop { ..bakery, minimum: 10 })
+  promise(edit paper.ledger, 1, 10)
   tab = open_paper("/", paper)
   tab.click(cell(1, 1))
   tab.paste(css("[role=grid]"), "9\n1\n7")

@@ -2,17 +2,13 @@
 import json
 import random
 import test_tabs { BrowserTab, css, open_blank_tab, open_tab }
-import ../accounts/helpers { owed }
-import ../fixture {
-  cell, edition, enter, issue, month, open_paper, press_all, priced_paper, row, small_paper,
-}
+import ../fixture { edition, issue, month, priced_paper, small_paper, stop_shop }
+import ../helpers { cell, click_all, enter, january, open_paper, owed, press_all, row }
 import ../rules/entry { Entry }
 import ../rules/ledger { Shop }
 import ../rules/paper { Paper }
 
 with test_tabs
-
-fn january(tab: BrowserTab, line: Int) -> List<Text> { row(tab, line)[1..3] }
 
 fn is_current(tab: BrowserTab, line: Int, column: Int) -> Bool {
   tab.attribute(css("[role=grid]"), "aria-activedescendant")
@@ -36,7 +32,7 @@ test "Down between two counts keeps each in its own cell, as its own step of Und
 
 test "the other keys that move about the grid keep a count that's typed over a cell, and move" {
   tab = open_paper("/", priced_paper())
-  (line, column, keys, cei, neuadd) = each(
+  (line, column, keys, cei_owes, neuadd_owes) = each(
     (3, 2, "1 up 2 enter", "£66.75", "£11.15"),
     (2, 1, "1 2 right 3 enter", "£54.85", "£6.90"),
     (2, 2, "1 shift+down 2 enter", "£67.60", "£10.30"),
@@ -44,7 +40,7 @@ test "the other keys that move about the grid keep a count that's typed over a c
   )
   tab.click(cell(line, column))
   press_all(tab, keys)
-  expect debts(tab) == ["£30.90", cei, neuadd]
+  expect debts(tab) == ["£30.90", cei_owes, neuadd_owes]
 }
 
 test "an arrow leaves a refused count open, and stays put at the grid's edge" {
@@ -119,7 +115,7 @@ fn lose_bundle(tab: BrowserTab, loss: Loss) {
       if loss == :undone { press_all(tab, "5 tab") } else { tab.click("Undo") }
 
       // The sheet is opened afresh, so that it's Undo or Redo that takes the bundle.
-      for target in ["Settings", "Grid"] { tab.click(target) }
+      click_all(tab, ["Settings", "Grid"])
       tab.click(if loss == :undone { "Undo" } else { "Redo" })
     }
     :other_tab => {
@@ -127,15 +123,14 @@ fn lose_bundle(tab: BrowserTab, loss: Loss) {
       other.click(cell(1, 1))
       other.press("delete")
     }
-    :issue_removed => for target in ["Jan 2027", "Remove", "Remove issue"] { tab.click(target) }
+    :issue_removed => click_all(tab, ["Jan 2027", "Remove", "Remove issue"])
   }
 }
 
 // Y Becws has stopped, and its only bundle is 12 in January 2027. There's an older sheet too.
 fn with_stopped_bakery() -> Paper {
   var paper = small_paper()
-  bakery = copy paper.ledger.shops[1]
-  paper.ledger.change_shop(1, bakery, Shop { ..bakery, is_open: false })
+  stop_shop(edit paper.ledger, 1)
   for issued in paper.ledger.months() { paper.ledger.set_entry(1, issued, none) }
   paper.ledger.set_entry(1, month(2027, 1), Entry { delivered: 12, returned: none })
   paper.ledger.add_issue(issue(edition(2025, 6), []))

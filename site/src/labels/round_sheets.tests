@@ -1,12 +1,12 @@
-import test_tabs { BrowserTab, css }
-import ../fixture { edition, issue, month, open_paper, paid, priced_paper, small_paper }
-import ../rules/ledger { Shop }
+import test_tabs { css }
+import ../fixture { edition, issue, paid, priced_paper, small_paper, stop_shop }
+import ../helpers { open_paper, open_recorded }
+import ../rules/paper { Paper }
 
 with test_tabs
 
 test "each volunteer's sheet has what to leave, and the returns that are still to collect" {
-  tab = open_paper("/plan")
-  tab.click("Record and make labels")
+  tab = open_recorded()
   tab.click("Round sheets")
   expect tab.texts(css("article h2")) == ["Mair", "Huw"]
   expect tab.texts(css("article tbody td")) == [
@@ -30,13 +30,8 @@ test "a shop with no bundle is still visited for its returns, for three months" 
 
 test "a shop that has stopped is still visited for its last returns" {
   var paper = small_paper()
-  paper.ledger.change_shop(2, copy paper.ledger.shops[2], Shop {
-    ..paper.ledger.shops[2],
-    is_open: false,
-  })
-
-  tab = open_paper("/plan", paper)
-  tab.click("Record and make labels")
+  stop_shop(edit paper.ledger, 2)
+  tab = open_recorded(paper)
   tab.click("Round sheets")
   expect tab.texts(css("article h2")) == ["Mair", "Huw"]
   expect tab.texts(css("article tbody td"))[10..]
@@ -65,20 +60,17 @@ test "each price has the copies that were left at that shop in that month" {
   ]
 }
 
-// Y Becws stops, Y Neuadd pays £10, and February is recorded.
-fn record_february(is_bakery_paid_up: Bool = false) -> BrowserTab {
+// Y Becws has stopped, and Y Neuadd has paid £10.
+fn with_debt_and_credit(is_bakery_paid_up: Bool = false) -> Paper {
   var paper = priced_paper()
-  bakery = copy paper.ledger.shops[1]
-  paper.ledger.change_shop(1, bakery, Shop { ..bakery, is_open: false })
+  stop_shop(edit paper.ledger, 1)
   if is_bakery_paid_up { paper.ledger.add_payment(paid(1, each(30.90, 31.00))) }
   paper.ledger.add_payment(paid(3, 10))
-  tab = open_paper("/plan", paper)
-  tab.click("Record and make labels")
-  tab
+  paper
 }
 
 test "the latest sheets have each debt or credit, and a stopped shop that owes" {
-  tab = record_february()
+  tab = open_recorded(with_debt_and_credit())
   tab.click("Round sheets")
   expect tab.texts(css("article h2")) == ["Mair", "Huw"]
   expect tab.texts(css("article tbody td")) == [
@@ -93,14 +85,14 @@ test "the latest sheets have each debt or credit, and a stopped shop that owes" 
 }
 
 test "a debt changes no label, nor their order" {
-  tab = record_february(is_bakery_paid_up: each(false, true))
+  tab = open_recorded(with_debt_and_credit(is_bakery_paid_up: each(false, true)))
   expect tab.texts(css(".page .title")) == ["Siop y Cei", "Y Neuadd", "Tanysgrifiadau", "Wrth gefn"]
   expect tab.texts(css(".page .copies")) == ["27", "8", "20", "5"]
   expect tab.texts(css(".page .place"))[..2] == ["Huw 1/1", "Mair 1/1"]
 }
 
 test "a shop with no bundle that doesn't owe isn't visited" {
-  tab = record_february(is_bakery_paid_up: true)
+  tab = open_recorded(with_debt_and_credit(is_bakery_paid_up: true))
   tab.click("Round sheets")
   expect tab.texts(css("article tbody td:first-child"))
     == ["Siop y Cei, Abergwylan", "Y Neuadd, Bwlch Du"]

@@ -2,14 +2,13 @@
 // 34.71 and 35.45 copies, from runs of 50 to 80, and 36.08 with no limit. Each sale brings £1, and
 // each copy costs 30p. The page rounds each run's takings down, so a gain may differ by a penny.
 import test_tabs { BrowserTab, css }
-import ../fixture { open_paper, small_paper }
+import ../fixture { small_paper }
+import ../helpers { bundles, open_paper, verdict }
 import ../rules/paper { Paper }
 
 with test_tabs
 
 fn open_with_run(run: Copies) -> BrowserTab { open_paper("/plan", Paper { ..small_paper(), run }) }
-
-fn verdict(tab: BrowserTab) -> Text { tab.texts(css(".verdict")).join("") }
 
 test "a run that's too short is told so, and can be lengthened" {
   tab = open_with_run(60)
@@ -36,7 +35,7 @@ test "the chart has each nearby run's gain, and choosing one divides it" {
   expect tab.texts(css(".gains .gain"))[..7]
     == ["−£8.27", "−£5.08", "−£2.47", "−£0.75", "Now", "−£0.15", "−£0.91"]
   tab.click("60 −£2.47")
-  expect tab.texts(css(".bundle")) == ["10", "17", "8"]
+  expect bundles(tab) == ["10", "17", "8"]
   expect tab.texts(css(".gains .best .copies")) == ["70"]
 }
 

@@ -1,6 +1,8 @@
 import test_tabs { BrowserTab, css, open_tab, role }
-import ../fixture {
-  choose_backup, edition, open_paper, priced_paper, row, small_paper, with_figures,
+import ../fixture { edition, priced_paper, small_paper, with_figures }
+import ../helpers {
+  becws, bundles, cei, choose_backup, click_all, neuadd, open_paper, record, row, set,
+  toggle_stopped, verdict,
 }
 import ../rules/ledger { Shop }
 import ../rules/paper { Paper }
@@ -8,28 +10,10 @@ import ../words
 
 with test_tabs
 
-const record = "Record and make labels"
-const becws = "Your figure for Y Becws, Trefelin"
-const cei = "Your figure for Siop y Cei, Abergwylan"
-const neuadd = "Your figure for Y Neuadd, Bwlch Du"
-
 fn open_plan() -> BrowserTab { open_paper("/plan", priced_paper()) }
-
-fn set(tab: BrowserTab, field: Str, text: Str) {
-  tab.type(field, text)
-  tab.press("enter")
-}
 
 // The Bundle column, with its marks.
 fn marked(tab: BrowserTab) -> List<Text> { tab.texts(css("td:has(.bundle)")) }
-
-fn verdict(tab: BrowserTab) -> Text { tab.texts(css(".verdict")).join("") }
-
-fn bundles(tab: BrowserTab) -> List<Text> { tab.texts(css(".bundle")) }
-
-fn click_all(tab: BrowserTab, targets: [Str]) {
-  for target in targets { tab.click(target) }
-}
 
 test "a shop gets the figure that's typed, until it's cleared, and each is one step of Undo" {
   tab = open_plan()
@@ -139,7 +123,8 @@ test "a shop that stops loses its figure, and doesn't get it back" {
   set(tab, becws, "15")
   for expected in ["27, 8", "10, 17, 8"] {
     tab.visit("/shops/1")
-    click_all(tab, ["Change", "Still takes the paper", "Save", "Next issue"])
+    toggle_stopped(tab)
+    tab.click("Next issue")
     expect marked(tab).join(", ") == expected
   }
 }

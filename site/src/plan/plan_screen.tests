@@ -1,18 +1,12 @@
 // The chances and sales that these tests expect were worked out by a separate program.
 import test_tabs { BrowserTab, css, role }
-import ../fixture { edition, issue, month, open_paper, row, small_paper }
+import ../fixture { edition, issue, month, small_paper }
+import ../helpers { bundles, open_paper, row, set }
 import ../rules/entry { Entry }
 import ../rules/ledger { Shop }
 import ../rules/paper { Paper }
 
 with test_tabs
-
-fn set(tab: BrowserTab, field: Str, text: Str) {
-  tab.type(field, text)
-  tab.press("enter")
-}
-
-fn bundles(tab: BrowserTab) -> List<Text> { tab.texts(css(".bundle")) }
 
 fn sum(tab: BrowserTab) -> List<Text> { tab.texts(css(".run dd")) }
 

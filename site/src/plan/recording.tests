@@ -1,11 +1,10 @@
 import json
 import test_tabs { css, role }
-import ../fixture { open_paper, small_paper }
+import ../fixture { small_paper }
+import ../helpers { becws, open_paper, record, set }
 import ../rules/paper { Paper }
 
 with test_tabs
-
-const record = "Record and make labels"
 
 test "a run that can't be read isn't recorded as the one that it was typed over" {
   tab = open_paper("/plan")
@@ -78,8 +77,7 @@ test "a click on Record that loses what was being typed records nothing" {
   tab = open_paper("/plan", paper)
   theirs = json.encode(Paper { ..paper, run: 80 })
   tab.store(:unsent, "paper", theirs, is_heard: false)
-  field =
-    each("Print run", "Subscriptions", "Reserved", "Occasion", "Your figure for Y Becws, Trefelin")
+  field = each("Print run", "Subscriptions", "Reserved", "Occasion", becws)
   shown = if field == "Print run" { "80" } else { tab.value(field) }
   tab.type(field, "40")
   tab.click(record)
@@ -92,8 +90,7 @@ test "a click on Record that loses what was being typed records nothing" {
 test "once a tab has caught up and shown the new plan, Record takes it" {
   tab = open_paper("/plan")
   tab.store(:unsent, "paper", json.encode(Paper { ..small_paper(), run: 80 }), is_heard: false)
-  tab.type("Reserved", "9")
-  tab.press("enter")
+  set(tab, "Reserved", "9")
   expect tab.value("Reserved") == "5" and tab.value("Print run") == "80"
   tab.click(record)
   expect tab.texts(css(".packing")) == ["80 copies in all, with 3 bundles for shops."]
@@ -101,8 +98,7 @@ test "once a tab has caught up and shown the new plan, Record takes it" {
 
 test "a field that can't be read gives way to Undo, and to another tab's figure" {
   tab = open_paper("/plan")
-  tab.type("Print run", "1,000")
-  tab.press("enter")
+  set(tab, "Print run", "1,000")
   tab.type("Print run", "7o")
   tab.click("Undo")
   expect tab.value("Print run") == "60" and tab.count(role(:alert)) == 0

@@ -1,4 +1,4 @@
-import ../fixture { edition, issue, month, small_paper }
+import ../fixture { edition, issue, month, small_paper, stop_shop }
 
 // Each round's volunteer, with each stop's shop, copies and months to collect.
 fn outline(ledger: Ledger, issued: YearMonth) -> List<Text> {
@@ -11,7 +11,7 @@ fn outline(ledger: Ledger, issued: YearMonth) -> List<Text> {
 
 test "a shop that has since stopped still gets its recorded bundle" {
   var ledger = small_paper().ledger
-  ledger.change_shop(3, copy ledger.shops[3], Shop { ..ledger.shops[3], is_open: false })
+  stop_shop(edit ledger, 3)
   expect outline(ledger, month(2027, 1))
     == ["Mair: Y Becws 10", "Mair: Y Neuadd 8", "Huw: Siop y Cei 25"]
 }

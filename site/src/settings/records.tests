@@ -1,5 +1,6 @@
 import test_tabs { BrowserTab, css, open_tab, role }
-import ../fixture { choose_backup, month, open_paper, priced_paper, row, small_paper, with_figures }
+import ../fixture { month, priced_paper, small_paper, with_figures }
+import ../helpers { choose_backup, open_paper, row, set }
 import ../rules/ledger { Shop }
 
 with test_tabs
@@ -101,8 +102,7 @@ test "the example gives way to a new paper, which asks for its name" {
   tab.click("Start")
   expect tab.has_text(css(".empty"), "Add your shops")
   tab.click("its settings")
-  tab.type("Name", "Y Gloch")
-  tab.press("enter")
+  set(tab, "Name", "Y Gloch")
   expect tab.count(css(".notice")) == 0
 }
 

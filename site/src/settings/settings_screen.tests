@@ -1,14 +1,9 @@
-import test_tabs { BrowserTab, css, role }
-import ../fixture { open_paper }
+import test_tabs { css, role }
+import ../helpers { bundles, open_paper, set }
 
 with test_tabs
 
 fn named(field: Str) -> Text { css("[name={field}]") }
-
-fn set(tab: BrowserTab, field: Str, text: Str) {
-  tab.type(field, text)
-  tab.press("enter")
-}
 
 test "the prices and the batch decide whether a longer run pays" {
   tab = open_paper("/settings")
@@ -75,9 +70,9 @@ test "the summer months can be changed" {
   tab.click("February")
   tab.click("August")
   tab.click("Next issue")
-  expect tab.texts(css(".bundle")) == ["8", "19", "8"]
+  expect bundles(tab) == ["8", "19", "8"]
   tab.type("Month", "August 2027")
-  expect tab.texts(css(".bundle")) == ["10", "17", "8"]
+  expect bundles(tab) == ["10", "17", "8"]
 }
 
 test "the measured lift of special issues is shown" {

@@ -1,4 +1,4 @@
-import ../fixture { edition, issue, small_paper }
+import ../fixture { edition, issue, small_paper, stop_shop }
 
 fn rows_of(ledger: Ledger) -> List<List<Text>> {
   text = to_csv(ledger, Forecast(ledger, []))
@@ -7,7 +7,7 @@ fn rows_of(ledger: Ledger) -> List<List<Text>> {
 
 test "a shop that has stopped keeps its history" {
   var ledger = small_paper().ledger
-  ledger.change_shop(3, copy ledger.shops[3], Shop { ..ledger.shops[3], is_open: false })
+  stop_shop(edit ledger, 3)
   expect rows_of(ledger).filter(cells => cells[1] == "Y Neuadd") == [
     ["2026-11", "Y Neuadd", "Bwlch Du", "8", "6", "2", "0"],
     ["2026-12", "Y Neuadd", "Bwlch Du", "8", "5", "3", "0"],

@@ -1,5 +1,6 @@
 import test_tabs { BrowserTab, css, open_tab, role }
-import ../fixture { edition, issue, open_paper, paid, priced_paper, row, small_paper }
+import ../fixture { edition, issue, paid, priced_paper, small_paper }
+import ../helpers { bundles, open_paper, row, toggle_stopped }
 import ../rules/ledger { Shop }
 
 with test_tabs
@@ -39,7 +40,7 @@ test "a changed promise changes the plan" {
   tab.click("Save")
   expect tab.texts(css(".about")) == ["On Mair's round. Promised at least 3 copies."]
   tab.click("Next issue")
-  expect tab.texts(css(".bundle")) == ["13", "19", "3"]
+  expect bundles(tab) == ["13", "19", "3"]
 }
 
 test "a shop keeps its promise when something else about it is changed" {
@@ -75,13 +76,11 @@ test "a change that's abandoned is forgotten" {
 
 test "a shop that stops keeps its figures, and its copies go to the others" {
   tab = open_paper("/shops/3")
-  tab.click("Change")
-  tab.click("Still takes the paper")
-  tab.click("Save")
+  toggle_stopped(tab)
   expect tab.texts(css(".about")) == ["No longer takes the paper."]
   expect tab.count(css(".reason")) == 0
   tab.click("Next issue")
-  expect tab.texts(css(".bundle")) == ["14", "21"]
+  expect bundles(tab) == ["14", "21"]
   tab.click("Grid")
   expect row(tab, 3)[..3] == ["Y Neuadd Bwlch Du", "8", "6"]
 }
@@ -107,7 +106,7 @@ test "a shop that has an account isn't removed, and the page suggests stopping i
   tab.click("Remove")
   expect tab.has_text(role(:alert), "can't be removed. To mark it as stopped, choose Change")
   expect tab.count(role(:dialog)) == 0 and tab.is_disabled("Undo")
-  for target in ["Change", "Still takes the paper", "Save"] { tab.click(target) }
+  toggle_stopped(tab)
   expect tab.has_text(role(:alert), "can't be removed. It's marked as stopped")
 }
 

@@ -1,5 +1,5 @@
-import test_tabs { BrowserTab, css, role }
-import ../fixture { open_paper, row }
+import test_tabs { BrowserTab, role }
+import ../helpers { bundles, open_paper, row }
 
 with test_tabs
 
@@ -28,7 +28,7 @@ test "several shops are added to one volunteer's round, and a new promise is kep
   expect row(tab, 4) == ["Y Post", "Rhydygro", "Mair", "12", "", "", "0 of 0"]
   expect row(tab, 5) == ["Y Post", "Dolfedw", "Mair", "–", "", "", "0 of 0"]
   tab.click("Next issue")
-  expect tab.texts(css(".bundle"))[3] == "12"
+  expect bundles(tab)[3] == "12"
 }
 
 test "a shop with no name, or one that's there already, isn't added" {

@@ -1,6 +1,7 @@
 import test_tabs { BrowserTab, css }
 import unicode
-import ../fixture { open_paper, small_paper }
+import ../fixture { small_paper }
+import ../helpers { open_paper, set }
 import ../rules/ledger { Shop }
 
 with test_tabs
@@ -42,8 +43,7 @@ test "a volunteer has one spelling, which is the last that was typed for a shop 
   tab = open_paper("/shops/{id}", paper)
   tab.click("Change")
   tab.click("Gets summer visitors")
-  tab.type("Volunteer", typed)
-  tab.press("enter")
+  set(tab, "Volunteer", typed)
 
   is_named = before.map(name => unicode.upper(name) == unicode.upper(typed.trim()))
   spelling = if is_named[id - 1] {
