@@ -1,6 +1,6 @@
-import test_tabs { css, open_blank_tab, open_tab }
+import test_tabs { css, open_tab }
 import ./fixture { paid_paper }
-import ./helpers { bundles, open_paper, row, set }
+import ./helpers { bundles, open_paper, set }
 
 with test_tabs
 
@@ -51,16 +51,6 @@ test "in a window 1,280 px wide, every table's headings read in full" {
     headings = css("thead th span:not(.sr-only)")  // The others are only for screen readers.
     expect tab.count(headings) > 0 and not tab.overflows_horizontally(headings)
   }
-}
-
-test "on a phone, one tap begins an entry, and a tap on the next cell keeps it" {
-  tab = open_blank_tab()
-  tab.add_touch_screen()
-  tab.visit("/")
-  tab.tap(css("tbody tr:nth-of-type(1) td:nth-of-type(3)"))
-  tab.type(css(".sheet input"), "11")
-  tab.tap(css("tbody tr:nth-of-type(2) td:nth-of-type(3)"))
-  expect row(tab, 1)[2] == "11" and tab.is_focused(css("tbody tr:nth-of-type(2) input"))
 }
 
 test "an unknown address leads back to the grid" {

@@ -70,6 +70,21 @@ pub fn set_price(tab: BrowserTab, issue: Str, price: Str) {
 // The Left and the Back of the newest issue, which in the small paper is January.
 pub fn january(tab: BrowserTab, line: Int) -> List<Text> { row(tab, line)[1..3] }
 
+// Each shop's counts, in the grid's order, as they're saved.
+pub fn counts_in(tab: BrowserTab) -> List<List<Int?>> {
+  ledger = json.decode<Paper>(tab.stored(:unsent, "paper") else "").ledger
+  ledger.shops.keys().map(id => {
+    var counts = List<Int?>()
+    for month in reverse ledger.months() {
+      entry = ledger.entry(id, month)
+      counts.push(entry.map(it => Int(it.delivered)))
+      counts.push(entry?.returned.map(it => Int(it)))
+    }
+
+    counts
+  })
+}
+
 // Next issue
 
 pub const record = "Record and make labels"
@@ -94,6 +109,12 @@ pub fn open_recorded(paper: Paper = small_paper()) -> BrowserTab {
 
 // What each listed shop has carried forward.
 pub fn owed(tab: BrowserTab) -> List<Text> { column(tab, 7) }
+
+// Goes to Accounts, and gives the same.
+pub fn debts(tab: BrowserTab) -> List<Text> {
+  tab.click("Accounts")
+  owed(tab)
+}
 
 // A column of the table that's showing, counting from 1.
 pub fn column(tab: BrowserTab, number: Int) -> List<Text> {

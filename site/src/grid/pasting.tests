@@ -1,5 +1,5 @@
 import test_tabs { BrowserTab, css }
-import ../helpers { cell, choose_volunteer, enter, open_paper, press_all, row }
+import ../helpers { cell, choose_volunteer, enter, january, open_paper, press_all, row }
 
 with test_tabs
 
@@ -71,4 +71,23 @@ test "a name may have its own village, and no other" {
   expect misnamed_in(["Y Post", "Y Post, Rhydygro", "Y Pos"]) == 1
   expect misnamed_in(["Y Post", "", "Y Post, Rhydygro"]) == 2
   expect misnamed_in(["10"]) == 0
+}
+
+test "a block is pasted from a spreadsheet as one step, and its blanks stay uncollected" {
+  tab = open_paper("/")
+  tab.click(cell(1, 1))
+  tab.paste(css("[role=grid]"), "14\t\n30\t2\n")
+  expect january(tab, 1) == ["14", "?"] and january(tab, 2) == ["30", "2"]
+  tab.press("ctrl+z")
+  expect january(tab, 1) == ["10", "0+5"] and january(tab, 2) == ["25", "?"]
+  tab.click("Redo")
+  expect january(tab, 1) == ["14", "?"] and tab.is_disabled("Redo")
+}
+
+test "a paste with one bad row changes nothing" {
+  tab = open_paper("/")
+  tab.click(cell(1, 1))
+  tab.paste(css("[role=grid]"), "14\t1\n3\t4\n")
+  expect tab.has_text(css(".news"), "Nothing was changed. In Siop y Cei")
+  expect january(tab, 1) == ["10", "0+5"]
 }

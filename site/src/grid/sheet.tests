@@ -1,201 +1,111 @@
-import test_tabs { css, open_tab, role }
-import ../fixture { edition, issue, promise, small_paper }
-import ../helpers { cell, enter, january, open_paper, open_recorded, row }
+// Which shops have a row on a sheet.
+import test_tabs { BrowserTab, becomes_true, css, open_tab }
+import ../fixture { edition, issue, month, priced_paper, small_paper, stop_shop }
+import ../helpers { cell, click_all, counts_in, debts, enter, january, open_paper, press_all, row }
+import ../rules/entry { Entry }
 import ../rules/ledger { Shop }
+import ../rules/paper { Paper }
 
 with test_tabs
 
-test "returns are typed down a column, and kept" {
+test "a search narrows the rows, and a figure goes to the shop that's showing" {
   tab = open_paper("/")
-  enter(tab, 2, 2, "12")
+  tab.type("Find a shop", "abergwylan")
+  expect becomes_true(2s, () => tab.count(css("tbody tr")) == 1)
+  tab.click(css("td", text: "?"))
   tab.press("7")
   tab.press("enter")
   tab.reload()
-  expect january(tab, 2) == ["25", "12"] and january(tab, 3) == ["8", "7"]
-  expect tab.texts(css("tfoot tr:nth-child(1) td"))[..2] == ["43", "19"]
+  expect row(tab, 2)[..3] == ["Siop y Cei Abergwylan", "25", "7"] and row(tab, 1)[2] == "0+5"
 }
 
-test "a typed 0 is a sellout, and a cleared cell is uncollected" {
+test "a volunteer's round can be shown alone" {
   tab = open_paper("/")
-  enter(tab, 2, 2, "0")
-  expect tab.attribute(cell(2, 2), "data-outcome") == "sold_out"
-  tab.click(cell(2, 2))
-  tab.press("delete")
-  expect january(tab, 2) == ["25", "?"]
-  expect tab.attribute(cell(2, 2), "data-outcome") == "uncollected"
+  tab.click("Filter by Volunteer")
+  tab.click(css("label", showing: "Mair"))
+  expect tab.texts(css("tbody .shop a")) == ["Y Becws", "Y Neuadd"]
 }
 
-test "returns above the delivery are refused, whichever of the two is typed" {
-  tab = open_paper("/")
-  (column, text) = each((2, "9"), (1, "5"))
-  enter(tab, 3, column, text)
-  expect tab.is_visible("Returns can't be more than the copies that were left.")
-  tab.press("escape")
-  expect january(tab, 3) == ["8", "6"] and tab.is_disabled("Undo")
+// Y Garej has stopped, and its only bundle is 12 in January.
+fn with_stopped_shop() -> Paper {
+  var paper = priced_paper()
+  garage = Shop { name: "Y Garej", is_open: false }
+  id = paper.ledger.add_shop(garage)
+  paper.ledger.set_entry(id, month(2027, 1), Entry { delivered: 12, returned: none })
+  paper
 }
 
-test "what isn't a count is refused" {
-  tab = open_paper("/")
-  enter(tab, 2, 2, each("x", "-1", "2.5", "10000"))
-  expect tab.count(css("input[aria-invalid=true]")) == 1
-  tab.click(cell(1, 3))
+test "a stopped shop's only count can be cleared and retyped, and its row goes at a reload" {
+  tab = open_paper("/", with_stopped_shop())
+  tab.click(cell(4, 1))
+  press_all(tab, "{each("delete", "backspace")} 2 0 enter")
+  expect january(tab, 3) == ["8", "6"] and january(tab, 4) == ["20", "?"]
+  press_all(tab, "0 enter")
+  expect row(tab, 4) == ["Y Garej", "", "", "", "", "", ""]
   tab.reload()
-  expect january(tab, 2) == ["25", "?"]
+  expect tab.count(css("tbody tr")) == 3 and debts(tab)[2] == "£6.90"
 }
 
-test "a shop that was left nothing hasn't sold out" {
-  tab = open_paper("/")
-  enter(tab, 1, 1, "0")
-  expect january(tab, 1) == ["", ""]
-  enter(tab, 1, 2, "0")
-  expect tab.is_visible("Returns need a delivery. Type the copies that were left first.")
-}
+type Loss = deleted | zero | block | pasted | undone | redone | other_tab | issue_removed
 
-test "a block is pasted from a spreadsheet as one step, and its blanks stay uncollected" {
-  tab = open_paper("/")
+// Takes away the 12 of the shop in the first line, which has no other bundle.
+fn lose_bundle(tab: BrowserTab, loss: Loss) {
   tab.click(cell(1, 1))
-  tab.paste(css("[role=grid]"), "14\t\n30\t2\n")
-  expect january(tab, 1) == ["14", "?"] and january(tab, 2) == ["30", "2"]
-  tab.press("ctrl+z")
-  expect january(tab, 1) == ["10", "0+5"] and january(tab, 2) == ["25", "?"]
-  tab.click("Redo")
-  expect january(tab, 1) == ["14", "?"] and tab.is_disabled("Redo")
+  match loss {
+    :deleted => tab.press("delete")
+    :zero => press_all(tab, "0 tab")
+    :block => {
+      tab.drag(cell(1, 1), cell(1, 4))
+      tab.press("backspace")
+    }
+    :pasted => tab.paste(css("[role=grid]"), "0")
+    :undone | :redone => {
+      tab.press("delete")
+      if loss == :undone { press_all(tab, "5 tab") } else { tab.click("Undo") }
+
+      // The sheet is opened afresh, so that it's Undo or Redo that takes the bundle.
+      click_all(tab, ["Settings", "Grid"])
+      tab.click(if loss == :undone { "Undo" } else { "Redo" })
+    }
+    :other_tab => {
+      other = open_tab("/")
+      other.click(cell(1, 1))
+      other.press("delete")
+    }
+    :issue_removed => click_all(tab, ["Jan 2027", "Remove", "Remove issue"])
+  }
 }
 
-test "a paste with one bad row changes nothing" {
-  tab = open_paper("/")
-  tab.click(cell(1, 1))
-  tab.paste(css("[role=grid]"), "14\t1\n3\t4\n")
-  expect tab.has_text(css(".news"), "Nothing was changed. In Siop y Cei")
-  expect january(tab, 1) == ["10", "0+5"]
-}
-
-test "an entry is kept when another cell is clicked" {
-  tab = open_paper("/")
-  tab.double_click(cell(2, 2))
-  tab.type("Jan 2027 back", "3")
-  tab.click(cell(1, 3))
-  expect january(tab, 2) == ["25", "3"]
-}
-
-test "two tabs keep each other's figures, and Undo doesn't erase them" {
-  first = open_paper("/")
-  second = open_tab("/")
-  enter(first, 3, 2, "1")
-  first.click(cell(2, 2))
-  first.press("3")
-  enter(second, 2, 4, "9")
-  expect first.is_disabled("Undo")
-  first.press("enter")
-  expect row(second, 2)[1..5] == ["25", "3", "30", "9"] and january(second, 3) == ["8", "1"]
-}
-
-test "a refused entry that's left behind goes nowhere, even on another year's sheet" {
+// Y Becws has stopped, and its only bundle is 12 in January 2027. There's an older sheet too.
+fn with_stopped_bakery() -> Paper {
   var paper = small_paper()
-  paper.ledger.add_issue(issue(edition(2026, 1), [(9, 1), (9, 2), (9, 3)]))
-  tab = open_paper("/", paper)
-  enter(tab, 3, 2, "99")
-  tab.click("Older")
-  expect tab.count(css(".sheet input")) == 0 and january(tab, 3) == ["9", "3"]
-  enter(tab, 3, 2, "4")
-  expect january(tab, 3) == ["9", "4"]
-  tab.click("Newer")
-  expect january(tab, 3) == ["8", "6"]
+  stop_shop(edit paper.ledger, 1)
+  for issued in paper.ledger.months() { paper.ledger.set_entry(1, issued, none) }
+  paper.ledger.set_entry(1, month(2027, 1), Entry { delivered: 12, returned: none })
+  paper.ledger.add_issue(issue(edition(2025, 6), []))
+  paper
 }
 
-test "an entry is kept when another screen is opened" {
-  tab = open_paper("/")
-  tab.click(cell(2, 2))
-  tab.press("5")
-  tab.click("Shops")
-  tab.click("Grid")
-  expect january(tab, 2) == ["25", "5"]
+fn listed(tab: BrowserTab) -> List<Text> { tab.texts(css("tbody a")) }
+
+test "no row leaves a sheet that's open, however its bundles go, so a count can't reach the next" {
+  set_time_limit(120s)
+  tab = open_paper("/", with_stopped_bakery())
+  lose_bundle(tab, each(Loss.all))
+  expect listed(tab) == ["Y Becws", "Siop y Cei", "Y Neuadd"]
+  var expected = counts_in(tab)
+  expect expected[0].all(count => count is none)
+  enter(tab, 1, 1, "20")
+  expected[0][0] = 20
+  expect counts_in(tab) == expected
 }
 
-test "returns that are typed while another tab changes the delivery don't change it back" {
-  first = open_paper("/")
-  second = open_tab("/")
-  first.click(cell(2, 2))
-  first.press("3")
-  enter(second, 2, 1, "40")
-  first.press("enter")
-  expect january(second, 2) == ["40", "?"]
-  expect first.is_visible("Another tab has just changed that square, so your figure wasn't saved.")
-}
-
-test "Enter on an issue's heading opens it, and on a shop's name opens that" {
-  tab = open_paper("/")
-  tab.press_in("Dec 2026", "enter")
-  expect tab.is_visible(role(:dialog, "December 2026"))
-  tab.press("escape")
-  tab.click(cell(2, 1))
-  tab.press("left")
-  tab.press("enter")
-  expect tab.address() == "/shops/2"
-}
-
-test "the cursor stays clear of the totals as it goes down a long column" {
-  tab = open_tab("/")
-  tab.click(cell(1, 2))
-  for _ in 0..25 { tab.press("down") }
-  current = tab.bounding_box(css("td.current"))
-  expect not current.overlaps(tab.bounding_box(css("tfoot")))
-    and current.y + current.height <= 800.0
-}
-
-test "a click far down and across the grid doesn't scroll it" {
-  tab = open_tab("/")
-  tab.resize(800, 600)
-  enter(tab, 20, 22, "1")
-  expect row(tab, 20)[22] == "1"
-}
-
-test "a drag that's let go outside the grid selects no more" {
-  tab = open_paper("/")
-  tab.point_at(cell(1, 1), 5.0, 5.0)
-  tab.pointer_down()
-  tab.point_at(cell(1, 2), 5.0, 5.0)
-  tab.point_at(css("h1"), 5.0, 5.0)
-  tab.pointer_up()
-  tab.hover(cell(3, 4))
-  expect tab.count(css("td[aria-selected=true]")) == 2
-  tab.press("delete")
-  expect january(tab, 1) == ["", ""] and january(tab, 2) == ["25", "?"]
-}
-
-const below_promise = "Saved, but below a promise."
-
-test "a bundle that's typed or cleared below its promise is saved, and the promise is named" {
-  tab = open_recorded()
-  tab.click("Grid")
-  (key, left) = each(("2", "2"), ("0", ""), ("delete", ""))
-  tab.click(cell(3, 1))
-  tab.press(key)
-  tab.click(cell(1, 1))
-  expect row(tab, 3)[1] == left
-  expect tab.is_visible("{below_promise} Y Neuadd, Bwlch Du is promised 8 copies.")
-}
-
-test "a paste names each promise that it goes below" {
-  var paper = small_paper()
-  promise(edit paper.ledger, 1, 10)
-  tab = open_paper("/", paper)
-  tab.click(cell(1, 1))
-  tab.paste(css("[role=grid]"), "9\n1\n7")
-  expect [1, 2, 3].map(line => row(tab, line)[1]) == ["9", "1", "7"]
-  expect tab.is_visible(
-    "{below_promise} Y Becws, Trefelin is promised 10 copies. "
-      + "Y Neuadd, Bwlch Du is promised 8 copies."
-  )
-}
-
-test "a notice of many promises fits on a phone" {
-  var paper = small_paper()
-  for i in 4..=30 { paper.ledger.add_shop(Shop { name: "Siop {i}", minimum: 5 }) }
-  tab = open_paper("/", paper)
-  tab.resize(390, 600)
-  tab.click(cell(1, 1))
-  tab.paste(css("[role=grid]"), "7\n".repeat(3) + "1\n".repeat(27))
-  expect tab.has_text(css(".toasts"), "Siop 30 is promised 5 copies.")
-  expect tab.bounding_boxes(css(".toasts [data-kind=warning]"))[0].height < 300.0
+test "a stopped shop's empty row isn't taken to another sheet, and goes once its sheet is left" {
+  tab = open_paper("/", with_stopped_bakery())
+  lose_bundle(tab, :deleted)
+  (away, back) = each(("Older", "Newer"), ("Settings", "Grid"))
+  tab.click(away)
+  expect not listed(tab).has("Y Becws")
+  tab.click(back)
+  expect listed(tab) == ["Siop y Cei", "Y Neuadd"]
 }

@@ -1,23 +1,15 @@
-// Which square a typed count goes to.
+// What keys and clicks do in the grid, and which square a typed count goes to.
 import json
 import random
-import test_tabs { BrowserTab, css, open_blank_tab, open_tab }
-import ../fixture { edition, issue, month, priced_paper, small_paper, stop_shop }
-import ../helpers { cell, click_all, enter, january, open_paper, owed, press_all, row }
-import ../rules/entry { Entry }
-import ../rules/ledger { Shop }
-import ../rules/paper { Paper }
+import test_tabs { BrowserTab, css, open_blank_tab, role }
+import ../fixture { edition, issue, priced_paper, small_paper }
+import ../helpers { cell, counts_in, debts, enter, january, open_paper, owed, press_all, row }
 
 with test_tabs
 
 fn is_current(tab: BrowserTab, line: Int, column: Int) -> Bool {
   tab.attribute(css("[role=grid]"), "aria-activedescendant")
     == tab.attribute(cell(line, column), "id")
-}
-
-fn debts(tab: BrowserTab) -> List<Text> {
-  tab.click("Accounts")
-  owed(tab)
 }
 
 test "Down between two counts keeps each in its own cell, as its own step of Undo" {
@@ -77,90 +69,6 @@ test "in a cell that's opened to correct, Left and Right move in the text, and D
   expect january(tab, 2) == ["215", "?"] and is_current(tab, 3, 1)
 }
 
-// Y Garej has stopped, and its only bundle is 12 in January.
-fn with_stopped_shop() -> Paper {
-  var paper = priced_paper()
-  garage = Shop { name: "Y Garej", is_open: false }
-  id = paper.ledger.add_shop(garage)
-  paper.ledger.set_entry(id, month(2027, 1), Entry { delivered: 12, returned: none })
-  paper
-}
-
-test "a stopped shop's only count can be cleared and retyped, and its row goes at a reload" {
-  tab = open_paper("/", with_stopped_shop())
-  tab.click(cell(4, 1))
-  press_all(tab, "{each("delete", "backspace")} 2 0 enter")
-  expect january(tab, 3) == ["8", "6"] and january(tab, 4) == ["20", "?"]
-  press_all(tab, "0 enter")
-  expect row(tab, 4) == ["Y Garej", "", "", "", "", "", ""]
-  tab.reload()
-  expect tab.count(css("tbody tr")) == 3 and debts(tab)[2] == "£6.90"
-}
-
-type Loss = deleted | zero | block | pasted | undone | redone | other_tab | issue_removed
-
-// Takes away the 12 of the shop in the first line, which has no other bundle.
-fn lose_bundle(tab: BrowserTab, loss: Loss) {
-  tab.click(cell(1, 1))
-  match loss {
-    :deleted => tab.press("delete")
-    :zero => press_all(tab, "0 tab")
-    :block => {
-      tab.drag(cell(1, 1), cell(1, 4))
-      tab.press("backspace")
-    }
-    :pasted => tab.paste(css("[role=grid]"), "0")
-    :undone | :redone => {
-      tab.press("delete")
-      if loss == :undone { press_all(tab, "5 tab") } else { tab.click("Undo") }
-
-      // The sheet is opened afresh, so that it's Undo or Redo that takes the bundle.
-      click_all(tab, ["Settings", "Grid"])
-      tab.click(if loss == :undone { "Undo" } else { "Redo" })
-    }
-    :other_tab => {
-      other = open_tab("/")
-      other.click(cell(1, 1))
-      other.press("delete")
-    }
-    :issue_removed => click_all(tab, ["Jan 2027", "Remove", "Remove issue"])
-  }
-}
-
-// Y Becws has stopped, and its only bundle is 12 in January 2027. There's an older sheet too.
-fn with_stopped_bakery() -> Paper {
-  var paper = small_paper()
-  stop_shop(edit paper.ledger, 1)
-  for issued in paper.ledger.months() { paper.ledger.set_entry(1, issued, none) }
-  paper.ledger.set_entry(1, month(2027, 1), Entry { delivered: 12, returned: none })
-  paper.ledger.add_issue(issue(edition(2025, 6), []))
-  paper
-}
-
-fn listed(tab: BrowserTab) -> List<Text> { tab.texts(css("tbody a")) }
-
-test "no row leaves a sheet that's open, however its bundles go, so a count can't reach the next" {
-  set_time_limit(120s)
-  tab = open_paper("/", with_stopped_bakery())
-  lose_bundle(tab, each(Loss.all))
-  expect listed(tab) == ["Y Becws", "Siop y Cei", "Y Neuadd"]
-  var expected = counts_in(tab)
-  expect expected[0].all(count => count is none)
-  enter(tab, 1, 1, "20")
-  expected[0][0] = 20
-  expect counts_in(tab) == expected
-}
-
-test "a stopped shop's empty row isn't taken to another sheet, and goes once its sheet is left" {
-  tab = open_paper("/", with_stopped_bakery())
-  lose_bundle(tab, :deleted)
-  (away, back) = each(("Older", "Newer"), ("Settings", "Grid"))
-  tab.click(away)
-  expect not listed(tab).has("Y Becws")
-  tab.click(back)
-  expect listed(tab) == ["Siop y Cei", "Y Neuadd"]
-}
-
 // How far each key moves. A page is all of the small paper's lines.
 table Key  | lines: Int | columns: Int {
   enter    | 1          | 0
@@ -171,21 +79,6 @@ table Key  | lines: Int | columns: Int {
   right    | 0          | 1
   pageup   | -3         | 0
   pagedown | 3          | 0
-}
-
-// Each shop's counts, in the grid's order, as they're saved.
-fn counts_in(tab: BrowserTab) -> List<List<Int?>> {
-  ledger = json.decode<Paper>(tab.stored(:unsent, "paper") else "").ledger
-  ledger.shops.keys().map(id => {
-    var counts = List<Int?>()
-    for month in reverse ledger.months() {
-      entry = ledger.entry(id, month)
-      counts.push(entry.map(it => Int(it.delivered)))
-      counts.push(entry?.returned.map(it => Int(it)))
-    }
-
-    counts
-  })
 }
 
 // Writes a count in a paper copy of a shop's line, unless more would come back than were left.
@@ -221,4 +114,78 @@ test "whichever keys lead from one count to the next, each goes to its own squar
 
     expect counts_in(tab) == expected and is_current(tab, line, column)
   }
+}
+
+test "returns are typed down a column, and kept" {
+  tab = open_paper("/")
+  enter(tab, 2, 2, "12")
+  tab.press("7")
+  tab.press("enter")
+  tab.reload()
+  expect january(tab, 2) == ["25", "12"] and january(tab, 3) == ["8", "7"]
+  expect tab.texts(css("tfoot tr:nth-child(1) td"))[..2] == ["43", "19"]
+}
+
+test "an entry is kept when another cell is clicked" {
+  tab = open_paper("/")
+  tab.double_click(cell(2, 2))
+  tab.type("Jan 2027 back", "3")
+  tab.click(cell(1, 3))
+  expect january(tab, 2) == ["25", "3"]
+}
+
+test "an entry is kept when another screen is opened" {
+  tab = open_paper("/")
+  tab.click(cell(2, 2))
+  tab.press("5")
+  tab.click("Shops")
+  tab.click("Grid")
+  expect january(tab, 2) == ["25", "5"]
+}
+
+test "a refused entry that's left behind goes nowhere, even on another year's sheet" {
+  var paper = small_paper()
+  paper.ledger.add_issue(issue(edition(2026, 1), [(9, 1), (9, 2), (9, 3)]))
+  tab = open_paper("/", paper)
+  enter(tab, 3, 2, "99")
+  tab.click("Older")
+  expect tab.count(css(".sheet input")) == 0 and january(tab, 3) == ["9", "3"]
+  enter(tab, 3, 2, "4")
+  expect january(tab, 3) == ["9", "4"]
+  tab.click("Newer")
+  expect january(tab, 3) == ["8", "6"]
+}
+
+test "Enter on an issue's heading opens it, and on a shop's name opens that" {
+  tab = open_paper("/")
+  tab.press_in("Dec 2026", "enter")
+  expect tab.is_visible(role(:dialog, "December 2026"))
+  tab.press("escape")
+  tab.click(cell(2, 1))
+  tab.press("left")
+  tab.press("enter")
+  expect tab.address() == "/shops/2"
+}
+
+test "a drag that's let go outside the grid selects no more" {
+  tab = open_paper("/")
+  tab.point_at(cell(1, 1), 5.0, 5.0)
+  tab.pointer_down()
+  tab.point_at(cell(1, 2), 5.0, 5.0)
+  tab.point_at(css("h1"), 5.0, 5.0)
+  tab.pointer_up()
+  tab.hover(cell(3, 4))
+  expect tab.count(css("td[aria-selected=true]")) == 2
+  tab.press("delete")
+  expect january(tab, 1) == ["", ""] and january(tab, 2) == ["25", "?"]
+}
+
+test "on a phone, one tap begins an entry, and a tap on the next cell keeps it" {
+  tab = open_blank_tab()
+  tab.add_touch_screen()
+  tab.visit("/")
+  tab.tap(css("tbody tr:nth-of-type(1) td:nth-of-type(3)"))
+  tab.type(css(".sheet input"), "11")
+  tab.tap(css("tbody tr:nth-of-type(2) td:nth-of-type(3)"))
+  expect row(tab, 1)[2] == "11" and tab.is_focused(css("tbody tr:nth-of-type(2) input"))
 }
