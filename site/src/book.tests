@@ -2,7 +2,7 @@ import json
 import test_tabs { BrowserTab, css, role }
 import ./fixture { month, paid, promise, small_paper }
 import ./helpers {
-  add_payments, amount_field, becws, bundles, click_all, open_paper, record, set, set_price,
+  add_payments, amount_field, becws, bundles, click_all, named, open_paper, record, set, set_price,
   type_payment,
 }
 import ./rules/ledger { Shop }
@@ -102,7 +102,7 @@ fn make(tab: BrowserTab, change: Edit) {
     }
     :remove_shop => click_all(tab, ["Remove", "Remove shop"])
     :rename => set(tab, "Name", "Y Llais")
-    :set_price => set(tab, css("[name=cost]"), "0.4")
+    :set_price => set(tab, named("cost"), "0.4")
     :set_summer => tab.click("June")
     :start_afresh => click_all(tab, ["Start a new paper", "Start"])
     :price_issue => set_price(tab, "Jan 2027", "0.85")

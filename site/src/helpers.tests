@@ -1,7 +1,7 @@
 // The steps and questions that page tests share: those for any screen, and then each screen's.
 import json
 import test_tabs { BrowserTab, css, open_tab }
-import ./fixture { small_paper }
+import ./fixture { priced_paper, small_paper }
 import ./rules/paper { Paper }
 
 pub fn open_paper(address: Str, paper: Paper = small_paper()) -> BrowserTab {
@@ -60,11 +60,21 @@ pub fn enter(tab: BrowserTab, line: Int, column: Int, text: Str) {
   tab.press("enter")
 }
 
+pub const price_field = "Price per copy (£)"
+
 // Prices an issue from the grid, by its form.
 pub fn set_price(tab: BrowserTab, issue: Str, price: Str) {
   tab.click(issue)
-  tab.type("Price per copy (£)", price)
+  tab.type(price_field, price)
   tab.click("Save")
+}
+
+pub fn price_of(tab: BrowserTab, issue: Str) -> Text {
+  tab.click("Grid")
+  tab.click(issue)
+  price = tab.value(price_field)
+  tab.click("Close")
+  price
 }
 
 // The Left and the Back of the newest issue, which in the small paper is January.
@@ -94,7 +104,12 @@ pub const becws = "Your figure for Y Becws, Trefelin"
 pub const cei = "Your figure for Siop y Cei, Abergwylan"
 pub const neuadd = "Your figure for Y Neuadd, Bwlch Du"
 
+pub fn open_plan() -> BrowserTab { open_paper("/plan", priced_paper()) }
+
 pub fn bundles(tab: BrowserTab) -> List<Text> { tab.texts(css(".bundle")) }
+
+// The Bundle column, with its marks.
+pub fn marked(tab: BrowserTab) -> List<Text> { tab.texts(css("td:has(.bundle)")) }
 
 pub fn verdict(tab: BrowserTab) -> Text { tab.texts(css(".verdict")).join("") }
 
@@ -145,3 +160,7 @@ pub fn pay(tab: BrowserTab, shop: Str, amount: Str, date: Str) {
   tab.click("Add payment")
   tab.click("Close")
 }
+
+// Settings
+
+pub fn named(field: Str) -> Text { css("[name={field}]") }

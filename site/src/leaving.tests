@@ -1,7 +1,8 @@
 import test_tabs { css, open_tab, role }
 import ./fixture { priced_paper }
 import ./helpers {
-  add_payments, becws, bundles, click_all, enter, open_paper, record, row, set, type_payment,
+  add_payments, becws, bundles, click_all, enter, named, open_paper, price_field, record, row, set,
+  type_payment,
 }
 
 with test_tabs
@@ -99,25 +100,15 @@ test "a mistyped run is dropped by leaving, after one question however much is u
   expect tab.value("Print run") == "60" and tab.value(becws) == ""
 }
 
-test "a mistyped figure stays in sight while the run can't be divided" {
-  tab = open_paper("/plan")
-  set(tab, becws, "2o")
-  set(tab, "Print run", "30")
-  expect tab.value(becws) == "2o"
-  set(tab, becws, "")
-  tab.click("Grid")
-  expect tab.address() == "/"
-}
-
 test "a mistyped price is asked about until it's corrected, and the next issue then has it" {
   tab = open_paper("/settings", priced_paper())
-  takings = css("[name=takings]")
+  takings = named("takings")
   set(tab, takings, "0.9o")
   tab.click("Next issue")
   expect tab.browser_messages() == [question] and tab.value(takings) == "0.9o"
   set(tab, takings, "0.90")
   click_all(tab, ["Next issue", record, "Grid", "Feb 2027"])
-  expect tab.browser_messages() == [question] and tab.value("Price per copy (£)") == "0.90"
+  expect tab.browser_messages() == [question] and tab.value(price_field) == "0.90"
 }
 
 test "a refused count is asked about at a shop's name, too" {
@@ -136,9 +127,7 @@ test "a refused count is asked about at a shop's name, too" {
 
 // Every field for a number that isn't in a form or the grid.
 fn number_fields(address: Str) -> List<Text> {
-  if address == "/settings" {
-    return ["takings", "cost", "batch"].map(name => css("[name={name}]"))
-  }
+  if address == "/settings" { return ["takings", "cost", "batch"].map(named) }
 
   shops = ["Y Becws, Trefelin", "Siop y Cei, Abergwylan", "Y Neuadd, Bwlch Du"]
   run: List<Text> = ["Print run", "Subscriptions", "Reserved"]

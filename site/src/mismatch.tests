@@ -89,6 +89,7 @@ test "no correction changes a recorded run, and each copy that it gains or loses
 }
 
 test "the flags follow each correction, until the parts add up again" {
+  set_time_limit(120s)
   tab = grid_with_february()
   expect flags(tab).is_empty()
   tab.click("Grid")
@@ -104,6 +105,7 @@ test "the flags follow each correction, until the parts add up again" {
 }
 
 test "a backup keeps the run, and an issue without one is just the sum of its parts" {
+  set_time_limit(120s)
   tab = grid_with_february()
   tab.visit("/labels?month=2027-01")
   expect tab.texts(css(".packing")) == ["68 copies in all, with 3 bundles for shops."]

@@ -1,8 +1,8 @@
 import test_tabs { css, open_tab }
 import ../fixture { month, paid, paid_paper, priced_paper }
 import ../helpers {
-  cell, choose_months, choose_volunteer, click_all, column, enter, open_paper, owed, row, set_price,
-  totals,
+  cell, choose_months, choose_volunteer, click_all, column, enter, named, open_paper, owed, row,
+  set_price, totals,
 }
 import ../rules/entry { Entry }
 import ../rules/issue { Edition, Issue }
@@ -21,7 +21,7 @@ test "issues charge nothing until they're priced, and then Settings doesn't chan
   }
 
   tab.click("Settings")
-  tab.type(css("[name=takings]"), "2.00")
+  tab.type(named("takings"), "2.00")
   tab.click("Accounts")
   expect owed(tab) == ["£30.90", "£47.20", "£6.90"] and column(tab, 8) == ["0", "25", "0"]
   expect totals(tab) == ["£0.00", "£85.00", "£0.00", "£0.00", "£85.00"]

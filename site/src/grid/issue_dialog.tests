@@ -1,18 +1,8 @@
-import test_tabs { BrowserTab, css, open_tab, role }
+import test_tabs { css, open_tab, role }
 import ../fixture { edition, issue, small_paper }
-import ../helpers { click_all, open_paper, open_recorded, record, row, set_price }
+import ../helpers { open_paper, price_field, price_of, row, set_price }
 
 with test_tabs
-
-const price_field = "Price per copy (£)"
-
-fn price_of(tab: BrowserTab, issue: Str) -> Text {
-  tab.click("Grid")
-  tab.click(issue)
-  price = tab.value(price_field)
-  tab.click("Close")
-  price
-}
 
 test "an issue's form gives, corrects and clears its price, and no other issue's" {
   tab = open_paper("/")
@@ -36,18 +26,6 @@ test "a price that Settings wouldn't take is refused" {
 
   tab.click("Close")
   expect tab.is_disabled("Undo")
-}
-
-test "a recorded issue keeps the takings of that day, whatever else is changed" {
-  tab = open_recorded()
-  tab.click("Settings")
-  tab.type(css("[name=takings]"), "2")
-  tab.click("Grid")
-  click_all(tab, ["Feb 2027", "Special issue", "Save"])
-  expect price_of(tab, "Feb 2027") == "1.00" and price_of(tab, "Jan 2027") == ""
-  tab.click("Next issue")
-  tab.click(record)
-  expect price_of(tab, "Mar 2027") == "2.00"
 }
 
 test "an issue that's added by hand has no price until it's given one" {

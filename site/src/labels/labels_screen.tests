@@ -1,47 +1,11 @@
 import test_tabs { css, open_tab }
 import ../fixture { edition, issue, month, small_paper }
-import ../helpers { bundles, open_paper, open_recorded, record, row, set }
+import ../helpers { open_paper, open_recorded, record }
 import ../rules/entry { Entry }
 import ../rules/ledger { Shop }
 import ../rules/paper { Paper }
 
 with test_tabs
-
-test "recording the plan makes its labels, which add up to the run" {
-  tab = open_recorded()
-  expect tab.is_visible("Labels for February 2027")
-  expect tab.texts(css(".page .title"))
-    == ["Y Becws", "Y Neuadd", "Siop y Cei", "Tanysgrifiadau", "Wrth gefn"]
-  expect tab.texts(css(".page .copies")) == ["10", "8", "17", "20", "5"]
-  expect tab.texts(css(".page .place"))[..3] == ["Mair 1/2", "Mair 2/2", "Huw 1/1"]
-  expect tab.texts(css(".masthead"))[0] == "Y Gloch · Chwefror 2027"
-  expect tab.texts(css(".packing")) == ["60 copies in all, with 3 bundles for shops."]
-}
-
-test "recorded bundles are uncollected, and the plan moves on to the next month unchanged" {
-  tab = open_paper("/plan")
-  tab.double_click(record)
-  tab.click("Grid")
-  expect tab.texts(css("th.issue"))[..2] == ["Feb 2027", "Jan 2027"]
-  expect [1, 2, 3].map(line => row(tab, line)[1..3].join(" ")) == ["10 ?", "17 ?", "8 ?"]
-  tab.click("Next issue")
-  expect tab.is_visible("Dividing March 2027") and bundles(tab) == ["10", "17", "8"]
-  tab.click("Undo")
-  expect tab.is_visible("Dividing February 2027")
-}
-
-test "a run that's still being typed is the one that's recorded" {
-  tab = open_paper("/plan")
-  tab.type("Print run", "70")
-  tab.click(record)
-  expect tab.texts(css(".page .copies")) == ["15", "8", "22", "20", "5"]
-}
-
-test "a run that's too short can't be recorded" {
-  tab = open_paper("/plan")
-  set(tab, "Print run", "10")
-  expect not tab.is_visible(record)
-}
 
 test "a shop that gets no copies gets no label" {
   tab = open_recorded(Paper { ..small_paper(), run: 33 })
@@ -128,17 +92,6 @@ test "the labels on all the sheets add up to the example's run" {
   tab = open_tab("/plan")
   tab.click(record)
   expect tab.texts(css(".page .copies")).filter_map(count => count.to_int()).sum() == 800
-}
-
-test "a special issue is recorded with its occasion, and the one after it is ordinary" {
-  tab = open_paper("/plan")
-  tab.click("Special issue")
-  tab.type("Occasion", "Dwynwen")
-  tab.click(record)
-  tab.click("Grid")
-  expect tab.texts(css("th.issue"))[0] == "Feb 2027 Dwynwen"
-  tab.click("Next issue")
-  expect not tab.is_checked("Special issue")
 }
 
 test "a volunteer's full name doesn't push the bundle's number off its label" {

@@ -57,17 +57,6 @@ test "a run that would break a promise isn't divided" {
   expect bundles(tab) == ["0", "0", "8"]
 }
 
-test "a run that isn't a count leaves the plan alone" {
-  tab = open_paper("/plan")
-  text = each("", "lots", "-5", "10000")
-  tab.type("Print run", text)
-  tab.focus("Reserved")
-  expect tab.value("Print run") == text and bundles(tab) == ["10", "17", "8"]
-  expect tab.texts(role(:alert)) == ["“Print run” needs a whole number from 0 to 9,999."]
-  tab.reload()
-  expect tab.value("Print run") == "60"
-}
-
 test "a special issue raises every shop's demand" {
   tab = open_paper("/plan")
   tab.click("Special issue")

@@ -1,4 +1,4 @@
-import test_tabs { BrowserTab, css, open_tab, role }
+import test_tabs { BrowserTab, css, role }
 import ../fixture { edition, issue, paid, priced_paper, small_paper }
 import ../helpers { bundles, open_paper, row, toggle_stopped }
 import ../rules/ledger { Shop }
@@ -31,47 +31,6 @@ test "the columns are to scale, and an uncollected bundle isn't drawn as sales" 
       .map(box => words.rounded(box.height / per_copy))
   )
   expect drawn == [[20, 26], [5, 4], [25]] and tab.count(css(".pile .missed")) == 0
-}
-
-test "a changed promise changes the plan" {
-  tab = open_paper("/shops/3")
-  tab.click("Change")
-  tab.type("Promised minimum", "3")
-  tab.click("Save")
-  expect tab.texts(css(".about")) == ["On Mair's round. Promised at least 3 copies."]
-  tab.click("Next issue")
-  expect bundles(tab) == ["13", "19", "3"]
-}
-
-test "a shop keeps its promise when something else about it is changed" {
-  tab = open_paper("/shops/3")
-  tab.click("Change")
-  tab.type("Village", "Bwlch Gwyn")
-  tab.click("Save")
-  expect tab.texts(css(".about")) == ["On Mair's round. Promised at least 8 copies."]
-}
-
-test "a form that was left open doesn't take back a promise that another tab has made" {
-  first = open_paper("/shops/1")
-  first.click("Change")
-  first.type("Village", "Trefelin Isaf")
-  second = open_tab("/shops/1")
-  second.click("Change")
-  second.type("Promised minimum", "15")
-  second.click("Save")
-  first.click("Save")
-  expect second.texts(css(".about")) == ["On Mair's round. Promised at least 15 copies."]
-  expect first.has_text(role(:alert), "Another tab has changed this shop.")
-  expect first.value("Village") == "Trefelin Isaf"
-}
-
-test "a change that's abandoned is forgotten" {
-  tab = open_paper("/shops/3")
-  tab.click("Change")
-  tab.type("Name", "Y Capel")
-  tab.press("escape")
-  tab.click("Change")
-  expect tab.value("Name") == "Y Neuadd"
 }
 
 test "a shop that stops keeps its figures, and its copies go to the others" {

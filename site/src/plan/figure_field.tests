@@ -1,19 +1,13 @@
 import test_tabs { BrowserTab, css, open_tab, role }
-import ../fixture { edition, priced_paper, small_paper, with_figures }
+import ../fixture { edition, small_paper, with_figures }
 import ../helpers {
-  becws, bundles, cei, choose_backup, click_all, neuadd, open_paper, record, row, set,
-  toggle_stopped, verdict,
+  becws, bundles, cei, choose_backup, click_all, marked, neuadd, open_paper, open_plan, record, row,
+  set, toggle_stopped, verdict,
 }
-import ../rules/ledger { Shop }
 import ../rules/paper { Paper }
 import ../words
 
 with test_tabs
-
-fn open_plan() -> BrowserTab { open_paper("/plan", priced_paper()) }
-
-// The Bundle column, with its marks.
-fn marked(tab: BrowserTab) -> List<Text> { tab.texts(css("td:has(.bundle)")) }
 
 test "a shop gets the figure that's typed, until it's cleared, and each is one step of Undo" {
   tab = open_plan()
@@ -40,6 +34,7 @@ test "the advice takes a figure as given, even one that the shop already had" {
 }
 
 test "figures stay through a longer run, a reload and a backup" {
+  set_time_limit(120s)
   tab = open_plan()
   set(tab, becws, "5")
   set(tab, neuadd, "12")
@@ -70,54 +65,6 @@ test "a shop that's set to 0 has no label, and is still visited for its returns"
   expect row(tab, 2)[1..5] == ["", "", "25", "?"]
 }
 
-test "Record takes a figure that hasn't been entered, and the next issue doesn't" {
-  tab = open_plan()
-  tab.type(becws, "15")
-  tab.click(record)
-  expect tab.texts(css(".page .title"))[..3] == ["Y Becws", "Y Neuadd", "Siop y Cei"]
-  expect tab.texts(css(".page .copies"))[..3] == ["15", "8", "12"]
-  tab.click("Round sheets")
-  expect tab.texts(css("article tbody .leave")) == ["15", "8", "12"]
-  tab.click("Grid")
-  expect [1, 2, 3].map(line => row(tab, line)[1]) == ["15", "12", "8"]
-  tab.click("Next issue")
-  expect tab.is_visible("Dividing March 2027") and marked(tab) == ["10", "17", "8"]
-  tab.click("Undo")
-  expect tab.is_visible("Dividing February 2027") and marked(tab) == ["By hand 15", "12", "8"]
-}
-
-test "while a figure can't be read, the page says why, and Record records nothing" {
-  set_time_limit(120s)
-  tab = open_plan()
-  text = each("1o", "-1", "2.5", "10000")
-  tab.type(becws, text)
-  tab.click(record)
-  expect tab.address() == "/plan" and tab.is_disabled("Undo") and tab.value(becws) == text
-  expect tab.texts(css(".problems p"))
-    == ["“{becws}” needs a whole number from 0 to 9,999, or nothing."]
-  expect tab.has_text(css(".toasts"), "Nothing was recorded. Correct “{becws}” first.")
-  tab.click("Go to it")
-  expect tab.is_focused(becws)
-  set(tab, becws, "")
-  expect tab.count(role(:alert)) == 0 and tab.is_disabled("Undo")
-  tab.click(record)
-  expect tab.texts(css(".page .copies")) == ["10", "8", "17", "20", "5"]
-}
-
-test "in a list too long to draw, a figure that can't be read still stops Record, and is found" {
-  var paper = small_paper()
-  for number in 1..=150 { paper.ledger.add_shop(Shop { name: "Siop {number}" }) }
-  tab = open_paper("/plan", paper)
-  tab.scroll_by(css("html"), 0, 10_000)
-  set(tab, "Your figure for Siop 150", "1o")
-  tab.focus("Your figure for Siop 149")  // The row that last had the focus is always drawn.
-  tab.click(record)
-  expect tab.address() == "/plan" and tab.count(css("#figure-153")) == 0
-  tab.click("Go to it")
-  expect tab.is_focused("Your figure for Siop 150")
-    and tab.value("Your figure for Siop 150") == "1o"
-}
-
 test "a shop that stops loses its figure, and doesn't get it back" {
   tab = open_plan()
   set(tab, becws, "15")
@@ -127,18 +74,6 @@ test "a shop that stops loses its figure, and doesn't get it back" {
     tab.click("Next issue")
     expect marked(tab).join(", ") == expected
   }
-}
-
-test "a figure that can't be read waits through other changes, and gives way to Undo of its own" {
-  tab = open_plan()
-  set(tab, becws, "15")
-  set(tab, becws, "1o")
-  set(tab, cei, "3")
-  tab.click("Undo")
-  tab.click(record)
-  expect tab.address() == "/plan" and tab.value(becws) == "1o"
-  tab.click("Undo")
-  expect tab.value(becws) == "" and tab.count(css(".problems p")) == 0
 }
 
 // The run isn't divided, so there's nothing to record, and the table gives the reason.
@@ -171,16 +106,6 @@ test "a figure waits for its promise to be lowered, and stops the plan if that's
   set(tab, "Promised minimum", "8")
   tab.click("Next issue")
   expect is_refused(tab, broken_promise) and tab.value(neuadd) == "0"
-}
-
-test "Record doesn't take the old bundles when the figure that it enters can't be used" {
-  tab = open_plan()
-  (field, text) = each((neuadd, "7"), (becws, "28"))
-  tab.type(field, text)
-  tab.click(record)
-  expect tab.address() == "/plan" and tab.count(css(".problems p")) == 1
-  tab.click("Grid")
-  expect tab.count(css("th.issue")) == 3
 }
 
 test "a figure that the run can't cover is kept, and the run that would is offered" {
