@@ -73,3 +73,15 @@ test "a printout has just the statements" {
   tab.set_printing(true)
   expect not around.any(target => tab.is_visible(target)) and shops(tab).size == 3
 }
+
+test "a statement of one month, or from one month on, is headed so" {
+  (from, to, heading, brought, carried) = each(
+    ("January 2027", "The end", "Ionawr 2027 ymlaen / January 2027 onwards", "£22.40", "£30.90"),
+    ("December 2026", "December 2026", "Rhagfyr 2026 / December 2026", "£8.00", "£22.40"),
+  )
+  tab = open_paper("/accounts", priced_paper())
+  choose_months(tab, from, to)
+  tab.click("Y Becws")
+  expect tab.texts(css(".months")) == [heading]
+  expect tab.texts(css(".forward .balance")) == [brought, carried]
+}

@@ -1,9 +1,11 @@
 // What keys and clicks do in the grid, and which square a typed count goes to.
 import json
 import random
-import test_tabs { BrowserTab, css, open_blank_tab, role }
+import test_tabs { BrowserTab, becomes_true, css, open_blank_tab, role }
 import ../fixture { edition, issue, priced_paper, small_paper }
-import ../helpers { cell, counts_in, debts, enter, january, open_paper, owed, press_all, row }
+import ../helpers {
+  cell, choose_volunteer, counts_in, debts, enter, january, open_paper, owed, press_all, row,
+}
 
 with test_tabs
 
@@ -188,4 +190,39 @@ test "on a phone, one tap begins an entry, and a tap on the next cell keeps it" 
   tab.type(css(".sheet input"), "11")
   tab.tap(css("tbody tr:nth-of-type(2) td:nth-of-type(3)"))
   expect row(tab, 1)[2] == "11" and tab.is_focused(css("tbody tr:nth-of-type(2) input"))
+}
+
+test "Home and End move within the text of an open cell" {
+  tab = open_paper("/", priced_paper())
+  tab.click(cell(2, 1))
+  press_all(tab, "enter home 1 end 0 enter")
+  expect january(tab, 2) == ["1250", "?"]
+}
+
+test "End goes to the last column while no cell is open" {
+  tab = open_paper("/", priced_paper())
+  tab.click(cell(2, 1))
+  press_all(tab, "end 3 enter")
+  expect row(tab, 2)[1..] == ["25", "?", "30", "4", "25", "3"] and debts(tab)[1] == "£48.80"
+}
+
+test "Down steps over the shops that a filter hides, and stays put on the last that shows" {
+  tab = open_paper("/", priced_paper())
+  choose_volunteer(tab, "Mair")
+  tab.click(cell(1, 2))
+  press_all(tab, "1 down 2 down 3 enter")
+  expect debts(tab) == ["£30.05", "£47.20", "£9.45"]
+}
+
+test "a refused count is given up without a question at another square, or if its row is hidden" {
+  tab = open_paper("/", priced_paper())
+  enter(tab, 3, 2, "9")
+  if each(true, false) {
+    tab.click(cell(1, 1))
+  } else {
+    tab.type("Find a shop", "Cei")
+    expect becomes_true(2s, () => tab.has_text(css("body"), "“9” wasn't kept"))
+  }
+
+  expect debts(tab) == ["£30.90", "£47.20", "£6.90"] and tab.browser_messages().is_empty()
 }

@@ -1,6 +1,7 @@
 import test_tabs { css }
-import ../fixture { edition, issue, paid, priced_paper, small_paper, stop_shop }
+import ../fixture { edition, issue, month, paid, priced_paper, small_paper, stop_shop }
 import ../helpers { open_paper, open_recorded }
+import ../rules/entry { Entry }
 import ../rules/paper { Paper }
 
 with test_tabs
@@ -109,4 +110,19 @@ test "an earlier issue's sheets show no money, and no shop that only owes" {
     == ["Y Becws, Trefelin", "9", "", "Siop y Cei, Abergwylan", "0", "Ionawr 2027"]
   tab.type("Issue", "January 2027")
   expect not tab.has_text(css("main"), "£")
+}
+
+test "a month with no price has no count beside it, and a shop that only owes has 0 to leave" {
+  var paper = priced_paper()
+  for (name, delivered) in [(2, 20), (3, 6)] {
+    paper.ledger.add_issue(issue(edition(2027, name), []))
+    paper.ledger.set_entry(2, month(2027, name), Entry { delivered })
+  }
+
+  tab = open_paper("/labels?show=rounds", paper)
+  expect tab.texts(css("article tbody td:first-child"))
+    == ["Y Becws, Trefelin", "Y Neuadd, Bwlch Du", "Siop y Cei, Abergwylan"]
+  expect tab.texts(css("article tbody .leave")) == ["0", "0", "6"]
+  expect tab.texts(css("article tbody .owed")) == ["£30.90", "£6.90", "£47.20"]
+  expect tab.texts(css("article .box")) == ["Ionawr 2027: 25 left, at £0.85", "Chwefror 2027"]
 }

@@ -3,8 +3,8 @@ import json
 import test_tabs { css, role }
 import ../fixture { small_paper }
 import ../helpers {
-  becws, bundles, click_all, marked, named, neuadd, open_paper, open_plan, open_recorded, price_of,
-  record, row, set,
+  becws, bundles, cei, click_all, marked, named, neuadd, open_paper, open_plan, open_recorded,
+  price_of, record, row, set,
 }
 import ../rules/ledger { Shop }
 import ../rules/paper { Paper }
@@ -216,4 +216,19 @@ test "in a list too long to draw, a figure that can't be read still stops Record
   tab.click("Go to it")
   expect tab.is_focused("Your figure for Siop 150")
     and tab.value("Your figure for Siop 150") == "1o"
+}
+
+test "Record names the run's fields first, and then the figures in the shops' order" {
+  set_time_limit(120s)
+  tab = open_plan()
+  for (field, text) in [(neuadd, "9o"), (cei, "1,5"), ("Reserved", "x")] { tab.type(field, text) }
+  for (field, corrected) in [("Reserved", "5"), (cei, " 15 "), (neuadd, "9")] {
+    tab.click(record)
+    expect tab.has_text(css(".toasts"), "Nothing was recorded. Correct “{field}” first.")
+    tab.type(field, corrected)
+  }
+
+  tab.click(record)
+  expect tab.texts(css(".page .title"))[..3] == ["Y Becws", "Y Neuadd", "Siop y Cei"]
+  expect tab.texts(css(".page .copies")) == ["11", "9", "15", "20", "5"]
 }

@@ -1,6 +1,6 @@
 import test_tabs { BrowserTab, css, open_tab, role }
 import unicode
-import ../fixture { small_paper }
+import ../fixture { priced_paper, small_paper }
 import ../helpers { bundles, open_paper, row, set }
 import ../rules/ledger { Shop }
 
@@ -144,4 +144,19 @@ test "a volunteer has one spelling, which is the last that was typed for a shop 
 
   tab.click("Undo")
   expect volunteers(tab) == before and tab.is_disabled("Undo")
+}
+
+test "a shop can't take another's name, and a click outside drops the change without asking" {
+  tab = open_paper("/shops/3", priced_paper())
+  tab.click("Change")
+  tab.type("Name", "y becws")
+  tab.type("Village", "Trefelin")
+  tab.click("Save")
+  expect tab.texts(role(:alert)) == ["There's already a shop called y becws, Trefelin."]
+  tab.point_at(role(:dialog), -20.0, -20.0)
+  tab.pointer_down()
+  tab.pointer_up()
+  expect tab.count(role(:dialog)) == 0
+  tab.reload()
+  expect tab.browser_messages().is_empty() and tab.texts(css("h1")) == ["Y Neuadd, Bwlch Du"]
 }
