@@ -6,12 +6,12 @@ pub view AskBeforeLeaving(question: Str) {
   task ask { await router.ask_before_leaving(question) }
 }
 
-pub view KeepTyping() {
-  <AskBeforeLeaving question="Leave without saving what you've typed?"/>
-}
+pub const typing_question = "Leave without saving what you've typed?"
 
-// Goes round a field whose text is saved at Enter, or as the focus leaves it. It won't do for a
-// number, which may be refused.
+pub view KeepTyping() { <AskBeforeLeaving question={typing_question}/> }
+
+// Goes round a field whose text is saved at Enter, or as the focus leaves it. A number may be
+// refused, so typed_numbers.stet looks after those.
 pub view SavedText(children: view()) {
   var is_typing = false
 

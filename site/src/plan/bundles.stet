@@ -7,8 +7,9 @@ import ../rules/entry { max_copies }
 import ../rules/issue { ShopId }
 import ../rules/odds { Chance }
 import ../rules/readings { readings_of }
+import ../typed_numbers { typed_numbers }
 import ../words
-import ./figure_field { FigureField, Typed, figure_label, is_unreadable }
+import ./figure_field { FigureField, figure_field }
 import ./plan
 
 // `last_copy` is the chance that the whole bundle sells. There are no `copies`, and so no `change`,
@@ -44,7 +45,7 @@ const columns = [
   data_table.column("last_copy", "Last copy", width: 110, cell_class: "wide-only"),
 ]
 
-pub view Bundles(edit typed: Typed) {
+pub view Bundles(numbers: typed_numbers) {
   live issue = if plan.outcome is :divided(divided) { some(divided) } else { none }
   live previous = book.ledger.latest_issue()
   live rows = book.ledger.open_shops().map(id => {
@@ -88,7 +89,7 @@ pub view Bundles(edit typed: Typed) {
     </hgroup>
     <data_table.Table id="bundles" table={@table} label="Bundles">
       view cell(row, field) {
-        <BundleCell row={row} field={field} slots={@slots} typed={edit @typed}/>
+        <BundleCell row={row} field={field} slots={@slots} numbers={numbers}/>
       }
     </data_table.Table>
     <div class="wide-only"><OddsLegend has_by_hand={not plan.by_hand.is_empty()}/></div>
@@ -96,9 +97,10 @@ pub view Bundles(edit typed: Typed) {
       // The print run's card announces this too, but may be far above the field.
       if plan.outcome is :refused(problem) { <p class="alert danger">{plan.explain(problem)}</p> }
       for row in @rows key row.id {
-        if @typed.get(row.id) is some(text) and is_unreadable(text) {
+        field = figure_field(row.id)
+        if numbers.is_unreadable(field) {
           <p class="alert danger" role="alert">
-            "“{figure_label(row.id)}” needs a whole number from 0 to {max_copies.with_commas()}, or nothing."
+            "“{field.label}” needs a whole number from 0 to {max_copies.with_commas()}, or nothing."
           </p>
         }
       }
@@ -106,7 +108,7 @@ pub view Bundles(edit typed: Typed) {
   </section>
 }
 
-view BundleCell(row: BundleRow, field: Str, slots: Int, edit typed: Typed) {
+view BundleCell(row: BundleRow, field: Str, slots: Int, numbers: typed_numbers) {
   match field {
     "name" => <a class="row-link" href="/shops/{row.id}">
       {row.name} " " <span class="muted">{row.village}</span>
@@ -123,7 +125,7 @@ view BundleCell(row: BundleRow, field: Str, slots: Int, edit typed: Typed) {
         <span class="muted">"–"</span>
       }
     </span>
-    "figure" => <FigureField id={row.id} typed={edit @typed}/>
+    "figure" => <FigureField id={row.id} numbers={numbers}/>
     "change" => if row.change is some(change) {
       <span class.up={change > 0} class.muted={change <= 0}>{words.signed(change)}</span>
     }

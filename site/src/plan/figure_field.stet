@@ -3,10 +3,17 @@ import unicode
 import ../book
 import ../rules/entry { Copies }
 import ../rules/issue { ShopId }
+import ../typed_numbers { Field, Number, typed_numbers }
 import ./plan
 
-// What's been typed and isn't saved. The screen keeps it, since a row isn't always drawn.
-pub type Typed = Map<ShopId, Text>
+pub fn figure_field(id: ShopId) -> Field {
+  Field {
+    id: "figure-{id}",
+    label: "Your figure for {book.ledger.shops[id].title()}",
+    saved: if plan.by_hand.get(id) is some(copies) { :copies(copies) } else { :blank },
+    shop: id,
+  }
+}
 
 // A comma only parts thousands, as in the print run's field.
 fn read_copies(text: Str) -> Copies? {
@@ -18,36 +25,29 @@ fn read_copies(text: Str) -> Copies? {
 
 expect ["0", " 15 ", "9,999", "1,5", "10,000"].map(read_copies) == [0, 15, 9_999, none, none]
 
-pub fn is_unreadable(text: Str) -> Bool { not text.is_blank() and read_copies(text) is none }
-
-// The first shop whose field doesn't show the figure that the plan is using.
-pub fn shop_to_correct(typed: Typed) -> ShopId? {
-  book.ledger.open_shops().first_where(id => {
-    typed.get(id) is some(text)
-      and (is_unreadable(text) or read_copies(text) != plan.by_hand.get(id))
-  })
+fn read_figure(text: Str) -> Number? {
+  if text.is_blank() { :blank } else { :copies(try read_copies(text)) }
 }
 
-pub fn figure_label(id: ShopId) -> Text { "Your figure for {book.ledger.shops[id].title()}" }
+// A long table only draws the rows in view, so this keeps nothing itself.
+pub view FigureField(id: ShopId, numbers: typed_numbers) {
+  live field = figure_field(id)
+  live saved = if @field.saved is :copies(copies) { "{copies}" } else { "" }
 
-pub view FigureField(id: ShopId, edit typed: Typed) {
-  live saved = if plan.by_hand.get(id) is some(copies) { "{copies}" } else { "" }
-  live text: Text = @typed.get(id) else @saved
-
-  fn enter(entered: Str) {
-    if is_unreadable(entered) { return }
-    plan.set_by_hand(id, read_copies(entered))
-    @typed.swap_remove(id)  // It shows the old figure if the change was refused.
+  fn enter(text: Str) {
+    if read_figure(text) is none { return }
+    plan.set_by_hand(id, read_copies(text))
+    numbers.forget(@field)
   }
 
   <input
-    id="figure-{id}"
+    id={@field.id}
     inputmode="numeric"
     autocomplete="off"
-    aria-label={figure_label(id)}
-    aria-invalid={is_unreadable(@text)}
-    value={@text}
-    on.input={@typed[id] = value}
+    aria-label={@field.label}
+    aria-invalid={numbers.is_unreadable(@field)}
+    value={numbers.typed.get(@field.id)?.text else @saved}
+    on.input={numbers.keep(@field, value, read_figure(value))}
     on.change={enter(value)}
   />
 }

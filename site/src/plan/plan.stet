@@ -48,7 +48,8 @@ pub fn explain(problem: Problem) -> Text {
   }
 }
 
-var has_lost_change = false
+// The last change to the plan was dropped, because another tab had changed the paper.
+pub var has_lost_change = false
 
 pub fn set_edition(changed: Edition) {
   @has_lost_change = not book.change(paper => paper.draft = copy changed)
@@ -62,5 +63,4 @@ pub fn set_by_hand(id: ShopId, figure: Copies?) {
   @has_lost_change = not book.change(paper => paper.set_by_hand(id, figure))
 }
 
-// Says, once, if the last change to the plan was dropped because another tab had changed the paper.
-pub fn take_lost_change() -> ignorable Bool { replace(edit @has_lost_change, false) }
+pub fn forget_lost_change() { @has_lost_change = false }

@@ -1,62 +1,50 @@
 // What the treasurer decides about the next issue.
-import editing { Draft }
 import time { YearMonth }
 import ../book
 import ../leaving { SavedText }
 import ../number_field { NumberField }
-import ../rules/entry { Copies, max_copies }
 import ../rules/issue { Edition }
 import ../rules/paper { month_after }
+import ../typed_numbers { Field, typed_numbers }
 import ../words
 import ./plan
 
-// What's in the fields for copies. They keep text that can't be read, so that it can be corrected.
-pub data Figures { run: Copies, subscriptions: Copies, reserved: Copies }
+live run = Field { id: "run", label: "Print run", saved: :copies(plan.run) }
 
-pub fn saved_figures() -> Figures {
-  Figures {
-    run: plan.run,
-    subscriptions: plan.edition.subscriptions,
-    reserved: plan.edition.reserved,
-  }
+live subscriptions = Field {
+  id: "subscriptions",
+  label: "Subscriptions",
+  saved: :copies(plan.edition.subscriptions),
 }
 
-pub table Field | id: Literal     | label: Str {
-  run           | "run"           | "Print run"
-  subscriptions | "subscriptions" | "Subscriptions"
-  reserved      | "reserved"      | "Reserved"
-}
+live reserved = Field { id: "reserved", label: "Reserved", saved: :copies(plan.edition.reserved) }
 
-// The first field that doesn't show the figure that the plan is using.
-pub fn field_to_correct(typed: Draft<Figures>) -> Field? {
-  saved = saved_figures()
-  if typed.run.value() != saved.run { return :run }
-  if typed.subscriptions.value() != saved.subscriptions { return :subscriptions }
-  if typed.reserved.value() != saved.reserved { return :reserved }
-  none
-}
+pub fn run_fields() -> List<Field> { [@run, @subscriptions, @reserved] }
 
-pub view RunForm(edit typed: Draft<Figures>) {
+pub view RunForm(numbers: typed_numbers) {
   live edition = plan.edition
 
   <div class="fields">
-    <CopiesField
-      field={:run}
-      saved={plan.run}
-      typed={edit @typed.run}
-      on.enter={plan.set_run(value)}
+    <NumberField
+      field={@run}
+      numbers={numbers}
+      on.enter={if value is :copies(run) { plan.set_run(run) }}
     />
-    <CopiesField
-      field={:subscriptions}
-      saved={@edition.subscriptions}
-      typed={edit @typed.subscriptions}
-      on.enter={plan.set_edition(Edition { ..@edition, subscriptions: value })}
+    <NumberField
+      field={@subscriptions}
+      numbers={numbers}
+      on.enter={
+        if value is :copies(subscriptions) {
+          plan.set_edition(Edition { ..@edition, subscriptions })
+        }
+      }
     />
-    <CopiesField
-      field={:reserved}
-      saved={@edition.reserved}
-      typed={edit @typed.reserved}
-      on.enter={plan.set_edition(Edition { ..@edition, reserved: value })}
+    <NumberField
+      field={@reserved}
+      numbers={numbers}
+      on.enter={
+        if value is :copies(reserved) { plan.set_edition(Edition { ..@edition, reserved }) }
+      }
     />
     <label>
       "Month"
@@ -91,21 +79,6 @@ pub view RunForm(edit typed: Draft<Figures>) {
       </SavedText>
     }
   </div>
-}
-
-view CopiesField(field: Field, saved: Copies, edit typed: Draft<Copies>, on.enter: Copies) {
-  <NumberField
-    label={field.label}
-    problem="“{field.label}” needs a whole number from 0 to {max_copies.with_commas()}."
-    saved={saved}
-    typed={@typed.value()}
-    on.enter={on.enter(value)}
-    on.show={@typed.set(value)}
-  >
-    view control(is_wrong) {
-      <input id={field.id} inputmode="numeric" aria-invalid={is_wrong} value={edit @typed}/>
-    }
-  </NumberField>
 }
 
 // Many papers skip a month, and a grid may be out of date. So the choices go from just after the

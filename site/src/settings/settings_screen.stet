@@ -1,11 +1,10 @@
-import editing { Draft }
 import time { Month }
 import ../book
 import ../frame { Frame }
-import ../leaving { KeepTyping, SavedText }
+import ../leaving { SavedText }
 import ../number_field { NumberField }
-import ../rules/money { Price }
 import ../rules/outlook { Prices }
+import ../typed_numbers { Field, typed_numbers }
 import ../words
 import ./records { Records }
 
@@ -44,62 +43,38 @@ fn set_summer(month: Month, is_summer: Bool) {
 }
 
 view PriceFields(prices: Prices) {
-  var typed = Draft.of(prices)
+  live takings = Field {
+    id: "takings",
+    label: "Takings from a copy sold",
+    saved: :price(prices.takings),
+  }
 
-  <PriceField
-    name="takings"
-    title="Takings from a copy sold"
-    saved={prices.takings}
-    typed={edit @typed.takings}
-    on.enter={set_prices(Prices { ..prices, takings: value })}
-  >
-    "The cover price, less the shop's share. Each issue that you record keeps it as its price."
-  </PriceField>
-  <PriceField
-    name="cost"
-    title="Cost of one more copy"
-    saved={prices.copy_cost}
-    typed={edit @typed.copy_cost}
-    on.enter={set_prices(Prices { ..prices, copy_cost: value })}
-  >
-    "The printer's run-on price, without the cost of setting up."
-  </PriceField>
+  live cost = Field { id: "cost", label: "Cost of one more copy", saved: :price(prices.copy_cost) }
+  live batch = Field { id: "batch", label: "Printer's batch", saved: :batch(prices.batch) }
+  live numbers = typed_numbers([@takings, @cost, @batch])
+
   <NumberField
-    label="Printer's batch"
-    problem="“Printer's batch” needs a whole number from 1 to 1,000."
-    saved={prices.batch}
-    typed={@typed.batch.value()}
-    on.enter={set_prices(Prices { ..prices, batch: value })}
-    on.show={@typed.batch.set(value)}
+    field={@takings}
+    numbers={@numbers}
+    on.enter={if value is :price(takings) { set_prices(Prices { ..prices, takings }) }}
   >
-    view control(is_wrong) {
-      <input inputmode="numeric" name="batch" aria-invalid={is_wrong} value={edit @typed.batch}/>
-      <small>"A run grows or shrinks by this many copies at a time."</small>
-    }
+    <small>
+      "The cover price, less the shop's share. Each issue that you record keeps it as its price."
+    </small>
   </NumberField>
-  if @typed.value() != prices { <KeepTyping/> }
-}
-
-view PriceField(
-  name: HtmlName,
-  title: Str,
-  saved: Price,
-  edit typed: Draft<Price>,
-  on.enter: Price,
-  children: view(),
-) {
   <NumberField
-    label="{title}, in pounds"
-    problem="“{title}” needs an amount from £0 to £100 in whole pence, typed like 0.85."
-    saved={saved}
-    typed={@typed.value()}
-    on.enter={on.enter(value)}
-    on.show={@typed.set(value)}
+    field={@cost}
+    numbers={@numbers}
+    on.enter={if value is :price(copy_cost) { set_prices(Prices { ..prices, copy_cost }) }}
   >
-    view control(is_wrong) {
-      <input inputmode="decimal" name={name} aria-invalid={is_wrong} value={edit @typed}/>
-      <small>children()</small>
-    }
+    <small>"The printer's run-on price, without the cost of setting up."</small>
+  </NumberField>
+  <NumberField
+    field={@batch}
+    numbers={@numbers}
+    on.enter={if value is :batch(batch) { set_prices(Prices { ..prices, batch }) }}
+  >
+    <small>"A run grows or shrinks by this many copies at a time."</small>
   </NumberField>
 }
 
