@@ -4,9 +4,7 @@ import router
 import time { YearMonth }
 import extra/data_table
 import extra/data_table/cells { Cell, Move }
-import extra/data_table/clipboard_text
 import extra/data_table/grid
-import widgets/toasts
 import ../book
 import ../leaving { KeepTyping }
 import ../legend { Legend, Swatch }
@@ -14,8 +12,10 @@ import ../mismatch { BriefMismatch }
 import ../rules/entry { Entry }
 import ../rules/issue { Issue, ShopId }
 import ../words
-import ./pasting { first_misnamed, name_in }
-import ./rows { ShopRow, field_of, is_below_promise, rows_of, save_row }
+import ./columns { back_column, column_count, columns_for, left_column, name_column }
+import ./pasting { checked_pasting }
+import ./rows { ShopRow, rows_of }
+import ./saving { save_edits }
 
 // The shops that have had a row since a sheet was turned to.
 data Listed { sheet: Int, shops: Set<ShopId> = Set() }
@@ -23,7 +23,6 @@ data Listed { sheet: Int, shops: Set<ShopId> = Set() }
 // `number` tells the sheets apart, since a sheet's months can change while it's open.
 pub view Sheet(number: Int, months: List<YearMonth>, on.open_issue: YearMonth) {
   var listed = Listed { sheet: number }
-  var refused_paste: Text? = none
   var is_typed_over = false  // The open cell was begun by typing, and not opened to correct.
 
   live issues = months.filter_map(month => book.ledger.issues.get(month))
@@ -33,9 +32,11 @@ pub view Sheet(number: Int, months: List<YearMonth>, on.open_issue: YearMonth) {
   live cursor = grid.cursor(
     @table,
     can_edit: (_, field) => field != "name",
-    on.edit: save(value),
+    on.edit: save_edits(value),
     on.open: router.push("/shops/{value.id}"),
   )
+
+  live pasting = checked_pasting(@table, @cursor, @issues)
 
   task keep_rows {
     restart on number, @rows
@@ -48,12 +49,6 @@ pub view Sheet(number: Int, months: List<YearMonth>, on.open_issue: YearMonth) {
     restart on months
 
     if @cursor.editing is not none { @cursor.cancel() }
-  }
-
-  task forget_refused_paste {
-    restart on @cursor.news, @cursor.editing is none, @issues
-
-    @refused_paste = none
   }
 
   task forget_typing {
@@ -77,19 +72,8 @@ pub view Sheet(number: Int, months: List<YearMonth>, on.open_issue: YearMonth) {
     if not @cursor.keep() { return }
     Window.focus(@cursor.id)
     from = @cursor.cell else return
-    last = Cell { line: @cursor.lines.size - 1, column: 2 * months.size }
+    last = Cell { line: @cursor.lines.size - 1, column: column_count(months) - 1 }
     @cursor.go_to(from.after(move, last, page_lines))
-  }
-
-  // The cursor would skip the names, since they can't be edited.
-  fn paste(event: TextEvent) {
-    @refused_paste = none
-    if @cursor.block is some(block) and block.left == 0 and not event.in_text_field {
-      below = @table.rows_at(@cursor.lines[block.top..].filter_map(line => line.position()))
-      @refused_paste = problem_with_names(event.text, below)
-    }
-
-    if @refused_paste is none { @cursor.paste(event) }
   }
 
   <div class="row">
@@ -112,7 +96,7 @@ pub view Sheet(number: Int, months: List<YearMonth>, on.open_issue: YearMonth) {
       aria-multiselectable="true"
       aria-activedescendant={@cursor.cell.map(cell => @cursor.id_of(cell))}
       on.keydown={press(event)}
-      on.paste={paste(event)}
+      on.paste={@pasting.paste(event)}
       on.mouseup={@cursor.end_drag()}
     >
       <Headings issues={@issues} on.open={on.open_issue(value)}/>
@@ -122,13 +106,13 @@ pub view Sheet(number: Int, months: List<YearMonth>, on.open_issue: YearMonth) {
           <Line cursor={@cursor} line={index} row={row.record} months={months}/>
         }
         if @cursor.lines.is_empty() {
-          <tr><td class="none" colspan={1 + 2 * months.size}>"No shop matches."</td></tr>
+          <tr><td class="none" colspan={column_count(months)}>"No shop matches."</td></tr>
         }
       </tbody>
       <Totals issues={@issues}/>
     </table>
   </div>
-  <p class="news" role="status">{@refused_paste else @cursor.news}</p>
+  <p class="news" role="status">{@pasting.refusal else @cursor.news}</p>
   if @cursor.editing is not none { <KeepTyping/> }
 }
 
@@ -143,52 +127,6 @@ table move_out(key: Str, is_typed_over: Bool) -> Move? {
   "ArrowLeft"  | true => :back
   "ArrowRight" | true => :forward
   _            | _    => none
-}
-
-fn problem_with_names(text: Str, rows: [ShopRow]) -> Text? {
-  (pasted, shops) = (clipboard_text.read(text), rows.map(row => book.ledger.shops[row.id]))
-  at = try first_misnamed(pasted, shops)
-  name = name_in(pasted[at])
-  what = if name.is_empty() { "A line with no name" } else { "“{name}”" }
-  "Nothing was changed. {what} was pasted on the row of {shops[at].title()}."
-}
-
-fn save(edits: List<grid.Edit<ShopRow>>) {
-  is_saved = book.change(
-    paper => for it in edits { save_row(edit paper.ledger, it.before, it.after) }
-  ) catch _ {
-    toasts.show(
-      "Another tab has just changed that square, so your figure wasn't saved.",
-      kind: :error,
-    )
-    return
-  }
-
-  if is_saved { warn_of_promises(edits) }
-}
-
-fn warn_of_promises(edits: [grid.Edit<ShopRow>]) {
-  promises = edits.filter(it => is_below_promise(book.ledger, it.before, it.after)).map(it => {
-    shop = book.ledger.shops[it.after.id]
-    "{shop.title()} is promised {words.copies(shop.minimum)}."
-  })
-
-  if promises.is_empty() { return }
-  toasts.show("Saved, but below a promise. {promises.join(" ")}", kind: :warning, duration: 15s)
-}
-
-fn columns_for(months: [YearMonth]) -> List<data_table.Column> {
-  var columns: List<data_table.Column> = [
-    data_table.column("name", "Shop", also_shows: ["village"]),
-  ]
-  for month in months {
-    for side in ["left", "back"] {
-      label = "{words.short_month(month)} {side}"
-      columns.push(data_table.column("{field_of(month)}.{side}", label, searchable: false))
-    }
-  }
-
-  columns + [data_table.column("volunteer", "Volunteer", filter: true, hidden: true)]
 }
 
 view Headings(issues: List<Issue>, on.open: YearMonth) {
@@ -220,16 +158,16 @@ view Headings(issues: List<Issue>, on.open: YearMonth) {
 
 view Line(cursor: grid.cursor<ShopRow>, line: Size, row: ShopRow, months: List<YearMonth>) {
   <tr>
-    <GridCell cursor={cursor} at={Cell { line, column: 0 }} class="shop">
+    <GridCell cursor={cursor} at={Cell { line, column: name_column }} class="shop">
       <a href="/shops/{row.id}" tabindex="-1">{row.name}</a> " " <small>{row.village}</small>
     </GridCell>
-    for i, month in months key month {
+    for place, month in months key month {
       issue = book.ledger.issues.get(month) else continue
       entry = issue.entries.get(row.id)
       missed = book.forecast.missed(row.id, issue)
       <GridCell
         cursor={cursor}
-        at={Cell { line, column: 2 * i + 1 }}
+        at={Cell { line, column: left_column(place) }}
         class="left"
         data-outcome={outcome(entry)}
       >
@@ -237,7 +175,7 @@ view Line(cursor: grid.cursor<ShopRow>, line: Size, row: ShopRow, months: List<Y
       </GridCell>
       <GridCell
         cursor={cursor}
-        at={Cell { line, column: 2 * i + 2 }}
+        at={Cell { line, column: back_column(place) }}
         class="back"
         data-outcome={outcome(entry)}
       >
@@ -270,7 +208,7 @@ view GridCell(cursor: grid.cursor<ShopRow>, at: Cell, children: view(), ...td) {
   // Moving the cursor gives up a refused count. A shop's name leads to another screen, so there the
   // count stays open, to be asked about.
   fn point(event: PointerEvent) {
-    if at.column == 0 and cursor.editing is not none and not cursor.keep() {
+    if at.column == name_column and cursor.editing is not none and not cursor.keep() {
       event.prevent_default()
     } else {
       cursor.point_at(at, event)
