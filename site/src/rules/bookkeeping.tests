@@ -8,7 +8,7 @@ import ./ledger { Ledger, Shop }
 import ./money { Pounds, Price }
 import ./payment { Kind, Payment }
 import ./period { Period }
-import ./rounds { rounds_of }
+import ./rounds { money_rounds_of }
 import ./statement { lines_of }
 
 // With so few of each, steps often meet, and dates often tie.
@@ -165,7 +165,8 @@ test "accounts, statements and rounds agree with a notebook, and read back from 
     }
   }
 
-  round = rounds_of(restored, restored.issues[month_of(3)], with_money: true)[0]
-  expect round.stops.map(stop => stop.balance.units) == [1, 2, 3].map(shop => notebook.owed(shop))
-  expect round.debt().units == [1, 2, 3].sum(shop => max(0, notebook.owed(shop)))
+  round = money_rounds_of(restored, restored.issues[month_of(3)])[0]
+  expect round.stops.map(stop => stop.balance?.units)
+    == [1, 2, 3].map(shop => some(notebook.owed(shop)))
+  expect round.debt()?.units == [1, 2, 3].sum(shop => max(0, notebook.owed(shop)))
 }
