@@ -6,7 +6,7 @@ import ../odds_strip { OddsLegend, OddsStrip }
 import ../rules/entry { max_copies }
 import ../rules/issue { ShopId }
 import ../rules/odds { Chance }
-import ../rules/readings { readings_of }
+import ../rules/readings { is_guess, readings_of }
 import ../typed_numbers { typed_numbers }
 import ../words
 import ./figure_field { FigureField, figure_field }
@@ -55,7 +55,7 @@ pub view Bundles(numbers: typed_numbers) {
       id,
       name: shop.name,
       village: shop.village,
-      is_guess: readings_of(book.ledger, id).all(reading => reading.sale.is_sellout),
+      is_guess: is_guess(readings_of(book.ledger, id)),
       demand: words.rounded(book.forecast.demand(id, plan.edition).mean()),
       minimum: shop.minimum,
       is_by_hand: plan.by_hand.has(id),

@@ -1,6 +1,7 @@
 // The field in which a shop's bundle is set by hand.
 import unicode
 import ../book
+import ../rules/commas { without_commas }
 import ../rules/entry { Copies }
 import ../rules/issue { ShopId }
 import ../typed_numbers { Field, Number, typed_numbers }
@@ -15,12 +16,9 @@ pub fn figure_field(id: ShopId) -> Field {
   }
 }
 
-// A comma only parts thousands, as in the print run's field.
 fn read_copies(text: Str) -> Copies? {
-  trimmed = unicode.trim(text)
-  copies = try Copies.of(try trimmed.replace(",", "").to_int())
-  if trimmed.has(',') and trimmed != copies.with_commas() { return none }
-  copies
+  digits = try without_commas(unicode.trim(text))
+  Copies.of(try digits.to_int())
 }
 
 expect ["0", " 15 ", "9,999", "1,5", "10,000"].map(read_copies) == [0, 15, 9_999, none, none]

@@ -26,7 +26,6 @@ pub fn Entry.sale(self) -> Sale? {
 
 pub fn Entry.is_sellout(self) -> Bool {
   claim result == (@returned == 0)
-  claim if @returned is none { not result }
 
   @sale()?.is_sellout else false
 }

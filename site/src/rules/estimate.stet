@@ -7,7 +7,7 @@ import time { Month }
 import ./demand { Demand, Level }
 import ./entry { Sale }
 import ./poisson
-import ./readings { Reading }
+import ./readings { Reading, is_guess }
 
 // Each rung is 4% above the last.
 const rung_ratio = 1.04
@@ -62,7 +62,7 @@ pub fn estimate(readings: [Reading], has_visitors: Bool, background: Background)
   }
 
   own = from_counts(readings, has_visitors, background)
-  if readings.any(reading => not reading.sale.is_sellout) { return own }
+  if not is_guess(readings) { return own }
   average = from_counts([], has_visitors, background)
   Estimate { usual: greater(own.usual, average.usual), summer: greater(own.summer, average.summer) }
 }

@@ -39,3 +39,7 @@ pub fn readings_of(ledger: Ledger, id: ShopId) -> List<Reading> {
 
   found
 }
+
+// Until some copies have come back, nothing shows how much a shop could sell. That's so of one with
+// no readings at all, too.
+pub fn is_guess(readings: [Reading]) -> Bool { readings.all(reading => reading.sale.is_sellout) }

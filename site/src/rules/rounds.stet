@@ -137,8 +137,14 @@ pub fn money_rounds_of(ledger: Ledger, issue: Issue) -> List<Round> {
   claim if ledger.issues.get(issue.month()) == issue { carried(result) == issue.delivered() }
 
   stops = stops_of(ledger, issue).map(stop => stop.with_money(ledger))
-  prove every stop in stops { is_as_recorded(ledger, issue, stop) and has_its_money(ledger, stop) }
-  prove every stop in stops { stop.to_collect.is_empty() or has_errand(ledger, issue, stop.id) }
+  prove every stop in stops {
+    is_as_recorded(ledger, issue, stop) and has_its_money(ledger, stop)
+  }
+
+  prove every stop in stops {
+    stop.to_collect.is_empty() or has_errand(ledger, issue, stop.id)
+  }
+
   by_volunteer(stops)
 }
 

@@ -1,24 +1,20 @@
 // The grid as a CSV file, with a line for each bundle.
-import csv
 import time { YearMonth }
+import ../csv_file { csv_file }
 import ../rules/entry { Entry }
 import ../rules/forecast { Forecast }
 import ../rules/issue { ShopId }
 import ../rules/ledger { Ledger, Shop }
 
-// Excel needs this at the start, or it garbles letters such as ŵ.
-pub const byte_order_mark = "\u{feff}"
-
 data Line { month: YearMonth, id: ShopId, shop: Shop, entry: Entry }
 
 pub fn to_csv(ledger: Ledger, forecast: Forecast) -> Text {
-  var out = csv.Writer.for_people(',')
-  out.write_row(["Issue", "Shop", "Village", "Left", "Back", "Sold", "Probably missed"])
-  for line in lines_of(ledger) {
-    out.write_row(line.cells(forecast.missed(line.id, ledger.issues[line.month])))
-  }
-
-  byte_order_mark + out.take_text()
+  csv_file(out => {
+    out.write_row(["Issue", "Shop", "Village", "Left", "Back", "Sold", "Probably missed"])
+    for line in lines_of(ledger) {
+      out.write_row(line.cells(forecast.missed(line.id, ledger.issues[line.month])))
+    }
+  })
 }
 
 spec fn has_line(lines: [Line], month: YearMonth, id: ShopId) -> Bool {

@@ -1,8 +1,9 @@
+import csv
 import ../fixture { edition, issue, small_paper, stop_shop }
 
 fn rows_of(ledger: Ledger) -> List<List<Text>> {
   text = to_csv(ledger, Forecast(ledger, []))
-  csv.rows(text.strip_prefix(byte_order_mark) else panic("there's no mark for Excel"), ',')
+  csv.rows(text.strip_prefix("\u{feff}") else panic("there's no mark for Excel"), ',')
 }
 
 test "a shop that has stopped keeps its history" {

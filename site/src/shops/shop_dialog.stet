@@ -7,7 +7,7 @@ import ../book
 import ../leaving { KeepTyping }
 import ../rules/entry { Copies }
 import ../rules/issue { ShopId }
-import ../rules/ledger { Ledger, Shop, is_same_name }
+import ../rules/ledger { Ledger, Refusal, Shop, is_same_name }
 
 // With no `id`, it stays open after each shop, since a new paper has thirty to type.
 pub view ShopDialog(id: ShopId?, on.close) {
@@ -24,26 +24,13 @@ pub view ShopDialog(id: ShopId?, on.close) {
     shop = tidied(book.ledger, @opened_with, Shop { ..@draft, minimum: @minimum else 0 })
     @problem = problem_with(book.ledger, id, shop)
     if @problem is not none { return }
-    if id is some(known) {
-      seen = @opened_with
-      is_saved = book.change(paper => {
-        paper.ledger.change_shop(known, seen, copy shop)
-        if is_respelling(seen, shop.volunteer) { paper.ledger.respell_volunteer(shop.volunteer) }
-      }) catch :changed_meanwhile {
-        @problem = "Another tab has changed this shop. Close this, and open it again."
-        return
-      }
-
-      if is_saved { on.close() }
+    is_saved = save(id, @opened_with, shop) catch refusal {
+      @problem = explain(refusal)
       return
     }
 
-    is_added = book.change(paper => _ = paper.ledger.add_shop(copy shop)) catch :out_of_ids {
-      @problem = "These records are damaged, so no shop can be added. Restore an earlier backup."
-      return
-    }
-
-    if not is_added { return }
+    if not is_saved { return }
+    if id is not none { return on.close() }
     (@draft, @minimum, @last_added) =
       (Shop { name: "", volunteer: shop.volunteer }, none, shop.title())
     @is_touched = false
@@ -96,6 +83,22 @@ pub view ShopDialog(id: ShopId?, on.close) {
 }
 
 fn saved_shop(id: ShopId?) -> Shop? { book.ledger.shops.get(try id) }
+
+fn save(id: ShopId?, seen: Shop, shop: Shop) -> Bool {
+  book.change(paper => {
+    if id is some(known) {
+      paper.ledger.change_shop(known, seen, copy shop)
+      if is_respelling(seen, shop.volunteer) { paper.ledger.respell_volunteer(shop.volunteer) }
+    } else {
+      paper.ledger.add_shop(copy shop)
+    }
+  })
+}
+
+table explain(refusal: Refusal) -> Str {
+  :out_of_ids => "These records are damaged, so no shop can be added. Restore an earlier backup."
+  else        => "Another tab has changed this shop. Close this, and open it again."
+}
 
 fn volunteers_like(ledger: Ledger, typed: Str) -> List<Text> {
   var names = List<Text>()

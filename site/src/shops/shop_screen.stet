@@ -100,7 +100,7 @@ view Stats(summary: ShopSummary) {
       <div><dt>"In summer"</dt><dd>"{summer}"</dd></div>
       <div><dt>"Sold out"</dt><dd>"{summary.sellouts} of {summary.counts}"</dd></div>
     </dl>
-    if summary.sellouts == summary.counts {
+    if summary.is_guess {
       <p class="alert warning">
         "This shop has sold out every time, so its demand is a rough guess. "
         "That will settle once some copies come back."

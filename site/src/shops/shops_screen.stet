@@ -4,7 +4,7 @@ import extra/data_table
 import ../book
 import ../frame { Frame }
 import ../rules/issue { ShopId }
-import ../rules/readings { readings_of }
+import ../rules/readings { is_guess, readings_of }
 import ../words
 import ./shop_dialog { ShopDialog }
 
@@ -21,6 +21,7 @@ pub data ShopSummary {
   summer: Int?,
   sellouts: Int,
   counts: Int,
+  is_guess: Bool,
 }
 
 pub ShopSummary is fields.Fields
@@ -41,6 +42,7 @@ pub fn summary_of(id: ShopId) -> ShopSummary {
     summer: if readings.is_empty() { none } else { words.rounded(estimate.summer.mean()) },
     sellouts: readings.count(reading => reading.sale.is_sellout),
     counts: readings.size,
+    is_guess: is_guess(readings),
   }
 }
 
