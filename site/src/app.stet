@@ -12,7 +12,7 @@ import ./settings/settings_screen
 import ./shops/shop_screen
 import ./shops/shops_screen
 
-// No screen removes a shop's or an issue's figures, or a payment, without asking.
+// No screen removes a shop, an issue or a payment without asking.
 claim before Ledger.remove_shop(_, _) { dialog.confirm returned true }
 claim before Ledger.remove_issue(_, _) { dialog.confirm returned true }
 claim before Ledger.remove_payment(_, _) { dialog.confirm returned true }

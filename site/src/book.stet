@@ -69,7 +69,7 @@ fn save(shown: Paper, make_change: pure fn(edit Paper) fails Refusal) -> ignorab
   true
 }
 
-// Asks before figures are destroyed. A yes only counts for the paper that it was asked about.
+// Asks before records are destroyed. A yes only counts for the paper that it was asked about.
 pub fn confirm(question: Str, accept: Str, detail: Str = "") -> Bool {
   shown = copy @paper
   is_yes = await dialog.confirm(question, detail: detail, accept: accept, is_destructive: true)

@@ -175,7 +175,7 @@ test "a form closes for good if what it's about goes from the paper, and otherwi
   expect tab.count(role(:dialog)) == if id == 2 { 0 } else { 1 }
 }
 
-test "figures that the browser won't store aren't lost without warning" {
+test "changes that the browser won't store aren't lost without warning" {
   tab = open_paper("/")
   tab.set_storage_full(true)
   make(tab, :fill_square)

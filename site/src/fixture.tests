@@ -87,8 +87,8 @@ pub fn edition(year: Year, name: Month, note: Str = "") -> Edition {
   }
 }
 
-pub fn issue(edition: Edition, figures: [(Copies, Copies?)]) -> Issue {
+pub fn issue(edition: Edition, counts: [(Copies, Copies?)]) -> Issue {
   var entries = Map<Int, Entry>()
-  for i, (delivered, returned) in figures { entries[i + 1] = Entry { delivered, returned } }
+  for i, (delivered, returned) in counts { entries[i + 1] = Entry { delivered, returned } }
   Issue { edition, entries }
 }

@@ -7,7 +7,7 @@ import ./helpers {
 
 with test_tabs
 
-test "a figure that hasn't been entered yet isn't lost to the Back button" {
+test "a count that hasn't been entered yet isn't lost to the Back button" {
   tab = open_paper("/shops")
   tab.click("Grid")
   tab.click(css("td", text: "?"))

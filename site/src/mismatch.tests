@@ -47,7 +47,7 @@ fn set_in_form(tab: BrowserTab, field: Str, text: Str) {
 
 fn remove_bakery(tab: BrowserTab) { click_all(tab, ["Y Becws", "Remove", "Remove shop"]) }
 
-// Each way to change a recorded issue's figures, and the copies that it adds to the parts.
+// Each way to change a recorded issue's numbers, and the copies that it adds to the parts.
 table Correction | added: Int {
   type_bundle    | 8
   clear_bundle   | -17

@@ -7,7 +7,7 @@ import ./rules/paper { Paper }
 
 with test_tabs
 
-test "a field that can't be read gives way to Undo, and to another tab's figure" {
+test "a field that can't be read gives way to Undo, and to another tab's number" {
   tab = open_paper("/plan")
   set(tab, "Print run", "1,000")
   tab.type("Print run", "7o")

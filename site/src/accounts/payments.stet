@@ -1,4 +1,4 @@
-// The payments and write-offs behind the listed shops' figures, the latest first.
+// The payments and write-offs behind the listed shops' sums, the latest first.
 import fields
 import time { Date }
 import extra/data_table

@@ -11,7 +11,7 @@ fn download(tab: BrowserTab) -> List<Text> {
   file.text().lines().map(line => "{line}")
 }
 
-test "the spreadsheet has the screen's figures, for its months and its shops" {
+test "the spreadsheet has the screen's sums, for its months and its shops" {
   tab = open_paper("/accounts?from=2027-01&to=2027-01", paid_paper())
   expect download(tab) == [
     "Shop,Village,Volunteer,Brought forward,Charged,Paid,Written off,Carried forward,Still out,Oldest not cleared",

@@ -40,7 +40,7 @@ test "a pasted row only goes to the shop that it names, wherever it starts and w
   expect [1, 2, 3].map(shown => row(tab, shown)[1]) == expected
 }
 
-test "a block that was selected from its figures back to the names is checked too" {
+test "a block that was selected from its counts back to the names is checked too" {
   tab = open_paper("/")
   tab.click(cell(3, 2))
   press_all(tab, "shift+up shift+left shift+left")

@@ -95,7 +95,7 @@ pub fn save_row(edit ledger: Ledger, before: ShopRow, after: ShopRow) {
     }
   }
 
-  // No figure in the grid changes a kept run, or anything else about an issue.
+  // No count in the grid changes a kept run, or anything else about an issue.
   claim every month: YearMonth { ledger.edition(month) == (old ledger).edition(month) }
 
   seen = before.squares()
@@ -121,7 +121,7 @@ pub fn sheets_of(ledger: Ledger) -> List<List<YearMonth>> {
     any sheet in result { sheet.has(month) }
   }
 
-  // Two months of one name would share a field, and a figure could be saved to the wrong year.
+  // Two months of one name would share a field, and a count could be saved to the wrong year.
   claim every sheet in result { sheet.all_distinct(month => month.month) }
 
   var sheets = List<List<YearMonth>>()
@@ -143,7 +143,7 @@ pub fn sheets_of(ledger: Ledger) -> List<List<YearMonth>> {
   sheets
 }
 
-// A shop that has stopped is only on the sheets where it has figures, or is `listed` already.
+// A shop that has stopped is only on the sheets where it has counts, or is `listed` already.
 pub fn rows_of(ledger: Ledger, sheet: [YearMonth], listed: Set<ShopId> = Set()) -> List<ShopRow> {
   // If a row went from under the cursor, the next count would go to its neighbour.
   claim every id, _ in ledger.shops {

@@ -18,7 +18,7 @@ test "each month's column is read from its own issue, and saved to it" {
   }
 }
 
-test "a shop that has stopped is only on the sheets where it has figures" {
+test "a shop that has stopped is only on the sheets where it has counts" {
   var ledger = small_paper().ledger
   stop_shop(edit ledger, 3)
   ledger.add_issue(issue(edition(2028, 6), []))
@@ -27,7 +27,7 @@ test "a shop that has stopped is only on the sheets where it has figures" {
 
 type Age = Int where 0 <= it <= 40
 
-test "with any gaps between issues, each is on one sheet, and shows its own figures" (
+test "with any gaps between issues, each is on one sheet, and shows its own counts" (
   ages: Set<Age>,
 ) {
   var ledger = Ledger()

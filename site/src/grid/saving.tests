@@ -42,7 +42,7 @@ test "a shop that was left nothing hasn't sold out" {
   expect tab.is_visible("Returns need a delivery. Type the copies that were left first.")
 }
 
-test "two tabs keep each other's figures, and Undo doesn't erase them" {
+test "two tabs keep each other's counts, and Undo doesn't erase them" {
   first = open_paper("/")
   second = open_tab("/")
   enter(first, 3, 2, "1")

@@ -8,7 +8,7 @@ import ../rules/paper { Paper }
 
 with test_tabs
 
-test "a search narrows the rows, and a figure goes to the shop that's showing" {
+test "a search narrows the rows, and a count goes to the shop that's showing" {
   tab = open_paper("/")
   tab.type("Find a shop", "abergwylan")
   expect becomes_true(2s, () => tab.count(css("tbody tr")) == 1)

@@ -106,7 +106,7 @@ view Line(
         class="left"
         data-outcome={outcome(entry)}
       >
-        if entry is some(figures) { "{figures.delivered}" }
+        if entry is some(counts) { "{counts.delivered}" }
       </GridCell>
       <GridCell
         cursor={cursor}
@@ -115,8 +115,8 @@ view Line(
         class="back"
         data-outcome={outcome(entry)}
       >
-        if entry is some(figures) {
-          if figures.returned is some(returned) { "{returned}" } else { "?" }
+        if entry is some(counts) {
+          if counts.returned is some(returned) { "{returned}" } else { "?" }
           if missed > 0 { <sup>"+{missed}"</sup> }
         }
       </GridCell>
@@ -128,12 +128,12 @@ type Outcome = blank | uncollected | sold_out | some_back | many_back
 
 fn outcome(entry: Entry?) -> Outcome {
   claim (result == :sold_out) == (entry?.returned == 0)
-  claim (result == :uncollected) == (entry is some(figures) and figures.returned is none)
+  claim (result == :uncollected) == (entry is some(counts) and counts.returned is none)
 
-  figures = entry else return :blank
-  returned = figures.returned else return :uncollected
-  if figures.is_sellout() { return :sold_out }
-  if returned * 2 >= figures.delivered { :many_back } else { :some_back }
+  counts = entry else return :blank
+  returned = counts.returned else return :uncollected
+  if counts.is_sellout() { return :sold_out }
+  if returned * 2 >= counts.delivered { :many_back } else { :some_back }
 }
 
 // The field is our own, to ask a phone for its number pad.

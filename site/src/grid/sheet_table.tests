@@ -6,7 +6,7 @@ import ../rules/paper { Paper }
 
 with test_tabs
 
-test "the grid shows the figures, newest first, and the demand behind each sellout" {
+test "the grid shows the counts, newest first, and the demand behind each sellout" {
   tab = open_paper("/")
   expect tab.texts(css("th.issue")) == ["Jan 2027", "Dec 2026 Nadolig", "Nov 2026"]
   expect row(tab, 1) == ["Y Becws Trefelin", "10", "0+5", "12", "0+6", "10", "0+5"]

@@ -119,8 +119,8 @@ test "while a number can't be read, Record names its field and records nothing, 
     expect tab.has_text(css(".toasts"), "Nothing was recorded. Correct “{field}”")
   }
 
-  for (corrected, figure) in [("Reserved", "5"), ("Subscriptions", "20"), ("Print run", "70")] {
-    tab.type(corrected, figure)
+  for (corrected, number) in [("Reserved", "5"), ("Subscriptions", "20"), ("Print run", "70")] {
+    tab.type(corrected, number)
   }
 
   tab.click(record)

@@ -182,7 +182,7 @@ test "selling out never makes a shop seem smaller than one with no counts, in an
   }
 }
 
-// The figures are from before such a shop was taken to be average.
+// The numbers are from before such a shop was taken to be average.
 test "a small shop's sellouts don't change the estimates of shops that have had copies back" {
   var ledger = spring(Entry { delivered: 40, returned: 8 })
   for in_march in [Entry { delivered: 4, returned: 0 }, Entry { delivered: 9, returned: 4 }] {

@@ -5,7 +5,7 @@ import ./money { Pounds, Price }
 
 pub type ShopId = Int
 
-// What's known of an issue apart from the shops' figures. `note` says why it's special.
+// What's known of an issue apart from the shops' counts. `note` says why it's special.
 // `kept_run` is how many were printed. It's none for a plan, and may be for any other issue.
 // `price` is what a shop is charged for each copy that it sells. With none, nothing is charged.
 pub data Edition {

@@ -167,7 +167,7 @@ pub fn Ledger.has_account(self, id: ShopId) -> Bool {
   @issues.any((_, issue) => issue.charge(id) > 0) or @payments.any((_, it) => it.shop == id)
 }
 
-// The shop's figures go with it, and nobody else's do.
+// The shop's counts go with it, and nobody else's do.
 pub fn Ledger.remove_shop(edit self, id: ShopId) {
   spec is_charged = any _, issue in old @issues { issue.charge(id) != 0 }
   claim fails == (is_charged or any _, payment in old @payments { payment.shop == id })
@@ -199,7 +199,7 @@ pub fn Ledger.add_issue(edit self, take issue: Issue) {
   @issues[issue.month()] = issue
 }
 
-// The issue keeps its figures, even if it moves to another month. `seen` is as for `change_shop`.
+// The issue keeps its counts, even if it moves to another month. `seen` is as for `change_shop`.
 pub fn Ledger.change_edition(edit self, seen: Edition, take edition: Edition) {
   spec from = seen.month
   spec to = (old edition).month
@@ -249,7 +249,7 @@ pub fn Ledger.set_entry(edit self, id: ShopId, month: YearMonth, entry: Entry?) 
 
   if not @shops.has(id) { fail Refusal.no_such_shop }
   edit issue = @issues.get(month) else fail Refusal.no_such_issue
-  if entry is some(figures) { issue.entries[id] = figures } else { issue.entries.swap_remove(id) }
+  if entry is some(counts) { issue.entries[id] = counts } else { issue.entries.swap_remove(id) }
 }
 
 // What a shop owes now. It's below 0 if the shop is in credit.

@@ -20,14 +20,14 @@ test "a month has only one issue" {
   expect ledger.entry(1, march) == Entry { delivered: 12, returned: 2 }
 }
 
-test "an issue that moves to another month keeps its figures" {
+test "an issue that moves to another month keeps its counts" {
   var ledger = one_shop_in_march()
   ledger.change_edition(Edition { month: march }, Edition { month: april })
   expect ledger.months() == [april]
   expect ledger.entry(1, april) == Entry { delivered: 12, returned: 2 }
 }
 
-test "a new shop doesn't inherit the figures of one that was removed" {
+test "a new shop doesn't inherit the counts of one that was removed" {
   var ledger = one_shop_in_march()
   ledger.remove_shop(1)
   id = ledger.add_shop(Shop { name: "Siop Uchaf" })
@@ -43,7 +43,7 @@ test "a saved ledger that breaks a rule isn't read" {
   expect json.try_decode<Ledger>(saved.replace(`[[1,{"name"`, `[[0,{"name"`)) is none
 }
 
-test "removing a shop leaves the others their figures, and their order" {
+test "removing a shop leaves the others their counts, and their order" {
   var ledger = one_shop_in_march()
   for name in ["Y Post", "Y Becws"] {
     id = ledger.add_shop(Shop { name })
@@ -90,10 +90,10 @@ fn Ledger.follow(edit self, step: Step) -> Bool {
   true
 }
 
-data Figure { id: ShopId, month: FewMonths, entry: Entry }
+data Square { id: ShopId, month: FewMonths, entry: Entry }
 
 // A ledger as plain lists. A shop's id is its position, counting from 1.
-data Model { shops: List<Shop?> = [], months: List<FewMonths> = [], figures: List<Figure> = [] }
+data Model { shops: List<Shop?> = [], months: List<FewMonths> = [], squares: List<Square> = [] }
 
 fn Model.has_shop(self, id: ShopId) -> Bool { id <= @shops.size and @shops[id - 1] is not none }
 
@@ -103,22 +103,22 @@ fn Model.follow(edit self, step: Step) -> Bool {
     :change_shop(id, shop) if @has_shop(id) => @shops[id - 1] = shop
     :remove_shop(id) => {
       if @has_shop(id) { @shops[id - 1] = none }
-      @figures.retain(figure => figure.id != id)
+      @squares.retain(square => square.id != id)
     }
     :add_issue(month) if not @months.has(month) => @months.push(month)
     :move_issue(from, to) if @months.has(from) and (to == from or not @months.has(to)) => {
       @months = @months.filter(month => month != from) + [to]
-      for edit figure in @figures {
-        if figure.month == from { figure.month = to }
+      for edit square in @squares {
+        if square.month == from { square.month = to }
       }
     }
     :remove_issue(month) => {
       @months.retain(other => other != month)
-      @figures.retain(figure => figure.month != month)
+      @squares.retain(square => square.month != month)
     }
     :set_entry(id, month, typed) if @has_shop(id) and @months.has(month) => {
-      @figures.retain(figure => (figure.id, figure.month) != (id, month))
-      if typed is some(entry) { @figures.push(Figure { id, month, entry }) }
+      @squares.retain(square => (square.id, square.month) != (id, month))
+      if typed is some(entry) { @squares.push(Square { id, month, entry }) }
     }
     else => return false
   }
@@ -126,7 +126,7 @@ fn Model.follow(edit self, step: Step) -> Bool {
   true
 }
 
-// Three shops, with a different figure in every square of two issues.
+// Three shops, with a different count in every square of two issues.
 fn opening_steps() -> List<Step> {
   var steps: List<Step> = [:add_issue(3), :add_issue(1)]
   for id in 1..=3 {
@@ -146,9 +146,9 @@ test "a ledger agrees with plain lists, and reads back as it was saved" (steps: 
     expect ledger.shops.values() == model.shops.filter_map(shop => shop)
     expect ledger.months() == model.months.sorted().map(month => edition_in(month).month)
     expect ledger.latest_issue()?.edition == model.months.max().map(month => edition_in(month))
-    expect ledger.issues.values().sum(issue => issue.entries.size) == model.figures.size
-    for figure in model.figures {
-      expect ledger.entry(figure.id, edition_in(figure.month).month) == figure.entry
+    expect ledger.issues.values().sum(issue => issue.entries.size) == model.squares.size
+    for square in model.squares {
+      expect ledger.entry(square.id, edition_in(square.month).month) == square.entry
     }
   }
 

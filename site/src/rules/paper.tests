@@ -1,4 +1,4 @@
-// Whole papers, with figures and dates that no example has.
+// Whole papers, with counts and dates that no example has.
 import ../fixture { paid, paid_paper }
 import ./account { account_of }
 import ./division { divide }
@@ -18,10 +18,10 @@ type Issues = List<(Edition, List<Entry?>)> where it.size <= 6
 fn ledger_of(shops: Shops, issues: Issues) -> Ledger {
   var ledger = Ledger()
   ids = shops.map(shop => ledger.add_shop(shop))
-  for (edition, figures) in issues {
+  for (edition, entries) in issues {
     if not ledger.issues.has(edition.month) { ledger.add_issue(Issue { edition }) }
     for i, id in ids {
-      if figures.get(i) is some(entry) { ledger.set_entry(id, edition.month, entry) }
+      if entries.get(i) is some(entry) { ledger.set_entry(id, edition.month, entry) }
     }
   }
 
@@ -35,7 +35,7 @@ test "any paper reads back from its backup" (paper: Paper, shops: Shops, issues:
   expect restored?.ledger.shops.keys() == saved.ledger.shops.keys()
 }
 
-test "any figures give a finite demand for every kind of issue" (
+test "any counts give a finite demand for every kind of issue" (
   shops: Shops,
   issues: Issues,
   summer: List<Month>,

@@ -25,7 +25,7 @@ test "the oldest issue comes first, and a blank square has no line" {
   expect rows.size == 11 and rows[2][0] == "2026-11"
 }
 
-test "any shop's name and figures read back from their own cells" (shop: Shop, entry: Entry) {
+test "any shop's name and counts read back from their own cells" (shop: Shop, entry: Entry) {
   var ledger = Ledger()
   ledger.add_shop(shop)
   ledger.add_issue(issue(edition(2026, 10), [(entry.delivered, entry.returned)]))

@@ -33,7 +33,7 @@ test "the columns are to scale, and an uncollected bundle isn't drawn as sales" 
   expect drawn == [[20, 26], [5, 4], [25]] and tab.count(css(".pile .missed")) == 0
 }
 
-test "a shop that stops keeps its figures, and its copies go to the others" {
+test "a shop that stops keeps its counts, and its copies go to the others" {
   tab = open_paper("/shops/3")
   toggle_stopped(tab)
   expect tab.texts(css(".about")) == ["No longer takes the paper."]
@@ -69,7 +69,7 @@ test "a shop that has an account isn't removed, and the page suggests stopping i
   expect tab.has_text(role(:alert), "can't be removed. It's marked as stopped")
 }
 
-test "only the shop that's showing is removed, and the others keep their figures" {
+test "only the shop that's showing is removed, and the others keep their counts" {
   tab = open_paper("/shops/2")
   tab.click("Remove")
   tab.click("Remove shop")
